@@ -1,0 +1,7 @@
+// Why a request was rejected. The client gets "ERR" and the case's name.
+pub type Rejection =
+  | bad_request      // It isn't a command that this client may send, or it has the wrong words.
+  | bad_name         // The name of an item or a kiosk is malformed.
+  | bad_token        // The token isn't one for this kind of client.
+  | try_later        // The server can't do it now.
+  | too_many_kiosks  // The restaurant has used up its quota of kiosk names.
