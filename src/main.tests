@@ -1,5 +1,5 @@
 // These tests run the real main on a simulated network, disk and clock.
-import server/scenarios { write_bytes }
+import server/scenarios { power_loss, start, write_bytes }
 
 with scenarios
 
@@ -38,5 +38,27 @@ test "a line that isn't a greeting closes the connection, and the lines after it
     reply = write_bytes("stranger", "HELLO\nKIOSK door {north_token}\n", 1s)
     expect reply.bytes() == "ERR bad_request\n"
     expect reply.is_closed()
+  })
+}
+
+test "a kiosk is told where to carry on after a power failure" {
+  with_server(() => {
+    expect send("a", "KIOSK door {north_token}") == "OK 0"
+    expect send("a", "MENU 1 burger pie\nOFF 2 pie") == "OK 1 saved\nOK 2 saved"
+
+    power_loss()
+    start([])
+    expect send("b", "KIOSK door {north_token}") == "OK 2"
+    expect send("b", "OFF 2 pie\nON 3 pie") == "OK 2 repeat\nOK 3 saved"
+    expect send("c", "KIOSK door {south_token}") == "OK 0"
+  })
+}
+
+test "a rejected event closes the connection, and the events after it aren't saved" {
+  with_server(() => {
+    reply = write_bytes("a", "KIOSK door {north_token}\nMENU 1 Pie\nMENU 1 pie\n", 1s)
+    expect reply.bytes() == "OK 0\nERR bad_name\n"
+    expect reply.is_closed()
+    expect send("b", "KIOSK door {north_token}") == "OK 0"
   })
 }

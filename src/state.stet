@@ -1,7 +1,9 @@
 // The stored data, and the changes that kiosks make to it.
 import server/saved_state
 import server/store
+import ./menu { Menu }
 import ./names { Name }
+import ./protocol { Event, EventNumber }
 import ./rejection { Rejection }
 
 const max_kiosks_per_restaurant = 256
@@ -11,6 +13,7 @@ pub type KioskId = (Text, Name)  // A restaurant, and its name for the kiosk.
 pub type State {
   // The number of the last event that was saved from each kiosk.
   last_events: store.Table<KioskId, Int> = store.Table(),
+  menus: store.Table<KioskId, Menu> = store.Table(),
 }
 
 pub State is store.Tables
@@ -30,4 +33,23 @@ pub fn State.admit(edit self, kiosk: KioskId) -> Int {
 
   @last_events.insert(kiosk, 0)
   0
+}
+
+pub type Receipt = saved | repeat
+
+// Applies a kiosk's event, unless that has been done already. If this fails, discard the State.
+pub fn State.receive(edit self, kiosk: KioskId, number: EventNumber, event: Event) -> Receipt {
+  last = @last_events.get(kiosk) else panic("a kiosk is admitted before it sends events")
+  if number <= last { return :repeat }
+
+  // The missing event may have changed the menu, so nothing after it could be judged.
+  if number > last + 1 { fail Rejection.gap }
+
+  match event {
+    :change_menu(change) => @menus.put(kiosk, menu.changed(@menus.get(kiosk), change))
+    :skip => {}
+  }
+
+  @last_events.put(kiosk, number)
+  :saved
 }

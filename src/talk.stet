@@ -6,14 +6,17 @@ import server/rules
 import ./access { Tokens }
 import ./protocol
 import ./rejection { Rejection }
-import ./state { database }
+import ./state { database, KioskId }
 
 const max_greeting_size = 1_024
+const max_event_size = 65_536  // The largest menu fits.
+const signed_in_idle_timeout = 1h
 
 pub const options: listener.Options = listener.Options {
   request_read_timeout: 30s,
   shutdown_timeout: 4s,
   files_per_connection: 0,
+  memory_per_connection: 4 * max_event_size,
 }
 
 pub fn handle_connection(edit connection: listener.Connection, tokens: Tokens) {
@@ -32,10 +35,22 @@ pub fn handle_connection(edit connection: listener.Connection, tokens: Tokens) {
 fn serve(edit connection: listener.Connection, tokens: Tokens) {
   match protocol.parse_greeting(next_line(edit connection, max_greeting_size)) {
     :kiosk(name, token) => {
-      kiosk = (tokens.check_restaurant(connection.socket, token), name)
-      last_event = database.change(rules.no_caller(), (state, _) => state.admit(kiosk))
-      connection.send("OK {last_event}\n")
+      restaurant = tokens.check_restaurant(connection.socket, token)
+      serve_kiosk(edit connection, (restaurant, name))
     }
+  }
+}
+
+// Any failure ends the connection, since the events that follow can't be saved without this one.
+fn serve_kiosk(edit connection: listener.Connection, kiosk: KioskId) {
+  last_event = database.change(rules.no_caller(), (state, _) => state.admit(kiosk))
+  connection.idle_timeout = signed_in_idle_timeout
+  connection.send("OK {last_event}\n")
+  loop {
+    (number, event) = protocol.parse_event(next_line(edit connection, max_event_size))
+    connection.flush()  // Earlier replies shouldn't wait for this save.
+    receipt = database.change(rules.no_caller(), (state, _) => state.receive(kiosk, number, event))
+    connection.send("OK {number} {receipt.name}\n")
   }
 }
 
