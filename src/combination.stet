@@ -1,0 +1,21 @@
+// A pair or a triple of different items.
+import ./names { Name }
+
+// The items are sorted, so that each combination can be written in only one way.
+pub data Combination { first: Name, second: Name, third: Name? = none }
+  where first < second and (third is not some(last) or second < last)
+
+// Returns none unless there are two or three items, all different.
+pub fn of(items: [Name]) -> Combination? {
+  match items.sorted() {
+    [first, second] if first < second => Combination { first, second }
+    [first, second, third] if first < second < third => Combination { first, second, third }
+    else => none
+  }
+}
+
+pub fn Combination.items(self) -> List<Name> {
+  if @third is some(third) { [@first, @second, third] } else { [@first, @second] }
+}
+
+pub fn Combination.text(self) -> Text { @items().join("+") }

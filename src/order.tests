@@ -1,0 +1,35 @@
+fn chosen(items: [Name]) -> Order { of(items.map(item => Line { item, source: :chosen })) }
+
+fn numbered(size: Size) -> List<Name> { List.filled_by(size, n => "item{n}") }
+
+test "an order has each of its pairs and triples once, whatever is repeated" {
+  found = chosen(["pie", "cola", "burger", "cola"]).combinations()
+  expect found.map(each => each.text()).sorted()
+    == ["burger+cola", "burger+cola+pie", "burger+pie", "cola+pie"]
+  expect chosen(["pie", "pie"]).combinations().is_empty()
+}
+
+test "an order knows how many combinations it has" {
+  order = chosen(numbered(each(1, 2, 3, 4, 32)))
+  expect order.combination_count() == order.combinations().size
+}
+
+test "an order has at most 32 different items, and any number of repeats" {
+  expect chosen(numbered(32) + numbered(32)).items.size == 32
+  expect chosen(numbered(33)) fails :too_many_items
+}
+
+test "a deal outranks a choice, which outranks a prompt" {
+  (lower, higher) = each((Source.prompt, Source.chosen), (Source.chosen, Source.deal))
+  lines = [Line { item: "pie", source: lower }, Line { item: "pie", source: higher }]
+  expect of(lines).items["pie"] == higher
+  expect of(lines.reversed()).items["pie"] == higher
+}
+
+test "a combination is two or three different items, in any order" {
+  expect combination.of(["pie", "cola"]) == combination.of(["cola", "pie"])
+  expect combination.of(["pie", "burger", "cola"])?.text() == "burger+cola+pie"
+  expect combination.of(["pie"]) is none
+  expect combination.of(["pie", "cola", "pie"]) is none
+  expect combination.of(numbered(4)) is none
+}
