@@ -1,0 +1,165 @@
+// Lossy counting (Manku and Motwani, 2002) of the combinations in a stream of orders.
+//
+// The paper takes a new entry's error from the number of buckets so far. Here it's the most that
+// any forgotten combination could have had. That's never more, and it stays true whatever is
+// forgotten, so the table can have a hard limit, and the limits can change between runs.
+import server/store
+import ./combination { Combination }
+import ./order { Order }
+
+pub type Bucket = Int where 1 <= it <= 1_000_000
+pub type Capacity = Int where 1 <= it <= 100_000
+
+pub data Limits {
+  bucket: Bucket,      // A combination is rare if it's in at most one of this many orders.
+  capacity: Capacity,  // The most combinations that are kept.
+}
+
+// What's known of a combination. It was in `count` orders since it was last forgotten, and in at
+// most `error` before that.
+pub data Entry { count: Size = 0, error: Size }
+
+fn Entry.ceiling(self) -> Int { @count + @error }
+
+pub spec fn Entry.allows(self, true_count: Int) -> Bool { @count <= true_count <= @count + @error }
+
+pub type Summary {
+  pub readonly order_count: Size = 0,
+  pub readonly max_error: Size = 0,  // No forgotten combination was in more orders than this.
+  pub readonly entries: Map<Combination, Entry> = Map(),
+}
+  claim every _, entry in @entries { entry.error <= @max_error }
+
+pub Summary is store.Row
+
+pub fn Summary.new() -> Summary {
+  claim result.is_honest_about([])
+
+  Summary {}
+}
+
+pub fn Summary.entry(self, combination: Combination) -> Entry {
+  claim result.error <= @max_error
+
+  @entries.get(combination) else Entry { error: @max_error }
+}
+
+// A combination's true count.
+pub spec fn times_in(orders: [Order], combination: Combination) -> Int {
+  orders.count(order => order.holds(combination))
+}
+
+// Whether every combination's true count in these orders is within what the summary states.
+pub spec fn Summary.is_honest_about(self, history: [Order]) -> Bool {
+  every combination: Combination { @entry(combination).allows(times_in(history, combination)) }
+}
+
+// Whether every error is at most one for each full bucket of orders.
+pub spec fn Summary.is_within_budget(self, limits: Limits) -> Bool {
+  @max_error <= @order_count / limits.bucket
+}
+
+// ## Counting
+
+pub fn Summary.add(edit self, orders: [Order]) {
+  claim every history: List<Order> {
+    if (old self).is_honest_about(history) { @is_honest_about(history + orders) }
+  } by {
+    prove every each: Combination {
+      times_in(history + orders, each) == times_in(history, each) + times_in(orders, each)
+    }
+  }
+
+  claim every each: Combination { @has_gained(old self, each, times_in(orders, each)) }
+  claim @order_count == old @order_count + orders.size and @max_error == old @max_error
+
+  for at, order in orders {
+    invariant @order_count == old @order_count + at and @max_error == old @max_error
+    invariant every each: Combination { @has_gained(old self, each, times_in(orders[..at], each)) }
+
+    @add_one(order)
+  }
+}
+
+fn Summary.add_one(edit self, order: Order) {
+  // **Once per order.** It adds one to each combination that it holds, and nothing to any other.
+  claim every each: Combination { @has_gained(old self, each, Int(order.holds(each))) }
+  claim @order_count == old @order_count + 1 and @max_error == old @max_error
+
+  combinations = order.combinations()
+  for combination in combinations {
+    invariant every each: Combination {
+      @has_gained(old self, each, Int(combinations.has(each) and not _rest.has(each)))
+    }
+
+    @entries.get_or_insert(combination, Entry { error: @max_error }).count += 1
+  }
+
+  @order_count += 1
+}
+
+pub spec fn Summary.has_gained(self, before: Summary, combination: Combination, gain: Int) -> Bool {
+  @entry(combination).count == before.entry(combination).count + gain
+    and @entry(combination).error == before.entry(combination).error
+}
+
+// ## Forgetting
+
+pub fn Summary.forget_rare(edit self, limits: Limits) {
+  claim @loses_no_truth_of(old self)
+  claim if (old self).is_within_budget(limits) { @is_within_budget(limits) }
+
+  budget = @order_count / limits.bucket
+  rare = @entries.filter_map((key, entry) => if entry.ceiling() <= budget { key } else { none })
+  @forget(rare)
+}
+
+// Forgets the combinations that add least to the error, until the rest fit.
+pub fn Summary.shrink_to_fit(edit self, limits: Limits) {
+  claim @loses_no_truth_of(old self)
+  claim @entries.size == min(old @entries.size, limits.capacity)
+  claim if old @entries.size <= limits.capacity { identical(self, old self) }
+
+  excess = @entries.size - limits.capacity
+  if excess <= 0 { return }
+  ranked = @entries.keys().sorted_by(key => (@entries[key].ceiling(), @entries[key].count))
+  @forget(ranked[..excess])
+}
+
+fn Summary.forget(edit self, combinations: [Combination]) {
+  claim @loses_no_truth_of(old self)
+
+  for combination in combinations {
+    entry = @entries.swap_remove(combination) else panic("only an entry is forgotten, and once")
+    @max_error = max(@max_error, entry.ceiling())
+  }
+}
+
+// Whether each combination's range is at least as wide as it was, at both ends.
+pub spec fn Summary.loses_no_truth_of(self, before: Summary) -> Bool {
+  @order_count == before.order_count and every each: Combination {
+    @entry(each).count <= before.entry(each).count
+      and @entry(each).count + @entry(each).error
+        >= before.entry(each).count + before.entry(each).error
+  }
+}
+
+// Counts a batch of orders, and then forgets what it has to.
+pub fn Summary.absorb(edit self, orders: [Order], limits: Limits) {
+  // **Honest counts.** No count is above the true count, or below it by more than its error.
+  claim every history: List<Order> {
+    if (old self).is_honest_about(history) { @is_honest_about(history + orders) }
+  }
+
+  // **Bounded memory.**
+  claim @entries.size <= limits.capacity
+
+  // **Small errors.** Only a full table can take the error past its budget.
+  claim if (old self).is_within_budget(limits) and @entries.size < limits.capacity {
+    @is_within_budget(limits)
+  }
+
+  @add(orders)
+  @forget_rare(limits)
+  @shrink_to_fit(limits)
+}

@@ -1,0 +1,46 @@
+import ./names { Name }
+import ./order { Line }
+
+fn order_of(items: [Name]) -> Order { order.of(items.map(item => Line { item, source: :chosen })) }
+
+fn Summary.range(self, items: [Name]) -> (Int, Int) {
+  entry = @entry(combination.of(items) else panic("not a combination"))
+  (entry.count, entry.error)
+}
+
+const roomy = Limits { bucket: 3, capacity: 100 }
+
+test "a rare combination is forgotten, and comes back with that as its error" {
+  (common, rare) = (order_of(["burger", "fries"]), order_of(["cola", "pie"]))
+  var summary = Summary.new()
+  summary.absorb([common, rare, common], roomy)
+  expect summary.range(["burger", "fries"]) == (2, 0)
+  expect summary.range(["cola", "pie"]) == (0, 1)
+  expect summary.entries.size == 1
+
+  summary.absorb([rare, rare, common], roomy)
+  expect summary.range(["burger", "fries"]) == (3, 0)
+  expect summary.range(["cola", "pie"]) == (2, 1)
+}
+
+test "a full table keeps the commonest, and states the larger error" {
+  var summary = Summary.new()
+  for (side, times) in [("cola", 5), ("fries", 9), ("pie", 7)] {
+    orders = List.filled(times, order_of(["burger", Name.of(side) else panic("bad name")]))
+    summary.absorb(orders, Limits { bucket: 1_000, capacity: 2 })
+  }
+
+  expect summary.range(["burger", "fries"]) == (9, 0)
+  expect summary.range(["burger", "pie"]) == (7, 0)
+  expect summary.range(["burger", "cola"]) == (0, 5)
+}
+
+test "a stream of combinations that never repeat leaves nothing behind" {
+  var summary = Summary.new()
+  for batch in 0..50 {
+    summary.absorb(List.filled_by(3, n => order_of(["burger", "side{batch}-{n}"])), roomy)
+    expect summary.entries.is_empty()
+  }
+
+  expect summary.max_error == 50
+}
