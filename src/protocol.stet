@@ -1,13 +1,15 @@
 // Parses the lines that clients send. README.md lists the commands.
+import ./daypart { Daypart, Hour }
 import ./menu
 import ./names { Name }
+import ./order { Line, Source }
 import ./rejection { Rejection }
 
 pub type Greeting = kiosk(name: Name, token: Text)
 
 // A kiosk numbers its events from 1, so that it's safe to send one again.
 pub type EventNumber = Int where it >= 1
-pub type Event = change_menu(menu.Change) | skip
+pub type Event = order(Daypart, List<Line>) | change_menu(menu.Change) | skip
 
 pub fn parse_greeting(line: [u8]) -> Greeting {
   match words_of(line) {
@@ -19,6 +21,7 @@ pub fn parse_greeting(line: [u8]) -> Greeting {
 pub fn parse_event(line: [u8]) -> (EventNumber, Event) {
   words = words_of(line)
   event: Event = match words {
+    ["ORDER", _, time, _, ..] => :order(parse_time(time), words[3..].map(parse_line))
     ["MENU", _, ..] => :change_menu(:replace(menu.of(words[2..].map(parse_name))))
     ["ON", _, item] => :change_menu(:turn_on(parse_name(item)))
     ["OFF", _, item] => :change_menu(:turn_off(parse_name(item)))
@@ -27,6 +30,27 @@ pub fn parse_event(line: [u8]) -> (EventNumber, Event) {
   }
 
   (EventNumber.of(parse_number(words[1])) else fail Rejection.bad_number, event)
+}
+
+// Reads HH:MM.
+fn parse_time(word: Str) -> Daypart {
+  (hours, rest) = word.cut(':')
+  minutes = rest else fail Rejection.bad_time
+  if hours.size != 2 or minutes.size != 2 { fail Rejection.bad_time }
+  if minutes.parse_digits(10) is not some(0..=59) { fail Rejection.bad_time }
+  hour = hours.parse_digits(10) else fail Rejection.bad_time
+  daypart.at(Hour.of(hour) else fail Rejection.bad_time)
+}
+
+// Reads ITEM[*QUANTITY][:SOURCE].
+fn parse_line(word: Str) -> Line {
+  (rest, source) = word.cut(':')
+  (item, quantity) = rest.cut('*')
+  if quantity is some(digits) and parse_number(digits) == 0 { fail Rejection.bad_number }
+  Line {
+    item: parse_name(item),
+    source: Source.from_name(source else "chosen") else fail Rejection.bad_source,
+  }
 }
 
 fn words_of(line: [u8]) -> List<Str> {

@@ -9,3 +9,5 @@ pub type Rejection =
   | gap              // The kiosk has left out an event before this one.
   | no_menu          // The kiosk has to send a MENU first.
   | too_many_items   // The menu or the order has too many different items.
+  | bad_time         // The time isn't from 00:00 to 23:59.
+  | bad_source       // An item is marked with something other than chosen, deal or prompt.

@@ -1,10 +1,13 @@
 // The stored data, and the changes that kiosks make to it.
 import server/saved_state
 import server/store
+import ./counts { Counts }
 import ./menu { Menu }
 import ./names { Name }
+import ./order
 import ./protocol { Event, EventNumber }
 import ./rejection { Rejection }
+import ./summary { Limits }
 
 const max_kiosks_per_restaurant = 256
 
@@ -14,6 +17,7 @@ pub type State {
   // The number of the last event that was saved from each kiosk.
   last_events: store.Table<KioskId, Int> = store.Table(),
   menus: store.Table<KioskId, Menu> = store.Table(),
+  pub readonly counts: Counts = Counts.new(),
 }
 
 pub State is store.Tables
@@ -38,7 +42,13 @@ pub fn State.admit(edit self, kiosk: KioskId) -> Int {
 pub type Receipt = saved | repeat
 
 // Applies a kiosk's event, unless that has been done already. If this fails, discard the State.
-pub fn State.receive(edit self, kiosk: KioskId, number: EventNumber, event: Event) -> Receipt {
+pub fn State.receive(
+  edit self,
+  kiosk: KioskId,
+  number: EventNumber,
+  event: Event,
+  limits: Limits,
+) -> Receipt {
   last = @last_events.get(kiosk) else panic("a kiosk is admitted before it sends events")
   if number <= last { return :repeat }
 
@@ -46,6 +56,10 @@ pub fn State.receive(edit self, kiosk: KioskId, number: EventNumber, event: Even
   if number > last + 1 { fail Rejection.gap }
 
   match event {
+    :order(daypart, lines) => {
+      if not @menus.has(kiosk) { fail Rejection.no_menu }
+      @counts.record(daypart, order.of(lines), limits)
+    }
     :change_menu(change) => @menus.put(kiosk, menu.changed(@menus.get(kiosk), change))
     :skip => {}
   }

@@ -13,7 +13,7 @@ const door: KioskId = ("north", "door")
 fn State.send(edit self, kiosk: KioskId, line: Str) -> Receipt {
   _ = @admit(kiosk)
   (number, event) = protocol.parse_event(line)
-  @receive(kiosk, number, event)
+  @receive(kiosk, number, event, Limits { bucket: 4, capacity: 100 })
 }
 
 fn State.items_at(self, kiosk: KioskId) -> Text {
@@ -53,4 +53,14 @@ test "a menu is sent whole at first, and has at most 1,000 items" {
   expect state.send(door, "MENU 1 {items}") == :saved
   expect state.send(door, "ON 2 item7") == :saved
   expect state.send(door, "ON 3 pie") fails :too_many_items
+}
+
+test "an order comes after a menu, and counts once however often it's sent" {
+  var state = State {}
+  expect state.send(door, "ORDER 1 12:00 burger pie") fails :no_menu
+  expect state.send(door, "MENU 1 burger pie") == :saved
+  expect state.send(door, "ORDER 2 12:00 burger*3 pie pie*2") == :saved
+  expect state.send(door, "ORDER 2 12:00 burger*3 pie pie*2") == :repeat
+  expect state.counts.summary(:lunch).entries.map((key, entry) => "{key.text()} {entry.count}")
+    == ["burger+pie 1"]
 }

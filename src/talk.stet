@@ -7,6 +7,7 @@ import ./access { Tokens }
 import ./protocol
 import ./rejection { Rejection }
 import ./state { database, KioskId }
+import ./summary { Limits }
 
 const max_greeting_size = 1_024
 const max_event_size = 65_536  // The largest menu fits.
@@ -19,8 +20,8 @@ pub const options: listener.Options = listener.Options {
   memory_per_connection: 4 * max_event_size,
 }
 
-pub fn handle_connection(edit connection: listener.Connection, tokens: Tokens) {
-  serve(edit connection, tokens) catch e {
+pub fn handle_connection(edit connection: listener.Connection, tokens: Tokens, limits: Limits) {
+  serve(edit connection, tokens, limits) catch e {
     match e {
       Rejection(reason) => connection.send("ERR {reason.name}\n")
       error.Error(failure) => {
@@ -32,24 +33,27 @@ pub fn handle_connection(edit connection: listener.Connection, tokens: Tokens) {
   }
 }
 
-fn serve(edit connection: listener.Connection, tokens: Tokens) {
+fn serve(edit connection: listener.Connection, tokens: Tokens, limits: Limits) {
   match protocol.parse_greeting(next_line(edit connection, max_greeting_size)) {
     :kiosk(name, token) => {
       restaurant = tokens.check_restaurant(connection.socket, token)
-      serve_kiosk(edit connection, (restaurant, name))
+      serve_kiosk(edit connection, (restaurant, name), limits)
     }
   }
 }
 
 // Any failure ends the connection, since the events that follow can't be saved without this one.
-fn serve_kiosk(edit connection: listener.Connection, kiosk: KioskId) {
+fn serve_kiosk(edit connection: listener.Connection, kiosk: KioskId, limits: Limits) {
   last_event = database.change(rules.no_caller(), (state, _) => state.admit(kiosk))
   connection.idle_timeout = signed_in_idle_timeout
   connection.send("OK {last_event}\n")
   loop {
     (number, event) = protocol.parse_event(next_line(edit connection, max_event_size))
     connection.flush()  // Earlier replies shouldn't wait for this save.
-    receipt = database.change(rules.no_caller(), (state, _) => state.receive(kiosk, number, event))
+    receipt = database.change(rules.no_caller(), (state, _) => {
+      state.receive(kiosk, number, event, limits)
+    })
+
     connection.send("OK {number} {receipt.name}\n")
   }
 }

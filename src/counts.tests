@@ -1,0 +1,31 @@
+import ./combination
+import ./names { Name }
+import ./order { Line }
+
+fn order_of(items: [Name]) -> Order { order.of(items.map(item => Line { item, source: :chosen })) }
+
+test "every order is counted at once, in its own time of day, and full batches aren't kept" {
+  var counts = Counts.new()
+  limits = Limits { bucket: 4, capacity: 100 }
+  pair = combination.of(["burger", "fries"]) else panic("not a combination")
+  counts.record(:dinner, order_of(["burger", "fries"]), limits)
+  for n in 1..=10 {
+    counts.record(:lunch, order_of(["burger", "fries"]), limits)
+    expect counts.summary(:lunch).entry(pair).count == n
+    expect counts.orders_in_batch(:lunch).size == n % 4
+  }
+
+  expect counts.summary(:dinner).entry(pair).count == 1
+  expect counts.summary(:late).order_count == 0
+}
+
+test "very large orders end a batch early" {
+  var counts = Counts.new()
+  for n in 1..=10 {
+    large = order_of(List.filled_by(32, i => "item{i}"))
+    counts.record(:lunch, large, Limits { bucket: 1_000, capacity: 100 })
+    expect counts.orders_in_batch(:lunch).size == n % 10
+  }
+
+  expect counts.saved_summary(:lunch).entries.size == 100
+}
