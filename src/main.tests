@@ -1,16 +1,21 @@
 // These tests run the real main on a simulated network, disk and clock.
-import server/scenarios { power_loss, start, write_bytes }
+import tasks
+import server/scenarios { power_loss, set_disk_fault, start, write_bytes }
 
 with scenarios
 
 const north_token = "north-0123456789abcdef"
 const south_token = "south-0123456789abcdef"
+const planner_token = "planner-0123456789abcdef"
 
 fn with_server(scenario: fn()) {
   scenarios.run(
     main,
     settings: [
       "KIOSK_TOKENS=north:{north_token},south:{south_token}",
+      "PLANNER_TOKENS=pat:{planner_token}",
+      "--bucket",
+      "3",
       "--listen",
       "127.0.0.1:8090",
     ],
@@ -22,6 +27,23 @@ fn with_server(scenario: fn()) {
 // wasn't one.
 fn send(connection: Str, lines: Str) -> Text {
   write_bytes(connection, "{lines}\n", 10s).bytes().utf8_lossy().trim_end()
+}
+
+// Signs a new kiosk in, and sends its menu as event 1.
+fn open_kiosk(name: Str) {
+  expect send(name, "KIOSK {name} {north_token}\nMENU 1 burger cola fries pie")
+    == "OK 0\nOK 1 saved"
+}
+
+// Asks a question with a one-line answer, on a connection of its own.
+fn ask(query: Str) -> Text {
+  reply = send("planner", "PLANNER {planner_token}\n{query}")
+  scenarios.close("planner")
+  reply.strip_prefix("OK\nOK 1\n") else panic("the reply was {reply}")
+}
+
+fn count_of(combination: Str) -> Text {
+  ask("COUNT lunch {combination}").words().list()[1..3].join(" ")
 }
 
 test "a kiosk signs in with its restaurant's token" {
@@ -60,5 +82,80 @@ test "a rejected event closes the connection, and the events after it aren't sav
     expect reply.bytes() == "OK 0\nERR bad_name\n"
     expect reply.is_closed()
     expect send("b", "KIOSK door {north_token}") == "OK 0"
+  })
+}
+
+test "kiosks can't read, and planners can't write" {
+  with_server(() => {
+    expect send("a", "PLANNER {north_token}") == "ERR bad_token"
+    expect send("b", "KIOSK door {planner_token}") == "ERR bad_token"
+    expect send("c", "STATUS lunch") == "ERR bad_request"
+    expect send("d", "KIOSK door {north_token}\nSTATUS lunch") == "OK 0\nERR bad_request"
+    expect send("e", "PLANNER {planner_token}\nMENU 1 pie") == "OK\nERR bad_request"
+  })
+}
+
+test "a planner can carry on after a mistake" {
+  with_server(() => {
+    expect send("a", "PLANNER {planner_token}") == "OK"
+    expect send("a", "STATUS brunch") == "ERR bad_daypart"
+    expect send("a", "COUNT lunch pie+pie") == "ERR bad_combination"
+    expect send("a", "COUNT lunch pie+") == "ERR bad_name"
+    expect send("a", "STATUS late") == "OK 1\norders=0 combinations=0 max_error=0"
+  })
+}
+
+test "a planner reads each count with its error" {
+  with_server(() => {
+    open_kiosk("door")
+    _ = send("door", "ORDER 2 12:00 burger*2 fries*3\nORDER 3 12:01 cola pie")
+    expect count_of("pie+cola") == "count=1 error=0"
+
+    _ = send("door", "ORDER 4 12:02 fries burger\nORDER 5 18:00 fries burger")
+    expect count_of("burger+fries") == "count=2 error=0"
+    expect count_of("pie+cola") == "count=0 error=1"
+    expect ask("STATUS lunch") == "orders=3 combinations=1 max_error=1"
+  })
+}
+
+test "kiosks that send at once are all counted, and one with two connections is counted once" {
+  with_server(() => {
+    for name in ["a", "b"] { open_kiosk(name) }
+    expect send("a-again", "KIOSK a {north_token}") == "OK 1"
+
+    orders = "ORDER 2 12:00 burger fries\nORDER 3 12:01 burger fries"
+    replies = simulate(only: [], () => tasks.map(["a", "a-again", "b"], name => send(name, orders)))
+    expect replies.sum(reply => reply.count("saved")) == 4
+    expect replies.sum(reply => reply.count("repeat")) == 2
+    expect count_of("burger+fries") == "count=4 error=0"
+  })
+}
+
+test "an order that can't be saved isn't confirmed or counted" {
+  with_server(() => {
+    open_kiosk("door")
+    set_disk_fault(:full)
+    expect send("door", "ORDER 2 12:00 burger fries") == "ERR try_later"
+    expect count_of("burger+fries") == "count=0 error=0"
+  })
+}
+
+// The third order closes a batch, so the faults reach that as well as a plain save.
+test "whatever fails, a confirmed order is kept, and one that's sent again counts once" {
+  with_server(() => {
+    open_kiosk("door")
+    expect send("door", "ORDER 2 12:00 burger fries") == "OK 2 saved"
+    orders = "ORDER 3 12:01 burger fries\nORDER 4 12:02 burger fries"
+    confirmed = simulate(() => send("door", orders)).count("saved")
+
+    greeting = send("door-again", "KIOSK door {north_token}")
+    last = greeting.trim_prefix("OK ").to_int() else panic("the reply was {greeting}")
+    expect last >= 2 + confirmed
+    expect count_of("burger+fries") == "count={last - 1} error=0"
+
+    expect send("door-again", orders).count("OK") == 2
+    power_loss()
+    start([])
+    expect count_of("burger+fries") == "count=3 error=0"
   })
 }

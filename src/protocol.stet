@@ -1,11 +1,13 @@
 // Parses the lines that clients send. README.md lists the commands.
+import ./combination { Combination }
 import ./daypart { Daypart, Hour }
 import ./menu
 import ./names { Name }
 import ./order { Line, Source }
 import ./rejection { Rejection }
+import ./report { Question }
 
-pub type Greeting = kiosk(name: Name, token: Text)
+pub type Greeting = kiosk(name: Name, token: Text) | planner(token: Text)
 
 // A kiosk numbers its events from 1, so that it's safe to send one again.
 pub type EventNumber = Int where it >= 1
@@ -14,6 +16,7 @@ pub type Event = order(Daypart, List<Line>) | change_menu(menu.Change) | skip
 pub fn parse_greeting(line: [u8]) -> Greeting {
   match words_of(line) {
     ["KIOSK", name, token] => :kiosk(parse_name(name), token)
+    ["PLANNER", token] => :planner(token)
     else => fail Rejection.bad_request
   }
 }
@@ -30,6 +33,22 @@ pub fn parse_event(line: [u8]) -> (EventNumber, Event) {
   }
 
   (EventNumber.of(parse_number(words[1])) else fail Rejection.bad_number, event)
+}
+
+pub fn parse_query(line: [u8]) -> (Daypart, Question) {
+  words = words_of(line)
+  question: Question = match words {
+    ["STATUS", _] => :status
+    ["COUNT", _, items] => :count(parse_combination(items))
+    else => fail Rejection.bad_request
+  }
+
+  (Daypart.from_name(words[1]) else fail Rejection.bad_daypart, question)
+}
+
+// Reads ITEM+ITEM[+ITEM].
+fn parse_combination(word: Str) -> Combination {
+  combination.of(word.split('+').map(parse_name)) else fail Rejection.bad_combination
 }
 
 // Reads HH:MM.

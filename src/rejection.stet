@@ -11,3 +11,5 @@ pub type Rejection =
   | too_many_items   // The menu or the order has too many different items.
   | bad_time         // The time isn't from 00:00 to 23:59.
   | bad_source       // An item is marked with something other than chosen, deal or prompt.
+  | bad_daypart      // There's no such time of day.
+  | bad_combination  // It isn't two or three different items.

@@ -1,4 +1,6 @@
-// Handles one connection. A write gets its reply only once it's safely on disk.
+// Handles one connection. A write gets its reply only once it's safely on disk, and a read sees
+// only what's on disk.
+import cores
 import error
 import net
 import server/listener
@@ -6,10 +8,11 @@ import server/rules
 import ./access { Tokens }
 import ./protocol
 import ./rejection { Rejection }
+import ./report
 import ./state { database, KioskId }
 import ./summary { Limits }
 
-const max_greeting_size = 1_024
+const max_line_size = 1_024
 const max_event_size = 65_536  // The largest menu fits.
 const signed_in_idle_timeout = 1h
 
@@ -34,10 +37,14 @@ pub fn handle_connection(edit connection: listener.Connection, tokens: Tokens, l
 }
 
 fn serve(edit connection: listener.Connection, tokens: Tokens, limits: Limits) {
-  match protocol.parse_greeting(next_line(edit connection, max_greeting_size)) {
+  match protocol.parse_greeting(next_line(edit connection, max_line_size)) {
     :kiosk(name, token) => {
       restaurant = tokens.check_restaurant(connection.socket, token)
       serve_kiosk(edit connection, (restaurant, name), limits)
+    }
+    :planner(token) => {
+      tokens.check_planner(connection.socket, token)
+      serve_planner(edit connection)
     }
   }
 }
@@ -56,6 +63,31 @@ fn serve_kiosk(edit connection: listener.Connection, kiosk: KioskId, limits: Lim
 
     connection.send("OK {number} {receipt.name}\n")
   }
+}
+
+fn serve_planner(edit connection: listener.Connection) {
+  connection.idle_timeout = signed_in_idle_timeout
+  connection.send("OK\n")
+  loop {
+    line = next_line(edit connection, max_line_size)
+    connection.flush()
+    lines = answer(line) catch reason {
+      connection.send("ERR {reason.name}\n")
+      continue
+    }
+
+    connection.send("OK {lines.size}\n")
+    for each in lines { connection.send("{each}\n") }
+  }
+}
+
+fn answer(line: [u8]) -> List<Text> {
+  (daypart, question) = protocol.parse_query(line)
+  state = database.state()
+
+  // This visits the whole table, and kiosks shouldn't have to wait for that.
+  cores.compute(() => report.answer(state.counts.summary(daypart), question))
+    else fail Rejection.try_later
 }
 
 fn next_line(edit connection: listener.Connection, max_size: Int) -> List<u8> {

@@ -1,0 +1,21 @@
+// Answers a planner's questions about one time of day.
+import ./combination { Combination }
+import ./summary { Entry, Summary }
+
+pub type Question = status | count(Combination)
+
+// Returns the lines of the answer.
+pub fn answer(summary: Summary, question: Question) -> List<Text> {
+  match question {
+    :status => [status(summary)]
+    :count(combination) => [describe(combination, summary.entry(combination))]
+  }
+}
+
+fn status(summary: Summary) -> Text {
+  "orders={summary.order_count} combinations={summary.entries.size} max_error={summary.max_error}"
+}
+
+fn describe(combination: Combination, entry: Entry) -> Text {
+  "{combination.text()} count={entry.count} error={entry.error}"
+}
