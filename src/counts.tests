@@ -1,13 +1,9 @@
-import ./combination
-import ./names { Name }
-import ./order { Line }
-
-fn order_of(items: [Name]) -> Order { order.of(items.map(item => Line { item, source: :chosen })) }
+import ./helpers { combination_of, order_of }
 
 test "every order is counted at once, in its own time of day, and full batches aren't kept" {
   var counts = Counts.new()
   limits = Limits { bucket: 4, capacity: 100 }
-  pair = combination.of(["burger", "fries"]) else panic("not a combination")
+  pair = combination_of(["burger", "fries"])
   counts.record(:dinner, order_of(["burger", "fries"]), limits)
   for n in 1..=10 {
     counts.record(:lunch, order_of(["burger", "fries"]), limits)

@@ -1,5 +1,6 @@
 // A finished order, and the combinations in it.
 import ./combination { Combination }
+import ./menu { Menu }
 import ./names { Name }
 import ./rejection { Rejection }
 
@@ -17,9 +18,10 @@ pub table Source | rank: Int {
 // One line of a receipt. Its quantity isn't kept, so no count can depend on it.
 pub data Line { item: Name, source: Source }
 
-pub data Order { items: Map<Name, Source> } where items.size <= max_items
+// The menu is what the kiosk could sell when the order was placed.
+pub data Order { items: Map<Name, Source>, menu: Frozen<Menu> } where items.size <= max_items
 
-pub fn of(lines: [Line]) -> Order {
+pub fn of(lines: [Line], menu: Frozen<Menu>) -> Order {
   claim if succeeds {
     every item: Name {
       result.items.has(item) == lines.any(line => line.item == item)
@@ -33,7 +35,7 @@ pub fn of(lines: [Line]) -> Order {
   }
 
   if items.size > max_items { fail Rejection.too_many_items }
-  Order { items }
+  Order { items, menu }
 }
 
 pub spec fn Order.holds(self, combination: Combination) -> Bool {

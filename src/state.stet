@@ -16,7 +16,7 @@ pub type KioskId = (Text, Name)  // A restaurant, and its name for the kiosk.
 pub type State {
   // The number of the last event that was saved from each kiosk.
   last_events: store.Table<KioskId, Int> = store.Table(),
-  menus: store.Table<KioskId, Menu> = store.Table(),
+  menus: store.Table<KioskId, Frozen<Menu>> = store.Table(),
   pub readonly counts: Counts = Counts.new(),
 }
 
@@ -57,10 +57,11 @@ pub fn State.receive(
 
   match event {
     :order(daypart, lines) => {
-      if not @menus.has(kiosk) { fail Rejection.no_menu }
-      @counts.record(daypart, order.of(lines), limits)
+      on_offer = @menus.get(kiosk) else fail Rejection.no_menu
+      @counts.record(daypart, order.of(lines, on_offer), limits)
     }
-    :change_menu(change) => @menus.put(kiosk, menu.changed(@menus.get(kiosk), change))
+    :change_menu(change) =>
+      @menus.put(kiosk, Frozen.of(menu.changed(@menus.get(kiosk)?.value, change)))
     :skip => {}
   }
 

@@ -1,10 +1,8 @@
+import ./helpers { combination_of, order_of }
 import ./names { Name }
-import ./order { Line }
-
-fn order_of(items: [Name]) -> Order { order.of(items.map(item => Line { item, source: :chosen })) }
 
 fn Summary.range(self, items: [Name]) -> (Int, Int) {
-  entry = @entry(combination.of(items) else panic("not a combination"))
+  entry = @entry(combination_of(items))
   (entry.count, entry.error)
 }
 
