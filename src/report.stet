@@ -17,5 +17,9 @@ fn status(summary: Summary) -> Text {
 }
 
 fn describe(combination: Combination, entry: Entry) -> Text {
-  "{combination.text()} count={entry.count} error={entry.error}"
+  evidence = entry.evidence
+  unavailable = entry.count - evidence.chosen - evidence.deal - evidence.prompted
+  "{combination.text()} count={entry.count} error={entry.error} chosen={evidence.chosen} "
+    + "deal={evidence.deal} prompted={evidence.prompted} unavailable={unavailable} "
+    + "judged={evidence.judged}"
 }

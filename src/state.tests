@@ -1,3 +1,6 @@
+import ./order { Source }
+import ./report
+
 test "a restaurant that has used up its kiosk names keeps them, and doesn't shut out another" {
   var state = State {}
   for n in 0..256 { expect state.admit(("north", "k{n}")) == 0 }
@@ -8,12 +11,13 @@ test "a restaurant that has used up its kiosk names keeps them, and doesn't shut
 }
 
 const door: KioskId = ("north", "door")
+const usual_limits = Limits { bucket: 1_000, capacity: 50_000 }
 
 // Handles a line as talk.stet does, but without a disk.
-fn State.send(edit self, kiosk: KioskId, line: Str) -> Receipt {
+fn State.send(edit self, kiosk: KioskId, line: Str, limits: Limits = usual_limits) -> Receipt {
   _ = @admit(kiosk)
   (number, event) = protocol.parse_event(line)
-  @receive(kiosk, number, event, Limits { bucket: 4, capacity: 100 })
+  @receive(kiosk, number, event, limits)
 }
 
 fn State.items_at(self, kiosk: KioskId) -> Text {
@@ -63,4 +67,81 @@ test "an order comes after a menu, and counts once however often it's sent" {
   expect state.send(door, "ORDER 2 12:00 burger*3 pie pie*2") == :repeat
   expect state.counts.summary(:lunch).entries.map((key, entry) => "{key.text()} {entry.count}")
     == ["burger+pie 1"]
+}
+
+// ## Against a model that remembers every order
+
+type Dish = a | b | c | d
+
+type Step =
+  | place(at_south: Bool, is_late: Bool, first: (Dish, Source), others: List<(Dish, Source)>)
+  | switch(at_south: Bool, dish: Dish, is_on: Bool)
+  | restart_with(bucket: Small, capacity: Small)
+
+type Small = Int where 1 <= it <= 12
+
+data Placed { is_late: Bool, lines: List<(Dish, Source)>, missing: Set<Dish> }
+
+// Returns the field of a report that this order counts toward, if it has all of the dishes.
+fn Placed.field_for(self, dishes: [Dish]) -> Str? {
+  if not dishes.all(dish => @lines.any(line => line.0 == dish)) { return none }
+  if dishes.any(dish => @missing.has(dish)) { return "unavailable" }
+  if dishes.any(dish => @lines.has((dish, :deal))) { return "deal" }
+  if dishes.all(dish => @lines.has((dish, :chosen))) { "chosen" } else { "prompted" }
+}
+
+fn State.ask(self, query: Str) -> List<Text> {
+  (daypart, question) = protocol.parse_query(query)
+  report.answer(@counts.summary(daypart), question)
+}
+
+fn number_in(line: Str, field: Str) -> Int {
+  line.words().filter_map(word => word.strip_prefix("{field}=")?.to_int()).first()
+    else panic("no {field} in {line}")
+}
+
+fn check_reports(state: State, daypart: Str, orders: [Placed]) {
+  for subset in 0..16 {
+    dishes = Dish.all.filter(dish => ((subset >> Int(dish)) & 1) == 1)
+    if dishes.size is not 2 | 3 { continue }
+    line = state.ask("COUNT {daypart} {dishes.map(dish => dish.name).join("+")}")[0]
+    (fields, error) =
+      (orders.filter_map(order => order.field_for(dishes)), number_in(line, "error"))
+    expect 0 <= fields.size - number_in(line, "count") <= error
+    for field in ["chosen", "deal", "prompted", "unavailable"] {
+      expect 0 <= fields.count(each => each == field) - number_in(line, field) <= error
+    }
+
+    expect number_in(line, "judged")
+      <= orders.count(order => dishes.all(dish => not order.missing.has(dish)))
+  }
+}
+
+test "every reported count is within its error of the truth" (steps: List<Step>) {
+  kiosks: List<KioskId> = [door, ("south", "door")]
+  var state = State {}, limits = Limits { bucket: 3, capacity: 6 }
+  var missing = List.filled(2, Set<Dish>()), placed = List<Placed>()
+  for kiosk in kiosks { _ = state.send(kiosk, "MENU 1 a b c d") }
+
+  for step in steps {
+    match step {
+      :place(at_south, is_late, first, others) => {
+        (kiosk, lines) = (kiosks[Int(at_south)], [first] + others)
+        items = lines.map(((dish, source)) => "{dish.name}*2:{source.name}").join(" ")
+        time = if is_late { "23:00" } else { "12:00" }
+        _ = state.send(kiosk, "ORDER {state.admit(kiosk) + 1} {time} {items}", limits)
+        placed.push(Placed { is_late, lines, missing: missing[Int(at_south)] })
+      }
+      :switch(at_south, dish, is_on) => {
+        (kiosk, command) = (kiosks[Int(at_south)], if is_on { "ON" } else { "OFF" })
+        _ = state.send(kiosk, "{command} {state.admit(kiosk) + 1} {dish.name}", limits)
+        edit dishes = missing[Int(at_south)]
+        if is_on { dishes.swap_remove(dish) } else { dishes.add(dish) }
+      }
+      :restart_with(bucket, capacity) => limits = Limits { bucket, capacity }
+    }
+  }
+
+  check_reports(state, "lunch", placed.filter(order => not order.is_late))
+  check_reports(state, "late", placed.filter(order => order.is_late))
 }

@@ -5,6 +5,8 @@
 // forgotten, so the table can have a hard limit, and the limits can change between runs.
 import server/store
 import ./combination { Combination }
+import ./evidence { Evidence, Index }
+import ./names { Name }
 import ./order { Order }
 
 pub type Bucket = Int where 1 <= it <= 1_000_000
@@ -16,10 +18,17 @@ pub data Limits {
 }
 
 // What's known of a combination. It was in `count` orders since it was last forgotten, and in at
-// most `error` before that.
-pub data Entry { count: Size = 0, error: Size }
+// most `error` before that. The count and the evidence are exact, and are about the same orders:
+// those from the start of the batch that added the entry.
+pub data Entry { count: Size = 0, error: Size, evidence: Evidence = Evidence {} }
 
 fn Entry.ceiling(self) -> Int { @count + @error }
+
+// The paper only asks whether the ceiling is within the budget. But that would forget a combination
+// for going unordered while one of its items was unavailable.
+fn Entry.is_rare(self, budget: Int, limits: Limits) -> Bool {
+  @ceiling() <= budget and @count <= @evidence.offered / limits.bucket
+}
 
 pub spec fn Entry.allows(self, true_count: Int) -> Bool { @count <= true_count <= @count + @error }
 
@@ -79,6 +88,8 @@ pub fn Summary.add(edit self, orders: [Order]) {
 
     @add_one(order)
   }
+
+  @add_evidence(orders)
 }
 
 fn Summary.add_one(edit self, order: Order) {
@@ -98,6 +109,20 @@ fn Summary.add_one(edit self, order: Order) {
   @order_count += 1
 }
 
+fn Summary.add_evidence(edit self, orders: [Order]) {
+  claim every each: Combination { @has_gained(old self, each, 0) }
+  claim @order_count == old @order_count and @max_error == old @max_error
+
+  index = Index(orders, @items())
+  for combination, edit entry in @entries { entry.evidence.add(index.evidence(combination)) }
+}
+
+fn Summary.items(self) -> Set<Name> {
+  var items = Set<Name>()
+  for combination, _ in @entries { items.extend(combination.items()) }
+  items
+}
+
 pub spec fn Summary.has_gained(self, before: Summary, combination: Combination, gain: Int) -> Bool {
   @entry(combination).count == before.entry(combination).count + gain
     and @entry(combination).error == before.entry(combination).error
@@ -109,8 +134,16 @@ pub fn Summary.forget_rare(edit self, limits: Limits) {
   claim @loses_no_truth_of(old self)
   claim if (old self).is_within_budget(limits) { @is_within_budget(limits) }
 
+  // A combination is only rare among the orders that could have had it.
+  claim every each, entry in old @entries {
+    if entry.count * limits.bucket > entry.evidence.offered { @entries.has(each) }
+  }
+
   budget = @order_count / limits.bucket
-  rare = @entries.filter_map((key, entry) => if entry.ceiling() <= budget { key } else { none })
+  rare = @entries.filter_map((key, entry) => {
+    if entry.is_rare(budget, limits) { key } else { none }
+  })
+
   @forget(rare)
 }
 

@@ -1,4 +1,4 @@
-import ./helpers { combination_of, order_of }
+import ./helpers { combination_of, order_from, order_of }
 import ./names { Name }
 
 fn Summary.range(self, items: [Name]) -> (Int, Int) {
@@ -36,9 +36,36 @@ test "a full table keeps the commonest, and states the larger error" {
 test "a stream of combinations that never repeat leaves nothing behind" {
   var summary = Summary.new()
   for batch in 0..50 {
-    summary.absorb(List.filled_by(3, n => order_of(["burger", "side{batch}-{n}"])), roomy)
+    on_menu: List<Name> = ["burger", "a{batch}", "b{batch}", "c{batch}"]
+    summary.absorb(on_menu[1..].map(side => order_from(on_menu, ["burger", side])), roomy)
     expect summary.entries.is_empty()
   }
 
   expect summary.max_error == 50
+}
+
+test "a combination isn't forgotten while an item is unavailable, but is once it's passed over" {
+  var summary = Summary.new()
+  summary.absorb(List.filled(3, order_of(["cola", "pie"])), roomy)
+  for _ in 0..100 {
+    summary.absorb(List.filled(3, order_from(["cola"], ["cola"])), roomy)
+  }
+
+  expect summary.range(["cola", "pie"]) == (3, 0)
+
+  summary.absorb(List.filled(3, order_of(["cola"])), roomy)
+  expect summary.range(["cola", "pie"]) == (3, 0)
+  summary.absorb(List.filled(3, order_of(["cola"])), roomy)
+  expect summary.range(["cola", "pie"]) == (0, 3)
+}
+
+test "combinations that have left the menu make way for new ones" {
+  var summary = Summary.new()
+  for batch in 0..300 {
+    summary.absorb(List.filled(3, order_of(["burger", "side{batch}"])), roomy)
+  }
+
+  expect summary.entries.size == roomy.capacity
+  expect summary.range(["burger", "side299"]).0 == 3
+  expect summary.max_error <= 300
 }
