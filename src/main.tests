@@ -113,7 +113,10 @@ test "a planner reads each count with its error" {
 
     _ = send("door", "ORDER 4 12:02 fries burger\nORDER 5 18:00 fries burger")
     expect count_of("burger+fries") == "count=2 error=0"
-    expect count_of("pie+cola") == "count=0 error=1"
+    expect ask("COUNT lunch pie+cola")
+      == "cola+pie count=0 error=1 chosen=0 deal=0 prompted=0 unavailable=0 judged=0 expected=0.0 lift=- pairing=no"
+    expect ask("COUNT lunch fries+burger")
+      == "burger+fries count=2 error=0 chosen=2 deal=0 prompted=0 unavailable=0 judged=3 expected=1.3 lift=1.50 pairing=no"
     expect ask("STATUS lunch") == "orders=3 combinations=1 max_error=1"
   })
 }

@@ -1,4 +1,5 @@
 // Answers a planner's questions about one time of day.
+import ./chance
 import ./combination { Combination }
 import ./summary { Entry, Summary }
 
@@ -21,5 +22,11 @@ fn describe(combination: Combination, entry: Entry) -> Text {
   unavailable = entry.count - evidence.chosen - evidence.deal - evidence.prompted
   "{combination.text()} count={entry.count} error={entry.error} chosen={evidence.chosen} "
     + "deal={evidence.deal} prompted={evidence.prompted} unavailable={unavailable} "
-    + "judged={evidence.judged}"
+    + "judged={evidence.judged} expected={chance.expected(evidence).to_fixed(1)} "
+    + "lift={chance.lift(evidence)?.to_fixed(2) else "-"} "
+    + "pairing={if is_pairing(combination, entry) { "yes" } else { "no" }}"
+}
+
+fn is_pairing(combination: Combination, entry: Entry) -> Bool {
+  chance.is_pairing(entry.evidence, if combination.third is none { 2 } else { 3 })
 }
