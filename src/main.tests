@@ -101,6 +101,9 @@ test "a planner can carry on after a mistake" {
     expect send("a", "STATUS brunch") == "ERR bad_daypart"
     expect send("a", "COUNT lunch pie+pie") == "ERR bad_combination"
     expect send("a", "COUNT lunch pie+") == "ERR bad_name"
+    expect send("a", "TOP lunch best 5") == "ERR bad_listing"
+    expect send("a", "TOP lunch common {each(0, 10_001)}") == "ERR bad_number"
+    expect send("a", "TOP lunch common 5 pie") == "OK 0"
     expect send("a", "STATUS late") == "OK 1\norders=0 combinations=0 max_error=0"
   })
 }

@@ -5,7 +5,7 @@ import ./menu
 import ./names { Name }
 import ./order { Line, Source }
 import ./rejection { Rejection }
-import ./report { Question }
+import ./report { Limit, Listing, Question }
 
 pub type Greeting = kiosk(name: Name, token: Text) | planner(token: Text)
 
@@ -40,11 +40,18 @@ pub fn parse_query(line: [u8]) -> (Daypart, Question) {
   question: Question = match words {
     ["STATUS", _] => :status
     ["COUNT", _, items] => :count(parse_combination(items))
+    ["TOP", _, listing, limit] => :list(parse_listing(listing), parse_limit(limit), none)
+    ["TOP", _, listing, limit, item] =>
+      :list(parse_listing(listing), parse_limit(limit), parse_name(item))
     else => fail Rejection.bad_request
   }
 
   (Daypart.from_name(words[1]) else fail Rejection.bad_daypart, question)
 }
+
+fn parse_listing(word: Str) -> Listing { Listing.from_name(word) else fail Rejection.bad_listing }
+
+fn parse_limit(word: Str) -> Limit { Limit.of(parse_number(word)) else fail Rejection.bad_number }
 
 // Reads ITEM+ITEM[+ITEM].
 fn parse_combination(word: Str) -> Combination {

@@ -13,3 +13,4 @@ pub type Rejection =
   | bad_source       // An item is marked with something other than chosen, deal or prompt.
   | bad_daypart      // There's no such time of day.
   | bad_combination  // It isn't two or three different items.
+  | bad_listing      // There's no such listing.

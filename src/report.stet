@@ -1,16 +1,48 @@
 // Answers a planner's questions about one time of day.
 import ./chance
 import ./combination { Combination }
+import ./names { Name }
 import ./summary { Entry, Summary }
 
-pub type Question = status | count(Combination)
+pub type Question = status | count(Combination) | list(Listing, limit: Limit, item: Name?)
+
+pub type Listing = pairings | common | deals | prompted
+pub type Limit = Int where 1 <= it <= 10_000
 
 // Returns the lines of the answer.
 pub fn answer(summary: Summary, question: Question) -> List<Text> {
   match question {
     :status => [status(summary)]
     :count(combination) => [describe(combination, summary.entry(combination))]
+    :list(listing, limit, item) => ranked(summary, listing, item)
+      .first_items(limit)
+      .map(key => describe(key, summary.entry(key)))
   }
+}
+
+// Returns the combinations that belong in a listing and have the item, best first.
+fn ranked(summary: Summary, listing: Listing, item: Name?) -> List<Combination> {
+  var rows = summary.entries.filter_map((combination, entry) => {
+    if item is some(wanted) and not combination.items().has(wanted) { return none }
+    (try score(listing, combination, entry), entry.count, combination.text(), combination)
+  })
+
+  rows.sort_by(((points, count, text, _)) => (-points, -count, text[..]))
+  rows.map(((_, _, _, combination)) => combination)
+}
+
+// Returns none if the combination doesn't belong in the listing.
+fn score(listing: Listing, combination: Combination, entry: Entry) -> F64? {
+  match listing {
+    :pairings => if is_pairing(combination, entry) { chance.lift(entry.evidence) } else { none }
+    :common => if_any(entry.count)
+    :deals => if_any(entry.evidence.deal)
+    :prompted => if_any(entry.evidence.prompted)
+  }
+}
+
+fn if_any(orders: Size) -> F64? {
+  if orders > 0 { F64(orders) } else { none }
 }
 
 fn status(summary: Summary) -> Text {

@@ -1,0 +1,83 @@
+// These tests make up a restaurant whose customers' habits are known, and read its reports.
+import random
+import ./helpers { combination_of, order_of }
+import ./menu
+import ./order { Line, Order, Source }
+import ./summary { Limits }
+
+// Customers pick each of these by itself, this often.
+const habits: List<(Name, F64)> = [
+  ("cola", 0.8),
+  ("fries", 0.5),
+  ("burger", 0.4),
+  ("nuggets", 0.2),
+  ("wrap", 0.1),
+  ("coffee", 0.1),
+  ("pie", 0.05),
+  ("salad", 0.05),
+  ("toy", 0.02),
+]
+
+// These are on the menu for only one order in five, and all at the same times.
+const specials: List<(Name, F64)> = [("ribs", 0.3), ("shake", 0.3), ("slaw", 0.1)]
+
+fn simulated_order(edit rng: random.Rng) -> Order {
+  on_menu = if rng.below(5) == 0 { habits + specials } else { habits }
+  var lines = List<Line>()
+  for (item, how_often) in on_menu {
+    if rng.float() < how_often { lines.push(Line { item, source: :chosen }) }
+  }
+
+  // The two real pairings.
+  follow(edit lines, "coffee", "pie", :chosen, rng.float() < 0.5)
+  follow(edit lines, "ribs", "slaw", :chosen, rng.float() < 0.3)
+
+  // A prompt that works well, and a deal that sells well.
+  follow(edit lines, "wrap", "salad", :prompt, rng.float() < 0.7)
+  if rng.float() < 0.3 {
+    lines.extend([Line { item: "nuggets", source: :deal }, Line { item: "toy", source: :deal }])
+  }
+
+  order.of(lines, Frozen.of(menu.of(on_menu.map(habit => habit.0))))
+}
+
+fn follow(edit lines: List<Line>, lead: Name, item: Name, source: Source, does: Bool) {
+  if does and lines.any(line => line.item == lead) { lines.push(Line { item, source }) }
+}
+
+fn simulated_restaurant(seed: u64) -> Summary {
+  var summary = Summary.new(), rng = random.new(seed)
+  for _ in 0..10 {
+    var orders = List<Order>()
+    for _ in 0..1_000 { orders.push(simulated_order(edit rng)) }
+    summary.absorb(orders, Limits { bucket: 1_000, capacity: 50_000 })
+  }
+
+  summary
+}
+
+fn top(summary: Summary, listing: Listing, limit: Limit, item: Name? = none) -> List<Text> {
+  answer(summary, :list(listing, limit, item)).map(line => line.cut(' ').0)
+}
+
+test "only real pairings are listed, and popular items, deals and prompts are set apart" {
+  summary = simulated_restaurant(each(1, 2, 3))
+  expect top(summary, :pairings, 100) == ["coffee+pie", "ribs+slaw"]
+  expect top(summary, :pairings, 100, "slaw") == ["ribs+slaw"]
+  expect top(summary, :common, 1) == ["cola+fries"]
+  expect top(summary, :deals, 1, "toy") == ["nuggets+toy"]
+  expect top(summary, :prompted, 1) == ["salad+wrap"]
+
+  // The specials would look five times likelier than chance if they were judged on every order.
+  lift = chance.lift(summary.entry(combination_of(["ribs", "shake"])).evidence)
+  expect lift is some(times) and 0.8 < times < 1.2
+}
+
+test "a triple is a pairing if each item goes with the other two" {
+  var summary = Summary.new()
+  summary.add(List.filled(30, order_of(["burger", "fries", "pie"])))
+  summary.add(List.filled(70, order_of(["cola"])))
+  expect top(summary, :pairings, 10)
+    == ["burger+fries", "burger+fries+pie", "burger+pie", "fries+pie"]
+  expect top(summary, :deals, 10).is_empty()
+}
