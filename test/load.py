@@ -1,0 +1,139 @@
+#!/usr/bin/env python3
+"""Runs the built server at real sizes, and checks its reports against exact counts."""
+import os
+import random
+import socket
+import subprocess
+import time
+from collections import Counter
+from concurrent.futures import ThreadPoolExecutor
+from contextlib import contextmanager
+from itertools import combinations
+
+PORT = int(os.environ["PORT"])
+KIOSK_TOKEN, PLANNER_TOKEN = "kiosk-0123456789abcdef", "planner-0123456789abcdef"
+
+
+@contextmanager
+def server(data, *flags):
+    settings = {
+        "DATA": data,
+        "KIOSK_TOKENS": f"north:{KIOSK_TOKEN}",
+        "PLANNER_TOKENS": f"pat:{PLANNER_TOKEN}",
+    }
+    command = [os.environ["PROGRAM"], "--listen", f"127.0.0.1:{PORT}", *flags]
+    with subprocess.Popen(command, env=os.environ | settings, stdout=subprocess.PIPE) as process:
+        try:
+            assert process.stdout.readline().startswith(b"listening"), "the server didn't start"
+            yield process
+        finally:
+            process.kill()
+
+
+@contextmanager
+def connect(greeting):
+    """Yields a function that sends a line and returns its reply, and the stream of replies."""
+    with socket.create_connection(("127.0.0.1", PORT), 120) as link, link.makefile() as replies:
+
+        def send(line):
+            link.sendall(line.encode() + b"\n")
+            reply = replies.readline().split()
+            assert reply[:1] == ["OK"], (line[:80], reply)
+            return reply[1:]
+
+        send(greeting)
+        yield send, replies
+
+
+def ask(query):
+    with connect(f"PLANNER {PLANNER_TOKEN}") as (send, replies):
+        return [replies.readline().strip() for _ in range(int(send(query)[0]))]
+
+
+def fields(line):
+    return dict(word.split("=") for word in line.split() if "=" in word)
+
+
+def stream(kiosks):
+    """Sends each kiosk's menu and orders, with all of the kiosks at once."""
+
+    def run(number):
+        menu, orders = kiosks[number]
+        with connect(f"KIOSK k{number} {KIOSK_TOKEN}") as (send, _):
+            send("MENU 1 " + " ".join(menu))
+            for event, order in enumerate(orders, 2):
+                assert send(f"ORDER {event} 12:00 " + " ".join(order)) == [str(event), "saved"]
+
+    began = time.monotonic()
+    with ThreadPoolExecutor(len(kiosks)) as pool:
+        list(pool.map(run, range(len(kiosks))))
+    print(f"{sum(len(orders) for _, orders in kiosks)} orders in {time.monotonic() - began:.1f} s")
+
+
+def check_counts(kiosks):
+    """Checks the commonest combinations against the truth, and returns the server's status."""
+    truth = Counter(
+        combination
+        for _, orders in kiosks
+        for order in orders
+        for size in (2, 3)
+        for combination in combinations(sorted(order), size)
+    )
+    status = {name: int(value) for name, value in fields(ask("STATUS lunch")[0]).items()}
+    assert status["orders"] == sum(len(orders) for _, orders in kiosks)
+
+    lines = ask("TOP lunch common 10000")
+    assert len(lines) == min(10_000, status["combinations"])
+    for line in lines:
+        true_count, report = truth[tuple(line.split()[0].split("+"))], fields(line)
+        assert 0 <= true_count - int(report["count"]) <= int(report["error"]), (line, true_count)
+
+    # Nothing that's left out can be commoner than the last line and the error allow.
+    listed = {tuple(line.split()[0].split("+")) for line in lines}
+    most_left_out = max(count for each, count in truth.items() if each not in listed)
+    assert most_left_out <= int(fields(lines[-1])["count"]) + status["max_error"]
+    print(f"{len(truth)} combinations were ordered, and the server has {status}")
+    return status
+
+
+def a_busy_chain(rng):
+    """Items are picked independently, by popularity, apart from one planted pairing."""
+    items = [f"item{rank}" for rank in range(200)]
+    kiosks = []
+    for _ in range(100):
+        menu = [(item, 0.8 / (rank + 1)) for rank, item in enumerate(items) if rng.random() < 0.95]
+        orders = []
+        for _ in range(505):
+            order = [item for item, how_often in menu if rng.random() < how_often]
+            extras = rng.choices([["coffee", "pie"], ["coffee"], ["pie"], []], [1, 2, 2, 95])[0]
+            orders.append(order + extras)
+        kiosks.append(([item for item, _ in menu] + ["coffee", "pie"], list(filter(None, orders))))
+
+    with server("chain"):
+        stream(kiosks)
+        before = ask("TOP lunch common 10000")
+
+    # The first server was killed.
+    with server("chain") as process:
+        assert ask("TOP lunch common 10000") == before
+        status = check_counts(kiosks)
+        assert status["max_error"] <= status["orders"] // 1000
+        pairings = [line.split()[0] for line in ask("TOP lunch pairings 100")]
+        assert pairings == ["coffee+pie"], pairings
+        process.terminate()
+        assert process.wait(10) == 0
+
+
+def the_largest_sizes(rng):
+    """The longest names, menus and orders go into the largest table, which overflows."""
+    menu = [f"{number:x>40}" for number in range(1000)]
+    kiosks = [(menu, [rng.sample(menu, 32) for _ in range(15)]) for _ in range(10)]
+    with server("largest", "--capacity", "100000"):
+        stream(kiosks)
+        assert check_counts(kiosks)["combinations"] == 100_000
+        with ThreadPoolExecutor(8) as pool:
+            assert all(len(lines) == 10_000 for lines in pool.map(ask, ["TOP lunch common 10000"] * 8))
+
+
+a_busy_chain(random.Random(1))
+the_largest_sizes(random.Random(2))
