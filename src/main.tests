@@ -165,3 +165,19 @@ test "whatever fails, a confirmed order is kept, and one that's sent again count
     expect count_of("burger+fries") == "count=3 error=0"
   })
 }
+
+test "a repeat isn't confirmed until the first copy is safe" {
+  with_server(() => {
+    open_kiosk("door")
+    expect send("door-again", "KIOSK door {north_token}") == "OK 1"
+    replies = simulate(() => {
+      tasks.map(["door", "door-again"], name => send(name, "ORDER 2 12:00 burger fries"))
+    })
+
+    power_loss()
+    start([])
+    count = count_of("burger+fries")
+    was_confirmed = replies.any(reply => reply.starts_with("OK"))
+    expect count == "count=1 error=0" or (count == "count=0 error=0" and not was_confirmed)
+  })
+}

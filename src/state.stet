@@ -49,6 +49,16 @@ pub fn State.receive(
   event: Event,
   limits: Limits,
 ) -> Receipt {
+  // Only the kiosk's next event is saved, and that uses up its number.
+  claim if succeeds and result is :saved {
+    (old @last_events).get(kiosk) == number - 1 and @last_events.get(kiosk) == number
+  }
+
+  // An event that's sent again is confirmed, and changes nothing.
+  claim if (old @last_events).get(kiosk) is some(latest) and number <= latest {
+    succeeds and result is :repeat and identical(self, old self)
+  }
+
   last = @last_events.get(kiosk) else panic("a kiosk is admitted before it sends events")
   if number <= last { return :repeat }
 
