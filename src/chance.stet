@@ -2,69 +2,58 @@
 //
 // A combination is split into one item and the rest, in each possible way, and has to beat chance
 // in all of them. So a real pair and a popular drink don't make a real triple.
-import ./evidence { Evidence, Split }
+import ./combination { ItemCount }
+import ./evidence { Band, Evidence }
 
 const min_chosen = 5
 
-// Chance alone gets this far about once in three million tries. It's strict because a table has
-// tens of thousands of combinations, and each is a try.
-const min_g_statistic = 25.0
+// With enough orders, even the slight effect of an order's size within its band is significant.
+const min_lift = 1.2
 
-pub type ItemCount = Int where 2 <= it <= 3
+// Chance gets this far in under one try in 250,000. It's strict because a table has tens of
+// thousands of combinations, and each is a try.
+const min_deviance = 25.0
 
-// How many judged orders would have chosen the whole combination by chance, for the split that
-// explains the most.
-pub fn expected(evidence: Evidence) -> F64 {
-  if evidence.judged == 0 { return 0.0 }
-  var most = 0.0
-  for split in evidence.splits {
-    most = max(most, F64(split.item) * F64(split.rest) / F64(evidence.judged))
-  }
-
-  most
+pub data Verdict {
+  expected: F64,  // How many judged orders would have chosen the combination by chance.
+  lift: F64?,     // How many times that it was chosen, unless none were expected.
+  is_pairing: Bool,
 }
 
-// How many times more often it was chosen than chance would have it.
-pub fn lift(evidence: Evidence) -> F64? {
-  by_chance = expected(evidence)
-  if by_chance > 0.0 { F64(evidence.chosen) / by_chance } else { none }
-}
-
-pub fn is_pairing(evidence: Evidence, item_count: ItemCount) -> Bool {
-  // Each item is chosen more often with the rest than it is in general.
-  claim every split in evidence.splits[..item_count] {
-    if result { evidence.chosen * evidence.judged > split.item * split.rest }
-  }
-
+pub fn judge(evidence: Evidence, item_count: ItemCount) -> Verdict {
   // Deals and prompts alone never make a pairing.
-  claim if evidence.chosen == 0 { not result }
+  claim if evidence.chosen == 0 { not result.is_pairing }
 
-  // Nor does an item that everyone chooses.
-  claim every split in evidence.splits[..item_count] {
-    if split.item == evidence.judged and evidence.chosen <= split.rest { not result }
+  var expected = 0.0
+  for item in 0..item_count {
+    expected = max(expected, evidence.bands.sum(band => expected_in(band, item, item_count)))
   }
 
-  evidence.chosen >= min_chosen
-    and evidence.splits[..item_count].all(split => beats_chance(evidence, split))
+  if expected == 0.0 { return Verdict { expected, lift: none, is_pairing: false } }
+  chosen = F64(evidence.chosen)
+  lift = chosen / expected
+  is_pairing = evidence.chosen >= min_chosen
+    and lift >= min_lift
+    and deviance(chosen, expected) >= min_deviance
+  Verdict { expected, lift, is_pairing }
 }
 
-fn beats_chance(evidence: Evidence, split: Split) -> Bool {
-  i128(evidence.chosen) * evidence.judged > i128(split.item) * split.rest
-    and g_statistic(evidence, split) >= min_g_statistic
+// How many of a band's orders would have chosen everything, if this item was chosen without regard
+// to the rest.
+fn expected_in(band: Band, item: Int, item_count: ItemCount) -> F64 {
+  (everything, item_bit) = ((1 << item_count) - 1, 1 << item)
+  var judged = 0, with_item = 0
+  for choices, orders in band {
+    judged += orders
+    if (choices & item_bit) != 0 { with_item += orders }
+  }
+
+  with_rest = band[everything] + band[everything - item_bit]
+  if judged == 0 { 0.0 } else { F64(with_item) * F64(with_rest) / F64(judged) }
 }
 
-// The likelihood-ratio test of the 2 by 2 table, which suits small counts better than chi-squared.
-fn g_statistic(evidence: Evidence, split: Split) -> F64 {
-  (total, both) = (evidence.judged, evidence.chosen)
-  (without_item, without_rest) = (total - split.item, total - split.rest)
-  half = g_term(both, split.item, split.rest, total)
-    + g_term(split.item - both, split.item, without_rest, total)
-    + g_term(split.rest - both, without_item, split.rest, total)
-    + g_term(without_item - (split.rest - both), without_item, without_rest, total)
-  2.0 * half
-}
-
-fn g_term(cell: Int, row: Int, column: Int, total: Int) -> F64 {
-  if cell == 0 { return 0.0 }
-  F64(cell) * (F64(cell) * F64(total) / (F64(row) * F64(column))).ln()
+// The Poisson deviance. By Chernoff's bound, chance exceeds what's expected by this much with a
+// probability of at most e^(-deviance / 2), however small the counts are.
+fn deviance(observed: F64, expected: F64) -> F64 {
+  2.0 * (observed * (observed / expected).ln() - (observed - expected))
 }

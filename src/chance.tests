@@ -1,38 +1,62 @@
-fn pair(both: Size, first: Size, second: Size, judged: Size) -> Evidence {
-  splits = [Split { item: first, rest: second }, Split { item: second, rest: first }, Split {}]
-  Evidence { offered: judged, judged, chosen: both, splits }
+fn pair_band(both: Size, first: Size, second: Size, judged: Size) -> Band {
+  [judged - first - second + both, first - both, second - both, both, 0, 0, 0, 0]
 }
 
-test "the statistic matches one that was worked out by hand" {
-  // 2 * (30 ln(30/20) + 10 ln(10/20) + 20 ln(20/30) + 40 ln(40/30))
-  evidence = pair(30, 40, 50, 100)
-  expect g_statistic(evidence, evidence.splits[0]).to_fixed(3) == "17.261"
-  expect expected(evidence) == 20.0 and lift(evidence) == 1.5
+fn judge_bands(bands: [Band; 3], item_count: ItemCount) -> Verdict {
+  chosen = bands.sum(band => band[(1 << item_count) - 1])
+  judge(Evidence { chosen, bands }, item_count)
+}
+
+fn pair(both: Size, first: Size, second: Size, judged: Size) -> Verdict {
+  judge_bands([pair_band(both, first, second, judged), [0; 8], [0; 8]], 2)
+}
+
+test "the figures match ones that were worked out by hand" {
+  expect deviance(30.0, 20.0).to_fixed(3) == "4.328"  // 2 * (30 ln 1.5 - 10)
+  expect pair(30, 40, 50, 100) == Verdict { expected: 20.0, lift: 1.5, is_pairing: false }
 }
 
 test "the same lift is a pairing only once there's enough evidence" {
-  expect not is_pairing(pair(30, 40, 50, 100), 2)
-  expect is_pairing(pair(60, 80, 100, 200), 2)
-  expect not is_pairing(pair(4, 4, 4, 1_000_000), 2)
-  expect is_pairing(pair(5, 5, 5, 1_000_000), 2)
+  expect not pair(150, 200, 250, 500).is_pairing
+  expect pair(180, 240, 300, 600).is_pairing
+  expect not pair(4, 4, 4, 1_000_000).is_pairing
+  expect pair(5, 5, 5, 1_000_000).is_pairing
+}
+
+test "a slight lift isn't a pairing, however much evidence there is" {
+  expect not pair(119_000, 1_000_000, 1_000_000, 10_000_000).is_pairing
+  expect pair(121_000, 1_000_000, 1_000_000, 10_000_000).is_pairing
 }
 
 test "popular items, and items that avoid each other, aren't pairings" {
-  expect not is_pairing(pair(7_200, 8_000, 9_000, 10_000), 2)
-  expect not is_pairing(pair(100, 5_000, 5_000, 10_000), 2)
-  expect not is_pairing(pair(500, 500, 500, 500), 2)
+  expect not pair(7_200, 8_000, 9_000, 10_000).is_pairing
+  expect not pair(100, 5_000, 5_000, 10_000).is_pairing
+  expect not pair(500, 500, 500, 500).is_pairing
+}
+
+test "an item that everyone chooses is in no pairing" (counts: [[u32; 8]; 3], position: u8) {
+  item_bit = 1 << Int(position % 3)
+  var bands: [Band; 3] = [[0; 8]; 3]
+  for at, band in counts {
+    for choices, orders in band { bands[at][choices | item_bit] += Int(orders) }
+  }
+
+  expect not judge_bands(bands, 3).is_pairing
 }
 
 test "a real pair with a popular item isn't a real triple" {
-  // Burger and fries always go together, and half of all orders have cola.
-  with_pair = Split { item: 1_000, rest: 500 }
-  splits = [with_pair, Split { item: 5_000, rest: 1_000 }, with_pair]
-  evidence = Evidence { offered: 10_000, judged: 10_000, chosen: 500, splits }
-  expect not is_pairing(evidence, 3)
-  expect lift(evidence) == 1.0
+  // Items 0 and 2 always go together, and half of all orders have item 1.
+  verdict = judge_bands([[4_500, 0, 4_500, 0, 0, 500, 0, 500], [0; 8], [0; 8]], 3)
+  expect verdict.lift == 1.0 and not verdict.is_pairing
+}
+
+test "items that are both commoner in large orders aren't a pairing" {
+  (small, large) = (pair_band(90, 900, 900, 9_000), pair_band(250, 500, 500, 1_000))
+  expect judge_bands([small, [0; 8], large], 2).lift == 1.0
+  expect pair(340, 1_400, 1_400, 10_000).is_pairing  // These are the same orders, in one band.
 }
 
 test "there's no lift without evidence, and huge counts don't overflow" {
-  expect lift(Evidence {}) is none and lift(pair(0, 0, 5, 10)) is none
-  expect is_pairing(pair(1 << 50, 1 << 51, 1 << 51, 1 << 54), 2)
+  expect judge(Evidence {}, 2).lift is none and pair(0, 0, 5, 10).lift is none
+  expect pair(1 << 50, 1 << 51, 1 << 51, 1 << 54).is_pairing
 }

@@ -14,6 +14,12 @@ pub fn of(items: [Name]) -> Combination? {
   }
 }
 
+pub type ItemCount = Int where 2 <= it <= 3
+
+pub fn Combination.size(self) -> ItemCount {
+  if @third is none { 2 } else { 3 }
+}
+
 pub fn Combination.items(self) -> List<Name> {
   if @third is some(third) { [@first, @second, third] } else { [@first, @second] }
 }

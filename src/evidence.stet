@@ -2,10 +2,15 @@
 import bitset { BitSet }
 import ./combination { Combination }
 import ./names { Name }
-import ./order { Order }
+import ./order { max_items, Order }
 
-// Among the judged orders, how many chose one item, and how many chose all of the others.
-pub data Split { item: Size = 0, rest: Size = 0 }
+// A family's order has more of everything, which would make any two items seem to go together. So
+// orders are compared within bands, by how many other items were chosen. Each band starts here.
+const band_starts = [0, 3, 6]
+
+// A band's orders, counted by which of the combination's items were chosen. Bit n of a position
+// stands for item n, so a pair uses only the first four.
+pub type Band = [Size; 8]
 
 // Each of these is a number of orders.
 //
@@ -14,22 +19,21 @@ pub data Split { item: Size = 0, rest: Size = 0 }
 // those out would drop mostly orders that lacked the pairing, and so make it look stronger.
 pub data Evidence {
   offered: Size = 0,  // All of the items were available.
-  judged: Size = 0,  // They were, and none of them came in a deal.
   chosen: Size = 0,  // It was judged, and the customer chose them all.
   prompted: Size = 0,  // It was judged, and had them all, but only after a prompt.
   deal: Size = 0,  // They were all available and ordered, and at least one came in a deal.
-  splits: [Split; 3] = [Split {}; 3],  // One for each item, in order. A pair leaves the last empty.
+  bands: [Band; 3] = [[0; 8]; 3],  // The orders that were judged.
 }
+
+pub fn Evidence.judged(self) -> Int { @bands.sum(band => band.sum()) }
 
 pub fn Evidence.add(edit self, more: Evidence) {
   @offered += more.offered
-  @judged += more.judged
   @chosen += more.chosen
   @prompted += more.prompted
   @deal += more.deal
-  for at, split in more.splits {
-    @splits[at].item += split.item
-    @splits[at].rest += split.rest
+  for at, band in more.bands {
+    for choices, orders in band { @bands[at][choices] += orders }
   }
 }
 
@@ -42,13 +46,22 @@ data Column {
 }
 
 // A batch of orders, arranged by item so that a combination is tested against 64 orders at a time.
-pub type Index { order_count: Size, columns: Map<Name, Column> }
+pub type Index {
+  order_count: Size,
+  columns: Map<Name, Column>,
+  choosing_at_least: List<BitSet>,  // For each n, the orders with n or more chosen items.
+}
 
 pub fn Index.new(orders: [Order], items: Set<Name>) -> Index {
   var columns = Map<Name, Column>()
   for item in items { columns[item] = Column {} }
 
+  var choosing_at_least = List.filled(max_items + 1, BitSet.new())
   for position, order in orders {
+    for n in 0..=order.items.count((_, source) => source is :chosen) {
+      choosing_at_least[n].add(position)
+    }
+
     for item in order.menu.value {
       if edit columns.get(item) is some(column) { column.offered.add(position) }
     }
@@ -64,7 +77,7 @@ pub fn Index.new(orders: [Order], items: Set<Name>) -> Index {
     }
   }
 
-  Index { order_count: orders.size, columns }
+  Index { order_count: orders.size, columns, choosing_at_least }
 }
 
 // The index has to have been made with the combination's items.
@@ -75,25 +88,44 @@ pub fn Index.evidence(self, combination: Combination) -> Evidence {
   var judged = copy offered
   for item in items { judged.remove_all(@columns[item].in_deal) }
 
-  var splits = [Split {}; 3]
-  for at, item in items {
-    rest = @shared_by(items.filter(other => other != item), column => column.chosen)
-    splits[at] = Split {
-      item: judged.count_shared(@columns[item].chosen),
-      rest: judged.count_shared(rest),
-    }
-  }
-
   chosen = judged.count_shared(@shared_by(items, column => column.chosen))
   outside_deals = judged.count_shared(ordered)
   Evidence {
     offered: offered.count(),
-    judged: judged.count(),
     chosen,
     prompted: outside_deals - chosen,
     deal: offered.count_shared(ordered) - outside_deals,
-    splits,
+    bands: @bands(judged, items),
   }
+}
+
+fn Index.bands(self, judged: BitSet, items: [Name]) -> [Band; 3] {
+  var bands: [Band; 3] = [[0; 8]; 3]
+  for choices, orders in @split_by_choices(judged, items) {
+    own_items = Int(u8(choices).count_ones())
+    var in_higher_bands = 0
+    for at, start in reverse band_starts {
+      from_here_up = orders.count_shared(@choosing_at_least[start + own_items])
+      bands[at][choices] = from_here_up - in_higher_bands
+      in_higher_bands = from_here_up
+    }
+  }
+
+  bands
+}
+
+// Splits the orders by which of the items they chose, with the parts numbered as in a Band.
+fn Index.split_by_choices(self, orders: BitSet, items: [Name]) -> List<BitSet> {
+  var parts: List<BitSet> = [orders]
+  for item in items {
+    chosen = @columns[item].chosen
+    var with_item = copy parts
+    for edit part in with_item { part.retain_all(chosen) }
+    for edit part in parts { part.remove_all(chosen) }
+    parts.append(with_item)
+  }
+
+  parts
 }
 
 // Returns the orders that are in the same set of each item's column.

@@ -7,9 +7,14 @@ const items: List<Name> = ["a", "b", "c"]
 // What happened to one item in one order.
 data Fate { is_on_menu: Bool, source: Source? }
 
-fn order_with(fates: [Fate; 3]) -> Order {
-  var lines = List<Line>(), on_menu = List<Name>()
-  for at, fate in fates {
+// The extras are other items that the customer chose.
+data Visit { fates: [Fate; 3], extras: Extras }
+type Extras = Int where 0 <= it <= 7
+
+fn order_with(visit: Visit) -> Order {
+  var lines = List.filled_by(visit.extras, n => Line { item: "extra{n}", source: :chosen })
+  var on_menu = List<Name>()
+  for at, fate in visit.fates {
     if fate.is_on_menu { on_menu.push(items[at]) }
     if fate.source is some(source) { lines.push(Line { item: items[at], source }) }
   }
@@ -17,15 +22,15 @@ fn order_with(fates: [Fate; 3]) -> Order {
   order.of(lines, Frozen.of(menu.of(on_menu)))
 }
 
-fn evidence_in(batch: [[Fate; 3]], size: Size) -> Evidence {
+fn evidence_in(batch: [Visit], size: Size) -> Evidence {
   Index(batch.map(order_with), Set.of(items)).evidence(combination_of(items[..size]))
 }
 
 // Works out the evidence about the first `size` items, one order at a time.
-fn plain_evidence(batch: [[Fate; 3]], size: Size) -> Evidence {
+fn plain_evidence(batch: [Visit], size: Size) -> Evidence {
   var total = Evidence {}
-  for all_fates in batch {
-    fates = all_fates[..size]
+  for visit in batch {
+    fates = visit.fates[..size]
     if fates.any(fate => not fate.is_on_menu) { continue }
     total.offered += 1
 
@@ -35,29 +40,32 @@ fn plain_evidence(batch: [[Fate; 3]], size: Size) -> Evidence {
       continue
     }
 
-    total.judged += 1
     choices = fates.count(fate => fate.source == :chosen)
     if choices == size { total.chosen += 1 } else if has_all { total.prompted += 1 }
-    for at, fate in fates {
-      is_chosen = fate.source == :chosen
-      total.splits[at].item += Int(is_chosen)
-      total.splits[at].rest += Int(choices - Int(is_chosen) == size - 1)
-    }
+
+    others = visit.extras + visit.fates[size..].count(fate => fate.source == :chosen)
+    band = if others <= 2 { 0 } else if others <= 5 { 1 } else { 2 }
+    var position = 0
+    for at, fate in fates { position += Int(fate.source == :chosen) << at }
+    total.bands[band][position] += 1
   }
 
   total
 }
 
-test "the index agrees with a plain count" (batch: List<[Fate; 3]>) {
+test "the index agrees with a plain count" (batch: List<Visit>) {
   for size in 2..=3 {
     expect evidence_in(batch, size) == plain_evidence(batch, size)
   }
 }
 
-fn every_order() -> List<[Fate; 3]> {
+fn every_order() -> List<Visit> {
   sources: List<Source?> = [none, :chosen, :deal, :prompt]
   fates = [false, true].flat_map(is_on_menu => sources.map(source => Fate { is_on_menu, source }))
-  List.filled_by(512, n => [fates[n % 8], fates[n / 8 % 8], fates[n / 64]])
+  List.filled_by(4_096, n => Visit {
+    fates: [fates[n % 8], fates[n / 8 % 8], fates[n / 64 % 8]],
+    extras: n / 512,
+  })
 }
 
 test "the index agrees with a plain count on every possible order, alone and in one batch" {
@@ -73,5 +81,6 @@ test "the index agrees with a plain count on every possible order, alone and in 
 
 test "orders placed while an item was unavailable say nothing about it, even if they have it" {
   missing = each(0..3)
-  expect evidence_in(every_order().filter(fates => not fates[missing].is_on_menu), 3) == Evidence {}
+  expect evidence_in(every_order().filter(visit => not visit.fates[missing].is_on_menu), 3)
+    == Evidence {}
 }

@@ -5,7 +5,7 @@ import ./names { Name }
 import ./rejection { Rejection }
 
 // This many different items make 5,456 combinations.
-const max_items = 32
+pub const max_items = 32
 
 // How an item came to be in an order. If it came in several ways, the highest rank stands: a second
 // helping that was prompted doesn't undo a choice, but having it in a deal sets it apart.

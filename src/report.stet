@@ -34,7 +34,10 @@ fn ranked(summary: Summary, listing: Listing, item: Name?) -> List<Combination> 
 // Returns none if the combination doesn't belong in the listing.
 fn score(listing: Listing, combination: Combination, entry: Entry) -> F64? {
   match listing {
-    :pairings => if is_pairing(combination, entry) { chance.lift(entry.evidence) } else { none }
+    :pairings => {
+      verdict = chance.judge(entry.evidence, combination.size())
+      if verdict.is_pairing { verdict.lift } else { none }
+    }
     :common => if_any(entry.count)
     :deals => if_any(entry.evidence.deal)
     :prompted => if_any(entry.evidence.prompted)
@@ -51,14 +54,11 @@ fn status(summary: Summary) -> Text {
 
 fn describe(combination: Combination, entry: Entry) -> Text {
   evidence = entry.evidence
+  verdict = chance.judge(evidence, combination.size())
   unavailable = entry.count - evidence.chosen - evidence.deal - evidence.prompted
   "{combination.text()} count={entry.count} error={entry.error} chosen={evidence.chosen} "
     + "deal={evidence.deal} prompted={evidence.prompted} unavailable={unavailable} "
-    + "judged={evidence.judged} expected={chance.expected(evidence).to_fixed(1)} "
-    + "lift={chance.lift(evidence)?.to_fixed(2) else "-"} "
-    + "pairing={if is_pairing(combination, entry) { "yes" } else { "no" }}"
-}
-
-fn is_pairing(combination: Combination, entry: Entry) -> Bool {
-  chance.is_pairing(entry.evidence, if combination.third is none { 2 } else { 3 })
+    + "judged={evidence.judged()} expected={verdict.expected.to_fixed(1)} "
+    + "lift={verdict.lift?.to_fixed(2) else "-"} "
+    + "pairing={if verdict.is_pairing { "yes" } else { "no" }}"
 }

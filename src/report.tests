@@ -21,12 +21,18 @@ const habits: List<(Name, F64)> = [
 // These are on the menu for only one order in five, and all at the same times.
 const specials: List<(Name, F64)> = [("ribs", 0.3), ("shake", 0.3), ("slaw", 0.1)]
 
-fn simulated_order(edit rng: random.Rng) -> Order {
-  on_menu = if rng.below(5) == 0 { habits + specials } else { habits }
+fn pick(edit rng: random.Rng, on_menu: [(Name, F64)]) -> List<Line> {
   var lines = List<Line>()
   for (item, how_often) in on_menu {
     if rng.float() < how_often { lines.push(Line { item, source: :chosen }) }
   }
+
+  lines
+}
+
+fn simulated_order(edit rng: random.Rng) -> Order {
+  on_menu = if rng.below(5) == 0 { habits + specials } else { habits }
+  var lines = pick(edit rng, on_menu)
 
   // The two real pairings.
   follow(edit lines, "coffee", "pie", :chosen, rng.float() < 0.5)
@@ -69,7 +75,7 @@ test "only real pairings are listed, and popular items, deals and prompts are se
   expect top(summary, :prompted, 1) == ["salad+wrap"]
 
   // The specials would look five times likelier than chance if they were judged on every order.
-  lift = chance.lift(summary.entry(combination_of(["ribs", "shake"])).evidence)
+  lift = chance.judge(summary.entry(combination_of(["ribs", "shake"])).evidence, 2).lift
   expect lift is some(times) and 0.8 < times < 1.2
 }
 
@@ -80,4 +86,21 @@ test "a triple is a pairing if each item goes with the other two" {
   expect top(summary, :pairings, 10)
     == ["burger+fries", "burger+fries+pie", "burger+pie", "fries+pie"]
   expect top(summary, :deals, 10).is_empty()
+}
+
+test "families' large orders don't make everything a pairing" {
+  on_menu: List<(Name, F64)> = List.filled_by(30, n => ("item{n}", 0.07))
+  on_offer = Frozen.of(menu.of(on_menu.map(habit => habit.0)))
+  var rng = random.new(each(1, 2)), orders = List<Order>()
+  for n in 0..20_000 {
+    var lines = List<Line>()
+    people = if n % 10 == 0 { 5 } else { 1 }
+    for _ in 0..people { lines.append(pick(edit rng, on_menu)) }
+    follow(edit lines, "item1", "item2", :chosen, rng.float() < 0.3)
+    orders.push(order.of(lines, on_offer))
+  }
+
+  var summary = Summary.new()
+  summary.add(orders)
+  expect top(summary, :pairings, 100) == ["item1+item2"]
 }
