@@ -1,7 +1,7 @@
 # Notes
 
 ## Open questions
-- **What is "chance"?** I took it to mean that, within one time of day, customers pick each item without regard to the others. A family's large order has many items in it, so a mix of large and small orders makes most combinations somewhat likelier than that. Pairings are ranked by lift, which keeps those at the bottom. Should the size of an order be allowed for?
+- **What is "chance"?** I took it to mean that customers pick each item without regard to the others, among orders of one time of day and of like size (0 to 2, 3 to 5, or 6 or more other items). Restaurants and seasons are pooled, so two items that are both local favorites can look like a pairing. Should they be split by region?
 - **Which times of day?** I chose five fixed ones, by the restaurant's own clock.
 - **Should old orders fade?** SPEC.md doesn't say so, and counts run from the first order on.
 - **Whose availability?** Each kiosk reports its own, in order with its orders, since it knows what its customer saw.
@@ -13,3 +13,14 @@
 4. Items aren't called a pairing just because they're popular, come in a meal deal, or were prompted.
 5. The combinations take bounded memory, however many orders arrive.
 6. An order that the server has confirmed is never lost.
+
+## Other rules
+- An order that got an item by a prompt is judged as not having chosen it. One with the item in a deal isn't judged for it at all.
+- If one order has an item in several ways, a deal outranks a choice, and a choice outranks a prompt.
+- An order with an item that isn't on its kiosk's menu is accepted and counted, but isn't judged for that item.
+- A combination doesn't become rare while one of its items is unavailable. But a full table drops those with the lowest `count + error`, whatever the reason for that.
+- Forgetting happens after each batch, which is 1,000 orders, or `--bucket` if that's less, or 50,000 combinations. Until then, reports also include the batch's own combinations, so `STATUS` can show more than `--capacity`.
+- The flags may change between runs, and the stated errors stay true.
+- Ties in a listing go to the higher count, and then by name.
+- A repeat is known by its number alone, so two kiosks in one restaurant mustn't share a name. A restaurant can use 256 names, and they're never freed, so a replacement kiosk should take over the old one's.
+- An event's line may have 65,536 bytes, and any other line 1,024. A client that has signed in is disconnected after an hour of silence.
