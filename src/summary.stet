@@ -73,17 +73,12 @@ pub spec fn Summary.is_within_budget(self, limits: Limits) -> Bool {
 pub fn Summary.add(edit self, orders: [Order]) {
   claim every history: List<Order> {
     if (old self).is_honest_about(history) { @is_honest_about(history + orders) }
-  } by {
-    prove every each: Combination {
-      times_in(history + orders, each) == times_in(history, each) + times_in(orders, each)
-    }
   }
 
   claim every each: Combination { @has_gained(old self, each, times_in(orders, each)) }
   claim @order_count == old @order_count + orders.size and @max_error == old @max_error
 
   for at, order in orders {
-    invariant @order_count == old @order_count + at and @max_error == old @max_error
     invariant every each: Combination { @has_gained(old self, each, times_in(orders[..at], each)) }
 
     @add_one(order)
