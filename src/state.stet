@@ -54,9 +54,13 @@ pub fn State.receive(
     (old @last_events).get(kiosk) == number - 1 and @last_events.get(kiosk) == number
   }
 
-  // An event that's sent again is confirmed, and changes nothing.
+  // An event that's sent again is confirmed, and changes nothing. No other is taken for a repeat.
   claim if (old @last_events).get(kiosk) is some(latest) and number <= latest {
     succeeds and result is :repeat and identical(self, old self)
+  }
+
+  claim if succeeds and result is :repeat {
+    (old @last_events).get(kiosk) is some(latest) and number <= latest
   }
 
   last = @last_events.get(kiosk) else panic("a kiosk is admitted before it sends events")
