@@ -1,8 +1,10 @@
 // What's listed as a pairing, in chains whose customers' tastes are known.
-import ./helpers { combination_of }
+import ./chance
+import ./evidence { Evidence, Index }
+import ./helpers { combination_of, order_of }
 import ./menu
 import ./names { Name }
-import ./order { Line, Order }
+import ./order { Line, Order, Source }
 import ./protocol
 import ./report
 import ./summary { Limits, Summary }
@@ -67,4 +69,124 @@ test "a real pairing is listed, though one of its items is prompted and in a dea
   expect summary.listed().has("fish+slaw")
   expect summary.shows(["fish", "slaw"], "count=1500 error=0 chosen=1500")
   expect not summary.listed().has("burger+slaw") and not summary.listed().has("slaw+wrap")
+}
+
+// ## Chains where nobody pairs anything
+//
+// These work out each possible order's exact share of the trade, so luck plays no part.
+
+const small_menu: List<Name> = mains[..3] + sides[..3] + drinks[..2]
+
+// How an order came by each item of the small menu, if it did.
+type Tray = List<Source?>
+type Shares = Map<Tray, F64>
+
+type Weight = Int where 1 <= it <= 5
+type Quarters = Int where 0 <= it <= 4
+type Position = Int where 0 <= it < 8
+
+// A diner picks a main, a side and a drink, each without regard to the others. The last weight of
+// the sides and of the drinks is for going without.
+data Diner { mains: [Weight; 3], sides: [Weight; 4], drinks: [Weight; 3] }
+
+// It reaches some of those who'd have picked the item anyway, and wins over some of the rest.
+data Promotion { item: Position, beside: Position, is_deal: Bool, reach: Quarters, wins: Quarters }
+type Promotions = List<Promotion> where it.size <= 3
+
+fn tray_of(positions: [Int], source: Source) -> Tray {
+  List.filled_by(small_menu.size, at => if positions.has(at) { source } else { none })
+}
+
+fn merged(one: Tray, other: Tray) -> Tray {
+  List.filled_by(one.size, at => if (one[at]?.rank else -1) > (other[at]?.rank else -1) {
+    one[at]
+  } else {
+    other[at]
+  })
+}
+
+fn together(ones: Shares, others: Shares) -> Shares {
+  var shares = Shares()
+  for one, share in ones {
+    for other, other_share in others {
+      shares.get_or_insert(merged(one, other), 0.0) += share * other_share
+    }
+  }
+
+  shares
+}
+
+fn one_of(items: [Name], weights: [Weight]) -> Shares {
+  var shares = Shares()
+  for at, weight in weights {
+    picked: List<Int> = if items.get(at) is some(item) and small_menu.find(item) is some(position) {
+      [position]
+    } else {
+      []
+    }
+
+    shares[tray_of(picked, :chosen)] = F64(weight) / F64(weights.sum())
+  }
+
+  shares
+}
+
+fn Diner.meals(self) -> Shares {
+  food = together(one_of(mains[..3], @mains), one_of(sides[..3], @sides))
+  together(food, one_of(drinks[..2], @drinks))
+}
+
+fn Promotion.applied_to(self, meals: Shares) -> Shares {
+  var shares = Shares()
+  for tray, share in meals {
+    quarters = if tray[@beside] is none { 0 } else if tray[@item] is none { @wins } else { @reach }
+    var promoted = copy tray
+    promoted[@item] = if @is_deal { :deal } else { :prompt }
+    if @is_deal { promoted[@beside] = :deal }
+    if quarters > 0 {
+      shares.get_or_insert(promoted, 0.0) += share * F64(quarters) / 4.0
+    }
+
+    if quarters < 4 {
+      shares.get_or_insert(tray, 0.0) += share * F64(4 - quarters) / 4.0
+    }
+  }
+
+  shares
+}
+
+// Returns the pairings after a billion orders. There's a batch for each binary digit of the number
+// of times that a tray is ordered, and the evidence is doubled from one digit to the next.
+fn pairings_in_the_long_run(shares: Shares) -> List<Text> {
+  on_offer = Frozen.of(menu.of(small_menu))
+  orders = shares.map((tray, share) => {
+    var lines = List<Line>()
+    for at, item in small_menu {
+      if tray[at] is some(source) { lines.push(Line { item, source }) }
+    }
+
+    (order.of(lines, on_offer), (share * 1e9).to_int() else panic("not a share"))
+  })
+
+  everything = order_of(small_menu).combinations()
+  var totals = Map.of(everything.keys(), combination => (combination, Evidence {}))
+  for digit in reverse 0..30 {
+    batch =
+      orders.filter_map(((each, times)) => if ((times >> digit) & 1) == 1 { each } else { none })
+    index = Index(batch, Set.of(small_menu))
+    for combination, edit total in totals {
+      total.add(copy total)
+      total.add(index.evidence(combination))
+    }
+  }
+
+  totals.filter_map((combination, total) => {
+    if chance.judge(total, combination.size()).is_pairing { combination.text() } else { none }
+  })
+}
+
+test "prompts and deals make no pairings" (diner: Diner, promotions: Promotions) {
+  var meals = diner.meals()
+  for promotion in promotions { meals = promotion.applied_to(meals) }
+  expect pairings_in_the_long_run(meals) == []
 }
