@@ -10,12 +10,11 @@
 1. A count that I read is never above the true count, or below it by more than the stated error.
 2. An order counts once for a combination, whatever the quantities, and however often a kiosk sends it.
 3. An item isn't judged on orders placed while it was unavailable.
-4. Items aren't called a pairing just because they're popular, come in a meal deal, or were prompted.
+4. Items aren't called a pairing just because they're popular, or because one of them is prompted or sold in a deal, whether beside the other or beside something else.
 5. The combinations take bounded memory, however many orders arrive.
 6. An order that the server has confirmed is never lost.
 
 ## Other rules
-- An order that got an item by a prompt is judged as not having chosen it. One with the item in a deal isn't judged for it at all.
 - If one order has an item in several ways, a deal outranks a choice, and a choice outranks a prompt.
 - An order with an item that isn't on its kiosk's menu is accepted and counted, but isn't judged for that item.
 - A combination doesn't become rare while one of its items is unavailable. But a full table drops those with the lowest `count + error`, whatever the reason for that.

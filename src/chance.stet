@@ -15,7 +15,7 @@ const min_lift = 1.2
 const min_deviance = 25.0
 
 pub data Verdict {
-  expected: F64,  // How many judged orders would have chosen the combination by chance.
+  expected: F64,  // How many judged orders would have had the combination by chance.
   lift: F64?,     // How many times that it was chosen, unless none were expected.
   is_pairing: Bool,
 }
@@ -24,28 +24,35 @@ pub fn judge(evidence: Evidence, item_count: ItemCount) -> Verdict {
   // Deals and prompts alone never make a pairing.
   claim if evidence.chosen == 0 { not result.is_pairing }
 
+  // Prompts and deals make some orders larger, which can crowd the rest into one band. So a pairing
+  // has to beat chance among all of the orders, as well as band by band.
+  var pooled: Band = [0; 8]
+  for band in evidence.bands {
+    for held, orders in band { pooled[held] += orders }
+  }
+
   var expected = 0.0
   for item in 0..item_count {
-    expected = max(expected, evidence.bands.sum(band => expected_in(band, item, item_count)))
+    by_band = evidence.bands.sum(band => expected_in(band, item, item_count))
+    expected = max(expected, max(by_band, expected_in(pooled, item, item_count)))
   }
 
   if expected == 0.0 { return Verdict { expected, lift: none, is_pairing: false } }
-  chosen = F64(evidence.chosen)
-  lift = chosen / expected
-  is_pairing = evidence.chosen >= min_chosen
-    and lift >= min_lift
-    and deviance(chosen, expected) >= min_deviance
+  chosen = evidence.chosen - evidence.chosen_unjudged
+  lift = F64(chosen) / expected
+  is_pairing =
+    chosen >= min_chosen and lift >= min_lift and deviance(F64(chosen), expected) >= min_deviance
   Verdict { expected, lift, is_pairing }
 }
 
-// How many of a band's orders would have chosen everything, if this item was chosen without regard
-// to the rest.
+// How many of a band's orders would have had everything, if this item came without regard to the
+// rest.
 fn expected_in(band: Band, item: Int, item_count: ItemCount) -> F64 {
   (everything, item_bit) = ((1 << item_count) - 1, 1 << item)
   var judged = 0, with_item = 0
-  for choices, orders in band {
+  for held, orders in band {
     judged += orders
-    if (choices & item_bit) != 0 { with_item += orders }
+    if (held & item_bit) != 0 { with_item += orders }
   }
 
   with_rest = band[everything] + band[everything - item_bit]

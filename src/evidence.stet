@@ -1,29 +1,50 @@
 // What a batch of orders says about whether a combination's items go together.
 import bitset { BitSet }
+import server/store
 import ./combination { Combination }
 import ./names { Name }
 import ./order { max_items, Order }
 
 // A family's order has more of everything, which would make any two items seem to go together. So
-// orders are compared within bands, by how many other items were chosen. Each band starts here.
+// orders are compared within bands, by how many other items they have. Each band starts here.
 const band_starts = [0, 3, 6]
 
-// A band's orders, counted by which of the combination's items were chosen. Bit n of a position
+// A band's orders, counted by which of the combination's items they have. Bit n of a position
 // stands for item n, so a pair uses only the first four.
 pub type Band = [Size; 8]
 
 // Each of these is a number of orders.
 //
-// An order that has one of the items in a deal isn't judged, since the customer had no reason to
-// choose it again. An order that has one by a prompt is judged, as not having chosen it. Leaving
-// those out would drop mostly orders that lacked the pairing, and so make it look stronger.
+// Nobody knows who would have picked a prompted or deal item anyway, so the doubt goes against the
+// pairing: the bands count an item however it came, and `chosen` only counts unaided held.
 pub data Evidence {
   offered: Size = 0,  // All of the items were available.
-  chosen: Size = 0,  // It was judged, and the customer chose them all.
-  prompted: Size = 0,  // It was judged, and had them all, but only after a prompt.
+  chosen: Size = 0,  // They were, and the customer chose them all.
+  prompted: Size = 0,  // They were all available and ordered, with a prompt but no deal.
   deal: Size = 0,  // They were all available and ordered, and at least one came in a deal.
-  bands: [Band; 3] = [[0; 8]; 3],  // The orders that were judged.
+  bands: [Band; 3] = [[0; 8]; 3],  // The offered orders that were judged.
+  chosen_unjudged: Size = 0,  // The part of `chosen` that was saved as version 1.
 }
+
+// Version 1's bands can't be turned into these, so judging starts afresh.
+pub Evidence is store.Row {
+  version = 2
+
+  fn upgrade(take old: EvidenceV1) -> Evidence {
+    EvidenceV1 { offered, chosen, prompted, deal, .. } = old
+    Evidence { offered, chosen, prompted, deal, chosen_unjudged: chosen }
+  }
+}
+
+data EvidenceV1 {
+  offered: Size = 0,
+  chosen: Size = 0,
+  prompted: Size = 0,
+  deal: Size = 0,
+  bands: [Band; 3] = [[0; 8]; 3],
+}
+
+pub EvidenceV1 is store.Row
 
 pub fn Evidence.judged(self) -> Int { @bands.sum(band => band.sum()) }
 
@@ -32,8 +53,9 @@ pub fn Evidence.add(edit self, more: Evidence) {
   @chosen += more.chosen
   @prompted += more.prompted
   @deal += more.deal
+  @chosen_unjudged += more.chosen_unjudged
   for at, band in more.bands {
-    for choices, orders in band { @bands[at][choices] += orders }
+    for held, orders in band { @bands[at][held] += orders }
   }
 }
 
@@ -49,18 +71,16 @@ data Column {
 pub type Index {
   order_count: Size,
   columns: Map<Name, Column>,
-  choosing_at_least: List<BitSet>,  // For each n, the orders with n or more chosen items.
+  with_at_least: List<BitSet>,  // For each n, the orders with n or more items.
 }
 
 pub fn Index.new(orders: [Order], items: Set<Name>) -> Index {
   var columns = Map<Name, Column>()
   for item in items { columns[item] = Column {} }
 
-  var choosing_at_least = List.filled(max_items + 1, BitSet.new())
+  var with_at_least = List.filled(max_items + 1, BitSet.new())
   for position, order in orders {
-    for n in 0..=order.items.count((_, source) => source is :chosen) {
-      choosing_at_least[n].add(position)
-    }
+    for n in 0..=order.items.size { with_at_least[n].add(position) }
 
     for item in order.menu.value {
       if edit columns.get(item) is some(column) { column.offered.add(position) }
@@ -77,7 +97,7 @@ pub fn Index.new(orders: [Order], items: Set<Name>) -> Index {
     }
   }
 
-  Index { order_count: orders.size, columns, choosing_at_least }
+  Index { order_count: orders.size, columns, with_at_least }
 }
 
 // The index has to have been made with the combination's items.
@@ -85,28 +105,28 @@ pub fn Index.evidence(self, combination: Combination) -> Evidence {
   items = combination.items()
   offered = @shared_by(items, column => column.offered)
   ordered = @shared_by(items, column => column.ordered)
-  var judged = copy offered
-  for item in items { judged.remove_all(@columns[item].in_deal) }
+  var without_deals = copy offered
+  for item in items { without_deals.remove_all(@columns[item].in_deal) }
 
-  chosen = judged.count_shared(@shared_by(items, column => column.chosen))
-  outside_deals = judged.count_shared(ordered)
+  chosen = without_deals.count_shared(@shared_by(items, column => column.chosen))
+  outside_deals = without_deals.count_shared(ordered)
   Evidence {
     offered: offered.count(),
     chosen,
     prompted: outside_deals - chosen,
     deal: offered.count_shared(ordered) - outside_deals,
-    bands: @bands(judged, items),
+    bands: @bands(offered, items),
   }
 }
 
 fn Index.bands(self, judged: BitSet, items: [Name]) -> [Band; 3] {
   var bands: [Band; 3] = [[0; 8]; 3]
-  for choices, orders in @split_by_choices(judged, items) {
-    own_items = Int(u8(choices).count_ones())
+  for held, orders in @split_by_items(judged, items) {
+    own_items = Int(u8(held).count_ones())
     var in_higher_bands = 0
     for at, start in reverse band_starts {
-      from_here_up = orders.count_shared(@choosing_at_least[start + own_items])
-      bands[at][choices] = from_here_up - in_higher_bands
+      from_here_up = orders.count_shared(@with_at_least[start + own_items])
+      bands[at][held] = from_here_up - in_higher_bands
       in_higher_bands = from_here_up
     }
   }
@@ -114,14 +134,14 @@ fn Index.bands(self, judged: BitSet, items: [Name]) -> [Band; 3] {
   bands
 }
 
-// Splits the orders by which of the items they chose, with the parts numbered as in a Band.
-fn Index.split_by_choices(self, orders: BitSet, items: [Name]) -> List<BitSet> {
+// Splits the orders by which of the items they have, with the parts numbered as in a Band.
+fn Index.split_by_items(self, orders: BitSet, items: [Name]) -> List<BitSet> {
   var parts: List<BitSet> = [orders]
   for item in items {
-    chosen = @columns[item].chosen
+    ordered = @columns[item].ordered
     var with_item = copy parts
-    for edit part in with_item { part.retain_all(chosen) }
-    for edit part in parts { part.remove_all(chosen) }
+    for edit part in with_item { part.retain_all(ordered) }
+    for edit part in parts { part.remove_all(ordered) }
     parts.append(with_item)
   }
 

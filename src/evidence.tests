@@ -35,18 +35,18 @@ fn plain_evidence(batch: [Visit], size: Size) -> Evidence {
     total.offered += 1
 
     has_all = fates.all(fate => fate.source is not none)
-    if fates.any(fate => fate.source == :deal) {
+    if fates.all(fate => fate.source == :chosen) {
+      total.chosen += 1
+    } else if fates.any(fate => fate.source == :deal) {
       total.deal += Int(has_all)
-      continue
+    } else {
+      total.prompted += Int(has_all)
     }
 
-    choices = fates.count(fate => fate.source == :chosen)
-    if choices == size { total.chosen += 1 } else if has_all { total.prompted += 1 }
-
-    others = visit.extras + visit.fates[size..].count(fate => fate.source == :chosen)
+    others = visit.extras + visit.fates[size..].count(fate => fate.source is not none)
     band = if others <= 2 { 0 } else if others <= 5 { 1 } else { 2 }
     var position = 0
-    for at, fate in fates { position += Int(fate.source == :chosen) << at }
+    for at, fate in fates { position += Int(fate.source is not none) << at }
     total.bands[band][position] += 1
   }
 

@@ -1,9 +1,10 @@
 #!/usr/bin/env python3
-"""Runs the built server at real sizes, and checks its reports against exact counts."""
+"""Runs the built server at real sizes and on old data, and checks its reports."""
 import os
 import random
 import socket
 import subprocess
+import tarfile
 import time
 from collections import Counter
 from concurrent.futures import ThreadPoolExecutor
@@ -135,5 +136,46 @@ def the_largest_sizes(rng):
             assert all(len(lines) == 10_000 for lines in pool.map(ask, ["TOP lunch common 10000"] * 8))
 
 
+def data_from_version_1():
+    """The archive is the data folder of a server that saved version 1 of the evidence."""
+    with tarfile.open(os.path.join(os.path.dirname(__file__), "saved/version-1.tar.xz")) as archive:
+        archive.extractall()
+
+    # What that server reported. It listed chicken+rings, burger+fries and fish+slaw as pairings.
+    lunch = [
+        "burger+rings count=500 error=0 chosen=0 deal=0 prompted=500 unavailable=0",
+        "chicken+rings count=500 error=0 chosen=500 deal=0 prompted=0 unavailable=0",
+    ]
+    dinner = [
+        "burger+fries count=1194 error=0 chosen=398 deal=398 prompted=398 unavailable=0",
+        "fish+slaw count=398 error=0 chosen=398 deal=0 prompted=0 unavailable=0",
+        "burger+wrap count=3 error=1 chosen=0 deal=0 prompted=0 unavailable=3",
+        "cola+pie count=2 error=1 chosen=2 deal=0 prompted=0 unavailable=0",
+    ]
+    with server("data"):
+        with socket.create_connection(("127.0.0.1", PORT), 120) as link, link.makefile() as replies:
+            link.sendall(f"KIOSK door {KIOSK_TOKEN}\n".encode())
+            assert replies.readline() == "OK 6004\n"
+
+        assert ask("STATUS lunch") == ["orders=4000 combinations=2 max_error=0"]
+        assert ask("STATUS dinner") == ["orders=2003 combinations=4 max_error=1"]
+        for daypart, counts in [("lunch", lunch), ("dinner", dinner)]:
+            assert [line.split(" judged")[0] for line in ask(f"TOP {daypart} common 10")] == counts
+            assert ask(f"TOP {daypart} pairings 10000") == []
+
+        # These close a batch. The old choices mustn't be weighed against the new orders' chance.
+        orders = ["burger rings:prompt", "burger", "chicken rings", "chicken"]
+        orders = [order.split() for order in orders + ["fish slaw rings", "fish slaw"]] * 200
+        stream([("burger chicken fish rings slaw".split(), orders)])
+
+    with server("data"):
+        assert [line.split()[0] for line in ask("TOP lunch pairings 10000")] == ["fish+slaw"]
+        assert ask("COUNT lunch chicken+rings") == [
+            "chicken+rings count=700 error=0 chosen=700 deal=0 prompted=0 unavailable=0 "
+            "judged=1200 expected=200.0 lift=1.00 pairing=no"
+        ]
+
+
+data_from_version_1()
 a_busy_chain(random.Random(1))
 the_largest_sizes(random.Random(2))
