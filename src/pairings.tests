@@ -1,4 +1,5 @@
 // What's listed as a pairing, in chains whose customers' tastes are known.
+import random
 import ./chance
 import ./evidence { Evidence, Index }
 import ./helpers { combination_of, order_of }
@@ -69,6 +70,68 @@ test "a real pairing is listed, though one of its items is prompted and in a dea
   expect summary.listed().has("fish+slaw")
   expect summary.shows(["fish", "slaw"], "count=1500 error=0 chosen=1500")
   expect not summary.listed().has("burger+slaw") and not summary.listed().has("slaw+wrap")
+}
+
+test "orders for three make no pairings, when every sequence of meals is ordered alike" {
+  var meals = List<Text>()
+  for main in mains[..3] {
+    for side in ["", " fries", " rings"] {
+      for drink in ["", " cola", " shake"] { meals.push("{main}{side}{drink}") }
+    }
+  }
+
+  var texts = List<Text>()
+  for first in meals {
+    for second in meals {
+      for third in meals { texts.extend(["{first} {second} {third}", third, third]) }
+    }
+  }
+
+  var summary = Summary.new()
+  summary.receive(orders_of(texts))
+  expect summary.order_count == 59_049
+  expect summary.listed() == []
+  expect summary.shows(["fish", "rings", "shake"], "count=8317 error=0 pairing=no")
+}
+
+// Returns a position, with a chance in proportion to its weight.
+fn draw(edit rng: random.Rng, weights: [Int]) -> Int {
+  var left = rng.below(weights.sum())
+  for at, weight in weights {
+    if left < weight { return at }
+    left -= weight
+  }
+
+  panic("the weights add up to more than was drawn")
+}
+
+// This diner's only real taste is for slaw with fish.
+fn draw_meal(edit rng: random.Rng) -> List<Name> {
+  main = mains[draw(edit rng, [30, 20, 8, 25, 10, 7])]
+  var meal: List<Name> = [main]
+  for at, percent in [45, 10, if main == "fish" { 35 } else { 6 }, 8, 7, 6, 4] {
+    if rng.below(100) < percent { meal.push(sides[at]) }
+  }
+
+  if rng.below(100) < 70 { meal.push(drinks[draw(edit rng, [45, 10, 20, 15, 10])]) }
+  meal
+}
+
+test "only the real taste is listed, whether or not some orders feed two or four" {
+  party_weights = each([65, 25, 0, 10], [100, 0, 0, 0])
+  on_offer = Frozen.of(menu.of(mains + sides + drinks))
+  var summary = Summary.new(), rng = random.new(1)
+  for thousands in 1..=200 {
+    var orders = List<Order>()
+    for _ in 0..1_000 {
+      var items = List<Name>()
+      for _ in 0..=draw(edit rng, party_weights) { items.append(draw_meal(edit rng)) }
+      orders.push(order.of(items.map(item => Line { item, source: :chosen }), on_offer))
+    }
+
+    summary.receive(orders)
+    if thousands is 50 | 200 { expect summary.listed() == ["fish+slaw"] }
+  }
 }
 
 // ## Chains where nobody pairs anything
