@@ -253,3 +253,27 @@ test "prompts and deals make no pairings" (diner: Diner, promotions: Promotions)
   for promotion in promotions { meals = promotion.applied_to(meals) }
   expect pairings_in_the_long_run(meals) == []
 }
+
+// The weight is against 10 for the orders that feed one diner.
+data Party { diners: PartySize, weight: Weight }
+type PartySize = Int where 2 <= it <= 10
+type Parties = List<Party> where it.size <= 3
+
+fn with_parties(meals: Shares, parties: Parties) -> Shares {
+  total = F64(10 + parties.sum(party => party.weight))
+  var shares = Shares()
+  for tray, share in meals { shares[tray] = share * 10.0 / total }
+  for party in parties {
+    var trays = copy meals
+    for _ in 1..party.diners { trays = together(trays, meals) }
+    for tray, share in trays {
+      shares.get_or_insert(tray, 0.0) += share * F64(party.weight) / total
+    }
+  }
+
+  shares
+}
+
+test "orders for several people make no pairings" (diner: Diner, parties: Parties) {
+  expect pairings_in_the_long_run(with_parties(diner.meals(), parties)) == []
+}
