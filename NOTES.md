@@ -1,20 +1,20 @@
 # Notes
 
 ## Open questions
-- **What is "chance"?** I took it to mean that customers pick each item without regard to the others, among orders of one time of day and of like size (0 to 2, 3 to 5, or 6 or more other items). Restaurants and seasons are pooled, so two items that are both local favorites can look like a pairing. Should they be split by region?
-- **Which times of day?** I chose five fixed ones, by the restaurant's own clock.
-- **Should old orders fade?** SPEC.md doesn't say so, and counts run from the first order on.
-- **Whose availability?** Each kiosk reports its own, in order with its orders, since it knows what its customer saw.
+- **Is a missed pairing acceptable where meals never vary in size?** If nearly every order of some size has a combination, it isn't listed, however strong it is (README.md has examples). The looser rules that would find it can list false pairings for large parties, so there rule 4 goes before rule 7.
 
 ## What must always hold
 1. A count that I read is never above the true count, or below it by more than the stated error.
 2. An order counts once for a combination, whatever the quantities, and however often a kiosk sends it.
 3. An item isn't judged on orders placed while it was unavailable.
-4. Items aren't called a pairing just because they're popular, or because one of them is prompted or sold in a deal, whether beside the other or beside something else.
+4. Items aren't called a pairing just because they're popular, because some orders feed several people, or because one of them is prompted or sold in a deal, whether beside the other or beside something else.
 5. The combinations take bounded memory, however many orders arrive.
 6. An order that the server has confirmed is never lost.
+7. A strong pairing that customers choose unaided is listed.
 
 ## Other rules
+- Old orders don't fade: counts run from the first order on.
+- Availability is per kiosk. Each reports its own, in order with its orders.
 - If one order has an item in several ways, a deal outranks a choice, and a choice outranks a prompt.
 - An order with an item that isn't on its kiosk's menu is accepted and counted, but isn't judged for that item.
 - A combination doesn't become rare while one of its items is unavailable. But a full table drops those with the lowest `count + error`, whatever the reason for that.

@@ -7,8 +7,9 @@ import ./evidence { Band, Evidence }
 
 const min_chosen = 5
 
-// With enough orders, even the slight effect of an order's size within its band is significant.
-const min_lift = 1.2
+// A band still mixes parties of different sizes, and with enough orders that effect is significant.
+// In made-up chains it's usually a lift of under 1.2, and more where diners order very little.
+const min_lift = 1.4
 
 // Chance gets this far in under one try in 250,000. It's strict because a table has tens of
 // thousands of combinations, and each is a try.

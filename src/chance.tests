@@ -1,14 +1,19 @@
+import ./evidence { Bands }
+
 fn pair_band(both: Size, first: Size, second: Size, judged: Size) -> Band {
   [judged - first - second + both, first - both, second - both, both, 0, 0, 0, 0]
 }
 
-fn judge_bands(bands: [Band; 3], item_count: ItemCount) -> Verdict {
+// Any bands that aren't given are empty.
+fn judge_bands(first_bands: [Band], item_count: ItemCount) -> Verdict {
+  var bands: Bands = [[0; 8]; 6]
+  for at, band in first_bands { bands[at] = band }
   chosen = bands.sum(band => band[(1 << item_count) - 1])
   judge(Evidence { chosen, bands }, item_count)
 }
 
 fn pair(both: Size, first: Size, second: Size, judged: Size) -> Verdict {
-  judge_bands([pair_band(both, first, second, judged), [0; 8], [0; 8]], 2)
+  judge_bands([pair_band(both, first, second, judged)], 2)
 }
 
 test "the figures match ones that were worked out by hand" {
@@ -24,8 +29,8 @@ test "the same lift is a pairing only once there's enough evidence" {
 }
 
 test "a slight lift isn't a pairing, however much evidence there is" {
-  expect not pair(119_000, 1_000_000, 1_000_000, 10_000_000).is_pairing
-  expect pair(121_000, 1_000_000, 1_000_000, 10_000_000).is_pairing
+  expect not pair(139_000, 1_000_000, 1_000_000, 10_000_000).is_pairing
+  expect pair(141_000, 1_000_000, 1_000_000, 10_000_000).is_pairing
 }
 
 test "popular items, and items that avoid each other, aren't pairings" {
@@ -34,9 +39,9 @@ test "popular items, and items that avoid each other, aren't pairings" {
   expect not pair(500, 500, 500, 500).is_pairing
 }
 
-test "an item that everyone chooses is in no pairing" (counts: [[u32; 8]; 3], position: u8) {
+test "an item that everyone chooses is in no pairing" (counts: [[u32; 8]; 6], position: u8) {
   item_bit = 1 << Int(position % 3)
-  var bands: [Band; 3] = [[0; 8]; 3]
+  var bands: Bands = [[0; 8]; 6]
   for at, band in counts {
     for choices, orders in band { bands[at][choices | item_bit] += Int(orders) }
   }
@@ -46,7 +51,7 @@ test "an item that everyone chooses is in no pairing" (counts: [[u32; 8]; 3], po
 
 test "a real pair with a popular item isn't a real triple" {
   // Items 0 and 2 always go together, and half of all orders have item 1.
-  verdict = judge_bands([[4_500, 0, 4_500, 0, 0, 500, 0, 500], [0; 8], [0; 8]], 3)
+  verdict = judge_bands([[4_500, 0, 4_500, 0, 0, 500, 0, 500]], 3)
   expect verdict.lift == 1.0 and not verdict.is_pairing
 }
 

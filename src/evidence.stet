@@ -6,12 +6,16 @@ import ./names { Name }
 import ./order { max_items, Order }
 
 // A family's order has more of everything, which would make any two items seem to go together. So
-// orders are compared within bands, by how many other items they have. Each band starts here.
-const band_starts = [0, 3, 6]
+// orders are compared within bands, by how many different items they have. Each band starts here.
+//
+// The combination's own items count, since they're as much a sign of a large party as any others.
+// But a real taste can add an item to a meal, so an order with all of them counts as one smaller.
+const band_starts = [0, 4, 6, 9, 13, 19]
 
 // A band's orders, counted by which of the combination's items they have. Bit n of a position
 // stands for item n, so a pair uses only the first four.
 pub type Band = [Size; 8]
+pub type Bands = [Band; 6]
 
 // Each of these is a number of orders.
 //
@@ -22,7 +26,7 @@ pub data Evidence {
   chosen: Size = 0,  // They were, and the customer chose them all.
   prompted: Size = 0,  // They were all available and ordered, with a prompt but no deal.
   deal: Size = 0,  // They were all available and ordered, and at least one came in a deal.
-  bands: [Band; 3] = [[0; 8]; 3],  // The offered orders that were judged.
+  bands: Bands = [[0; 8]; 6],  // The offered orders that were judged.
   chosen_unjudged: Size = 0,  // The part of `chosen` that was saved as version 1.
 }
 
@@ -119,13 +123,13 @@ pub fn Index.evidence(self, combination: Combination) -> Evidence {
   }
 }
 
-fn Index.bands(self, judged: BitSet, items: [Name]) -> [Band; 3] {
-  var bands: [Band; 3] = [[0; 8]; 3]
+fn Index.bands(self, judged: BitSet, items: [Name]) -> Bands {
+  var bands: Bands = [[0; 8]; 6]
   for held, orders in @split_by_items(judged, items) {
-    own_items = Int(u8(held).count_ones())
+    has_all = held == (1 << items.size) - 1
     var in_higher_bands = 0
     for at, start in reverse band_starts {
-      from_here_up = orders.count_shared(@with_at_least[start + own_items])
+      from_here_up = orders.count_shared(@with_at_least[start + Int(has_all)])
       bands[at][held] = from_here_up - in_higher_bands
       in_higher_bands = from_here_up
     }

@@ -9,7 +9,7 @@ data Fate { is_on_menu: Bool, source: Source? }
 
 // The extras are other items that the customer chose.
 data Visit { fates: [Fate; 3], extras: Extras }
-type Extras = Int where 0 <= it <= 7
+type Extras = Int where 0 <= it <= 29
 
 fn order_with(visit: Visit) -> Order {
   var lines = List.filled_by(visit.extras, n => Line { item: "extra{n}", source: :chosen })
@@ -43,8 +43,8 @@ fn plain_evidence(batch: [Visit], size: Size) -> Evidence {
       total.prompted += Int(has_all)
     }
 
-    others = visit.extras + visit.fates[size..].count(fate => fate.source is not none)
-    band = if others <= 2 { 0 } else if others <= 5 { 1 } else { 2 }
+    order_size = visit.extras + visit.fates.count(fate => fate.source is not none) - Int(has_all)
+    band = [3, 5, 8, 12, 18].count(largest => order_size > largest)
     var position = 0
     for at, fate in fates { position += Int(fate.source is not none) << at }
     total.bands[band][position] += 1
@@ -62,7 +62,7 @@ test "the index agrees with a plain count" (batch: List<Visit>) {
 fn every_order() -> List<Visit> {
   sources: List<Source?> = [none, :chosen, :deal, :prompt]
   fates = [false, true].flat_map(is_on_menu => sources.map(source => Fate { is_on_menu, source }))
-  List.filled_by(4_096, n => Visit {
+  List.filled_by(512 * 30, n => Visit {
     fates: [fates[n % 8], fates[n / 8 % 8], fates[n / 64 % 8]],
     extras: n / 512,
   })

@@ -134,6 +134,25 @@ test "only the real taste is listed, whether or not some orders feed two or four
   }
 }
 
+test "a real taste is listed, whether it adds to a meal of fixed size or changes it" {
+  with_fish = each("fries slaw", "slaw")
+  var round = List<Text>()
+  for drink in ["cola", "shake"] {
+    for main in ["burger", "chicken", "wrap"] { round.push("{main} fries {drink}") }
+    round.extend(["fish fries {drink}", "fish {with_fish} {drink}"])
+  }
+
+  expect after_500_rounds(round).listed().has("fish+slaw")
+}
+
+// README.md gives this as a limit of the rule for sizes.
+test "two extras are a pairing only if some orders of like size go without them" {
+  meals: List<Text> = ["burger fries cola", "fish rings shake", "wrap fries water"]
+  round = meals + meals + ["burger fries cola coffee pie", "fish rings shake coffee pie"]
+  expect not after_500_rounds(round).listed().has("coffee+pie")
+  expect after_500_rounds(round + meals.map(meal => "{meal} salad")).listed().has("coffee+pie")
+}
+
 // ## Chains where nobody pairs anything
 //
 // These work out each possible order's exact share of the trade, so luck plays no part.
