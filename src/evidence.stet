@@ -20,7 +20,7 @@ pub type Bands = [Band; 6]
 // Each of these is a number of orders.
 //
 // Nobody knows who would have picked a prompted or deal item anyway, so the doubt goes against the
-// pairing: the bands count an item however it came, and `chosen` only counts unaided held.
+// pairing: the bands count an item however it came, and `chosen` only counts unaided choices.
 pub data Evidence {
   offered: Size = 0,  // All of the items were available.
   chosen: Size = 0,  // They were, and the customer chose them all.
