@@ -1,9 +1,9 @@
 // What a batch of orders says about whether a combination's items go together.
-import bitset { BitSet }
 import server/store
 import ./combination { Combination }
 import ./names { Name }
 import ./order { max_items, Order }
+import ./positions { Positions }
 
 // A family's order has more of everything, which would make any two items seem to go together. So
 // orders are compared within bands, by how many different items they have. Each band starts here.
@@ -65,24 +65,23 @@ pub fn Evidence.add(edit self, more: Evidence) {
 
 // What happened to one item, as sets of positions in the batch.
 data Column {
-  offered: BitSet = BitSet.new(),
-  ordered: BitSet = BitSet.new(),
-  chosen: BitSet = BitSet.new(),
-  in_deal: BitSet = BitSet.new(),
+  offered: Positions = Positions.new(),
+  ordered: Positions = Positions.new(),
+  chosen: Positions = Positions.new(),
+  in_deal: Positions = Positions.new(),
 }
 
 // A batch of orders, arranged by item so that a combination is tested against 64 orders at a time.
 pub type Index {
-  order_count: Size,
   columns: Map<Name, Column>,
-  with_at_least: List<BitSet>,  // For each n, the orders with n or more items.
+  with_at_least: List<Positions>,  // For each n, the orders with n or more items.
 }
 
 pub fn Index.new(orders: [Order], items: Set<Name>) -> Index {
   var columns = Map<Name, Column>()
   for item in items { columns[item] = Column {} }
 
-  var with_at_least = List.filled(max_items + 1, BitSet.new())
+  var with_at_least = List.filled(max_items + 1, Positions.new())
   for position, order in orders {
     for n in 0..=order.items.size { with_at_least[n].add(position) }
 
@@ -101,7 +100,7 @@ pub fn Index.new(orders: [Order], items: Set<Name>) -> Index {
     }
   }
 
-  Index { order_count: orders.size, columns, with_at_least }
+  Index { columns, with_at_least }
 }
 
 // The index has to have been made with the combination's items.
@@ -123,7 +122,7 @@ pub fn Index.evidence(self, combination: Combination) -> Evidence {
   }
 }
 
-fn Index.bands(self, judged: BitSet, items: [Name]) -> Bands {
+fn Index.bands(self, judged: Positions, items: [Name]) -> Bands {
   var bands: Bands = [[0; 8]; 6]
   for held, orders in @split_by_items(judged, items) {
     has_all = held == (1 << items.size) - 1
@@ -139,8 +138,8 @@ fn Index.bands(self, judged: BitSet, items: [Name]) -> Bands {
 }
 
 // Splits the orders by which of the items they have, with the parts numbered as in a Band.
-fn Index.split_by_items(self, orders: BitSet, items: [Name]) -> List<BitSet> {
-  var parts: List<BitSet> = [orders]
+fn Index.split_by_items(self, orders: Positions, items: [Name]) -> List<Positions> {
+  var parts: List<Positions> = [orders]
   for item in items {
     ordered = @columns[item].ordered
     var with_item = copy parts
@@ -153,8 +152,8 @@ fn Index.split_by_items(self, orders: BitSet, items: [Name]) -> List<BitSet> {
 }
 
 // Returns the orders that are in the same set of each item's column.
-fn Index.shared_by(self, items: [Name], set_of: fn(Column) -> read BitSet) -> BitSet {
-  var shared = BitSet.new().complement(@order_count)
-  for item in items { shared.retain_all(set_of(@columns[item])) }
+fn Index.shared_by(self, items: [Name], set_of: fn(Column) -> read Positions) -> Positions {
+  var shared = copy set_of(@columns[items[0]])
+  for item in items[1..] { shared.retain_all(set_of(@columns[item])) }
   shared
 }
