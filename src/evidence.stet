@@ -2,8 +2,11 @@
 import server/store
 import ./combination { Combination }
 import ./names { Name }
-import ./order { max_items, Order }
+import ./order { max_items, Order, Source }
 import ./positions { Positions }
+import ./truth
+
+part proofs/evidence
 
 // A family's order has more of everything, which would make any two items seem to go together. So
 // orders are compared within bands, by how many different items they have. Each band starts here.
@@ -63,6 +66,22 @@ pub fn Evidence.add(edit self, more: Evidence) {
   }
 }
 
+// Whether `offered`, `chosen`, `deal` and `prompted` are the true figures for these orders.
+pub spec fn Evidence.tallies(self, orders: [Order], combination: Combination) -> Bool {
+  @offered == truth.times_offered(orders, combination)
+    and @chosen == truth.times_chosen(orders, combination)
+    and @deal == truth.times_in_deal(orders, combination)
+    and @prompted == truth.times_prompted(orders, combination)
+}
+
+pub spec fn are_bands_of(bands: Bands, orders: [Order], combination: Combination) -> Bool {
+  every band in 0..6 {
+    every held in 0..8 {
+      bands[band][held] == truth.times_judged(orders, combination, band, held)
+    }
+  }
+}
+
 // What happened to one item, as sets of positions in the batch.
 data Column {
   offered: Positions = Positions.new(),
@@ -73,62 +92,178 @@ data Column {
 
 // A batch of orders, arranged by item so that a combination is tested against 64 orders at a time.
 pub type Index {
+  pub readonly orders: [Order],
   columns: Map<Name, Column>,
   with_at_least: List<Positions>,  // For each n, the orders with n or more items.
 }
+  claim every item, column in @columns {
+    column.records_menus(@orders, item) and column.records_lines(@orders, item)
+  }
+  claim every n, set in @with_at_least { set.marks(@orders, order => order.items.size >= n) }
 
 pub fn Index.new(orders: [Order], items: Set<Name>) -> Index {
+  claim identical(result.orders, orders)
+
   var columns = Map<Name, Column>()
   for item in items { columns[item] = Column {} }
 
   var with_at_least = List.filled(max_items + 1, Positions.new())
   for position, order in orders {
-    for n in 0..=order.items.size { with_at_least[n].add(position) }
-
-    for item in order.menu.value {
-      if edit columns.get(item) is some(column) { column.offered.add(position) }
+    invariant every item, column in columns {
+      column.records_menus(orders[..position], item)
+        and column.records_lines(orders[..position], item)
     }
 
-    for item, source in order.items {
-      edit column = columns.get(item) else continue
-      column.ordered.add(position)
-      match source {
-        :chosen => column.chosen.add(position)
-        :deal => column.in_deal.add(position)
-        :prompt => {}
-      }
+    invariant every n, set in with_at_least {
+      set.marks(orders[..position], each => each.items.size >= n)
     }
+
+    note_size(edit with_at_least, order, position)
+    note_menu(edit columns, order, position)
+    note_lines(edit columns, order, position)
   }
 
-  Index { columns, with_at_least }
+  Index { orders, columns, with_at_least }
+}
+
+fn note_size(edit with_at_least: List<Positions>, order: Order, position: Size) {
+  claim with_at_least.size == old with_at_least.size
+  claim every n, set in with_at_least {
+    set.is_with((old with_at_least)[n], position, order.items.size >= n)
+  }
+
+  for n in 0..=order.items.size { with_at_least[n].add(position) }
+}
+
+fn note_menu(edit columns: Map<Name, Column>, order: Order, position: Size) {
+  claim every each, column in columns {
+    column.has_noted_menu((old columns).get(each), position, order.menu.value.has(each))
+  }
+
+  for item in order.menu.value {
+    invariant every each, column in columns {
+      column.has_noted_menu(
+        (old columns).get(each),
+        position,
+        order.menu.value.has(each) and not _rest.has(each),
+      )
+    }
+
+    if edit columns.get(item) is some(column) { column.offered.add(position) }
+  }
+}
+
+fn note_lines(edit columns: Map<Name, Column>, order: Order, position: Size) {
+  claim every each, column in columns {
+    column.has_noted_line((old columns).get(each), position, order.items.get(each))
+  }
+
+  for item, source in order.items {
+    invariant every each, column in columns {
+      column.has_noted_line(
+        (old columns).get(each),
+        position,
+        if _rest.has(each) { none } else { order.items.get(each) },
+      )
+    }
+
+    edit column = columns.get(item) else continue
+    column.ordered.add(position)
+    match source {
+      :chosen => column.chosen.add(position)
+      :deal => column.in_deal.add(position)
+      :prompt => {}
+    }
+  }
 }
 
 // The index has to have been made with the combination's items.
 pub fn Index.evidence(self, combination: Combination) -> Evidence {
+  claim result.tallies(@orders, combination) and result.chosen_unjudged == 0
+  claim are_bands_of(result.bands, @orders, combination)
+
   items = combination.items()
   offered = @shared_by(items, column => column.offered)
   ordered = @shared_by(items, column => column.ordered)
+  unaided = @shared_by(items, column => column.chosen)
   var without_deals = copy offered
-  for item in items { without_deals.remove_all(@columns[item].in_deal) }
+  for at, item in items {
+    invariant every each: Int {
+      without_deals.has(each)
+        == (offered.has(each)
+          and every earlier in items[..at] { not @columns[earlier].in_deal.has(each) })
+    }
 
-  chosen = without_deals.count_shared(@shared_by(items, column => column.chosen))
+    without_deals.remove_all(@columns[item].in_deal)
+  }
+
+  prove offered.marks(@orders, order => truth.offers(order, combination))
+  prove ordered.marks(@orders, order => order.holds(combination))
+  prove unaided.marks(@orders, order => truth.is_unaided(order, combination))
+  prove without_deals.marks(
+    @orders,
+    order => truth.offers(order, combination) and truth.is_outside_deals(order, combination),
+  )
+  proof counts_are_true(@orders, combination, offered, ordered, unaided, without_deals)
+
+  chosen = without_deals.count_shared(unaided)
   outside_deals = without_deals.count_shared(ordered)
   Evidence {
     offered: offered.count(),
     chosen,
     prompted: outside_deals - chosen,
     deal: offered.count_shared(ordered) - outside_deals,
-    bands: @bands(offered, items),
+    bands: @bands(offered, combination),
   }
 }
 
-fn Index.bands(self, judged: Positions, items: [Name]) -> Bands {
+// **Unavailable items.** Orders that were placed while one of a combination's items was off the
+// menu can be added, removed or changed, and the evidence stays the same.
+pub proof fn unavailable_orders_are_ignored(
+  one: Index,
+  other: Index,
+  combination: Combination,
+  item: Name,
+) {
+  require combination.items().has(item)
+  require identical(
+    one.orders.filter(order => order.menu.value.has(item)),
+    other.orders.filter(order => order.menu.value.has(item)),
+  )
+  claim if one.evidence(combination) returns first and other.evidence(combination) returns second {
+    first == second
+  }
+
+  truth.only_offers_count(one.orders, combination, item)
+  truth.only_offers_count(other.orders, combination, item)
+}
+
+fn Index.bands(self, judged: Positions, combination: Combination) -> Bands {
+  proved require judged.marks(@orders, order => truth.offers(order, combination))
+  claim are_bands_of(result, @orders, combination)
+
+  items = combination.items()
   var bands: Bands = [[0; 8]; 6]
-  for held, orders in @split_by_items(judged, items) {
+  prove every order in @orders {
+    held_among(order, items) == truth.held_in(order, combination)
+  }
+
+  prove every band in 0..6 {
+    every held in (1 << items.size)..8 { truth.times_judged(@orders, combination, band, held) == 0 }
+  }
+
+  for held, part in @split_by_items(judged, items) {
+    invariant is_filled_to(bands, @orders, combination, held, 6)
+
     has_all = held == (1 << items.size) - 1
     var in_higher_bands = 0
     for at, start in reverse band_starts {
-      from_here_up = orders.count_shared(@with_at_least[start + Int(has_all)])
+      invariant is_filled_to(bands, @orders, combination, held, at)
+      invariant in_higher_bands == judged_from(@orders, combination, at, held)
+
+      large_enough = @with_at_least[start + Int(has_all)]
+      proof band_is_counted(@orders, combination, at, held, part, large_enough)
+      from_here_up = part.count_shared(large_enough)
       bands[at][held] = from_here_up - in_higher_bands
       in_higher_bands = from_here_up
     }
@@ -139,8 +274,12 @@ fn Index.bands(self, judged: Positions, items: [Name]) -> Bands {
 
 // Splits the orders by which of the items they have, with the parts numbered as in a Band.
 fn Index.split_by_items(self, orders: Positions, items: [Name]) -> List<Positions> {
+  claim @is_split(result, orders, items)
+
   var parts: List<Positions> = [orders]
-  for item in items {
+  for at, item in items {
+    invariant @is_split(parts, orders, items[..at])
+
     ordered = @columns[item].ordered
     var with_item = copy parts
     for edit part in with_item { part.retain_all(ordered) }

@@ -13,6 +13,18 @@ pub spec fn Positions.has(self, position: Int) -> Bool {
   position >= 0 and has_bit(@word(position / 64), position % 64)
 }
 
+// Whether it has just the positions of the items that pass the test.
+pub spec fn Positions.marks<T: Exact>(self, items: [T], test: fn(T) -> Bool) -> Bool {
+  every each: Int { @has(each) == (0 <= each < items.size and test(items[each])) }
+}
+
+// Whether it's `was`, with this position too if `is_added` is true.
+pub spec fn Positions.is_with(self, was: Positions, position: Int, is_added: Bool) -> Bool {
+  every each: Int {
+    @has(each) == (was.has(each) or (is_added and each == position))
+  }
+}
+
 pub fn Positions.new() -> Positions {
   claim every each: Int { not result.has(each) }
 
@@ -20,7 +32,7 @@ pub fn Positions.new() -> Positions {
 }
 
 pub fn Positions.add(edit self, position: Size) {
-  claim every each: Int { @has(each) == ((old self).has(each) or each == position) }
+  claim @is_with(old self, position, true)
 
   @words.grow_to(position / 64 + 1, 0)
   @words[position / 64] |= u64(1) << (position % 64)

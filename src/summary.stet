@@ -8,6 +8,7 @@ import ./combination { Combination }
 import ./evidence { Evidence, Index }
 import ./names { Name }
 import ./order { Order }
+import ./truth { times_in }
 
 pub type Bucket = Int where 1 <= it <= 1_000_000
 pub type Capacity = Int where 1 <= it <= 100_000
@@ -51,11 +52,6 @@ pub fn Summary.entry(self, combination: Combination) -> Entry {
   claim result.error <= @max_error
 
   @entries.get(combination) else Entry { error: @max_error }
-}
-
-// A combination's true count.
-pub spec fn times_in(orders: [Order], combination: Combination) -> Int {
-  orders.count(order => order.holds(combination))
 }
 
 // Whether every combination's true count in these orders is within what the summary states.

@@ -1,0 +1,157 @@
+part of evidence
+
+// ## Building an index
+
+spec fn Column.records_menus(self, orders: [Order], item: Name) -> Bool {
+  @offered.marks(orders, order => order.menu.value.has(item))
+}
+
+spec fn Column.records_lines(self, orders: [Order], item: Name) -> Bool {
+  @ordered.marks(orders, order => order.items.has(item))
+    and @chosen.marks(orders, order => order.items.get(item) == :chosen)
+    and @in_deal.marks(orders, order => order.items.get(item) == :deal)
+}
+
+// Whether the column is as it was before, apart from what one order's menu adds.
+spec fn Column.has_noted_menu(self, before: Column?, position: Int, is_offered: Bool) -> Bool {
+  before is some(was)
+    and @offered.is_with(was.offered, position, is_offered)
+    and identical(self, Column { ..was, offered: @offered })
+}
+
+// The same for one order's line. The source is none if the order doesn't have the item.
+spec fn Column.has_noted_line(self, before: Column?, position: Int, source: Source?) -> Bool {
+  before is some(was)
+    and identical(@offered, was.offered)
+    and @ordered.is_with(was.ordered, position, source is not none)
+    and @chosen.is_with(was.chosen, position, source == :chosen)
+    and @in_deal.is_with(was.in_deal, position, source == :deal)
+}
+
+// ## Reading it
+
+proof fn counts_are_true(
+  orders: [Order],
+  combination: Combination,
+  offered: Positions,
+  ordered: Positions,
+  unaided: Positions,
+  without_deals: Positions,
+) {
+  require offered.marks(orders, order => truth.offers(order, combination))
+  require ordered.marks(orders, order => order.holds(combination))
+  require unaided.marks(orders, order => truth.is_unaided(order, combination))
+  require without_deals.marks(
+    orders,
+    order => truth.offers(order, combination) and truth.is_outside_deals(order, combination),
+  )
+  claim offered.shared_size(offered) == truth.times_offered(orders, combination)
+  claim without_deals.shared_size(unaided) == truth.times_chosen(orders, combination)
+  claim without_deals.shared_size(ordered)
+    == truth.times_chosen(orders, combination) + truth.times_prompted(orders, combination)
+  claim offered.shared_size(ordered)
+    == without_deals.shared_size(ordered) + truth.times_in_deal(orders, combination)
+
+  positions.shared_are_counted(offered, offered, orders, order => truth.offers(order, combination))
+  positions.shared_are_counted(
+    without_deals,
+    unaided,
+    orders,
+    order => truth.offers(order, combination) and truth.is_unaided(order, combination),
+  )
+  positions.shared_are_counted(
+    without_deals,
+    ordered,
+    orders,
+    order => truth.offers(order, combination)
+      and truth.is_outside_deals(order, combination)
+      and order.holds(combination),
+  )
+  positions.shared_are_counted(
+    offered,
+    ordered,
+    orders,
+    order => truth.offers(order, combination) and order.holds(combination),
+  )
+}
+
+// Which of the items the order has, with a bit for each.
+spec fn held_among(order: Order, items: [Name]) -> Int {
+  claim 0 <= result < 1 << items.size
+
+  last = items.last() else return 0
+  held_among(order, items[..items.size - 1])
+    + if order.items.has(last) { 1 << (items.size - 1) } else { 0 }
+}
+
+spec fn Index.is_split(self, parts: [Positions], whole: Positions, items: [Name]) -> Bool {
+  parts.size == 1 << items.size and every held, part in parts {
+    every at, order in @orders {
+      part.has(at) == (whole.has(at) and held_among(order, items) == held)
+    }
+      and every at: Int {
+        if part.has(at) { whole.has(at) }
+      }
+  }
+}
+
+// As truth.times_judged, for this band and all higher ones.
+spec fn judged_from(orders: [Order], combination: Combination, band: Int, held: Int) -> Int {
+  orders.count(
+    order => truth.offers(order, combination)
+      and truth.size_band(order, combination) >= band
+      and truth.held_in(order, combination) == held
+  )
+}
+
+// Whether the figures are in for each `held` below this one, and for this one from `band` up.
+spec fn is_filled_to(
+  bands: Bands,
+  orders: [Order],
+  combination: Combination,
+  held: Int,
+  band: Int,
+) -> Bool {
+  every at in 0..6 {
+    every each in 0..8 {
+      bands[at][each]
+        == if each < held or (each == held and at >= band) {
+          truth.times_judged(orders, combination, at, each)
+        } else {
+          0
+        }
+    }
+  }
+}
+
+proof fn band_is_counted(
+  orders: [Order],
+  combination: Combination,
+  band: Int,
+  held: Int,
+  part: Positions,
+  large_enough: Positions,
+) {
+  require 0 <= band < 6
+  require part.marks(
+    orders,
+    order => truth.offers(order, combination) and truth.held_in(order, combination) == held,
+  )
+  require large_enough.marks(
+    orders,
+    order => order.items.size >= band_starts[band] + Int(held == (1 << combination.size()) - 1),
+  )
+  claim part.shared_size(large_enough) == judged_from(orders, combination, band, held)
+  claim judged_from(orders, combination, band, held)
+    == judged_from(orders, combination, band + 1, held)
+      + truth.times_judged(orders, combination, band, held)
+
+  positions.shared_are_counted(
+    part,
+    large_enough,
+    orders,
+    order => truth.offers(order, combination)
+      and truth.size_band(order, combination) >= band
+      and truth.held_in(order, combination) == held,
+  )
+}

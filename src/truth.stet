@@ -1,0 +1,110 @@
+// What's true of a combination in a list of orders, in README.md's terms. The claims compare the
+// code with these plain definitions, so the code mustn't use them, or share its constants.
+import ./combination { Combination }
+import ./names { Name }
+import ./order { Order }
+
+// ## One order
+
+spec fn all_items(combination: Combination, test: fn(Name) -> Bool) -> Bool {
+  test(combination.first)
+    and test(combination.second)
+    and (combination.third is not some(third) or test(third))
+}
+
+// Whether all of the items were available when the order was placed.
+pub spec fn offers(order: Order, combination: Combination) -> Bool {
+  all_items(combination, item => order.menu.value.has(item))
+}
+
+pub spec fn is_unaided(order: Order, combination: Combination) -> Bool {
+  all_items(combination, item => order.items.get(item) == :chosen)
+}
+
+pub spec fn is_outside_deals(order: Order, combination: Combination) -> Bool {
+  all_items(combination, item => order.items.get(item) != :deal)
+}
+
+// ## Many orders
+
+// A combination's true count. The next four add up to it.
+pub spec fn times_in(orders: [Order], combination: Combination) -> Int {
+  orders.count(order => order.holds(combination))
+}
+
+pub spec fn times_chosen(orders: [Order], combination: Combination) -> Int {
+  orders.count(order => offers(order, combination) and is_unaided(order, combination))
+}
+
+pub spec fn times_in_deal(orders: [Order], combination: Combination) -> Int {
+  orders.count(order => {
+    offers(order, combination)
+      and order.holds(combination)
+      and not is_outside_deals(order, combination)
+  })
+}
+
+pub spec fn times_prompted(orders: [Order], combination: Combination) -> Int {
+  orders.count(order => {
+    offers(order, combination)
+      and order.holds(combination)
+      and is_outside_deals(order, combination)
+      and not is_unaided(order, combination)
+  })
+}
+
+pub spec fn times_unavailable(orders: [Order], combination: Combination) -> Int {
+  orders.count(order => order.holds(combination) and not offers(order, combination))
+}
+
+pub spec fn times_offered(orders: [Order], combination: Combination) -> Int {
+  orders.count(order => offers(order, combination))
+}
+
+pub proof fn parts_add_up(orders: [Order], combination: Combination) {
+  claim times_in(orders, combination)
+    == times_chosen(orders, combination)
+      + times_in_deal(orders, combination)
+      + times_prompted(orders, combination)
+      + times_unavailable(orders, combination)
+}
+
+// ## Orders of like size
+
+// Which of the items the order has, with a bit for each.
+pub spec fn held_in(order: Order, combination: Combination) -> Int {
+  Int(order.items.has(combination.first))
+    + 2 * Int(order.items.has(combination.second))
+    + 4 * Int(combination.third is some(third) and order.items.has(third))
+}
+
+// An order with the whole combination counts as one item smaller.
+pub spec fn size_band(order: Order, combination: Combination) -> Int {
+  size = order.items.size - Int(order.holds(combination))
+  Int(size > 3) + Int(size > 5) + Int(size > 8) + Int(size > 12) + Int(size > 18)
+}
+
+// How many of the orders offered the combination, were in this band and had just these items of it.
+pub spec fn times_judged(orders: [Order], combination: Combination, band: Int, held: Int) -> Int {
+  orders.count(order => {
+    offers(order, combination)
+      and size_band(order, combination) == band
+      and held_in(order, combination) == held
+  })
+}
+
+// Leaving out the orders that didn't offer one of the items changes none of these figures.
+pub proof fn only_offers_count(orders: [Order], combination: Combination, item: Name) {
+  require combination.items().has(item)
+
+  spec rest = orders.filter(order => order.menu.value.has(item))
+  claim times_offered(rest, combination) == times_offered(orders, combination)
+  claim times_chosen(rest, combination) == times_chosen(orders, combination)
+  claim times_in_deal(rest, combination) == times_in_deal(orders, combination)
+  claim times_prompted(rest, combination) == times_prompted(orders, combination)
+  claim every band in 0..6 {
+    every held in 0..8 {
+      times_judged(rest, combination, band, held) == times_judged(orders, combination, band, held)
+    }
+  }
+}
