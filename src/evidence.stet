@@ -55,6 +55,9 @@ pub EvidenceV1 is store.Row
 
 pub fn Evidence.judged(self) -> Int { @bands.sum(band => band.sum()) }
 
+// The offered orders that had the whole combination, however they came by it.
+pub spec fn Evidence.ordered(self) -> Int { @chosen + @deal + @prompted }
+
 pub fn Evidence.add(edit self, more: Evidence) {
   @offered += more.offered
   @chosen += more.chosen

@@ -39,6 +39,8 @@ pub type Summary {
   pub readonly entries: Map<Combination, Entry> = Map(),
 }
   claim every _, entry in @entries { entry.error <= @max_error }
+  // **The parts fit.** So what's left for `unavailable` is never negative.
+  claim every _, entry in @entries { entry.evidence.ordered() <= entry.count }
 
 pub Summary is store.Row
 
@@ -49,7 +51,7 @@ pub fn Summary.new() -> Summary {
 }
 
 pub fn Summary.entry(self, combination: Combination) -> Entry {
-  claim result.error <= @max_error
+  claim result.error <= @max_error and result.evidence.ordered() <= result.count
 
   @entries.get(combination) else Entry { error: @max_error }
 }
@@ -76,6 +78,7 @@ pub fn Summary.add(edit self, orders: [Order]) {
 
   for at, order in orders {
     invariant every each: Combination { @has_gained(old self, each, times_in(orders[..at], each)) }
+    invariant @has_evidence_of(old self)
 
     @add_one(order)
   }
@@ -87,6 +90,7 @@ fn Summary.add_one(edit self, order: Order) {
   // **Once per order.** It adds one to each combination that it holds, and nothing to any other.
   claim every each: Combination { @has_gained(old self, each, Int(order.holds(each))) }
   claim @order_count == old @order_count + 1 and @max_error == old @max_error
+  claim @has_evidence_of(old self)
 
   combinations = order.combinations()
   for combination in combinations {
@@ -94,18 +98,28 @@ fn Summary.add_one(edit self, order: Order) {
       @has_gained(old self, each, Int(combinations.has(each) and not _rest.has(each)))
     }
 
+    invariant @has_evidence_of(old self)
+
     @entries.get_or_insert(combination, Entry { error: @max_error }).count += 1
   }
 
   @order_count += 1
 }
 
+// The orders have to have been counted already.
 fn Summary.add_evidence(edit self, orders: [Order]) {
+  proved require every each, entry in @entries {
+    entry.evidence.ordered() + times_in(orders, each) <= entry.count
+  }
+
   claim every each: Combination { @has_gained(old self, each, 0) }
   claim @order_count == old @order_count and @max_error == old @max_error
 
   index = Index(orders, @items())
-  for combination, edit entry in @entries { entry.evidence.add(index.evidence(combination)) }
+  for combination, edit entry in @entries {
+    proof truth.parts_add_up(orders, combination)
+    entry.evidence.add(index.evidence(combination))
+  }
 }
 
 fn Summary.items(self) -> Set<Name> {
@@ -117,6 +131,10 @@ fn Summary.items(self) -> Set<Name> {
 pub spec fn Summary.has_gained(self, before: Summary, combination: Combination, gain: Int) -> Bool {
   @entry(combination).count == before.entry(combination).count + gain
     and @entry(combination).error == before.entry(combination).error
+}
+
+spec fn Summary.has_evidence_of(self, before: Summary) -> Bool {
+  every each: Combination { @entry(each).evidence == before.entry(each).evidence }
 }
 
 // ## Forgetting
