@@ -59,6 +59,12 @@ pub fn Evidence.judged(self) -> Int { @bands.sum(band => band.sum()) }
 pub spec fn Evidence.ordered(self) -> Int { @chosen + @deal + @prompted }
 
 pub fn Evidence.add(edit self, more: Evidence) {
+  claim every band in 0..6 {
+    every held in 0..8 {
+      @bands[band][held] == (old @bands)[band][held] + more.bands[band][held]
+    }
+  }
+
   @offered += more.offered
   @chosen += more.chosen
   @prompted += more.prompted
@@ -67,6 +73,42 @@ pub fn Evidence.add(edit self, more: Evidence) {
   for at, band in more.bands {
     for held, orders in band { @bands[at][held] += orders }
   }
+}
+
+pub fn Evidence.add_from(edit self, index: Index, combination: Combination) {
+  claim @has_gained(old self, index.orders, combination)
+  claim @ordered() <= (old self).ordered() + truth.times_in(index.orders, combination)
+
+  proof truth.parts_add_up(index.orders, combination)
+  @add(index.evidence(combination))
+}
+
+// Whether each figure has grown by just what these orders add to it.
+pub spec fn Evidence.has_gained(
+  self,
+  before: Evidence,
+  orders: [Order],
+  combination: Combination,
+) -> Bool {
+  opaque
+
+  @offered == before.offered + truth.times_offered(orders, combination)
+    and @chosen == before.chosen + truth.times_chosen(orders, combination)
+    and @deal == before.deal + truth.times_in_deal(orders, combination)
+    and @prompted == before.prompted + truth.times_prompted(orders, combination)
+    and @chosen_unjudged == before.chosen_unjudged
+    and every band in 0..6 {
+      every held in 0..8 {
+        @bands[band][held]
+          == before.bands[band][held] + truth.times_judged(orders, combination, band, held)
+      }
+    }
+}
+
+// Whether all that a verdict is made from is true of these orders.
+pub spec fn Evidence.is_judged_on(self, orders: [Order], combination: Combination) -> Bool {
+  are_bands_of(@bands, orders, combination)
+    and @chosen - @chosen_unjudged == truth.times_chosen(orders, combination)
 }
 
 // Whether `offered`, `chosen`, `deal` and `prompted` are the true figures for these orders.

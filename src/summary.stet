@@ -10,6 +10,8 @@ import ./names { Name }
 import ./order { Order }
 import ./truth { times_in }
 
+part proofs/summary
+
 pub type Bucket = Int where 1 <= it <= 1_000_000
 pub type Capacity = Int where 1 <= it <= 100_000
 
@@ -33,6 +35,19 @@ fn Entry.is_rare(self, budget: Int, limits: Limits) -> Bool {
 
 pub spec fn Entry.allows(self, true_count: Int) -> Bool { @count <= true_count <= @count + @error }
 
+// Whether the figures are those of the history's latest orders. Judging may have started later than
+// counting did, after an upgrade.
+pub spec fn Entry.is_exact_about(self, history: [Order], combination: Combination) -> Bool {
+  opaque
+
+  (any from in 0..=history.size { @tallies(history[from..], combination) })
+    and (any from in 0..=history.size { @evidence.is_judged_on(history[from..], combination) })
+}
+
+pub spec fn Entry.tallies(self, orders: [Order], combination: Combination) -> Bool {
+  @count == times_in(orders, combination) and @evidence.tallies(orders, combination)
+}
+
 pub type Summary {
   pub readonly order_count: Size = 0,
   pub readonly max_error: Size = 0,  // No forgotten combination was in more orders than this.
@@ -45,7 +60,7 @@ pub type Summary {
 pub Summary is store.Row
 
 pub fn Summary.new() -> Summary {
-  claim result.is_honest_about([])
+  claim result.accounts_for([]) and result.entries.is_empty()
 
   Summary {}
 }
@@ -61,6 +76,15 @@ pub spec fn Summary.is_honest_about(self, history: [Order]) -> Bool {
   every combination: Combination { @entry(combination).allows(times_in(history, combination)) }
 }
 
+pub spec fn Summary.is_exact_about(self, history: [Order]) -> Bool {
+  every combination: Combination { @entry(combination).is_exact_about(history, combination) }
+}
+
+// Whether it has counted each of these orders once, and no others.
+pub spec fn Summary.accounts_for(self, history: [Order]) -> Bool {
+  @order_count == history.size and @is_honest_about(history) and @is_exact_about(history)
+}
+
 // Whether every error is at most one for each full bucket of orders.
 pub spec fn Summary.is_within_budget(self, limits: Limits) -> Bool {
   @max_error <= @order_count / limits.bucket
@@ -73,7 +97,15 @@ pub fn Summary.add(edit self, orders: [Order]) {
     if (old self).is_honest_about(history) { @is_honest_about(history + orders) }
   }
 
+  claim every history: List<Order> {
+    if (old self).is_exact_about(history) { @is_exact_about(history + orders) }
+  } by {
+    adding_keeps_exact(old self, self, history, orders)
+  }
+
   claim every each: Combination { @has_gained(old self, each, times_in(orders, each)) }
+  claim @has_weighed(old self, orders)
+  claim every each, _ in old @entries { @entries.has(each) }
   claim @order_count == old @order_count + orders.size and @max_error == old @max_error
 
   for at, order in orders {
@@ -113,12 +145,21 @@ fn Summary.add_evidence(edit self, orders: [Order]) {
   }
 
   claim every each: Combination { @has_gained(old self, each, 0) }
+  claim @has_weighed(old self, orders)
   claim @order_count == old @order_count and @max_error == old @max_error
 
   index = Index(orders, @items())
   for combination, edit entry in @entries {
-    proof truth.parts_add_up(orders, combination)
-    entry.evidence.add(index.evidence(combination))
+    invariant every each, now in @entries {
+      (old @entries).get(each) is some(was)
+        and if _rest.has(each) {
+          identical(now, was)
+        } else {
+          now.evidence.has_gained(was.evidence, orders, each)
+        }
+    }
+
+    entry.evidence.add_from(index, combination)
   }
 }
 
@@ -133,14 +174,23 @@ pub spec fn Summary.has_gained(self, before: Summary, combination: Combination, 
     and @entry(combination).error == before.entry(combination).error
 }
 
+// Whether each entry's evidence has gained just what these orders say.
+pub spec fn Summary.has_weighed(self, before: Summary, orders: [Order]) -> Bool {
+  every each, entry in @entries {
+    entry.evidence.has_gained(before.entry(each).evidence, orders, each)
+  }
+}
+
 spec fn Summary.has_evidence_of(self, before: Summary) -> Bool {
-  every each: Combination { @entry(each).evidence == before.entry(each).evidence }
+  every each: Combination {
+    identical(@entry(each).evidence, before.entry(each).evidence)
+  }
 }
 
 // ## Forgetting
 
 pub fn Summary.forget_rare(edit self, limits: Limits) {
-  claim @loses_no_truth_of(old self)
+  claim @loses_no_truth_of(old self) and @is_part_of(old self)
   claim if (old self).is_within_budget(limits) { @is_within_budget(limits) }
 
   // A combination is only rare among the orders that could have had it.
@@ -158,7 +208,7 @@ pub fn Summary.forget_rare(edit self, limits: Limits) {
 
 // Forgets the combinations that add least to the error, until the rest fit.
 pub fn Summary.shrink_to_fit(edit self, limits: Limits) {
-  claim @loses_no_truth_of(old self)
+  claim @loses_no_truth_of(old self) and @is_part_of(old self)
   claim @entries.size == min(old @entries.size, limits.capacity)
   claim if old @entries.size <= limits.capacity { identical(self, old self) }
 
@@ -169,7 +219,7 @@ pub fn Summary.shrink_to_fit(edit self, limits: Limits) {
 }
 
 fn Summary.forget(edit self, combinations: [Combination]) {
-  claim @loses_no_truth_of(old self)
+  claim @loses_no_truth_of(old self) and @is_part_of(old self)
 
   for combination in combinations {
     entry = @entries.swap_remove(combination) else panic("only an entry is forgotten, and once")
@@ -186,11 +236,33 @@ pub spec fn Summary.loses_no_truth_of(self, before: Summary) -> Bool {
   }
 }
 
+// Whether each entry that's kept is just as it was.
+pub spec fn Summary.is_part_of(self, before: Summary) -> Bool {
+  every each, entry in @entries { identical(before.entries.get(each), some(entry)) }
+}
+
 // Counts a batch of orders, and then forgets what it has to.
 pub fn Summary.absorb(edit self, orders: [Order], limits: Limits) {
   // **Honest counts.** No count is above the true count, or below it by more than its error.
   claim every history: List<Order> {
     if (old self).is_honest_about(history) { @is_honest_about(history + orders) }
+  }
+
+  // **Exact evidence.** What's kept of a combination is true of the orders since it was forgotten.
+  claim every history: List<Order> {
+    if (old self).is_exact_about(history) { @is_exact_about(history + orders) }
+  }
+
+  claim @has_weighed(old self, orders) and @order_count == old @order_count + orders.size
+
+  // Only a full table drops a combination that's common among the orders that offered it.
+  claim if @entries.size < limits.capacity {
+    every each, was in old @entries {
+      if (was.count + times_in(orders, each)) * limits.bucket
+          > was.evidence.offered + truth.times_offered(orders, each) {
+        @entries.has(each)
+      }
+    }
   }
 
   // **Bounded memory.**
@@ -202,6 +274,14 @@ pub fn Summary.absorb(edit self, orders: [Order], limits: Limits) {
   }
 
   @add(orders)
+
+  // This makes the search for a proof shorter.
+  prove every each, was in old @entries {
+    @entries.get(each) is some(now)
+      and now.count == was.count + times_in(orders, each)
+      and now.evidence.offered == was.evidence.offered + truth.times_offered(orders, each)
+  }
+
   @forget_rare(limits)
   @shrink_to_fit(limits)
 }
