@@ -7,6 +7,8 @@ import ./daypart { Daypart }
 import ./order { Order }
 import ./summary { Limits, Summary }
 
+part proofs/counts
+
 const max_batch_orders = 1_000
 const max_batch_combinations = 50_000  // This ends a batch of very large orders early.
 
@@ -26,23 +28,96 @@ pub type Counts {
 
 pub Counts is store.Tables
 
-pub fn Counts.new() -> Counts { Counts {} }
+// Whether this time of day has each order of the history once, and no others. The earlier ones are
+// in its Summary, and the rest are in its batch.
+pub spec fn Counts.accounts_for(self, daypart: Daypart, history: [Order]) -> Bool {
+  opaque
 
-pub fn Counts.record(edit self, daypart: Daypart, order: Order, limits: Limits) {
-  var batch = @batches.get(daypart.name) else Batch {}
-  @batched_orders.insert((daypart.name, batch.order_count), order)
-  batch.order_count += 1
-  batch.combination_count += order.combination_count()
-  if batch.is_full(limits) {
-    @close_batch(daypart, limits)
-  } else {
-    @batches.put(daypart.name, batch)
+  summary = @saved_summary(daypart)
+  summary.order_count <= history.size
+    and summary.accounts_for(history[..summary.order_count])
+    and @has_batched(daypart, history[summary.order_count..])
+}
+
+spec fn Counts.has_batched(self, daypart: Daypart, orders: [Order]) -> Bool {
+  opaque
+
+  @batch(daypart).order_count == orders.size
+    and (every at, order in orders {
+      identical(@batched_orders.row((daypart.name, at)), some(order))
+    })
+    and (every at: Int {
+      0 <= at < orders.size or @batched_orders.row((daypart.name, at)) is none
+    })
+}
+
+// Whether the order is the only one that has been added, in any time of day. A list has room for
+// 2^48 items, so a longer history can't be described.
+pub spec fn Counts.has_recorded(self, before: Counts, daypart: Daypart, order: Order) -> Bool {
+  every each: Daypart {
+    every history: List<Order> {
+      if before.accounts_for(each, history) and history.size < 1 << 48 {
+        if each == daypart {
+          @accounts_for(each, history + [order])
+        } else {
+          @accounts_for(each, history)
+        }
+      }
+    }
   }
 }
 
+pub fn Counts.new() -> Counts {
+  claim every daypart: Daypart { result.accounts_for(daypart, []) }
+
+  Counts {}
+}
+
+pub fn Counts.record(edit self, daypart: Daypart, order: Order, limits: Limits) {
+  // **Once per order,** whether it waits in the batch or closes it.
+  claim @has_recorded(old self, daypart, order)
+
+  // **Bounded memory.**
+  claim @batch(daypart).order_count < min(limits.bucket, 1_000)
+  claim identical(@summaries, old @summaries)
+    or @saved_summary(daypart).entries.size <= limits.capacity
+
+  @add_to_batch(daypart, order)
+  proof queuing_records(old self, self, daypart, order)
+  if @batch(daypart).is_full(limits) {
+    spec full = self
+    @close_batch(daypart, limits)
+    proof closing_keeps_record(old self, full, self, daypart, order)
+  }
+}
+
+fn Counts.add_to_batch(edit self, daypart: Daypart, order: Order) {
+  claim @has_queued(old self, daypart, order) and @changes_only(old self, daypart)
+
+  var batch = @batch(daypart)
+  @batched_orders.insert((daypart.name, batch.order_count), order)
+  batch.order_count += 1
+  batch.combination_count += order.combination_count()
+  @batches.put(daypart.name, batch)
+}
+
 fn Counts.close_batch(edit self, daypart: Daypart, limits: Limits) {
+  claim every history: List<Order> {
+    if (old self).accounts_for(daypart, history) { @saved_summary(daypart).accounts_for(history) }
+  }
+
+  claim @has_batched(daypart, []) and @changes_only(old self, daypart)
+  claim @saved_summary(daypart).entries.size <= limits.capacity
+
   var summary = @saved_summary(daypart)
-  summary.absorb(@orders_in_batch(daypart), limits)
+  orders = @orders_in_batch(daypart)
+  prove every history: List<Order> {
+    if @accounts_for(daypart, history) {
+      identical(history[..summary.order_count] + orders, history)
+    }
+  }
+
+  summary.absorb(orders, limits)
   @summaries.put(daypart.name, summary)
   @batches.remove(daypart.name)
   for key in @batched_orders.all().under(daypart.name).keys() { @batched_orders.remove(key) }
@@ -50,6 +125,10 @@ fn Counts.close_batch(edit self, daypart: Daypart, limits: Limits) {
 
 // Returns a Summary of every order that has been recorded.
 pub fn Counts.summary(self, daypart: Daypart) -> Summary {
+  claim every history: List<Order> {
+    if @accounts_for(daypart, history) { result.accounts_for(history) }
+  }
+
   var summary = @saved_summary(daypart)
   summary.add(@orders_in_batch(daypart))
   summary
@@ -59,6 +138,14 @@ fn Counts.saved_summary(self, daypart: Daypart) -> Summary {
   @summaries.get(daypart.name) else Summary.new()
 }
 
+fn Counts.batch(self, daypart: Daypart) -> Batch { @batches.get(daypart.name) else Batch {} }
+
 fn Counts.orders_in_batch(self, daypart: Daypart) -> List<Order> {
-  @batched_orders.all().under(daypart.name).values()
+  claim every orders: List<Order> {
+    if @has_batched(daypart, orders) { identical(result, orders) }
+  }
+
+  List.filled_by(@batch(daypart).order_count, at => {
+    @batched_orders.get((daypart.name, at)) else panic("a batch has each of its orders")
+  })
 }

@@ -25,3 +25,16 @@ test "very large orders end a batch early" {
 
   expect counts.saved_summary(:lunch).entries.size == 100
 }
+
+test "a closed batch leaves no rows behind, even if the bucket has shrunk" {
+  var counts = Counts.new()
+  for _ in 0..5 {
+    counts.record(:lunch, order_of(["cola", "pie"]), Limits { bucket: 9, capacity: 9 })
+  }
+
+  expect counts.batched_orders.size() == 5
+
+  counts.record(:lunch, order_of(["cola", "pie"]), Limits { bucket: 2, capacity: 9 })
+  expect counts.batched_orders.size() == 0 and counts.batches.size() == 0
+  expect counts.summary(:lunch).entry(combination_of(["cola", "pie"])).count == 6
+}
