@@ -28,14 +28,44 @@ pub fn of(lines: [Line], menu: Frozen<Menu>) -> Order {
     }
   }
 
+  claim if fits(lines) {
+    succeeds and result.is_made_of(lines, menu)
+  } else {
+    fails Rejection.too_many_items
+  }
+
   var items = Map<Name, Source>()
-  for line in lines {
+  for at, line in lines {
+    invariant every item: Name { items.get(item) == source_in(lines[..at], item) }
+    invariant items.size == different_items(lines[..at])
+
     edit source = items.get_or_insert(line.item, line.source)
     if line.source.rank > source.rank { source = line.source }
   }
 
   if items.size > max_items { fail Rejection.too_many_items }
   Order { items, menu }
+}
+
+pub spec fn fits(lines: [Line]) -> Bool { different_items(lines) <= 32 }
+
+spec fn different_items(lines: [Line]) -> Int {
+  last = lines.last() else return 0
+  earlier = lines[..lines.size - 1]
+  different_items(earlier) + Int(not earlier.any(line => line.item == last.item))
+}
+
+pub spec fn Order.is_made_of(self, lines: [Line], menu: Frozen<Menu>) -> Bool {
+  opaque
+
+  identical(@menu, menu) and every item: Name { @items.get(item) == source_in(lines, item) }
+}
+
+// A deal outranks a choice, and a choice outranks a prompt.
+spec fn source_in(lines: [Line], item: Name) -> Source? {
+  if lines.any(line => line.item == item and line.source is :deal) { return :deal }
+  if lines.any(line => line.item == item and line.source is :chosen) { return :chosen }
+  if lines.any(line => line.item == item) { :prompt } else { none }
 }
 
 pub spec fn Order.holds(self, combination: Combination) -> Bool {

@@ -4,7 +4,7 @@ import server/store
 import ./counts { Counts }
 import ./menu { Menu }
 import ./names { Name }
-import ./order
+import ./order { Order }
 import ./protocol { Event, EventNumber }
 import ./rejection { Rejection }
 import ./summary { Limits }
@@ -30,6 +30,15 @@ pub State is saved_state.Stored {
 
 // Adds the kiosk if it's new, and returns the number of its last event.
 pub fn State.admit(edit self, kiosk: KioskId) -> Int {
+  claim succeeds
+    == ((old @last_events).has(kiosk) or (old @last_events).count_in(:under(kiosk.0)) < 256)
+  claim if succeeds {
+    result == ((old @last_events).get(kiosk) else 0) and @last_events.get(kiosk) == result
+  }
+
+  claim @last_events.differs_only_at(old @last_events, kiosk)
+  claim identical(self, State { ..old self, last_events: @last_events })
+
   if @last_events.get(kiosk) is some(number) { return number }
   if @last_events.count_under(kiosk.0) >= max_kiosks_per_restaurant {
     fail Rejection.too_many_kiosks
@@ -41,7 +50,7 @@ pub fn State.admit(edit self, kiosk: KioskId) -> Int {
 
 pub type Receipt = saved | repeat
 
-// Applies a kiosk's event, unless that has been done already. If this fails, discard the State.
+// Applies a kiosk's event, unless that has been done already.
 pub fn State.receive(
   edit self,
   kiosk: KioskId,
@@ -63,6 +72,18 @@ pub fn State.receive(
     (old @last_events).get(kiosk) is some(latest) and number <= latest
   }
 
+  // **The next event is accepted,** unless it breaks one of the protocol's rules.
+  claim if (old @last_events).get(kiosk) == number - 1
+      and is_valid(event, (old self).menu_at(kiosk)) {
+    succeeds and result is :saved
+  }
+
+  claim if succeeds and result is :saved {
+    @has_applied(old self, kiosk, event) and @last_events.differs_only_at(old @last_events, kiosk)
+  }
+
+  claim if fails { identical(self, old self) }
+
   last = @last_events.get(kiosk) else panic("a kiosk is admitted before it sends events")
   if number <= last { return :repeat }
 
@@ -81,4 +102,31 @@ pub fn State.receive(
 
   @last_events.put(kiosk, number)
   :saved
+}
+
+spec fn State.menu_at(self, kiosk: KioskId) -> Menu? { @menus.row(kiosk)?.value }
+
+spec fn is_valid(event: Event, on_offer: Menu?) -> Bool {
+  match event {
+    :order(_, lines) => on_offer is not none and order.fits(lines)
+    :change_menu(change) => menu.allows(on_offer, change)
+    :skip => true
+  }
+}
+
+// Whether the menus and the counts have changed just as the event says. An order is recorded once,
+// with the menu that its own kiosk had at the time.
+spec fn State.has_applied(self, before: State, kiosk: KioskId, event: Event) -> Bool {
+  match event {
+    :order(daypart, lines) => identical(@menus, before.menus)
+      and before.menus.row(kiosk) is some(on_offer)
+      and any placed: Order {
+        placed.is_made_of(lines, on_offer) and @counts.has_recorded(before.counts, daypart, placed)
+      }
+    :change_menu(change) => identical(@counts, before.counts)
+      and @menus.differs_only_at(before.menus, kiosk)
+      and @menu_at(kiosk) is some(after)
+      and menu.follows(after, before.menu_at(kiosk), change)
+    :skip => identical(@menus, before.menus) and identical(@counts, before.counts)
+  }
 }

@@ -69,6 +69,16 @@ test "an order comes after a menu, and counts once however often it's sent" {
     == ["burger+pie 1"]
 }
 
+test "the largest order is accepted, and one that's too large changes nothing" {
+  var state = State {}
+  items = List.filled_by(32, n => "item{n}").join(" ")
+  expect state.send(door, "MENU 1 {items}") == :saved
+  expect state.send(door, "ORDER 2 12:00 {items} pie") fails :too_many_items
+  expect state.counts.summary(:lunch).order_count == 0
+  expect state.send(door, "ORDER 2 12:00 {items} {items}") == :saved
+  expect state.counts.summary(:lunch).entries.size == 5_456
+}
+
 // ## Against a model that remembers every order
 
 type Dish = a | b | c | d
