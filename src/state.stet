@@ -2,6 +2,7 @@
 import server/saved_state
 import server/store
 import ./counts { Counts }
+import ./daypart { Daypart }
 import ./menu { Menu }
 import ./names { Name }
 import ./order { Order }
@@ -25,7 +26,40 @@ pub State is store.Tables
 pub const database = saved_state.Database<State>.new()
 
 pub State is saved_state.Stored {
-  fn rules(_before: State, _after: State, edit _tx: saved_state.Tx) {}
+  // These are proved of every change that the server can make, and cost nothing as it runs.
+  fn rules(before: State, after: State, edit tx: saved_state.Tx) {
+    if not tx.skips_proof {
+      proved require after.reuses_no_number_of(before)
+      proved require identical(after.counts, before.counts) or after.has_one_more_order_than(before)
+    }
+  }
+}
+
+pub proof fn new_state_has_no_orders() {
+  claim every daypart: Daypart { State {}.counts.accounts_for(daypart, []) }
+}
+
+// Whether no kiosk has been forgotten or set back, which would let an order count twice.
+spec fn State.reuses_no_number_of(self, before: State) -> Bool {
+  every kiosk: KioskId {
+    if before.last_events.row(kiosk) is some(was) {
+      @last_events.row(kiosk) is some(now) and now >= was
+    }
+  }
+}
+
+// Whether the counts have gained one order, which used up a kiosk's next number and has its menu.
+spec fn State.has_one_more_order_than(self, before: State) -> Bool {
+  any kiosk: KioskId {
+    before.last_events.row(kiosk) is some(was)
+      and @last_events.row(kiosk) == was + 1
+      and any daypart: Daypart {
+        any placed: Order {
+          identical(before.menus.row(kiosk), some(placed.menu))
+            and @counts.has_recorded(before.counts, daypart, placed)
+        }
+      }
+  }
 }
 
 // Adds the kiosk if it's new, and returns the number of its last event.
