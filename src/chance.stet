@@ -3,7 +3,7 @@
 // A combination is split into one item and the rest, in each possible way, and has to beat chance
 // in all of them. So a real pair and a popular drink don't make a real triple.
 import ./combination { ItemCount }
-import ./evidence { Band, Evidence }
+import ./evidence { Band, Bands, Evidence }
 
 const min_chosen = 5
 
@@ -25,19 +25,20 @@ pub fn judge(evidence: Evidence, item_count: ItemCount) -> Verdict {
   // Deals and prompts alone never make a pairing.
   claim if evidence.chosen == 0 { not result.is_pairing }
 
-  // Prompts and deals make some orders larger, which can crowd the rest into one band. So a pairing
-  // has to beat chance among all of the orders, as well as band by band.
-  var pooled: Band = [0; 8]
-  for band in evidence.bands {
-    for held, orders in band { pooled[held] += orders }
-  }
+  // README.md's three conditions are all needed, and they're enough.
+  spec times = evidence.chosen - evidence.chosen_unjudged
+  claim result.is_pairing
+    == (times >= 5
+      and result.lift is some(lift)
+      and lift >= 1.4
+      and is_beyond_luck(F64(times), result.expected))
+  claim identical(
+    result.lift,
+    if result.expected == 0.0 { none } else { some(F64(times) / result.expected) },
+  )
+  claim identical(result.expected, highest_by_chance(item_count, evidence.bands, item_count))
 
-  var expected = 0.0
-  for item in 0..item_count {
-    by_band = evidence.bands.sum(band => expected_in(band, item, item_count))
-    expected = max(expected, max(by_band, expected_in(pooled, item, item_count)))
-  }
-
+  expected = expected_by_chance(evidence.bands, item_count)
   if expected == 0.0 { return Verdict { expected, lift: none, is_pairing: false } }
   chosen = evidence.chosen - evidence.chosen_unjudged
   lift = F64(chosen) / expected
@@ -46,9 +47,45 @@ pub fn judge(evidence: Evidence, item_count: ItemCount) -> Verdict {
   Verdict { expected, lift, is_pairing }
 }
 
+// Prompts and deals make some orders larger, which can crowd the rest into one band. So a pairing
+// has to beat chance among all of the orders, as well as band by band.
+fn expected_by_chance(bands: Bands, item_count: ItemCount) -> F64 {
+  claim identical(result, highest_by_chance(item_count, bands, item_count))
+
+  all_orders = pooled(bands)
+  var expected = 0.0
+  for item in 0..item_count {
+    invariant identical(expected, highest_by_chance(item, bands, item_count))
+
+    by_band = bands.sum(band => expected_in(band, item, item_count))
+    prove identical(by_band, by_chance_band_by_band(bands, item, item_count))
+    prove identical(
+      by_chance_in(all_orders, item, item_count),
+      by_chance_in_all(bands, item, item_count),
+    )
+    expected = max(expected, max(by_band, expected_in(all_orders, item, item_count)))
+  }
+
+  expected
+}
+
+fn pooled(bands: Bands) -> Band {
+  claim every held in 0..8 { result[held] == in_all(bands, band => band[held]) }
+
+  var total: Band = [0; 8]
+  for band in bands {
+    for held, orders in band { total[held] += orders }
+  }
+
+  total
+}
+
 // How many of a band's orders would have had everything, if this item came without regard to the
 // rest.
 fn expected_in(band: Band, item: Int, item_count: ItemCount) -> F64 {
+  proved require 0 <= item < item_count
+  claim identical(result, by_chance_in(band, item, item_count))
+
   (everything, item_bit) = ((1 << item_count) - 1, 1 << item)
   var judged = 0, with_item = 0
   for held, orders in band {
@@ -64,4 +101,91 @@ fn expected_in(band: Band, item: Int, item_count: ItemCount) -> F64 {
 // probability of at most e^(-deviance / 2), however small the counts are.
 fn deviance(observed: F64, expected: F64) -> F64 {
   2.0 * (observed * (observed / expected).ln() - (observed - expected))
+}
+
+// ## README.md's rules, for the claims
+
+spec fn is_beyond_luck(chosen: F64, expected: F64) -> Bool {
+  2.0 * (chosen * (chosen / expected).ln() - (chosen - expected)) >= 25.0
+}
+
+// The highest figure for any of the first so many items.
+spec fn highest_by_chance(items: Int, bands: Bands, item_count: ItemCount) -> F64 {
+  opaque
+
+  claim 0.0 <= result <= 1e39
+
+  if items <= 0 { return 0.0 }
+  item = items - 1
+  max(
+    highest_by_chance(item, bands, item_count),
+    max(by_chance_band_by_band(bands, item, item_count), by_chance_in_all(bands, item, item_count)),
+  )
+}
+
+spec fn by_chance_band_by_band(bands: Bands, item: Int, item_count: ItemCount) -> F64 {
+  opaque
+
+  claim 0.0 <= result <= 1e39
+
+  0.0
+    + by_chance_in(bands[0], item, item_count)
+    + by_chance_in(bands[1], item, item_count)
+    + by_chance_in(bands[2], item, item_count)
+    + by_chance_in(bands[3], item, item_count)
+    + by_chance_in(bands[4], item, item_count)
+    + by_chance_in(bands[5], item, item_count)
+}
+
+spec fn by_chance_in_all(bands: Bands, item: Int, item_count: ItemCount) -> F64 {
+  by_chance(
+    in_all(bands, band => orders_with_item(band, item)),
+    in_all(bands, band => orders_with_rest(band, item, item_count)),
+    in_all(bands, band => orders_in(band)),
+  )
+}
+
+spec fn by_chance_in(band: Band, item: Int, item_count: ItemCount) -> F64 {
+  by_chance(orders_with_item(band, item), orders_with_rest(band, item, item_count), orders_in(band))
+}
+
+type Total = Int where 0 <= it <= 1 << 62
+
+spec fn by_chance(with_item: Total, with_rest: Total, judged: Total) -> F64 {
+  opaque
+
+  claim 0.0 <= result <= 1e38
+
+  if judged == 0 { 0.0 } else { F64(with_item) * F64(with_rest) / F64(judged) }
+}
+
+spec fn in_all(bands: Bands, figure: fn(Band) -> Int) -> Int {
+  figure(bands[0])
+    + figure(bands[1])
+    + figure(bands[2])
+    + figure(bands[3])
+    + figure(bands[4])
+    + figure(bands[5])
+}
+
+spec fn orders_in(band: Band) -> Int {
+  band[0] + band[1] + band[2] + band[3] + band[4] + band[5] + band[6] + band[7]
+}
+
+spec fn orders_with_item(band: Band, item: Int) -> Int {
+  match item {
+    0 => band[1] + band[3] + band[5] + band[7]
+    1 => band[2] + band[3] + band[6] + band[7]
+    else => band[4] + band[5] + band[6] + band[7]
+  }
+}
+
+spec fn orders_with_rest(band: Band, item: Int, item_count: ItemCount) -> Int {
+  match (item_count, item) {
+    (2, 0) => band[2] + band[3]
+    (2, _) => band[1] + band[3]
+    (_, 0) => band[6] + band[7]
+    (_, 1) => band[5] + band[7]
+    else => band[3] + band[7]
+  }
 }
