@@ -2,8 +2,13 @@
 //
 // A combination is split into one item and the rest, in each possible way, and has to beat chance
 // in all of them. So a real pair and a popular drink don't make a real triple.
-import ./combination { ItemCount }
+import ./combination { Combination, ItemCount }
 import ./evidence { Band, Bands, Evidence }
+import ./names { Name }
+import ./order { Order }
+import ./truth
+
+part proofs/chance
 
 const min_chosen = 5
 
@@ -45,6 +50,41 @@ pub fn judge(evidence: Evidence, item_count: ItemCount) -> Verdict {
   is_pairing =
     chosen >= min_chosen and lift >= min_lift and deviance(F64(chosen), expected) >= min_deviance
   Verdict { expected, lift, is_pairing }
+}
+
+// **A popular item makes no pairing,** however it got into the orders.
+pub proof fn popularity_is_no_pairing(
+  evidence: Evidence,
+  orders: [Order],
+  combination: Combination,
+  item: Name,
+) {
+  require evidence.is_judged_on(orders, combination), combination.items().has(item)
+  require truth.is_just_popular(orders, combination, item)
+  claim if judge(evidence, combination.size()) returns verdict { not verdict.is_pairing }
+
+  at = position_in(combination, item)
+  margins_are_true(evidence.bands, orders, combination, item)
+  chance_explains(orders, combination, item)
+  enough_expected_is_no_pairing(evidence, at, combination.size())
+}
+
+// **Nor do large orders,** if the item is just popular among the orders of each size.
+pub proof fn size_is_no_pairing(
+  evidence: Evidence,
+  orders: [Order],
+  combination: Combination,
+  item: Name,
+) {
+  require evidence.is_judged_on(orders, combination), combination.items().has(item)
+  require every band in 0..6 {
+    truth.is_just_popular(truth.in_band(orders, combination, band), combination, item)
+  }
+
+  claim if judge(evidence, combination.size()) returns verdict { not verdict.is_pairing }
+
+  bands_explain(evidence.bands, orders, combination, item)
+  enough_expected_is_no_pairing(evidence, position_in(combination, item), combination.size())
 }
 
 // Prompts and deals make some orders larger, which can crowd the rest into one band. So a pairing

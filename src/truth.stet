@@ -69,6 +69,33 @@ pub proof fn parts_add_up(orders: [Order], combination: Combination) {
       + times_unavailable(orders, combination)
 }
 
+// ## Popularity
+
+// These two count only the orders that offered the combination, however the items got into them.
+pub spec fn times_with_item(orders: [Order], combination: Combination, item: Name) -> Int {
+  orders.count(order => offers(order, combination) and order.items.has(item))
+}
+
+pub spec fn times_with_rest(orders: [Order], combination: Combination, item: Name) -> Int {
+  orders.count(order => {
+    offers(order, combination)
+      and all_items(combination, each => each == item or order.items.has(each))
+  })
+}
+
+// Whether the item is just popular: those who had the rest chose the whole combination hardly more
+// often than anyone had the item. The 1.39 leaves room for rounding below README.md's 1.4.
+pub spec fn is_just_popular(orders: [Order], combination: Combination, item: Name) -> Bool {
+  opaque
+
+  orders.size <= 1 << 48
+    and F64(times_chosen(orders, combination)) * F64(times_offered(orders, combination))
+      <= 1.39 * (
+        F64(times_with_item(orders, combination, item))
+          * F64(times_with_rest(orders, combination, item))
+      )
+}
+
 // ## Orders of like size
 
 // Which of the items the order has, with a bit for each.
@@ -82,6 +109,10 @@ pub spec fn held_in(order: Order, combination: Combination) -> Int {
 pub spec fn size_band(order: Order, combination: Combination) -> Int {
   size = order.items.size - Int(order.holds(combination))
   Int(size > 3) + Int(size > 5) + Int(size > 8) + Int(size > 12) + Int(size > 18)
+}
+
+pub spec fn in_band(orders: [Order], combination: Combination, band: Int) -> [Order] {
+  orders.filter(order => size_band(order, combination) == band)
 }
 
 // How many of the orders offered the combination, were in this band and had just these items of it.

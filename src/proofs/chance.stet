@@ -1,0 +1,218 @@
+part of chance
+
+spec fn position_in(combination: Combination, item: Name) -> Int {
+  if item == combination.first { 0 } else if item == combination.second { 1 } else { 2 }
+}
+
+// ## From the bands to the orders
+
+spec fn times_held(orders: [Order], combination: Combination, held: Int) -> Int {
+  orders.count(
+    order => truth.offers(order, combination) and truth.held_in(order, combination) == held
+  )
+}
+
+// A band that counts these orders has their true totals.
+proof fn band_has_margins(band: Band, orders: [Order], combination: Combination, item: Name) {
+  require combination.items().has(item)
+  require every held in 0..8 { band[held] == times_held(orders, combination, held) }
+
+  spec at = position_in(combination, item)
+  claim orders_in(band) == truth.times_offered(orders, combination)
+  claim orders_with_item(band, at) == truth.times_with_item(orders, combination, item)
+  claim orders_with_rest(band, at, combination.size())
+    == truth.times_with_rest(orders, combination, item)
+
+  rest_is_held(orders, combination, item)
+}
+
+proof fn rest_is_held(orders: [Order], combination: Combination, item: Name) {
+  require combination.items().has(item)
+
+  spec everything = if combination.third is none { 3 } else { 7 }
+  spec item_bit = if item == combination.first {
+    1
+  } else if item == combination.second {
+    2
+  } else {
+    4
+  }
+
+  claim truth.times_with_rest(orders, combination, item)
+    == times_held(orders, combination, everything)
+      + times_held(orders, combination, everything - item_bit)
+}
+
+proof fn bands_divide_orders(orders: [Order], combination: Combination, held: Int) {
+  claim times_held(orders, combination, held)
+    == truth.times_judged(orders, combination, 0, held)
+      + truth.times_judged(orders, combination, 1, held)
+      + truth.times_judged(orders, combination, 2, held)
+      + truth.times_judged(orders, combination, 3, held)
+      + truth.times_judged(orders, combination, 4, held)
+      + truth.times_judged(orders, combination, 5, held)
+}
+
+proof fn margins_are_true(bands: Bands, orders: [Order], combination: Combination, item: Name) {
+  require combination.items().has(item), evidence.are_bands_of(bands, orders, combination)
+
+  spec at = position_in(combination, item)
+  claim in_all(bands, band => orders_in(band)) == truth.times_offered(orders, combination)
+  claim in_all(bands, band => orders_with_item(band, at))
+    == truth.times_with_item(orders, combination, item)
+  claim in_all(bands, band => orders_with_rest(band, at, combination.size()))
+    == truth.times_with_rest(orders, combination, item)
+
+  prove every held in 0..8 {
+    times_held(orders, combination, held) == in_all(bands, band => band[held])
+  } by {
+    bands_divide_orders(orders, combination, held)
+  }
+
+  total: Band = [
+    times_held(orders, combination, 0),
+    times_held(orders, combination, 1),
+    times_held(orders, combination, 2),
+    times_held(orders, combination, 3),
+    times_held(orders, combination, 4),
+    times_held(orders, combination, 5),
+    times_held(orders, combination, 6),
+    times_held(orders, combination, 7),
+  ]
+  band_has_margins(total, orders, combination, item)
+}
+
+// ## Rounding
+
+proof fn chance_explains(orders: [Order], combination: Combination, item: Name) {
+  require truth.is_just_popular(orders, combination, item)
+  claim 1.391 * by_chance(
+    truth.times_with_item(orders, combination, item),
+    truth.times_with_rest(orders, combination, item),
+    truth.times_offered(orders, combination),
+  ) >= F64(truth.times_chosen(orders, combination))
+
+  quotient_is_close(
+    truth.times_chosen(orders, combination),
+    truth.times_with_item(orders, combination, item),
+    truth.times_with_rest(orders, combination, item),
+    truth.times_offered(orders, combination),
+  )
+}
+
+proof fn quotient_is_close(chosen: Total, with_item: Total, with_rest: Total, judged: Total) {
+  require chosen <= judged, F64(chosen) * F64(judged) <= 1.39 * (F64(with_item) * F64(with_rest))
+  claim 1.391 * by_chance(with_item, with_rest, judged) >= F64(chosen)
+}
+
+spec fn chosen_in_band(orders: [Order], combination: Combination, band: Int) -> Int {
+  truth.times_chosen(truth.in_band(orders, combination, band), combination)
+}
+
+proof fn one_band_explains(
+  bands: Bands,
+  orders: [Order],
+  combination: Combination,
+  item: Name,
+  band: Int,
+) {
+  require combination.items().has(item),
+    evidence.are_bands_of(bands, orders, combination),
+    0 <= band < 6
+  require truth.is_just_popular(truth.in_band(orders, combination, band), combination, item)
+  claim 1.391 * by_chance_in(bands[band], position_in(combination, item), combination.size())
+    >= F64(chosen_in_band(orders, combination, band))
+
+  alike = truth.in_band(orders, combination, band)
+  prove every held in 0..8 {
+    truth.times_judged(orders, combination, band, held) == times_held(alike, combination, held)
+  }
+
+  band_has_margins(bands[band], alike, combination, item)
+  chance_explains(alike, combination, item)
+}
+
+proof fn bands_divide_choices(orders: [Order], combination: Combination) {
+  claim truth.times_chosen(orders, combination)
+    == chosen_in_band(orders, combination, 0)
+      + chosen_in_band(orders, combination, 1)
+      + chosen_in_band(orders, combination, 2)
+      + chosen_in_band(orders, combination, 3)
+      + chosen_in_band(orders, combination, 4)
+      + chosen_in_band(orders, combination, 5)
+}
+
+proof fn bands_explain(bands: Bands, orders: [Order], combination: Combination, item: Name) {
+  require combination.items().has(item), evidence.are_bands_of(bands, orders, combination)
+  require every band in 0..6 {
+    truth.is_just_popular(truth.in_band(orders, combination, band), combination, item)
+  }
+
+  spec at = position_in(combination, item)
+  claim 1.392 * by_chance_band_by_band(bands, at, combination.size())
+    >= F64(truth.times_chosen(orders, combination))
+
+  prove every band in 0..6 {
+    1.391 * by_chance_in(bands[band], at, combination.size())
+      >= F64(chosen_in_band(orders, combination, band))
+  } by {
+    one_band_explains(bands, orders, combination, item, band)
+  }
+
+  bands_divide_choices(orders, combination)
+  sum_is_close(
+    [
+      by_chance_in(bands[0], at, combination.size()),
+      by_chance_in(bands[1], at, combination.size()),
+      by_chance_in(bands[2], at, combination.size()),
+      by_chance_in(bands[3], at, combination.size()),
+      by_chance_in(bands[4], at, combination.size()),
+      by_chance_in(bands[5], at, combination.size()),
+    ],
+    [
+      chosen_in_band(orders, combination, 0),
+      chosen_in_band(orders, combination, 1),
+      chosen_in_band(orders, combination, 2),
+      chosen_in_band(orders, combination, 3),
+      chosen_in_band(orders, combination, 4),
+      chosen_in_band(orders, combination, 5),
+    ],
+  )
+}
+
+proof fn sum_is_close(expected: [F64; 6], chosen: [Size; 6]) {
+  require every band in 0..6 {
+    0.0 <= expected[band] <= 1e38 and 1.391 * expected[band] >= F64(chosen[band])
+  }
+
+  claim 1.392
+      * (0.0 + expected[0] + expected[1] + expected[2] + expected[3] + expected[4] + expected[5])
+    >= F64(chosen[0] + chosen[1] + chosen[2] + chosen[3] + chosen[4] + chosen[5])
+}
+
+proof fn lift_is_low(chosen: Int, part: F64, expected: F64) {
+  require chosen >= 5, 0.0 <= part <= expected <= 1e39
+  require 1.391 * part >= F64(chosen) or 1.392 * part >= F64(chosen)
+  claim F64(chosen) / expected < 1.4
+}
+
+proof fn enough_expected_is_no_pairing(evidence: Evidence, item: Int, item_count: ItemCount) {
+  spec chosen = evidence.chosen - evidence.chosen_unjudged
+  spec in_all_orders = by_chance_in_all(evidence.bands, item, item_count)
+  spec by_band = by_chance_band_by_band(evidence.bands, item, item_count)
+
+  require 0 <= item < item_count
+  require 1.391 * in_all_orders >= F64(chosen) or 1.392 * by_band >= F64(chosen)
+
+  claim if judge(evidence, item_count) returns verdict { not verdict.is_pairing }
+
+  expected = highest_by_chance(item_count, evidence.bands, item_count)
+  prove expected >= in_all_orders and expected >= by_band
+  if chosen >= 5 {
+    if 1.392 * by_band >= F64(chosen) {
+      lift_is_low(chosen, by_band, expected)
+    } else {
+      lift_is_low(chosen, in_all_orders, expected)
+    }
+  }
+}
