@@ -24,4 +24,9 @@ pub fn Combination.items(self) -> List<Name> {
   if @third is some(third) { [@first, @second, third] } else { [@first, @second] }
 }
 
-pub fn Combination.text(self) -> Text { @items().join("+") }
+pub fn Combination.text(self) -> Text {
+  claim result
+    == if @third is some(third) { "{@first}+{@second}+{third}" } else { "{@first}+{@second}" }
+
+  @items().join("+")
+}

@@ -127,6 +127,19 @@ pub spec fn are_bands_of(bands: Bands, orders: [Order], combination: Combination
   }
 }
 
+pub proof fn all_offered_are_judged(evidence: Evidence, orders: [Order], combination: Combination) {
+  require are_bands_of(evidence.bands, orders, combination)
+  claim if evidence.judged() returns judged { judged == truth.times_offered(orders, combination) }
+
+  prove every band in 0..6 {
+    evidence.bands[band].sum() == offered_in_band(orders, combination, band)
+  } by {
+    cells_add_up(orders, combination, band)
+  }
+
+  bands_add_up(orders, combination)
+}
+
 // What happened to one item, as sets of positions in the batch.
 data Column {
   offered: Positions = Positions.new(),

@@ -1,27 +1,58 @@
 // Answers a planner's questions about one time of day.
 import ./chance
 import ./combination { Combination }
+import ./counts { Counts }
+import ./daypart { Daypart }
 import ./names { Name }
+import ./order { Order }
 import ./summary { Entry, Summary }
+import ./truth
 
 pub type Question = status | count(Combination) | list(Listing, limit: Limit, item: Name?)
 
 pub type Listing = pairings | common | deals | prompted
 pub type Limit = Int where 1 <= it <= 10_000
 
-// Returns the lines of the answer.
+// Returns the lines of the answer, from all of the orders that have been recorded.
+pub fn answer_from(counts: Counts, daypart: Daypart, question: Question) -> List<Text> {
+  // **Honest reports.** Each line about a combination has figures that are true of those orders.
+  claim every history: List<Order> {
+    if counts.accounts_for(daypart, history) {
+      any summary: Summary {
+        summary.accounts_for(history) and answers(result, summary, question)
+      }
+    }
+  }
+
+  answer(counts.summary(daypart), question)
+}
+
 pub fn answer(summary: Summary, question: Question) -> List<Text> {
+  claim answers(result, summary, question)
+
   match question {
     :status => [status(summary)]
     :count(combination) => [describe(combination, summary.entry(combination))]
-    :list(listing, limit, item) => ranked(summary, listing, item)
-      .first_items(limit)
-      .map(key => describe(key, summary.entry(key)))
+    :list(listing, limit, item) => list(summary, listing, limit, item)
   }
+}
+
+fn list(summary: Summary, listing: Listing, limit: Limit, item: Name?) -> List<Text> {
+  claim lists(result, summary, listing, limit, item)
+
+  best = ranked(summary, listing, item)
+  lines = best.first_items(limit).map(key => describe(key, summary.entry(key)))
+  prove every at, line in lines {
+    belongs(best[at], summary, listing, item) and shows(line, best[at], summary.entry(best[at]))
+  }
+
+  lines
 }
 
 // Returns the combinations that belong in a listing and have the item, best first.
 fn ranked(summary: Summary, listing: Listing, item: Name?) -> List<Combination> {
+  claim every each: Combination { result.has(each) == belongs(each, summary, listing, item) }
+
   var rows = summary.entries.filter_map((combination, entry) => {
     if item is some(wanted) and not combination.items().has(wanted) { return none }
     (try score(listing, combination, entry), entry.count, combination.text(), combination)
@@ -53,6 +84,8 @@ fn status(summary: Summary) -> Text {
 }
 
 fn describe(combination: Combination, entry: Entry) -> Text {
+  claim shows(result, combination, entry)
+
   evidence = entry.evidence
   verdict = chance.judge(evidence, combination.size())
   unavailable = entry.count - evidence.chosen - evidence.deal - evidence.prompted
@@ -61,4 +94,66 @@ fn describe(combination: Combination, entry: Entry) -> Text {
     + "judged={evidence.judged()} expected={verdict.expected.to_fixed(1)} "
     + "lift={verdict.lift?.to_fixed(2) else "-"} "
     + "pairing={if verdict.is_pairing { "yes" } else { "no" }}"
+}
+
+// ## README.md's answers, for the claims
+
+pub spec fn answers(lines: [Text], summary: Summary, question: Question) -> Bool {
+  opaque
+
+  match question {
+    :status => lines is [line]
+      and line
+        == "orders={summary.order_count} combinations={summary.entries.size} max_error={summary.max_error}"
+    :count(combination) => lines is [line] and shows(line, combination, summary.entry(combination))
+    :list(listing, limit, item) => lists(lines, summary, listing, limit, item)
+  }
+}
+
+// Whether every line belongs in the listing, and only the limit has kept any out.
+spec fn lists(
+  lines: [Text],
+  summary: Summary,
+  listing: Listing,
+  limit: Limit,
+  item: Name?,
+) -> Bool {
+  lines.size <= limit
+    and (every line in lines {
+      any each: Combination {
+        belongs(each, summary, listing, item) and shows(line, each, summary.entry(each))
+      }
+    })
+    and (lines.size == limit or every each: Combination {
+      if belongs(each, summary, listing, item) {
+        any line in lines { shows(line, each, summary.entry(each)) }
+      }
+    })
+}
+
+spec fn belongs(combination: Combination, summary: Summary, listing: Listing, item: Name?) -> Bool {
+  opaque
+
+  entry = summary.entries.get(combination) else return false
+  if item is some(wanted) and not combination.items().has(wanted) { return false }
+  match listing {
+    :pairings => chance.judge(entry.evidence, combination.size()).is_pairing
+    :common => entry.count > 0
+    :deals => entry.evidence.deal > 0
+    :prompted => entry.evidence.prompted > 0
+  }
+}
+
+// Whether the line has each of the entry's figures under its own name.
+spec fn shows(line: Str, combination: Combination, entry: Entry) -> Bool {
+  opaque
+
+  evidence = entry.evidence
+  verdict = chance.judge(evidence, combination.size())
+  line
+    == "{combination.text()} count={entry.count} error={entry.error} chosen={evidence.chosen} "
+      + "deal={evidence.deal} prompted={evidence.prompted} unavailable={entry.count - evidence.ordered()} "
+      + "judged={evidence.judged()} expected={verdict.expected.to_fixed(1)} "
+      + "lift={verdict.lift?.to_fixed(2) else "-"} "
+      + "pairing={if verdict.is_pairing { "yes" } else { "no" }}"
 }

@@ -102,7 +102,7 @@ fn Placed.field_for(self, dishes: [Dish]) -> Str? {
 
 fn State.ask(self, query: Str) -> List<Text> {
   (daypart, question) = protocol.parse_query(query)
-  report.answer(@counts.summary(daypart), question)
+  report.answer_from(@counts, daypart, question)
 }
 
 fn number_in(line: Str, field: Str) -> Int {

@@ -5,7 +5,7 @@
 // forgotten, so the table can have a hard limit, and the limits can change between runs.
 import server/store
 import ./combination { Combination }
-import ./evidence { Evidence, Index }
+import ./evidence { all_offered_are_judged, Evidence, Index }
 import ./names { Name }
 import ./order { Order }
 import ./truth { times_in }
@@ -83,6 +83,44 @@ pub spec fn Summary.is_exact_about(self, history: [Order]) -> Bool {
 // Whether it has counted each of these orders once, and no others.
 pub spec fn Summary.accounts_for(self, history: [Order]) -> Bool {
   @order_count == history.size and @is_honest_about(history) and @is_exact_about(history)
+}
+
+// **Every figure of a report** is within the stated error of the truth, as the count is. And
+// `judged` is the number of the latest orders in which all of the items were available.
+pub proof fn figures_are_true(entry: Entry, history: [Order], combination: Combination) {
+  require entry.allows(times_in(history, combination)), entry.is_exact_about(history, combination)
+
+  spec evidence = entry.evidence
+  claim entry.has_parts_within_error(history, combination)
+  claim if evidence.judged() returns judged {
+    any from in 0..=history.size { judged == truth.times_offered(history[from..], combination) }
+  }
+
+  prove every from in 0..=history.size {
+    if entry.tallies(history[from..], combination) {
+      entry.has_parts_within_error(history, combination)
+    }
+  } by {
+    missed_orders_fit_error(entry, history, from, combination)
+  }
+
+  prove every from in 0..=history.size {
+    if evidence.is_judged_on(history[from..], combination) {
+      if evidence.judged() returns judged {
+        judged == truth.times_offered(history[from..], combination)
+      }
+    }
+  } by {
+    all_offered_are_judged(evidence, history[from..], combination)
+  }
+}
+
+pub spec fn Entry.has_parts_within_error(self, history: [Order], combination: Combination) -> Bool {
+  unavailable = @count - @evidence.ordered()
+  0 <= truth.times_chosen(history, combination) - @evidence.chosen <= @error
+    and 0 <= truth.times_in_deal(history, combination) - @evidence.deal <= @error
+    and 0 <= truth.times_prompted(history, combination) - @evidence.prompted <= @error
+    and 0 <= truth.times_unavailable(history, combination) - unavailable <= @error
 }
 
 // Whether every error is at most one for each full bucket of orders.

@@ -86,7 +86,7 @@ fn answer(line: [u8]) -> List<Text> {
   state = database.state()
 
   // This visits the whole table, and kiosks shouldn't have to wait for that.
-  cores.compute(() => report.answer(state.counts.summary(daypart), question))
+  cores.compute(() => report.answer_from(state.counts, daypart, question))
     else fail Rejection.try_later
 }
 

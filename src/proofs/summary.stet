@@ -51,3 +51,20 @@ proof fn entry_stays_exact(
     }
   }
 }
+
+// The orders from before `from` had the combination at most `error` times, in all ways together.
+proof fn missed_orders_fit_error(
+  entry: Entry,
+  history: [Order],
+  from: Int,
+  combination: Combination,
+) {
+  require 0 <= from <= history.size, entry.tallies(history[from..], combination)
+  require entry.allows(times_in(history, combination))
+  claim entry.has_parts_within_error(history, combination)
+
+  prove identical(history, history[..from] + history[from..])
+
+  truth.parts_add_up(history[..from], combination)
+  truth.parts_add_up(history[from..], combination)
+}
