@@ -76,6 +76,7 @@ pub fn Evidence.add(edit self, more: Evidence) {
 }
 
 pub fn Evidence.add_from(edit self, index: Index, combination: Combination) {
+  proved require truth.all_items(combination, item => index.knows(item))
   claim @has_gained(old self, index.orders, combination)
   claim @ordered() <= (old self).ordered() + truth.times_in(index.orders, combination)
 
@@ -157,10 +158,14 @@ pub type Index {
   claim every item, column in @columns {
     column.records_menus(@orders, item) and column.records_lines(@orders, item)
   }
+  claim @with_at_least.size == max_items + 1
   claim every n, set in @with_at_least { set.marks(@orders, order => order.items.size >= n) }
+
+pub spec fn Index.knows(self, item: Name) -> Bool { @columns.has(item) }
 
 pub fn Index.new(orders: [Order], items: Set<Name>) -> Index {
   claim identical(result.orders, orders)
+  claim every item in items { result.knows(item) }
 
   var columns = Map<Name, Column>()
   for item in items { columns[item] = Column {} }
@@ -194,6 +199,7 @@ fn note_size(edit with_at_least: List<Positions>, order: Order, position: Size) 
 }
 
 fn note_menu(edit columns: Map<Name, Column>, order: Order, position: Size) {
+  claim every each, _ in old columns { columns.has(each) }
   claim every each, column in columns {
     column.has_noted_menu((old columns).get(each), position, order.menu.value.has(each))
   }
@@ -212,6 +218,7 @@ fn note_menu(edit columns: Map<Name, Column>, order: Order, position: Size) {
 }
 
 fn note_lines(edit columns: Map<Name, Column>, order: Order, position: Size) {
+  claim every each, _ in old columns { columns.has(each) }
   claim every each, column in columns {
     column.has_noted_line((old columns).get(each), position, order.items.get(each))
   }
@@ -235,8 +242,8 @@ fn note_lines(edit columns: Map<Name, Column>, order: Order, position: Size) {
   }
 }
 
-// The index has to have been made with the combination's items.
 pub fn Index.evidence(self, combination: Combination) -> Evidence {
+  proved require truth.all_items(combination, item => @knows(item))
   claim result.tallies(@orders, combination) and result.chosen_unjudged == 0
   claim are_bands_of(result.bands, @orders, combination)
 
@@ -284,6 +291,7 @@ pub proof fn unavailable_orders_are_ignored(
   item: Name,
 ) {
   require combination.items().has(item)
+  require truth.all_items(combination, each => one.knows(each) and other.knows(each))
   require identical(
     one.orders.filter(order => order.menu.value.has(item)),
     other.orders.filter(order => order.menu.value.has(item)),
@@ -298,7 +306,9 @@ pub proof fn unavailable_orders_are_ignored(
 
 fn Index.bands(self, judged: Positions, combination: Combination) -> Bands {
   proved require judged.marks(@orders, order => truth.offers(order, combination))
+  proved require truth.all_items(combination, item => @knows(item))
   claim are_bands_of(result, @orders, combination)
+  claim never panics
 
   items = combination.items()
   var bands: Bands = [[0; 8]; 6]
@@ -332,7 +342,9 @@ fn Index.bands(self, judged: Positions, combination: Combination) -> Bands {
 
 // Splits the orders by which of the items they have, with the parts numbered as in a Band.
 fn Index.split_by_items(self, orders: Positions, items: [Name]) -> List<Positions> {
+  proved require items.size <= 3 and every item in items { @knows(item) }
   claim @is_split(result, orders, items)
+  claim never panics
 
   var parts: List<Positions> = [orders]
   for at, item in items {

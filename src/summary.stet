@@ -143,12 +143,12 @@ pub fn Summary.add(edit self, orders: [Order]) {
 
   claim every each: Combination { @has_gained(old self, each, times_in(orders, each)) }
   claim @has_weighed(old self, orders)
-  claim every each, _ in old @entries { @entries.has(each) }
+  claim @has_keys_of(old self)
   claim @order_count == old @order_count + orders.size and @max_error == old @max_error
 
   for at, order in orders {
     invariant every each: Combination { @has_gained(old self, each, times_in(orders[..at], each)) }
-    invariant @has_evidence_of(old self)
+    invariant @has_evidence_of(old self) and @has_keys_of(old self)
 
     @add_one(order)
   }
@@ -160,7 +160,7 @@ fn Summary.add_one(edit self, order: Order) {
   // **Once per order.** It adds one to each combination that it holds, and nothing to any other.
   claim every each: Combination { @has_gained(old self, each, Int(order.holds(each))) }
   claim @order_count == old @order_count + 1 and @max_error == old @max_error
-  claim @has_evidence_of(old self)
+  claim @has_evidence_of(old self) and @has_keys_of(old self)
 
   combinations = order.combinations()
   for combination in combinations {
@@ -168,7 +168,7 @@ fn Summary.add_one(edit self, order: Order) {
       @has_gained(old self, each, Int(combinations.has(each) and not _rest.has(each)))
     }
 
-    invariant @has_evidence_of(old self)
+    invariant @has_evidence_of(old self) and @has_keys_of(old self)
 
     @entries.get_or_insert(combination, Entry { error: @max_error }).count += 1
   }
@@ -183,7 +183,7 @@ fn Summary.add_evidence(edit self, orders: [Order]) {
   }
 
   claim every each: Combination { @has_gained(old self, each, 0) }
-  claim @has_weighed(old self, orders)
+  claim @has_weighed(old self, orders) and @has_keys_of(old self)
   claim @order_count == old @order_count and @max_error == old @max_error
 
   index = Index(orders, @items())
@@ -202,6 +202,8 @@ fn Summary.add_evidence(edit self, orders: [Order]) {
 }
 
 fn Summary.items(self) -> Set<Name> {
+  claim every each, _ in @entries { truth.all_items(each, item => result.has(item)) }
+
   var items = Set<Name>()
   for combination, _ in @entries { items.extend(combination.items()) }
   items
@@ -216,6 +218,12 @@ pub spec fn Summary.has_gained(self, before: Summary, combination: Combination, 
 pub spec fn Summary.has_weighed(self, before: Summary, orders: [Order]) -> Bool {
   every each, entry in @entries {
     entry.evidence.has_gained(before.entry(each).evidence, orders, each)
+  }
+}
+
+spec fn Summary.has_keys_of(self, before: Summary) -> Bool {
+  every each: Combination {
+    if before.entries.has(each) { @entries.has(each) }
   }
 }
 
@@ -302,6 +310,9 @@ pub fn Summary.absorb(edit self, orders: [Order], limits: Limits) {
       }
     }
   }
+
+  // A panic here would refuse every later order. These three can have one if a count passes 2^56.
+  claim never panics except [Summary.add_one, Evidence.add, Summary.forget]
 
   // **Bounded memory.**
   claim @entries.size <= limits.capacity

@@ -6,7 +6,7 @@ import ./order { Order }
 
 // ## One order
 
-spec fn all_items(combination: Combination, test: fn(Name) -> Bool) -> Bool {
+pub spec fn all_items(combination: Combination, test: fn(Name) -> Bool) -> Bool {
   test(combination.first)
     and test(combination.second)
     and (combination.third is not some(third) or test(third))
