@@ -124,6 +124,25 @@ test "a planner reads each count with its error" {
   })
 }
 
+// The power fails with the orders in a batch, and again once the batch has been counted.
+test "an order is judged by its own kiosk's menu at the time, even after a power failure" {
+  with_server(() => {
+    for name in ["a", "b"] { open_kiosk(name) }
+    expect send("a", "OFF 2 pie\nORDER 3 12:00 cola pie\nON 4 pie\nOFF 5 cola").count("saved") == 4
+    expect send("b", "ORDER 2 12:01 cola pie") == "OK 2 saved"
+    figures = "cola+pie count=2 error=0 chosen=1 deal=0 prompted=0 unavailable=1 judged=1 expected=1.0 lift=1.00 pairing=no"
+
+    power_loss()
+    start([])
+    expect ask("COUNT lunch cola+pie") == figures
+    expect send("a-again", "KIOSK a {north_token}\nORDER 6 12:02 pie") == "OK 5\nOK 6 saved"
+
+    power_loss()
+    start([])
+    expect ask("COUNT lunch cola+pie") == figures
+  })
+}
+
 test "kiosks that send at once are all counted, and one with two connections is counted once" {
   with_server(() => {
     for name in ["a", "b"] { open_kiosk(name) }

@@ -6,6 +6,7 @@ test "a malformed event is told why" {
     ("ORDER 1 12:00", Rejection.bad_request),
     ("ORDER 1 24:00 pie", Rejection.bad_time),
     ("ORDER 1 12:60 pie", Rejection.bad_time),
+    ("ORDER 1 ab:00 pie", Rejection.bad_time),
     ("ORDER 1 9:00 pie", Rejection.bad_time),
     ("ORDER 1 pie cola", Rejection.bad_time),
     ("ORDER 1 12:00 pie*0", Rejection.bad_number),
@@ -23,6 +24,8 @@ test "a malformed event is told why" {
   }
 }
 
+expect parse_event(concat(["ON 1 pi", [0xff]])) fails :bad_request
+
 fn rejection_of(line: Str) -> Rejection? {
   _ = parse_event(line) catch reason { return reason }
   none
@@ -35,6 +38,49 @@ test "an order's lines may have a quantity and a source" {
     Line { item: "pie", source: :prompt },
   ]
   expect parse_event("ORDER 7 12:30 burger*2 cola*3:deal pie:prompt") == (7, :order(:lunch, lines))
+}
+
+type Minute = Int where 0 <= it <= 59
+type Quantity = Int where it >= 1
+
+// A line of an order, and how the kiosk chose to write it.
+data Written { item: Name, source: Source, quantity: Quantity?, spells_out_chosen: Bool }
+
+fn Written.text(self) -> Text {
+  quantity = if @quantity is some(n) { "*{n}" } else { "" }
+  source = if @source is :chosen and not @spells_out_chosen { "" } else { ":{@source.name}" }
+  "{@item}{quantity}{source}"
+}
+
+test "any well-formed order is read as it was written" (
+  number: EventNumber,
+  hour: Hour,
+  minute: Minute,
+  first: Written,
+  others: List<Written>,
+) {
+  written = [first] + others
+  text = "ORDER {number} {hour.zero_pad(2)}:{minute.zero_pad(2)} {written.map(line => line.text()).join(" ")}"
+  lines = written.map(line => Line { item: line.item, source: line.source })
+  expect parse_event(text) == (number, :order(daypart.at(hour), lines))
+}
+
+test "any well-formed change of menu is read as it was written" (
+  number: EventNumber,
+  item: Name,
+  items: List<Name>,
+) {
+  expect parse_event("ON {number} {item}") == (number, :change_menu(:turn_on(item)))
+  expect parse_event("OFF {number} {item}") == (number, :change_menu(:turn_off(item)))
+  expect parse_event("MENU {number} {items.join(" ")}")
+    == (number, :change_menu(:replace(Set.of(items))))
+}
+
+test "a name may have 40 bytes, and any of its characters" {
+  name = "abcdefghijklmnopqrstuvwxyz0123456789-_xx"
+  expect parse_event("ON 1 {name}") is (1, :change_menu(:turn_on(item))) and item == name
+  expect rejection_of("ON 1 {name}x") == :bad_name
+  expect rejection_of("ON 1 a{each("+", "*", ":", "=", "A")}b") == :bad_name
 }
 
 test "each time of day runs up to the start of the next" {

@@ -88,6 +88,23 @@ test "a triple is a pairing if each item goes with the other two" {
   expect top(summary, :deals, 10).is_empty()
 }
 
+test "pairings go by lift, and other listings by their own figure and then by count" {
+  on_offer = Frozen.of(menu.of(["a", "b", "c", "d", "e", "f", "g"]))
+  var summary = Summary.new()
+  for (first, second, chosen, deals) in [("a", "b", 40, 1), ("c", "d", 20, 2), ("e", "f", 50, 1)] {
+    for (source, times) in [(Source.chosen, chosen), (Source.deal, deals)] {
+      lines =
+        [first, second].map(word => Line { item: Name.of(word) else panic("bad name"), source })
+      summary.add(List.filled(times, order.of(lines, on_offer)))
+    }
+  }
+
+  summary.add(List.filled(500, order.of([Line { item: "g", source: :chosen }], on_offer)))
+  expect top(summary, :pairings, 10) == ["c+d", "a+b", "e+f"]
+  expect top(summary, :common, 10) == ["e+f", "a+b", "c+d"]
+  expect top(summary, :deals, 10) == ["c+d", "e+f", "a+b"]
+}
+
 test "families' large orders don't make everything a pairing" {
   on_menu: List<(Name, F64)> = List.filled_by(30, n => ("item{n}", 0.07))
   on_offer = Frozen.of(menu.of(on_menu.map(habit => habit.0)))

@@ -127,7 +127,22 @@ fn check_reports(state: State, daypart: Str, orders: [Placed]) {
   }
 }
 
-test "every reported count is within its error of the truth" (steps: List<Step>) {
+// The proofs say which lines a listing has, but not their order, or that none comes twice.
+fn check_listings(state: State, daypart: Str) {
+  for (listing, field) in [("common", "count"), ("deals", "deal"), ("prompted", "prompted")] {
+    lines = state.ask("TOP {daypart} {listing} 10000")
+    ranks = lines.map(line => (-number_in(line, field), -number_in(line, "count"), line.cut(' ').0))
+    for at in 1..ranks.size { expect ranks[at - 1] < ranks[at] }
+
+    expect state.ask("TOP {daypart} {listing} 2") == lines.first_items(2)
+    with_c = lines.filter(line => line.cut(' ').0.contains("c"))
+    expect state.ask("TOP {daypart} {listing} 2 c") == with_c.first_items(2)
+  }
+}
+
+test "every reported count is within its error of the truth, and listed in order" (
+  steps: List<Step>,
+) {
   kiosks: List<KioskId> = [door, ("south", "door")]
   var state = State {}, limits = Limits { bucket: 3, capacity: 6 }
   var missing = List.filled(2, Set<Dish>()), placed = List<Placed>()
@@ -154,4 +169,5 @@ test "every reported count is within its error of the truth" (steps: List<Step>)
 
   check_reports(state, "lunch", placed.filter(order => not order.is_late))
   check_reports(state, "late", placed.filter(order => order.is_late))
+  for daypart in ["lunch", "late"] { check_listings(state, daypart) }
 }
