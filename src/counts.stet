@@ -84,11 +84,7 @@ pub fn Counts.record(edit self, daypart: Daypart, order: Order, limits: Limits) 
 
   @add_to_batch(daypart, order)
   proof queuing_records(old self, self, daypart, order)
-  if @batch(daypart).is_full(limits) {
-    spec full = self
-    @close_batch(daypart, limits)
-    proof closing_keeps_record(old self, full, self, daypart, order)
-  }
+  if @batch(daypart).is_full(limits) { @close_batch(daypart, limits) }
 }
 
 fn Counts.add_to_batch(edit self, daypart: Daypart, order: Order) {

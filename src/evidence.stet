@@ -316,11 +316,8 @@ fn Index.bands(self, judged: Positions, combination: Combination) -> Bands {
     held_among(order, items) == truth.held_in(order, combination)
   }
 
-  prove every band in 0..6 {
-    every held in (1 << items.size)..8 { truth.times_judged(@orders, combination, band, held) == 0 }
-  }
-
   for held, part in @split_by_items(judged, items) {
+    // The earlier parts are counted in all six bands.
     invariant is_filled_to(bands, @orders, combination, held, 6)
 
     has_all = held == (1 << items.size) - 1
@@ -348,6 +345,7 @@ fn Index.split_by_items(self, orders: Positions, items: [Name]) -> List<Position
 
   var parts: List<Positions> = [orders]
   for at, item in items {
+    // Each item splits every part in two.
     invariant @is_split(parts, orders, items[..at])
 
     ordered = @columns[item].ordered

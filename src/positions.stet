@@ -64,6 +64,7 @@ pub fn Positions.count_shared(self, other: Positions) -> Size {
 
   var total = 0
   for at in 0..min(@words.size, other.words.size) {
+    // The total covers the words so far.
     invariant total == @shared_below(other, 64 * at)
 
     proof word_is_counted(self, other, at)

@@ -40,13 +40,7 @@ pub fn answer(summary: Summary, question: Question) -> List<Text> {
 fn list(summary: Summary, listing: Listing, limit: Limit, item: Name?) -> List<Text> {
   claim lists(result, summary, listing, limit, item)
 
-  best = ranked(summary, listing, item)
-  lines = best.first_items(limit).map(key => describe(key, summary.entry(key)))
-  prove every at, line in lines {
-    belongs(best[at], summary, listing, item) and shows(line, best[at], summary.entry(best[at]))
-  }
-
-  lines
+  ranked(summary, listing, item).first_items(limit).map(key => describe(key, summary.entry(key)))
 }
 
 // Returns the combinations that belong in a listing and have the item, best first.

@@ -209,10 +209,11 @@ proof fn enough_expected_is_no_pairing(evidence: Evidence, item: Int, item_count
   expected = highest_by_chance(item_count, evidence.bands, item_count)
   prove expected >= in_all_orders and expected >= by_band
   if chosen >= 5 {
-    if 1.392 * by_band >= F64(chosen) {
-      lift_is_low(chosen, by_band, expected)
-    } else {
-      lift_is_low(chosen, in_all_orders, expected)
-    }
+    // Either figure holds the lift down.
+    lift_is_low(
+      chosen,
+      if 1.392 * by_band >= F64(chosen) { by_band } else { in_all_orders },
+      expected,
+    )
   }
 }

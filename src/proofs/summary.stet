@@ -6,11 +6,6 @@ proof fn nothing_is_exact(summary: Summary, history: [Order], combination: Combi
   claim if not summary.entries.has(combination) {
     summary.entry(combination).is_exact_about(history, combination)
   }
-
-  prove if not summary.entries.has(combination) {
-    summary.entry(combination).tallies(history[history.size..], combination)
-      and summary.entry(combination).evidence.is_judged_on(history[history.size..], combination)
-  }
 }
 
 proof fn adding_keeps_exact(before: Summary, after: Summary, history: [Order], orders: [Order]) {
@@ -62,8 +57,6 @@ proof fn missed_orders_fit_error(
   require 0 <= from <= history.size, entry.tallies(history[from..], combination)
   require entry.allows(times_in(history, combination))
   claim entry.has_parts_within_error(history, combination)
-
-  prove identical(history, history[..from] + history[from..])
 
   truth.parts_add_up(history[..from], combination)
   truth.parts_add_up(history[from..], combination)
