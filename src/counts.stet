@@ -67,6 +67,13 @@ pub spec fn Counts.has_recorded(self, before: Counts, daypart: Daypart, order: O
   }
 }
 
+spec fn Counts.keeps_budget_of(self, before: Counts, daypart: Daypart, limits: Limits) -> Bool {
+  summary = @saved_summary(daypart)
+  summary.is_within_budget(limits)
+    or summary.entries.size >= limits.capacity
+    or not before.saved_summary(daypart).is_within_budget(limits)
+}
+
 pub fn Counts.new() -> Counts {
   claim every daypart: Daypart { result.accounts_for(daypart, []) }
 
@@ -81,6 +88,9 @@ pub fn Counts.record(edit self, daypart: Daypart, order: Order, limits: Limits) 
   claim @batch(daypart).order_count < min(limits.bucket, 1_000)
   claim identical(@summaries, old @summaries)
     or @saved_summary(daypart).entries.size <= limits.capacity
+
+  // **Small errors.** Only a full table can take the error past its budget.
+  claim @keeps_budget_of(old self, daypart, limits)
 
   @add_to_batch(daypart, order)
   proof queuing_records(old self, self, daypart, order)
@@ -104,6 +114,7 @@ fn Counts.close_batch(edit self, daypart: Daypart, limits: Limits) {
 
   claim @has_batched(daypart, []) and @changes_only(old self, daypart)
   claim @saved_summary(daypart).entries.size <= limits.capacity
+  claim @keeps_budget_of(old self, daypart, limits)
 
   var summary = @saved_summary(daypart)
   orders = @orders_in_batch(daypart)
@@ -124,6 +135,10 @@ pub fn Counts.summary(self, daypart: Daypart) -> Summary {
   claim every history: List<Order> {
     if @accounts_for(daypart, history) { result.accounts_for(history) }
   }
+
+  // Reading forgets nothing.
+  claim result.max_error == @saved_summary(daypart).max_error
+  claim every each, _ in @saved_summary(daypart).entries { result.entries.has(each) }
 
   var summary = @saved_summary(daypart)
   summary.add(@orders_in_batch(daypart))

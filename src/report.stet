@@ -6,7 +6,6 @@ import ./daypart { Daypart }
 import ./names { Name }
 import ./order { Order }
 import ./summary { Entry, Summary }
-import ./truth
 
 pub type Question = status | count(Combination) | list(Listing, limit: Limit, item: Name?)
 
@@ -15,13 +14,11 @@ pub type Limit = Int where 1 <= it <= 10_000
 
 // Returns the lines of the answer, from all of the orders that have been recorded.
 pub fn answer_from(counts: Counts, daypart: Daypart, question: Question) -> List<Text> {
-  // **Honest reports.** Each line about a combination has figures that are true of those orders.
+  // **Honest reports.** The lines show a Summary whose figures are true of those orders.
+  spec summary = counts.summary(daypart)
+  claim answers(result, summary, question)
   claim every history: List<Order> {
-    if counts.accounts_for(daypart, history) {
-      any summary: Summary {
-        summary.accounts_for(history) and answers(result, summary, question)
-      }
-    }
+    if counts.accounts_for(daypart, history) { summary.accounts_for(history) }
   }
 
   answer(counts.summary(daypart), question)
