@@ -145,6 +145,18 @@ test "a real taste is listed, whether it adds to a meal of fixed size or changes
   expect after_500_rounds(round).listed().has("fish+slaw")
 }
 
+test "a real taste is listed where a meal has four items, and some add a dessert" {
+  var round = List<Text>()
+  for dessert in ["", "", "", " pie"] {
+    round.extend(["fish slaw fries cola{dessert}", "fish slaw rings cola{dessert}"])
+    for main in ["burger", "chicken", "wrap"] {
+      round.extend(["{main} fries beans cola{dessert}", "{main} rings salad cola{dessert}"])
+    }
+  }
+
+  expect after_500_rounds(round).listed().has("fish+slaw")
+}
+
 // README.md gives this as a limit of the rule for sizes.
 test "two extras are a pairing only if some orders of like size go without them" {
   meals: List<Text> = ["burger fries cola", "fish rings shake", "wrap fries water"]
