@@ -2,7 +2,7 @@
 import random
 import ./chance
 import ./evidence { Evidence, Index }
-import ./helpers { combination_of, order_of }
+import ./helpers { combination_of, order_from, order_of }
 import ./menu
 import ./names { Name }
 import ./order { Line, Order, Source }
@@ -155,6 +155,29 @@ test "a real taste is listed where a meal has four items, and some add a dessert
   }
 
   expect after_500_rounds(round).listed().has("fish+slaw")
+}
+
+// A meal is a main, a side and enough staples to make up its size. Fish buyers all take slaw, and
+// the others take each of three sides equally.
+test "a strong choice of side is listed, whatever the size of a meal" {
+  (size, main_count, quarters_with_dessert) = (each(2..=31), each(4, 6), each(0..=4))
+  staples: List<Name> = List.filled_by(size - 2, n => "staple{n}")
+  on_menu = mains + sides + staples
+  var round = List<Order>()
+  for main in mains[..main_count] {
+    for side in sides[..3] {
+      for quarter in 0..4 {
+        var items: List<Name> = [main, if main == "fish" { "slaw" } else { side }]
+        if quarter < quarters_with_dessert { items.push("pie") }
+        round.push(order_from(on_menu, items + staples))
+      }
+    }
+  }
+
+  one_round = Index(round, Set.of(on_menu)).evidence(combination_of(["fish", "slaw"]))
+  var total = Evidence {}
+  for _ in 0..100 { total.add(one_round) }
+  expect chance.judge(total, 2).is_pairing
 }
 
 // README.md gives this as a limit of the rule for sizes.
