@@ -1,7 +1,7 @@
 # Notes
 
 ## Open questions
-- **Is a missed pairing acceptable where meals never vary in size?** If nearly every order of some size has a combination, it isn't listed, however strong it is (README.md has examples). The looser rules that would find it can list false pairings for large parties, so there rule 4 goes before rule 7.
+- **Is it acceptable to miss a pairing that's in nearly all of the largest orders?** If everyone takes three items, and some add both coffee and pie, that isn't listed. A party's order looks just the same, so there rule 4 goes before rule 7.
 
 ## What must always hold
 1. A count that I read is never above the true count, or below it by more than the stated error.

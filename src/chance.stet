@@ -69,7 +69,8 @@ pub proof fn popularity_is_no_pairing(
   enough_expected_is_no_pairing(evidence, at, combination.size())
 }
 
-// **Nor do large orders,** if the item is just popular among the orders of each size.
+// **Nor do large orders,** if the item is just popular among the orders of each size, and a
+// combination that's in most orders of one size stays that common in the next.
 pub proof fn size_is_no_pairing(
   evidence: Evidence,
   orders: [Order],
@@ -80,6 +81,8 @@ pub proof fn size_is_no_pairing(
   require every band in 0..6 {
     truth.is_just_popular(truth.in_band(orders, combination, band), combination, item)
   }
+
+  require every band in 0..5 { not truth.thins_out_after(orders, combination, band) }
 
   claim if judge(evidence, combination.size()) returns verdict { not verdict.is_pairing }
 
@@ -92,13 +95,13 @@ pub proof fn size_is_no_pairing(
 fn expected_by_chance(bands: Bands, item_count: ItemCount) -> F64 {
   claim identical(result, highest_by_chance(item_count, bands, item_count))
 
-  all_orders = pooled(bands)
+  (all_orders, groups) = (pooled(bands), joined(bands, item_count))
   var expected = 0.0
   for item in 0..item_count {
     invariant identical(expected, highest_by_chance(item, bands, item_count))
 
-    by_band = bands.sum(band => expected_in(band, item, item_count))
-    prove identical(by_band, by_chance_band_by_band(bands, item, item_count))
+    by_band = groups.sum(band => expected_in(band, item, item_count))
+    prove identical(by_band, by_chance_band_by_band(groups, item, item_count))
     prove identical(
       by_chance_in(all_orders, item, item_count),
       by_chance_in_all(bands, item, item_count),
@@ -107,6 +110,27 @@ fn expected_by_chance(bands: Bands, item_count: ItemCount) -> F64 {
   }
 
   expected
+}
+
+// Orders with the whole combination count as smaller, which can leave them in a band with few
+// others to compare with. If they're most of that band but not of the next one up, then large
+// orders don't explain them, so the two bands are judged as one.
+fn joined(bands: Bands, item_count: ItemCount) -> Bands {
+  claim every at in 0..6 {
+    every held in 0..8 { result[at][held] == in_group(bands, at, held, item_count) }
+  }
+
+  everything = (1 << item_count) - 1
+  var groups = copy bands
+  for at in 1..bands.size {
+    (smaller, larger) = (bands[at - 1], bands[at])
+    if 2 * smaller[everything] > smaller.sum() and 2 * larger[everything] < larger.sum() {
+      for held, orders in smaller { groups[at][held] += orders }
+      groups[at - 1] = [0; 8]
+    }
+  }
+
+  groups
 }
 
 fn pooled(bands: Bands) -> Band {
@@ -159,8 +183,23 @@ spec fn highest_by_chance(items: Int, bands: Bands, item_count: ItemCount) -> F6
   item = items - 1
   max(
     highest_by_chance(item, bands, item_count),
-    max(by_chance_band_by_band(bands, item, item_count), by_chance_in_all(bands, item, item_count)),
+    max(
+      by_chance_band_by_band(joined(bands, item_count), item, item_count),
+      by_chance_in_all(bands, item, item_count),
+    ),
   )
+}
+
+spec fn in_group(bands: Bands, at: Int, held: Int, item_count: ItemCount) -> Int {
+  if joins_next(bands, at, item_count) { return 0 }
+  bands[at][held] + if joins_next(bands, at - 1, item_count) { bands[at - 1][held] } else { 0 }
+}
+
+spec fn joins_next(bands: Bands, at: Int, item_count: ItemCount) -> Bool {
+  whole = if item_count == 2 { 3 } else { 7 }
+  0 <= at < 5
+    and 2 * bands[at][whole] > orders_in(bands[at])
+    and 2 * bands[at + 1][whole] < orders_in(bands[at + 1])
 }
 
 spec fn by_chance_band_by_band(bands: Bands, item: Int, item_count: ItemCount) -> F64 {

@@ -61,6 +61,16 @@ test "items that are both commoner in large orders aren't a pairing" {
   expect pair(340, 1_400, 1_400, 10_000).is_pairing  // These are the same orders, in one band.
 }
 
+test "a band is judged with the next if the combination is in most of it, and not of the next" {
+  (most, half) = (pair_band(600, 600, 600, 1_000), pair_band(500, 500, 500, 1_000))
+  few = pair_band(0, 0, 0, 1_000)
+  expect judge_bands([most, few], 2).expected == 180.0  // 600 * 600 / 2,000
+  expect judge_bands([half, few], 2).expected == 250.0
+  expect judge_bands([most, half], 2).expected == 360.0 + 250.0
+  expect judge_bands([few, most], 2).expected == 360.0
+  expect judge_bands([most, [0; 8], few], 2).expected == 360.0
+}
+
 test "there's no lift without evidence, and huge counts don't overflow" {
   expect judge(Evidence {}, 2).lift is none and pair(0, 0, 5, 10).lift is none
   expect pair(1 << 50, 1 << 51, 1 << 51, 1 << 54).is_pairing

@@ -124,6 +124,16 @@ pub spec fn times_judged(orders: [Order], combination: Combination, band: Int, h
   })
 }
 
+// Whether the combination is in over half of this band's judged orders, and under half of the
+// next's.
+pub spec fn thins_out_after(orders: [Order], combination: Combination, band: Int) -> Bool {
+  whole = if combination.third is none { 3 } else { 7 }
+  2 * times_judged(orders, combination, band, whole)
+      > times_offered(in_band(orders, combination, band), combination)
+    and 2 * times_judged(orders, combination, band + 1, whole)
+      < times_offered(in_band(orders, combination, band + 1), combination)
+}
+
 // Leaving out the orders that didn't offer one of the items changes none of these figures.
 pub proof fn only_offers_count(orders: [Order], combination: Combination, item: Name) {
   require combination.items().has(item)
