@@ -134,6 +134,18 @@ test "only the real taste is listed, whether or not some orders feed two or four
   }
 }
 
+test "only the real taste is listed, though many just buy a coffee or a fixed meal deal" {
+  ready_made = each("burger:deal fries:deal cola:deal", "coffee")
+  var rng = random.new(1), texts = List<Text>()
+  for _ in 0..20_000 {
+    texts.push(if rng.below(100) < 40 { ready_made } else { draw_meal(edit rng).join(" ") })
+  }
+
+  var summary = Summary.new()
+  summary.receive(orders_of(texts))
+  expect summary.listed() == ["fish+slaw"]
+}
+
 test "a real taste is listed, whether it adds to a meal of fixed size or changes it" {
   with_fish = each("fries slaw", "slaw")
   var round = List<Text>()
