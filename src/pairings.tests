@@ -343,3 +343,37 @@ fn with_parties(meals: Shares, parties: Parties) -> Shares {
 test "orders for several people make no pairings" (diner: Diner, parties: Parties) {
   expect pairings_in_the_long_run(with_parties(diner.meals(), parties)) == []
 }
+
+// A customer who picks one item at most, and takes any others in a deal or from a prompt. The
+// weight is against 10 for all of the other orders.
+data QuickBuy { item: Position, source: Source, others: Others, weight: QuickWeight }
+type Others = List<Other> where it.size <= 3
+data Other { item: Position, is_deal: Bool }
+type QuickWeight = Int where 1 <= it <= 50
+type QuickBuys = List<QuickBuy> where 1 <= it.size <= 3
+
+fn with_quick_buys(meals: Shares, buys: QuickBuys) -> Shares {
+  total = F64(10 + buys.sum(buy => buy.weight))
+  var shares = Shares()
+  for tray, share in meals { shares[tray] = share * 10.0 / total }
+  for buy in buys {
+    var tray = tray_of([buy.item], buy.source)
+    for other in buy.others {
+      tray[other.item] = if other.is_deal { :deal } else { :prompt }
+    }
+
+    shares.get_or_insert(tray, 0.0) += F64(buy.weight) / total
+  }
+
+  shares
+}
+
+test "customers who pick one item or none make no pairings" (
+  diner: Diner,
+  parties: Parties,
+  buys: QuickBuys,
+) {
+  for meals in [diner.meals(), with_parties(diner.meals(), parties)] {
+    expect pairings_in_the_long_run(with_quick_buys(meals, buys)) == []
+  }
+}
