@@ -7,7 +7,7 @@
 1. A count that I read is never above the true count, or below it by more than the stated error.
 2. An order counts once for a combination, whatever the quantities, and however often a kiosk sends it.
 3. An item isn't judged on orders placed while it was unavailable.
-4. Items aren't called a pairing just because they're popular, because some orders feed several people, or because one of them is prompted or sold in a deal, whether beside the other or beside something else.
+4. Items aren't called a pairing just because they're popular, because some orders feed several people, because many are just one item or a fixed deal, or because one of them is prompted or sold in a deal, whether beside the other or beside something else.
 5. The combinations take bounded memory, however many orders arrive.
 6. An order that the server has confirmed is never lost.
 7. A strong pairing that customers choose unaided is listed.

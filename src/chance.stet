@@ -78,11 +78,11 @@ pub proof fn size_is_no_pairing(
   item: Name,
 ) {
   require evidence.is_judged_on(orders, combination), combination.items().has(item)
-  require every band in 0..6 {
+  require every band in 1..7 {
     truth.is_just_popular(truth.in_band(orders, combination, band), combination, item)
   }
 
-  require every band in 0..5 { not truth.thins_out_after(orders, combination, band) }
+  require every band in 1..6 { not truth.thins_out_after(orders, combination, band) }
 
   claim if judge(evidence, combination.size()) returns verdict { not verdict.is_pairing }
 
@@ -91,22 +91,30 @@ pub proof fn size_is_no_pairing(
 }
 
 // Prompts and deals make some orders larger, which can crowd the rest into one band. So a pairing
-// has to beat chance among all of the orders, as well as band by band.
+// has to beat chance among all of the orders, and among all with two choices, as well as band by
+// band among those.
 fn expected_by_chance(bands: Bands, item_count: ItemCount) -> F64 {
   claim identical(result, highest_by_chance(item_count, bands, item_count))
 
-  (all_orders, groups) = (pooled(bands), joined(bands, item_count))
+  (all_orders, with_choices) = (pooled(bands, 0), pooled(bands, 1))
+  groups = joined(bands, item_count)
   var expected = 0.0
   for item in 0..item_count {
     invariant identical(expected, highest_by_chance(item, bands, item_count))
 
-    by_band = groups.sum(band => expected_in(band, item, item_count))
+    by_band = groups[1..].sum(band => expected_in(band, item, item_count))
     prove identical(by_band, by_chance_band_by_band(groups, item, item_count))
     prove identical(
       by_chance_in(all_orders, item, item_count),
-      by_chance_in_all(bands, item, item_count),
+      by_chance_from(0, bands, item, item_count),
     )
-    expected = max(expected, max(by_band, expected_in(all_orders, item, item_count)))
+    prove identical(
+      by_chance_in(with_choices, item, item_count),
+      by_chance_from(1, bands, item, item_count),
+    )
+    unbanded =
+      max(expected_in(all_orders, item, item_count), expected_in(with_choices, item, item_count))
+    expected = max(expected, max(by_band, unbanded))
   }
 
   expected
@@ -114,15 +122,15 @@ fn expected_by_chance(bands: Bands, item_count: ItemCount) -> F64 {
 
 // Orders with the whole combination count as smaller, which can leave them in a band with few
 // others to compare with. If they're most of that band but not of the next one up, then large
-// orders don't explain them, so the two bands are judged as one.
+// orders don't explain them, so the two bands are judged as one. The first band stays apart.
 fn joined(bands: Bands, item_count: ItemCount) -> Bands {
-  claim every at in 0..6 {
+  claim every at in 0..7 {
     every held in 0..8 { result[at][held] == in_group(bands, at, held, item_count) }
   }
 
   everything = (1 << item_count) - 1
   var groups = copy bands
-  for at in 1..bands.size {
+  for at in 2..bands.size {
     (smaller, larger) = (bands[at - 1], bands[at])
     if 2 * smaller[everything] > smaller.sum() and 2 * larger[everything] < larger.sum() {
       for held, orders in smaller { groups[at][held] += orders }
@@ -133,11 +141,13 @@ fn joined(bands: Bands, item_count: ItemCount) -> Bands {
   groups
 }
 
-fn pooled(bands: Bands) -> Band {
-  claim every held in 0..8 { result[held] == in_all(bands, band => band[held]) }
+type FirstBand = Int where 0 <= it <= 1
+
+fn pooled(bands: Bands, first: FirstBand) -> Band {
+  claim every held in 0..8 { result[held] == total_from(first, bands, band => band[held]) }
 
   var total: Band = [0; 8]
-  for band in bands {
+  for band in bands[first..] {
     for held, orders in band { total[held] += orders }
   }
 
@@ -185,7 +195,7 @@ spec fn highest_by_chance(items: Int, bands: Bands, item_count: ItemCount) -> F6
     highest_by_chance(item, bands, item_count),
     max(
       by_chance_band_by_band(joined(bands, item_count), item, item_count),
-      by_chance_in_all(bands, item, item_count),
+      max(by_chance_from(0, bands, item, item_count), by_chance_from(1, bands, item, item_count)),
     ),
   )
 }
@@ -197,7 +207,7 @@ spec fn in_group(bands: Bands, at: Int, held: Int, item_count: ItemCount) -> Int
 
 spec fn joins_next(bands: Bands, at: Int, item_count: ItemCount) -> Bool {
   whole = if item_count == 2 { 3 } else { 7 }
-  0 <= at < 5
+  1 <= at < 6
     and 2 * bands[at][whole] > orders_in(bands[at])
     and 2 * bands[at + 1][whole] < orders_in(bands[at + 1])
 }
@@ -208,19 +218,19 @@ spec fn by_chance_band_by_band(bands: Bands, item: Int, item_count: ItemCount) -
   claim 0.0 <= result <= 1e39
 
   0.0
-    + by_chance_in(bands[0], item, item_count)
     + by_chance_in(bands[1], item, item_count)
     + by_chance_in(bands[2], item, item_count)
     + by_chance_in(bands[3], item, item_count)
     + by_chance_in(bands[4], item, item_count)
     + by_chance_in(bands[5], item, item_count)
+    + by_chance_in(bands[6], item, item_count)
 }
 
-spec fn by_chance_in_all(bands: Bands, item: Int, item_count: ItemCount) -> F64 {
+spec fn by_chance_from(first: FirstBand, bands: Bands, item: Int, item_count: ItemCount) -> F64 {
   by_chance(
-    in_all(bands, band => orders_with_item(band, item)),
-    in_all(bands, band => orders_with_rest(band, item, item_count)),
-    in_all(bands, band => orders_in(band)),
+    total_from(first, bands, band => orders_with_item(band, item)),
+    total_from(first, bands, band => orders_with_rest(band, item, item_count)),
+    total_from(first, bands, band => orders_in(band)),
   )
 }
 
@@ -238,13 +248,14 @@ spec fn by_chance(with_item: Total, with_rest: Total, judged: Total) -> F64 {
   if judged == 0 { 0.0 } else { F64(with_item) * F64(with_rest) / F64(judged) }
 }
 
-spec fn in_all(bands: Bands, figure: fn(Band) -> Int) -> Int {
-  figure(bands[0])
+spec fn total_from(first: FirstBand, bands: Bands, figure: fn(Band) -> Int) -> Int {
+  (if first == 0 { figure(bands[0]) } else { 0 })
     + figure(bands[1])
     + figure(bands[2])
     + figure(bands[3])
     + figure(bands[4])
     + figure(bands[5])
+    + figure(bands[6])
 }
 
 spec fn orders_in(band: Band) -> Int {

@@ -4,10 +4,10 @@ fn pair_band(both: Size, first: Size, second: Size, judged: Size) -> Band {
   [judged - first - second + both, first - both, second - both, both, 0, 0, 0, 0]
 }
 
-// Any bands that aren't given are empty.
+// The bands are of orders with two choices, from the smallest up. The rest are empty.
 fn judge_bands(first_bands: [Band], item_count: ItemCount) -> Verdict {
-  var bands: Bands = [[0; 8]; 6]
-  for at, band in first_bands { bands[at] = band }
+  var bands: Bands = [[0; 8]; 7]
+  for at, band in first_bands { bands[at + 1] = band }
   chosen = bands.sum(band => band[(1 << item_count) - 1])
   judge(Evidence { chosen, bands }, item_count)
 }
@@ -41,7 +41,7 @@ test "popular items, and items that avoid each other, aren't pairings" {
 
 test "an item that everyone chooses is in no pairing" (counts: [[u32; 8]; 6], position: u8) {
   item_bit = 1 << Int(position % 3)
-  var bands: Bands = [[0; 8]; 6]
+  var bands: [Band; 6] = [[0; 8]; 6]
   for at, band in counts {
     for choices, orders in band { bands[at][choices | item_bit] += Int(orders) }
   }

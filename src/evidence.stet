@@ -13,12 +13,23 @@ part proofs/evidence
 //
 // The combination's own items count, since they're as much a sign of a large party as any others.
 // But a real taste can add an item to a meal, so an order with all of them counts as one smaller.
-const band_starts = [0, 4, 6, 9, 13, 19]
+//
+// The first band is for the orders that `size_for_judging` sets apart.
+const band_starts = [0, 1, 4, 6, 9, 13, 19]
+
+// An order with fewer than two choices, such as one drink or a fixed deal, can't show a pairing.
+// Among the others it would make every item look rarer, and so any two seem to go together.
+fn size_for_judging(order: Order) -> Size {
+  claim result == if truth.has_two_choices(order) { order.items.size } else { 0 }
+
+  choices = order.items.count((_, source) => source is :chosen)
+  if choices >= 2 { order.items.size } else { 0 }
+}
 
 // A band's orders, counted by which of the combination's items they have. Bit n of a position
 // stands for item n, so a pair uses only the first four.
 pub type Band = [Size; 8]
-pub type Bands = [Band; 6]
+pub type Bands = [Band; 7]
 
 // Each of these is a number of orders.
 //
@@ -29,17 +40,35 @@ pub data Evidence {
   chosen: Size = 0,  // They were, and the customer chose them all.
   prompted: Size = 0,  // They were all available and ordered, with a prompt but no deal.
   deal: Size = 0,  // They were all available and ordered, and at least one came in a deal.
-  bands: Bands = [[0; 8]; 6],  // The offered orders that were judged.
-  chosen_unjudged: Size = 0,  // The part of `chosen` that was saved as version 1.
+  bands: Bands = [[0; 8]; 7],  // The offered orders that were judged.
+  chosen_unjudged: Size = 0,  // The part of `chosen` that an older version saved.
 }
 
-// Version 1's bands can't be turned into these, so judging starts afresh.
+// An older version's bands can't be turned into these, so judging starts afresh.
 pub Evidence is store.Row {
+  version = 3
+
+  fn upgrade(take old: EvidenceV2) -> Evidence {
+    EvidenceV2 { offered, chosen, prompted, deal, .. } = old
+    Evidence { offered, chosen, prompted, deal, chosen_unjudged: chosen }
+  }
+}
+
+data EvidenceV2 {
+  offered: Size = 0,
+  chosen: Size = 0,
+  prompted: Size = 0,
+  deal: Size = 0,
+  bands: [Band; 6] = [[0; 8]; 6],
+  chosen_unjudged: Size = 0,
+}
+
+pub EvidenceV2 is store.Row {
   version = 2
 
-  fn upgrade(take old: EvidenceV1) -> Evidence {
+  fn upgrade(take old: EvidenceV1) -> EvidenceV2 {
     EvidenceV1 { offered, chosen, prompted, deal, .. } = old
-    Evidence { offered, chosen, prompted, deal, chosen_unjudged: chosen }
+    EvidenceV2 { offered, chosen, prompted, deal, chosen_unjudged: chosen }
   }
 }
 
@@ -59,7 +88,7 @@ pub fn Evidence.judged(self) -> Int { @bands.sum(band => band.sum()) }
 pub spec fn Evidence.ordered(self) -> Int { @chosen + @deal + @prompted }
 
 pub fn Evidence.add(edit self, more: Evidence) {
-  claim every band in 0..6 {
+  claim every band in 0..7 {
     every held in 0..8 {
       @bands[band][held] == (old @bands)[band][held] + more.bands[band][held]
     }
@@ -98,7 +127,7 @@ pub spec fn Evidence.has_gained(
     and @deal == before.deal + truth.times_in_deal(orders, combination)
     and @prompted == before.prompted + truth.times_prompted(orders, combination)
     and @chosen_unjudged == before.chosen_unjudged
-    and every band in 0..6 {
+    and every band in 0..7 {
       every held in 0..8 {
         @bands[band][held]
           == before.bands[band][held] + truth.times_judged(orders, combination, band, held)
@@ -121,7 +150,7 @@ pub spec fn Evidence.tallies(self, orders: [Order], combination: Combination) ->
 }
 
 pub spec fn are_bands_of(bands: Bands, orders: [Order], combination: Combination) -> Bool {
-  every band in 0..6 {
+  every band in 0..7 {
     every held in 0..8 {
       bands[band][held] == truth.times_judged(orders, combination, band, held)
     }
@@ -132,7 +161,7 @@ pub proof fn all_offered_are_judged(evidence: Evidence, orders: [Order], combina
   require are_bands_of(evidence.bands, orders, combination)
   claim if evidence.judged() returns judged { judged == truth.times_offered(orders, combination) }
 
-  prove every band in 0..6 {
+  prove every band in 0..7 {
     evidence.bands[band].sum() == offered_in_band(orders, combination, band)
   } by {
     cells_add_up(orders, combination, band)
@@ -153,13 +182,13 @@ data Column {
 pub type Index {
   pub readonly orders: [Order],
   columns: Map<Name, Column>,
-  with_at_least: List<Positions>,  // For each n, the orders with n or more items.
+  with_at_least: List<Positions>,  // For each n, the orders whose size for judging is n or more.
 }
   claim every item, column in @columns {
     column.records_menus(@orders, item) and column.records_lines(@orders, item)
   }
   claim @with_at_least.size == max_items + 1
-  claim every n, set in @with_at_least { set.marks(@orders, order => order.items.size >= n) }
+  claim every n, set in @with_at_least { set.marks(@orders, order => size_for_judging(order) >= n) }
 
 pub spec fn Index.knows(self, item: Name) -> Bool { @columns.has(item) }
 
@@ -178,7 +207,7 @@ pub fn Index.new(orders: [Order], items: Set<Name>) -> Index {
     }
 
     invariant every n, set in with_at_least {
-      set.marks(orders[..position], each => each.items.size >= n)
+      set.marks(orders[..position], each => size_for_judging(each) >= n)
     }
 
     note_size(edit with_at_least, order, position)
@@ -192,10 +221,10 @@ pub fn Index.new(orders: [Order], items: Set<Name>) -> Index {
 fn note_size(edit with_at_least: List<Positions>, order: Order, position: Size) {
   claim with_at_least.size == old with_at_least.size
   claim every n, set in with_at_least {
-    set.is_with((old with_at_least)[n], position, order.items.size >= n)
+    set.is_with((old with_at_least)[n], position, size_for_judging(order) >= n)
   }
 
-  for n in 0..=order.items.size { with_at_least[n].add(position) }
+  for n in 0..=size_for_judging(order) { with_at_least[n].add(position) }
 }
 
 fn note_menu(edit columns: Map<Name, Column>, order: Order, position: Size) {
@@ -311,14 +340,14 @@ fn Index.bands(self, judged: Positions, combination: Combination) -> Bands {
   claim never panics
 
   items = combination.items()
-  var bands: Bands = [[0; 8]; 6]
+  var bands: Bands = [[0; 8]; 7]
   prove every order in @orders {
     held_among(order, items) == truth.held_in(order, combination)
   }
 
   for held, part in @split_by_items(judged, items) {
-    // The earlier parts are counted in all six bands.
-    invariant is_filled_to(bands, @orders, combination, held, 6)
+    // The earlier parts are counted in all seven bands.
+    invariant is_filled_to(bands, @orders, combination, held, 7)
 
     has_all = held == (1 << items.size) - 1
     var in_higher_bands = 0
@@ -326,7 +355,7 @@ fn Index.bands(self, judged: Positions, combination: Combination) -> Bands {
       invariant is_filled_to(bands, @orders, combination, held, at)
       invariant in_higher_bands == judged_from(@orders, combination, at, held)
 
-      large_enough = @with_at_least[start + Int(has_all)]
+      large_enough = @with_at_least[start + Int(has_all and start > 0)]
       proof band_is_counted(@orders, combination, at, held, part, large_enough)
       from_here_up = part.count_shared(large_enough)
       bands[at][held] = from_here_up - in_higher_bands

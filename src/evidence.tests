@@ -44,7 +44,13 @@ fn plain_evidence(batch: [Visit], size: Size) -> Evidence {
     }
 
     order_size = visit.extras + visit.fates.count(fate => fate.source is not none) - Int(has_all)
-    band = [3, 5, 8, 12, 18].count(largest => order_size > largest)
+    choices = visit.extras + visit.fates.count(fate => fate.source == :chosen)
+    band = if choices < 2 {
+      0
+    } else {
+      1 + [3, 5, 8, 12, 18].count(largest => order_size > largest)
+    }
+
     var position = 0
     for at, fate in fates { position += Int(fate.source is not none) << at }
     total.bands[band][position] += 1

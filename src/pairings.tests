@@ -72,6 +72,12 @@ test "a real pairing is listed, though one of its items is prompted and in a dea
   expect not summary.listed().has("burger+slaw") and not summary.listed().has("slaw+wrap")
 }
 
+test "a real pairing is listed, though it's also the only deal" {
+  var round: List<Text> = ["fish slaw", "fish:deal slaw:deal"]
+  for main in mains[..2] { round.extend(sides[..2].map(side => "{main} {side}")) }
+  expect after_500_rounds(round).listed().has("fish+slaw")
+}
+
 test "orders for three make no pairings, when every sequence of meals is ordered alike" {
   var meals = List<Text>()
   for main in mains[..3] {
@@ -198,6 +204,13 @@ test "two extras are a pairing only if some orders of like size go without them"
   round = meals + meals + ["burger fries cola coffee pie", "fish rings shake coffee pie"]
   expect not after_500_rounds(round).listed().has("coffee+pie")
   expect after_500_rounds(round + meals.map(meal => "{meal} salad")).listed().has("coffee+pie")
+}
+
+// README.md gives this as a limit of the rule for single choices.
+test "items are a pairing only if some who pick two or more go without them" {
+  round: List<Text> = ["burger fries pie", "cola", "coffee"]
+  expect after_500_rounds(round).listed() == []
+  expect after_500_rounds(round + ["wrap water"]).listed().has("burger+fries+pie")
 }
 
 // ## Chains where nobody pairs anything

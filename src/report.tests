@@ -82,14 +82,14 @@ test "only real pairings are listed, and popular items, deals and prompts are se
 test "a triple is a pairing if each item goes with the other two" {
   var summary = Summary.new()
   summary.add(List.filled(30, order_of(["burger", "fries", "pie"])))
-  summary.add(List.filled(70, order_of(["cola"])))
+  summary.add(List.filled(70, order_of(["cola", "salad"])))
   expect top(summary, :pairings, 10)
     == ["burger+fries", "burger+fries+pie", "burger+pie", "fries+pie"]
   expect top(summary, :deals, 10).is_empty()
 }
 
 test "pairings go by lift, and other listings by their own figure and then by count" {
-  on_offer = Frozen.of(menu.of(["a", "b", "c", "d", "e", "f", "g"]))
+  on_offer = Frozen.of(menu.of(["a", "b", "c", "d", "e", "f", "g", "h"]))
   var summary = Summary.new()
   for (first, second, chosen, deals) in [("a", "b", 40, 1), ("c", "d", 20, 2), ("e", "f", 50, 1)] {
     for (source, times) in [(Source.chosen, chosen), (Source.deal, deals)] {
@@ -99,9 +99,9 @@ test "pairings go by lift, and other listings by their own figure and then by co
     }
   }
 
-  summary.add(List.filled(500, order.of([Line { item: "g", source: :chosen }], on_offer)))
+  summary.add(List.filled(500, helpers.order_from(on_offer.value.keys(), ["g", "h"])))
   expect top(summary, :pairings, 10) == ["c+d", "a+b", "e+f"]
-  expect top(summary, :common, 10) == ["e+f", "a+b", "c+d"]
+  expect top(summary, :common, 10) == ["g+h", "e+f", "a+b", "c+d"]
   expect top(summary, :deals, 10) == ["c+d", "e+f", "a+b"]
 }
 

@@ -25,6 +25,11 @@ pub spec fn is_outside_deals(order: Order, combination: Combination) -> Bool {
   all_items(combination, item => order.items.get(item) != :deal)
 }
 
+// Whether the customer picked two or more different items unaided.
+pub spec fn has_two_choices(order: Order) -> Bool {
+  order.items.count((_, source) => source is :chosen) >= 2
+}
+
 // ## Many orders
 
 // A combination's true count. The next four add up to it.
@@ -105,10 +110,12 @@ pub spec fn held_in(order: Order, combination: Combination) -> Int {
     + 4 * Int(combination.third is some(third) and order.items.has(third))
 }
 
-// An order with the whole combination counts as one item smaller.
+// An order with the whole combination counts as one item smaller. Band 0 is for the orders with
+// fewer than two choices, whatever their size.
 pub spec fn size_band(order: Order, combination: Combination) -> Int {
+  if not has_two_choices(order) { return 0 }
   size = order.items.size - Int(order.holds(combination))
-  Int(size > 3) + Int(size > 5) + Int(size > 8) + Int(size > 12) + Int(size > 18)
+  1 + Int(size > 3) + Int(size > 5) + Int(size > 8) + Int(size > 12) + Int(size > 18)
 }
 
 pub spec fn in_band(orders: [Order], combination: Combination, band: Int) -> [Order] {
@@ -143,7 +150,7 @@ pub proof fn only_offers_count(orders: [Order], combination: Combination, item: 
   claim times_chosen(rest, combination) == times_chosen(orders, combination)
   claim times_in_deal(rest, combination) == times_in_deal(orders, combination)
   claim times_prompted(rest, combination) == times_prompted(orders, combination)
-  claim every band in 0..6 {
+  claim every band in 0..7 {
     every held in 0..8 {
       times_judged(rest, combination, band, held) == times_judged(orders, combination, band, held)
     }

@@ -136,10 +136,14 @@ def the_largest_sizes(rng):
             assert all(len(lines) == 10_000 for lines in pool.map(ask, ["TOP lunch common 10000"] * 8))
 
 
-def data_from_version_1():
-    """The archive is the data folder of a server that saved version 1 of the evidence."""
-    with tarfile.open(os.path.join(os.path.dirname(__file__), "saved/version-1.tar.xz")) as archive:
+def unpack(version):
+    """Each archive is the data folder of a server that saved that version of the evidence."""
+    with tarfile.open(f"{os.path.dirname(__file__)}/saved/version-{version}.tar.xz") as archive:
         archive.extractall()
+
+
+def data_from_version_1():
+    unpack(1)
 
     # What that server reported. It listed chicken+rings, burger+fries and fish+slaw as pairings.
     lunch = [
@@ -176,6 +180,28 @@ def data_from_version_1():
         ]
 
 
+def data_from_version_2():
+    """That server had 201 rounds of these orders, and listed all five of their pairs."""
+    unpack(2)
+    pairs = ["burger+fries", "burger+rings", "chicken+fries", "chicken+rings", "fish+slaw"]
+    orders = [pair.split("+") for pair in pairs] + [["coffee"]] * 5
+    with server("data-2"):
+        assert ask("STATUS lunch") == ["orders=2010 combinations=5 max_error=0"]
+        assert [line.split(" expected")[0] for line in ask("TOP lunch common 10")] == [
+            f"{pair} count=201 error=0 chosen=201 deal=0 prompted=0 unavailable=0 judged=10"
+            for pair in pairs
+        ]
+        assert ask("TOP lunch pairings 10") == []
+        stream([("burger chicken coffee fish fries rings slaw".split(), orders * 100)])
+
+    with server("data-2"):
+        assert ask("TOP lunch pairings 10") == [
+            "fish+slaw count=301 error=0 chosen=301 deal=0 prompted=0 unavailable=0 "
+            "judged=1010 expected=20.2 lift=5.00 pairing=yes"
+        ]
+
+
 data_from_version_1()
+data_from_version_2()
 a_busy_chain(random.Random(1))
 the_largest_sizes(random.Random(2))

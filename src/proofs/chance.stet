@@ -57,14 +57,14 @@ proof fn margins_are_true(bands: Bands, orders: [Order], combination: Combinatio
   require combination.items().has(item), evidence.are_bands_of(bands, orders, combination)
 
   spec at = position_in(combination, item)
-  claim in_all(bands, band => orders_in(band)) == truth.times_offered(orders, combination)
-  claim in_all(bands, band => orders_with_item(band, at))
+  claim total_from(0, bands, band => orders_in(band)) == truth.times_offered(orders, combination)
+  claim total_from(0, bands, band => orders_with_item(band, at))
     == truth.times_with_item(orders, combination, item)
-  claim in_all(bands, band => orders_with_rest(band, at, combination.size()))
+  claim total_from(0, bands, band => orders_with_rest(band, at, combination.size()))
     == truth.times_with_rest(orders, combination, item)
 
   prove every held in 0..8 {
-    times_held(orders, combination, held) == in_all(bands, band => band[held])
+    times_held(orders, combination, held) == total_from(0, bands, band => band[held])
   } by {
     bands_divide_orders(orders, combination, held)
   }
@@ -198,7 +198,7 @@ proof fn lift_is_low(chosen: Int, part: F64, expected: F64) {
 
 proof fn enough_expected_is_no_pairing(evidence: Evidence, item: Int, item_count: ItemCount) {
   spec chosen = evidence.chosen - evidence.chosen_unjudged
-  spec in_all_orders = by_chance_in_all(evidence.bands, item, item_count)
+  spec in_all_orders = by_chance_from(0, evidence.bands, item, item_count)
   spec by_band = by_chance_band_by_band(evidence.bands, item, item_count)
 
   require 0 <= item < item_count

@@ -112,7 +112,7 @@ spec fn is_filled_to(
   held: Int,
   band: Int,
 ) -> Bool {
-  every at in 0..6 {
+  every at in 0..7 {
     every each in 0..8 {
       bands[at][each]
         == if each < held or (each == held and at >= band) {
@@ -132,14 +132,15 @@ proof fn band_is_counted(
   part: Positions,
   large_enough: Positions,
 ) {
-  require 0 <= band < 6
+  require 0 <= band < 7
   require part.marks(
     orders,
     order => truth.offers(order, combination) and truth.held_in(order, combination) == held,
   )
   require large_enough.marks(
     orders,
-    order => order.items.size >= band_starts[band] + Int(held == (1 << combination.size()) - 1),
+    order => size_for_judging(order)
+      >= band_starts[band] + Int(held == (1 << combination.size()) - 1 and band > 0),
   )
   claim part.shared_size(large_enough) == judged_from(orders, combination, band, held)
   claim judged_from(orders, combination, band, held)
@@ -171,5 +172,5 @@ proof fn cells_add_up(orders: [Order], combination: Combination, band: Int) {
 
 proof fn bands_add_up(orders: [Order], combination: Combination) {
   claim truth.times_offered(orders, combination)
-    == range_list(0, 6).sum(band => offered_in_band(orders, combination, band))
+    == range_list(0, 7).sum(band => offered_in_band(orders, combination, band))
 }
