@@ -69,6 +69,23 @@ pub proof fn popularity_is_no_pairing(
   enough_expected_is_no_pairing(evidence, at, combination.size())
 }
 
+// **Nor do single choices,** however many there are, if the item is just popular among the rest.
+pub proof fn single_choices_are_no_pairing(
+  evidence: Evidence,
+  orders: [Order],
+  combination: Combination,
+  item: Name,
+) {
+  require evidence.is_judged_on(orders, combination), combination.items().has(item)
+  require truth.is_just_popular(truth.with_two_choices(orders), combination, item)
+  claim if judge(evidence, combination.size()) returns verdict { not verdict.is_pairing }
+
+  rest_have_margins(evidence.bands, orders, combination, item)
+  choices_are_kept(orders, combination)
+  chance_explains(truth.with_two_choices(orders), combination, item)
+  enough_expected_is_no_pairing(evidence, position_in(combination, item), combination.size())
+}
+
 // **Nor do large orders,** if the item is just popular among the orders of each size, and a
 // combination that's in most orders of one size stays that common in the next.
 pub proof fn size_is_no_pairing(
@@ -86,6 +103,7 @@ pub proof fn size_is_no_pairing(
 
   claim if judge(evidence, combination.size()) returns verdict { not verdict.is_pairing }
 
+  nothing_is_joined(evidence.bands, orders, combination)
   bands_explain(evidence.bands, orders, combination, item)
   enough_expected_is_no_pairing(evidence, position_in(combination, item), combination.size())
 }
@@ -102,8 +120,16 @@ fn expected_by_chance(bands: Bands, item_count: ItemCount) -> F64 {
   for item in 0..item_count {
     invariant identical(expected, highest_by_chance(item, bands, item_count))
 
-    by_band = groups[1..].sum(band => expected_in(band, item, item_count))
-    prove identical(by_band, by_chance_band_by_band(groups, item, item_count))
+    prove every at in 1..7 {
+      identical(
+        by_chance_in(groups[at], item, item_count),
+        by_chance_in_group(bands, at, item, item_count),
+      )
+    }
+
+    var by_band = 0.0
+    for at in 1..groups.size { by_band += expected_in(groups[at], item, item_count) }
+    prove identical(by_band, by_chance_band_by_band(bands, item, item_count))
     prove identical(
       by_chance_in(all_orders, item, item_count),
       by_chance_from(0, bands, item, item_count),
@@ -125,15 +151,29 @@ fn expected_by_chance(bands: Bands, item_count: ItemCount) -> F64 {
 // orders don't explain them, so the two bands are judged as one. The first band stays apart.
 fn joined(bands: Bands, item_count: ItemCount) -> Bands {
   claim every at in 0..7 {
-    every held in 0..8 { result[at][held] == in_group(bands, at, held, item_count) }
+    every held in 0..8 {
+      result[at][held] == in_group(bands, at, item_count, band => band[held])
+    }
   }
 
   everything = (1 << item_count) - 1
   var groups = copy bands
   for at in 2..bands.size {
+    // The bands before `at - 1` are final, and those from `at` on are untouched.
+    invariant every each in 0..7 {
+      every held in 0..8 {
+        groups[each][held]
+          == if each >= at or (each == at - 1 and joins_next(bands, each, item_count)) {
+            bands[each][held]
+          } else {
+            in_group(bands, each, item_count, band => band[held])
+          }
+      }
+    }
+
     (smaller, larger) = (bands[at - 1], bands[at])
     if 2 * smaller[everything] > smaller.sum() and 2 * larger[everything] < larger.sum() {
-      for held, orders in smaller { groups[at][held] += orders }
+      groups[at] = added(smaller, larger)
       groups[at - 1] = [0; 8]
     }
   }
@@ -141,16 +181,22 @@ fn joined(bands: Bands, item_count: ItemCount) -> Bands {
   groups
 }
 
+fn added(one: Band, other: Band) -> Band {
+  claim every held in 0..8 { result[held] == one[held] + other[held] }
+
+  var total = copy one
+  for held, orders in other { total[held] += orders }
+  total
+}
+
+type BandNumber = Int where 0 <= it < 7
 type FirstBand = Int where 0 <= it <= 1
 
 fn pooled(bands: Bands, first: FirstBand) -> Band {
   claim every held in 0..8 { result[held] == total_from(first, bands, band => band[held]) }
 
   var total: Band = [0; 8]
-  for band in bands[first..] {
-    for held, orders in band { total[held] += orders }
-  }
-
+  for band in bands[first..] { total = added(total, band) }
   total
 }
 
@@ -194,15 +240,21 @@ spec fn highest_by_chance(items: Int, bands: Bands, item_count: ItemCount) -> F6
   max(
     highest_by_chance(item, bands, item_count),
     max(
-      by_chance_band_by_band(joined(bands, item_count), item, item_count),
+      by_chance_band_by_band(bands, item, item_count),
       max(by_chance_from(0, bands, item, item_count), by_chance_from(1, bands, item, item_count)),
     ),
   )
 }
 
-spec fn in_group(bands: Bands, at: Int, held: Int, item_count: ItemCount) -> Int {
+// A figure's total over a band and any that joins it, or 0 if the band itself joins the next.
+spec fn in_group(
+  bands: Bands,
+  at: BandNumber,
+  item_count: ItemCount,
+  figure: fn(Band) -> Int,
+) -> Int {
   if joins_next(bands, at, item_count) { return 0 }
-  bands[at][held] + if joins_next(bands, at - 1, item_count) { bands[at - 1][held] } else { 0 }
+  figure(bands[at]) + if joins_next(bands, at - 1, item_count) { figure(bands[at - 1]) } else { 0 }
 }
 
 spec fn joins_next(bands: Bands, at: Int, item_count: ItemCount) -> Bool {
@@ -218,12 +270,20 @@ spec fn by_chance_band_by_band(bands: Bands, item: Int, item_count: ItemCount) -
   claim 0.0 <= result <= 1e39
 
   0.0
-    + by_chance_in(bands[1], item, item_count)
-    + by_chance_in(bands[2], item, item_count)
-    + by_chance_in(bands[3], item, item_count)
-    + by_chance_in(bands[4], item, item_count)
-    + by_chance_in(bands[5], item, item_count)
-    + by_chance_in(bands[6], item, item_count)
+    + by_chance_in_group(bands, 1, item, item_count)
+    + by_chance_in_group(bands, 2, item, item_count)
+    + by_chance_in_group(bands, 3, item, item_count)
+    + by_chance_in_group(bands, 4, item, item_count)
+    + by_chance_in_group(bands, 5, item, item_count)
+    + by_chance_in_group(bands, 6, item, item_count)
+}
+
+spec fn by_chance_in_group(bands: Bands, at: BandNumber, item: Int, item_count: ItemCount) -> F64 {
+  by_chance(
+    in_group(bands, at, item_count, band => orders_with_item(band, item)),
+    in_group(bands, at, item_count, band => orders_with_rest(band, item, item_count)),
+    in_group(bands, at, item_count, band => orders_in(band)),
+  )
 }
 
 spec fn by_chance_from(first: FirstBand, bands: Bands, item: Int, item_count: ItemCount) -> F64 {

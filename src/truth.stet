@@ -101,6 +101,10 @@ pub spec fn is_just_popular(orders: [Order], combination: Combination, item: Nam
       )
 }
 
+pub spec fn with_two_choices(orders: [Order]) -> [Order] {
+  orders.filter(order => has_two_choices(order))
+}
+
 // ## Orders of like size
 
 // Which of the items the order has, with a bit for each.

@@ -51,6 +51,7 @@ proof fn bands_divide_orders(orders: [Order], combination: Combination, held: In
       + truth.times_judged(orders, combination, 3, held)
       + truth.times_judged(orders, combination, 4, held)
       + truth.times_judged(orders, combination, 5, held)
+      + truth.times_judged(orders, combination, 6, held)
 }
 
 proof fn margins_are_true(bands: Bands, orders: [Order], combination: Combination, item: Name) {
@@ -69,7 +70,11 @@ proof fn margins_are_true(bands: Bands, orders: [Order], combination: Combinatio
     bands_divide_orders(orders, combination, held)
   }
 
-  total: Band = [
+  band_has_margins(band_of(orders, combination), orders, combination, item)
+}
+
+spec fn band_of(orders: [Order], combination: Combination) -> Band {
+  [
     times_held(orders, combination, 0),
     times_held(orders, combination, 1),
     times_held(orders, combination, 2),
@@ -79,7 +84,77 @@ proof fn margins_are_true(bands: Bands, orders: [Order], combination: Combinatio
     times_held(orders, combination, 6),
     times_held(orders, combination, 7),
   ]
-  band_has_margins(total, orders, combination, item)
+}
+
+// ## The orders with two choices
+
+// Whoever chose a whole combination made two choices.
+proof fn unaided_has_two_choices(order: Order, combination: Combination) {
+  claim if truth.is_unaided(order, combination) { truth.has_two_choices(order) }
+}
+
+proof fn choices_are_kept(orders: [Order], combination: Combination) {
+  claim truth.times_chosen(truth.with_two_choices(orders), combination)
+    == truth.times_chosen(orders, combination)
+
+  prove every order in orders {
+    if truth.is_unaided(order, combination) { truth.has_two_choices(order) }
+  } by {
+    unaided_has_two_choices(order, combination)
+  }
+}
+
+proof fn sizes_divide_rest(orders: [Order], combination: Combination, held: Int) {
+  claim times_held(truth.with_two_choices(orders), combination, held)
+    == times_held(orders, combination, held) - truth.times_judged(orders, combination, 0, held)
+}
+
+proof fn rest_have_margins(bands: Bands, orders: [Order], combination: Combination, item: Name) {
+  require combination.items().has(item), evidence.are_bands_of(bands, orders, combination)
+
+  spec at = position_in(combination, item)
+  spec rest = truth.with_two_choices(orders)
+  claim total_from(1, bands, band => orders_in(band)) == truth.times_offered(rest, combination)
+  claim total_from(1, bands, band => orders_with_item(band, at))
+    == truth.times_with_item(rest, combination, item)
+  claim total_from(1, bands, band => orders_with_rest(band, at, combination.size()))
+    == truth.times_with_rest(rest, combination, item)
+
+  prove every held in 0..8 {
+    times_held(rest, combination, held) == total_from(1, bands, band => band[held])
+  } by {
+    bands_divide_orders(orders, combination, held)
+    sizes_divide_rest(orders, combination, held)
+  }
+
+  band_has_margins(band_of(rest, combination), rest, combination, item)
+}
+
+// ## Joining bands
+
+proof fn band_holds_its_orders(orders: [Order], combination: Combination, band: Int) {
+  claim truth.times_offered(truth.in_band(orders, combination, band), combination)
+    == truth.times_judged(orders, combination, band, 0)
+      + truth.times_judged(orders, combination, band, 1)
+      + truth.times_judged(orders, combination, band, 2)
+      + truth.times_judged(orders, combination, band, 3)
+      + truth.times_judged(orders, combination, band, 4)
+      + truth.times_judged(orders, combination, band, 5)
+      + truth.times_judged(orders, combination, band, 6)
+      + truth.times_judged(orders, combination, band, 7)
+}
+
+proof fn nothing_is_joined(bands: Bands, orders: [Order], combination: Combination) {
+  require evidence.are_bands_of(bands, orders, combination)
+  require every band in 1..6 { not truth.thins_out_after(orders, combination, band) }
+  claim every band in 0..7 { not joins_next(bands, band, combination.size()) }
+
+  prove every band in 0..7 {
+    orders_in(bands[band])
+      == truth.times_offered(truth.in_band(orders, combination, band), combination)
+  } by {
+    band_holds_its_orders(orders, combination, band)
+  }
 }
 
 // ## Rounding
@@ -118,7 +193,7 @@ proof fn one_band_explains(
 ) {
   require combination.items().has(item),
     evidence.are_bands_of(bands, orders, combination),
-    0 <= band < 6
+    1 <= band < 7
   require truth.is_just_popular(truth.in_band(orders, combination, band), combination, item)
   claim 1.391 * by_chance_in(bands[band], position_in(combination, item), combination.size())
     >= F64(chosen_in_band(orders, combination, band))
@@ -134,17 +209,24 @@ proof fn one_band_explains(
 
 proof fn bands_divide_choices(orders: [Order], combination: Combination) {
   claim truth.times_chosen(orders, combination)
-    == chosen_in_band(orders, combination, 0)
-      + chosen_in_band(orders, combination, 1)
+    == chosen_in_band(orders, combination, 1)
       + chosen_in_band(orders, combination, 2)
       + chosen_in_band(orders, combination, 3)
       + chosen_in_band(orders, combination, 4)
       + chosen_in_band(orders, combination, 5)
+      + chosen_in_band(orders, combination, 6)
+
+  prove every order in orders {
+    if truth.is_unaided(order, combination) { truth.has_two_choices(order) }
+  } by {
+    unaided_has_two_choices(order, combination)
+  }
 }
 
 proof fn bands_explain(bands: Bands, orders: [Order], combination: Combination, item: Name) {
   require combination.items().has(item), evidence.are_bands_of(bands, orders, combination)
-  require every band in 0..6 {
+  require every band in 0..7 { not joins_next(bands, band, combination.size()) }
+  require every band in 1..7 {
     truth.is_just_popular(truth.in_band(orders, combination, band), combination, item)
   }
 
@@ -152,30 +234,37 @@ proof fn bands_explain(bands: Bands, orders: [Order], combination: Combination, 
   claim 1.392 * by_chance_band_by_band(bands, at, combination.size())
     >= F64(truth.times_chosen(orders, combination))
 
-  prove every band in 0..6 {
+  prove every band in 1..7 {
     1.391 * by_chance_in(bands[band], at, combination.size())
       >= F64(chosen_in_band(orders, combination, band))
   } by {
     one_band_explains(bands, orders, combination, item, band)
   }
 
+  prove every band in 1..7 {
+    identical(
+      by_chance_in(bands[band], at, combination.size()),
+      by_chance_in_group(bands, band, at, combination.size()),
+    )
+  }
+
   bands_divide_choices(orders, combination)
   sum_is_close(
     [
-      by_chance_in(bands[0], at, combination.size()),
       by_chance_in(bands[1], at, combination.size()),
       by_chance_in(bands[2], at, combination.size()),
       by_chance_in(bands[3], at, combination.size()),
       by_chance_in(bands[4], at, combination.size()),
       by_chance_in(bands[5], at, combination.size()),
+      by_chance_in(bands[6], at, combination.size()),
     ],
     [
-      chosen_in_band(orders, combination, 0),
       chosen_in_band(orders, combination, 1),
       chosen_in_band(orders, combination, 2),
       chosen_in_band(orders, combination, 3),
       chosen_in_band(orders, combination, 4),
       chosen_in_band(orders, combination, 5),
+      chosen_in_band(orders, combination, 6),
     ],
   )
 }
@@ -199,20 +288,29 @@ proof fn lift_is_low(chosen: Int, part: F64, expected: F64) {
 proof fn enough_expected_is_no_pairing(evidence: Evidence, item: Int, item_count: ItemCount) {
   spec chosen = evidence.chosen - evidence.chosen_unjudged
   spec in_all_orders = by_chance_from(0, evidence.bands, item, item_count)
+  spec with_choices = by_chance_from(1, evidence.bands, item, item_count)
   spec by_band = by_chance_band_by_band(evidence.bands, item, item_count)
 
   require 0 <= item < item_count
-  require 1.391 * in_all_orders >= F64(chosen) or 1.392 * by_band >= F64(chosen)
+  require 1.391 * in_all_orders >= F64(chosen)
+    or 1.391 * with_choices >= F64(chosen)
+    or 1.392 * by_band >= F64(chosen)
 
   claim if judge(evidence, item_count) returns verdict { not verdict.is_pairing }
 
   expected = highest_by_chance(item_count, evidence.bands, item_count)
-  prove expected >= in_all_orders and expected >= by_band
+  prove expected >= in_all_orders and expected >= with_choices and expected >= by_band
   if chosen >= 5 {
-    // Either figure holds the lift down.
+    // Any of the figures holds the lift down.
     lift_is_low(
       chosen,
-      if 1.392 * by_band >= F64(chosen) { by_band } else { in_all_orders },
+      if 1.392 * by_band >= F64(chosen) {
+        by_band
+      } else if 1.391 * with_choices >= F64(chosen) {
+        with_choices
+      } else {
+        in_all_orders
+      },
       expected,
     )
   }
