@@ -88,19 +88,12 @@ spec fn band_of(orders: [Order], combination: Combination) -> Band {
 
 // ## The orders with two choices
 
-// Whoever chose a whole combination made two choices.
-proof fn unaided_has_two_choices(order: Order, combination: Combination) {
-  claim if truth.is_unaided(order, combination) { truth.has_two_choices(order) }
-}
-
 proof fn choices_are_kept(orders: [Order], combination: Combination) {
   claim truth.times_chosen(truth.with_two_choices(orders), combination)
     == truth.times_chosen(orders, combination)
 
   prove every order in orders {
     if truth.is_unaided(order, combination) { truth.has_two_choices(order) }
-  } by {
-    unaided_has_two_choices(order, combination)
   }
 }
 
@@ -218,8 +211,6 @@ proof fn bands_divide_choices(orders: [Order], combination: Combination) {
 
   prove every order in orders {
     if truth.is_unaided(order, combination) { truth.has_two_choices(order) }
-  } by {
-    unaided_has_two_choices(order, combination)
   }
 }
 
