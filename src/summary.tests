@@ -1,3 +1,4 @@
+import bytes
 import ./helpers { combination_of, order_from, order_of }
 import ./names { Name }
 
@@ -68,4 +69,25 @@ test "combinations that have left the menu make way for new ones" {
   expect summary.entries.size == roomy.capacity
   expect summary.range(["burger", "side299"]).0 == 3
   expect summary.max_error <= 300
+}
+
+// A table is one row, and the store refuses a change of over 64 MiB, so a larger one could never
+// close a batch. This measures a hundredth of it, with a trillion orders in every figure.
+test "the largest table fits in one change" {
+  huge = 1 << 40
+  var evidence = Evidence { offered: huge, chosen: huge, prompted: huge, deal: huge }
+  evidence.chosen_unjudged = huge
+  for edit band in evidence.bands { band = [huge; 8] }
+
+  var summary = Summary { order_count: 64 * huge, max_error: huge }
+  for n in 0..1_000 {
+    items: List<Name> = List.filled_by(3, at => (3 * n + at).zero_pad(40))
+    summary.entries[combination_of(items)] = Entry { count: 3 * huge, error: huge, evidence }
+  }
+
+  var row = List<u8>()
+  bytes.write_row(summary, edit row)
+  rest_of_change = 128 << 10  // The batch's last order, and the removal of its rows.
+  expect Capacity.of(100_001) is none
+  expect 100 * row.size + rest_of_change < 64 << 20
 }
