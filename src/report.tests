@@ -121,3 +121,16 @@ test "families' large orders don't make everything a pairing" {
   summary.add(orders)
   expect top(summary, :pairings, 100) == ["item1+item2"]
 }
+
+test "a combination is judged from the batch in which it entered the table" {
+  limits = Limits { bucket: 10, capacity: 100 }
+  var summary = Summary.new()
+  summary.absorb(List.filled(10, order_of(["burger", "cola"])), limits)
+  summary.absorb(
+    List.filled(5, order_of(["burger", "cola"])) + List.filled(5, order_of(["burger", "pie"])),
+    limits,
+  )
+
+  line = answer(summary, :count(combination_of(["burger", "pie"])))[0]
+  expect line.contains(" count=5 error=0 ") and line.contains(" judged=10 ")
+}
