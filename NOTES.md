@@ -2,6 +2,11 @@
 
 ## Open questions
 - **Is it acceptable to miss a pairing that's in nearly all of the largest orders?** If everyone takes three items, and some add both coffee and pie, that isn't listed. A party's order looks just the same, so there rule 4 goes before rule 7.
+- **Is it right to miss items that nearly everyone who picks two or more takes?** That's the price of setting apart one-item orders and fixed deals, which otherwise make dozens of false pairings.
+- **Should menus say what kind of thing each item is?** Where four orders in ten are tea and cake, about 70 false pairings are listed among the meals. Counts alone can't tell that from real tastes. Comparing a main only with other mains could, but kiosks would have to send that.
+- **Should a pairing need a least number of judged orders?** A burst of a rare combination is listed for a few thousand orders. A minimum would hide that, and delay every new pairing by as long.
+- **Should a kiosk's sign-in close any other connection with its name?** If two kiosks share a name, one's orders are confirmed as repeats and never counted, with no warning. Closing the older connection would show the mistake.
+- **Should a full table keep a combination whose item is unavailable?** It may drop one, which is then judged afresh. Keeping them all would let retired items fill the table.
 
 ## What must always hold
 1. A count that I read is never above the true count, or below it by more than the stated error.
