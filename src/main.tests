@@ -200,3 +200,48 @@ test "a repeat isn't confirmed until the first copy is safe" {
     expect count == "count=1 error=0" or (count == "count=0 error=0" and not was_confirmed)
   })
 }
+
+// ## Kiosks that share a name
+
+// Signs connection "a" in as north's door.
+fn open_door() {
+  menu = "burger chicken fish wrap fries rings slaw beans cola pie"
+  expect send("a", "KIOSK door {north_token}\nMENU 1 {menu}") == "OK 0\nOK 1 saved"
+}
+
+fn expect_replaced(connection: Str, lines: Str) {
+  reply = write_bytes(connection, "{lines}\n", 10s)
+  expect reply.bytes().utf8_lossy() == "ERR replaced\n"
+  expect reply.is_closed()
+}
+
+test "an older connection isn't told that a number which the newer one used is a repeat" {
+  with_server(() => {
+    open_door()
+    expect send("b", "KIOSK door {north_token}") == "OK 1"
+    expect send("b", "ORDER 2 12:00 burger fries") == "OK 2 saved"
+    expect_replaced("a", "ORDER 2 12:00 fish slaw")
+    expect count_of("burger+fries") == "count=1 error=0"
+    expect count_of("fish+slaw") == "count=0 error=0"
+  })
+}
+
+test "an older connection can't use up the newer one's next number" {
+  with_server(() => {
+    open_door()
+    expect send("b", "KIOSK door {north_token}") == "OK 1"
+    expect_replaced("a", "ORDER 2 12:00 fish slaw")
+    expect send("b", "ORDER 2 12:00 burger fries") == "OK 2 saved"
+    expect send("b", "ORDER 2 12:00 burger fries") == "OK 2 repeat"
+  })
+}
+
+test "another restaurant, another name or a wrong token replaces nobody" {
+  with_server(() => {
+    open_door()
+    expect send("b", "KIOSK door {south_token}") == "OK 0"
+    expect send("c", "KIOSK till {north_token}") == "OK 0"
+    expect send("d", "KIOSK door wrong-0123456789abcdef") == "ERR bad_token"
+    expect send("a", "ORDER 2 12:00 fish slaw") == "OK 2 saved"
+  })
+}
