@@ -245,3 +245,107 @@ test "another restaurant, another name or a wrong token replaces nobody" {
     expect send("a", "ORDER 2 12:00 fish slaw") == "OK 2 saved"
   })
 }
+
+// Three machines, each of which sells its own pair, so that the counts show whose orders were kept.
+table Machine | items: Str {
+  a           | "burger fries"
+  b           | "cola pie"
+  c           | "fish slaw"
+}
+
+type Step =
+  | sign_in(Machine, is_north: Bool, is_door: Bool)
+  | use_wrong_token
+  | order(Machine)
+  | send_again(Machine)
+  | hang_up(Machine)
+  | lose_power
+
+type Steps = List<Step> where it.size <= 30
+
+// What a machine knows of its connection. `last` is the latest number that it was told is saved.
+data Link { greeting: Text, last: Int, is_replaced: Bool = false }
+
+// Signs in, sends a menu if the kiosk has none, and returns the number of its last event.
+fn resume(connection: Str, greeting: Str) -> Int {
+  last = number_in(send(connection, greeting))
+  if last > 0 { return last }
+  expect send(connection, "MENU 1 burger cola fish fries pie slaw") == "OK 1 saved"
+  1
+}
+
+fn number_in(reply: Str) -> Int {
+  reply.strip_prefix("OK ")?.to_int() else panic("the reply was {reply}")
+}
+
+test "however names are shared, a machine's confirmed orders are counted, and no others" (
+  steps: Steps,
+) {
+  with_server(() => {
+    var links = Map<Machine, Link>(), confirmed = List<Machine>()
+    all_as_door: List<Step> = Machine.all.map(machine => :sign_in(machine, true, true))
+    for step in all_as_door + steps {
+      match step {
+        :sign_in(machine, is_north, is_door) => {
+          name = if is_door { "door" } else { "till" }
+          greeting = "KIOSK {name} {if is_north { north_token } else { south_token }}"
+          if links.has(machine) { scenarios.close(machine.name) }
+          for _, edit link in links {
+            if link.greeting == greeting { link.is_replaced = true }
+          }
+
+          links[machine] = Link { greeting, last: resume(machine.name, greeting) }
+        }
+        :use_wrong_token => {
+          expect send("stranger", "KIOSK door wrong-0123456789abcdef") == "ERR bad_token"
+          scenarios.close("stranger")
+        }
+        :order(machine) | :send_again(machine) => {
+          link = links.get(machine) else continue
+          is_new = step is :order(_)
+          number = link.last + Int(is_new)
+          line = "ORDER {number} 12:00 {machine.items}"
+          if link.is_replaced {
+            expect_replaced(machine.name, line)
+            scenarios.close(machine.name)
+            links.swap_remove(machine)
+            continue
+          }
+
+          expect send(machine.name, line) == "OK {number} {if is_new { "saved" } else { "repeat" }}"
+          links[machine].last = number
+          if is_new { confirmed.push(machine) }
+        }
+        :hang_up(machine) => {
+          if links.swap_remove(machine) is not none { scenarios.close(machine.name) }
+        }
+        :lose_power => {
+          power_loss()
+          start([])
+          links.clear()
+        }
+      }
+    }
+
+    for machine in Machine.all {
+      expect count_of(machine.items.replace(" ", "+"))
+        == "count={confirmed.count(each => each == machine)} error=0"
+    }
+  })
+}
+
+test "whatever fails, an older connection saves nothing past the number in a newer one's greeting" {
+  with_server(() => {
+    open_door()
+    requests: List<(Text, Text)> = [
+      ("a", "ORDER 2 12:00 fish slaw\nORDER 3 12:00 fish slaw\nORDER 4 12:00 fish slaw"),
+      ("b", "KIOSK door {north_token}"),
+    ]
+    replies = simulate(() => tasks.map(requests, ((name, lines)) => send(name, lines)))
+    if not replies[1].starts_with("OK") { return }
+
+    saved = number_in(replies[1]) - 1
+    expect replies[0].count("saved") <= saved
+    expect count_of("fish+slaw") == "count={saved} error=0"
+  })
+}
