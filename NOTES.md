@@ -5,7 +5,6 @@
 - **Is it right to miss items that nearly everyone who picks two or more takes?** That's the price of setting apart one-item orders and fixed deals, which otherwise make dozens of false pairings.
 - **Should menus say what kind of thing each item is?** Where four orders in ten are tea and cake, about 70 false pairings are listed among the meals. Counts alone can't tell that from real tastes. Comparing a main only with other mains could, but kiosks would have to send that.
 - **Should a pairing need a least number of judged orders?** A burst of a rare combination is listed for a few thousand orders. A minimum would hide that, and delay every new pairing by as long.
-- **Should a kiosk's sign-in close any other connection with its name?** If two kiosks share a name, one's orders are confirmed as repeats and never counted, with no warning. Closing the older connection would show the mistake.
 - **Should a full table keep a combination whose item is unavailable?** It may drop one, which is then judged afresh. Keeping them all would let retired items fill the table.
 
 ## What must always hold
@@ -16,6 +15,7 @@
 5. The combinations take bounded memory, however many orders arrive.
 6. An order that the server has confirmed is never lost.
 7. A strong pairing that customers choose unaided is listed.
+8. After a greeting of `OK n`, only that connection can use the kiosk's numbers above n, until a newer sign-in replaces it.
 
 ## Other rules
 - Old orders don't fade: counts run from the first order on.
@@ -26,5 +26,7 @@
 - Forgetting happens after each batch, which is 1,000 orders, or `--bucket` if that's less, or 50,000 combinations. Until then, reports also include the batch's own combinations, so `STATUS` can show more than `--capacity`.
 - The flags may change between runs, and the stated errors stay true.
 - Ties in a listing go to the higher count, and then by name.
-- A repeat is known by its number alone, so two kiosks in one restaurant mustn't share a name. A restaurant can use 256 names, and they're never freed, so a replacement kiosk should take over the old one's.
+- A replaced connection stays open, and nothing is logged, until it sends an event. A line that can't be parsed gets its usual error there, and that includes the number 0 and a `MENU` of over 1,000 items.
+- A repeat is known by its number alone.
+- A restaurant can use 256 names, and they're never freed, so a replacement kiosk should take over the old one's.
 - An event's line may have 65,536 bytes, and any other line 1,024. A client that has signed in is disconnected after an hour of silence.

@@ -8,25 +8,29 @@ const north_token = "north-0123456789abcdef"
 const south_token = "south-0123456789abcdef"
 const planner_token = "planner-0123456789abcdef"
 
-fn with_server(scenario: fn()) {
-  scenarios.run(
-    main,
-    settings: [
-      "KIOSK_TOKENS=north:{north_token},south:{south_token}",
-      "PLANNER_TOKENS=pat:{planner_token}",
-      "--bucket",
-      "3",
-      "--listen",
-      "127.0.0.1:8090",
-    ],
-    scenario,
-  )
+fn with_flags(flags: [Text], scenario: fn()) {
+  settings: List<Text> = [
+    "KIOSK_TOKENS=north:{north_token},south:{south_token}",
+    "PLANNER_TOKENS=pat:{planner_token}",
+    "--listen",
+    "127.0.0.1:8090",
+  ]
+  scenarios.run(main, settings: settings + flags, scenario)
 }
+
+// This server closes a batch after every third order.
+fn with_server(scenario: fn()) { with_flags(["--bucket", "3"], scenario) }
+
+fn with_default_server(scenario: fn()) { with_flags([], scenario) }
 
 // Sends lines on the named connection, which stays open. Returns the reply, which is empty if there
 // wasn't one.
 fn send(connection: Str, lines: Str) -> Text {
   write_bytes(connection, "{lines}\n", 10s).bytes().utf8_lossy().trim_end()
+}
+
+fn send_at_once(requests: [(Text, Text)]) -> List<Text> {
+  tasks.map(requests, ((connection, lines)) => send(connection, lines))
 }
 
 // Signs a new kiosk in, and sends its menu as event 1.
@@ -150,8 +154,7 @@ test "kiosks that send at once are all counted, and one with two connections is 
 
     orders = "ORDER 2 12:00 burger fries\nORDER 3 12:01 burger fries"
     replies = simulate(only: [], () => tasks.map(["a", "a-again", "b"], name => send(name, orders)))
-    expect replies.sum(reply => reply.count("saved")) == 4
-    expect replies.sum(reply => reply.count("repeat")) == 2
+    expect replies == ["ERR replaced", "OK 2 saved\nOK 3 saved", "OK 2 saved\nOK 3 saved"]
     expect count_of("burger+fries") == "count=4 error=0"
   })
 }
@@ -188,15 +191,15 @@ test "whatever fails, a confirmed order is kept, and one that's sent again count
 test "a repeat isn't confirmed until the first copy is safe" {
   with_server(() => {
     open_kiosk("door")
-    expect send("door-again", "KIOSK door {north_token}") == "OK 1"
+    order = "ORDER 2 12:00 burger fries"
     replies = simulate(() => {
-      tasks.map(["door", "door-again"], name => send(name, "ORDER 2 12:00 burger fries"))
+      send_at_once([("door", order), ("door-again", "KIOSK door {north_token}\n{order}")])
     })
 
     power_loss()
     start([])
     count = count_of("burger+fries")
-    was_confirmed = replies.any(reply => reply.starts_with("OK"))
+    was_confirmed = replies.any(reply => reply.contains("OK 2"))
     expect count == "count=1 error=0" or (count == "count=0 error=0" and not was_confirmed)
   })
 }
@@ -216,7 +219,7 @@ fn expect_replaced(connection: Str, lines: Str) {
 }
 
 test "an older connection isn't told that a number which the newer one used is a repeat" {
-  with_server(() => {
+  with_default_server(() => {
     open_door()
     expect send("b", "KIOSK door {north_token}") == "OK 1"
     expect send("b", "ORDER 2 12:00 burger fries") == "OK 2 saved"
@@ -227,7 +230,7 @@ test "an older connection isn't told that a number which the newer one used is a
 }
 
 test "an older connection can't use up the newer one's next number" {
-  with_server(() => {
+  with_default_server(() => {
     open_door()
     expect send("b", "KIOSK door {north_token}") == "OK 1"
     expect_replaced("a", "ORDER 2 12:00 fish slaw")
@@ -237,12 +240,67 @@ test "an older connection can't use up the newer one's next number" {
 }
 
 test "another restaurant, another name or a wrong token replaces nobody" {
-  with_server(() => {
+  with_default_server(() => {
     open_door()
     expect send("b", "KIOSK door {south_token}") == "OK 0"
     expect send("c", "KIOSK till {north_token}") == "OK 0"
     expect send("d", "KIOSK door wrong-0123456789abcdef") == "ERR bad_token"
     expect send("a", "ORDER 2 12:00 fish slaw") == "OK 2 saved"
+  })
+}
+
+test "a replaced connection is refused and logged, whatever it sends, though the newer has gone" {
+  event = each("SKIP 1", "SKIP 2", "MENU 2 pie", "OFF 2 pie", "ON 9 pie", "ORDER 9 12:00 pie")
+  with_default_server(() => {
+    open_door()
+    since = scenarios.checkpoint()
+    expect send("b", "KIOSK door {north_token}") == "OK 1"
+    scenarios.close("b")
+    expect_replaced("a", event)
+    expect since.log_lines()
+      == ["kiosk door in north was replaced, so two kiosks may share that name"]
+    expect send("c", "KIOSK door {north_token}") == "OK 1"
+  })
+}
+
+test "a kiosk can reconnect while the disk is full" {
+  with_default_server(() => {
+    open_door()
+    open_kiosk("till")
+    set_disk_fault(:full)
+    expect send("till", "SKIP 2") == "ERR try_later"
+    expect send("b", "KIOSK door {north_token}") == "OK 1"
+    expect_replaced("a", "SKIP 2")
+  })
+}
+
+test "a failed save undoes no sign-in, and one that's refused because of it replaces nobody" {
+  with_default_server(() => {
+    open_door()
+    open_kiosk("till")
+    expect send("b", "KIOSK door {north_token}") == "OK 1"
+    set_disk_fault(:error)
+    expect send("till", "SKIP 2") == "ERR try_later"
+    expect send("c", "KIOSK door {north_token}") == "ERR try_later"
+
+    set_disk_fault(:ok)
+    scenarios.wait(1m)
+    expect_replaced("a", "SKIP 2")
+    expect send("b", "SKIP 2") == "OK 2 saved"
+  })
+}
+
+test "whatever fails, a sign-in that's refused replaces nobody" {
+  with_default_server(() => {
+    open_door()
+    open_kiosk("till")
+    replies = simulate(() => {
+      send_at_once([("till", "SKIP 2"), ("b", "KIOSK door {north_token}"), ("a", "SKIP 2")])
+    })
+
+    if replies[1].starts_with("ERR") {
+      expect not "{replies[2]}{send("a", "SKIP 2")}".contains("replaced")
+    }
   })
 }
 
@@ -281,7 +339,7 @@ fn number_in(reply: Str) -> Int {
 test "however names are shared, a machine's confirmed orders are counted, and no others" (
   steps: Steps,
 ) {
-  with_server(() => {
+  with_default_server(() => {
     var links = Map<Machine, Link>(), confirmed = List<Machine>()
     all_as_door: List<Step> = Machine.all.map(machine => :sign_in(machine, true, true))
     for step in all_as_door + steps {
@@ -322,6 +380,7 @@ test "however names are shared, a machine's confirmed orders are counted, and no
         :lose_power => {
           power_loss()
           start([])
+          for machine, _ in links { scenarios.close(machine.name) }
           links.clear()
         }
       }
@@ -335,13 +394,10 @@ test "however names are shared, a machine's confirmed orders are counted, and no
 }
 
 test "whatever fails, an older connection saves nothing past the number in a newer one's greeting" {
-  with_server(() => {
+  with_default_server(() => {
     open_door()
-    requests: List<(Text, Text)> = [
-      ("a", "ORDER 2 12:00 fish slaw\nORDER 3 12:00 fish slaw\nORDER 4 12:00 fish slaw"),
-      ("b", "KIOSK door {north_token}"),
-    ]
-    replies = simulate(() => tasks.map(requests, ((name, lines)) => send(name, lines)))
+    orders = "ORDER 2 12:00 fish slaw\nORDER 3 12:00 fish slaw\nORDER 4 12:00 fish slaw"
+    replies = simulate(() => send_at_once([("a", orders), ("b", "KIOSK door {north_token}")]))
     if not replies[1].starts_with("OK") { return }
 
     saved = number_in(replies[1]) - 1

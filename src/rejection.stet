@@ -5,6 +5,7 @@ pub type Rejection =
   | bad_token        // The token isn't one for this kind of client.
   | try_later        // The server can't do it now.
   | too_many_kiosks  // The restaurant has used up its quota of kiosk names.
+  | replaced         // A newer connection has signed in as this kiosk.
   | bad_number       // A number is malformed or out of range.
   | gap              // The kiosk has left out an event before this one.
   | no_menu          // The kiosk has to send a MENU first.

@@ -14,9 +14,14 @@ const max_kiosks_per_restaurant = 256
 
 pub type KioskId = (Text, Name)  // A restaurant, and its name for the kiosk.
 
+// A connection's right to send a kiosk's events, which lasts until that kiosk's next sign-in.
+pub type Session { kiosk: KioskId, sign_in: Int }
+
 pub type State {
   // The number of the last event that was saved from each kiosk.
   last_events: store.Table<KioskId, Int> = store.Table(),
+  // How often each kiosk has signed in. No connection outlives the server, so this isn't saved.
+  sign_ins: store.Table<KioskId, Int, store.Unsaved> = store.Table(),
   menus: store.Table<KioskId, Frozen<Menu>> = store.Table(),
   pub readonly counts: Counts = Counts.new(),
 }
@@ -30,6 +35,7 @@ pub State is saved_state.Stored {
   fn rules(before: State, after: State, edit tx: saved_state.Tx) {
     if not tx.skips_proof {
       proved require after.reuses_no_number_of(before)
+      proved require after.revives_no_session_of(before)
       proved require identical(after.counts, before.counts) or after.has_one_more_order_than(before)
     }
   }
@@ -48,6 +54,21 @@ spec fn State.reuses_no_number_of(self, before: State) -> Bool {
   }
 }
 
+// Whether each session that was replaced is still replaced.
+spec fn State.revives_no_session_of(self, before: State) -> Bool {
+  every session: Session {
+    if before.has_replaced(session) { @has_replaced(session) }
+  }
+}
+
+spec fn State.is_newest(self, session: Session) -> Bool {
+  @sign_ins.row(session.kiosk) == session.sign_in
+}
+
+spec fn State.has_replaced(self, session: Session) -> Bool {
+  @sign_ins.row(session.kiosk) is some(newest) and newest > session.sign_in
+}
+
 // Whether the counts have gained one order, which used up a kiosk's next number and has its menu.
 spec fn State.has_one_more_order_than(self, before: State) -> Bool {
   any kiosk: KioskId {
@@ -62,24 +83,42 @@ spec fn State.has_one_more_order_than(self, before: State) -> Bool {
   }
 }
 
-// Adds the kiosk if it's new, and returns the number of its last event.
-pub fn State.admit(edit self, kiosk: KioskId) -> Int {
+// Gives the kiosk's name to a new session, and returns that with the number of its last event.
+pub fn State.sign_in(edit self, kiosk: KioskId) -> (Session, Int) {
+  // **The newest sign-in has the name.** It replaces this kiosk's session, and no other's.
+  claim if succeeds { result.0.kiosk == kiosk and @is_newest(result.0) }
+  claim every session: Session {
+    if succeeds and (old self).is_newest(session) {
+      if session.kiosk == kiosk { @has_replaced(session) } else { @is_newest(session) }
+    }
+  }
+
+  // An older session keeps nobody out, and all that it saved is within the number.
   claim succeeds
     == ((old @last_events).has(kiosk) or (old @last_events).count_in(:under(kiosk.0)) < 256)
   claim if succeeds {
-    result == ((old @last_events).get(kiosk) else 0) and @last_events.get(kiosk) == result
+    result.1 == ((old @last_events).get(kiosk) else 0) and @last_events.get(kiosk) == result.1
   }
 
   claim @last_events.differs_only_at(old @last_events, kiosk)
-  claim identical(self, State { ..old self, last_events: @last_events })
+  claim identical(self, State { ..old self, last_events: @last_events, sign_ins: @sign_ins })
+  claim if fails { identical(self, old self) }
 
-  if @last_events.get(kiosk) is some(number) { return number }
-  if @last_events.count_under(kiosk.0) >= max_kiosks_per_restaurant {
-    fail Rejection.too_many_kiosks
+  if not @last_events.has(kiosk) {
+    if @last_events.count_under(kiosk.0) >= max_kiosks_per_restaurant {
+      fail Rejection.too_many_kiosks
+    }
+
+    @last_events.insert(kiosk, 0)
   }
 
-  @last_events.insert(kiosk, 0)
-  0
+  sign_in = (@sign_ins.get(kiosk) else 0) + 1
+  @sign_ins.put(kiosk, sign_in)
+  (Session { kiosk, sign_in }, @last_event(kiosk))
+}
+
+fn State.last_event(self, kiosk: KioskId) -> Int {
+  @last_events.get(kiosk) else panic("a kiosk gets a number when it first signs in")
 }
 
 pub type Receipt = saved | repeat
@@ -87,38 +126,47 @@ pub type Receipt = saved | repeat
 // Applies a kiosk's event, unless that has been done already.
 pub fn State.receive(
   edit self,
-  kiosk: KioskId,
+  session: Session,
   number: EventNumber,
   event: Event,
   limits: Limits,
 ) -> Receipt {
+  // **Only the newest session is heard,** so no other's event is saved or taken for a repeat.
+  spec has_name = (old self).is_newest(session)
+  claim if not has_name { fails Rejection.replaced }
+
   // Only the kiosk's next event is saved, and that uses up its number.
+  spec last_saved = (old @last_events).get(session.kiosk)
   claim if succeeds and result is :saved {
-    (old @last_events).get(kiosk) == number - 1 and @last_events.get(kiosk) == number
+    last_saved == number - 1 and @last_events.get(session.kiosk) == number
   }
 
   // An event that's sent again is confirmed, and changes nothing. No other is taken for a repeat.
-  claim if (old @last_events).get(kiosk) is some(latest) and number <= latest {
+  claim if has_name and last_saved is some(latest) and number <= latest {
     succeeds and result is :repeat and identical(self, old self)
   }
 
-  claim if succeeds and result is :repeat {
-    (old @last_events).get(kiosk) is some(latest) and number <= latest
-  }
+  claim if succeeds and result is :repeat { last_saved is some(latest) and number <= latest }
 
   // **The next event is accepted,** unless it breaks one of the protocol's rules.
-  claim if (old @last_events).get(kiosk) == number - 1
-      and is_valid(event, (old self).menu_at(kiosk)) {
+  claim if has_name
+      and last_saved == number - 1
+      and is_valid(event, (old self).menu_at(session.kiosk)) {
     succeeds and result is :saved
   }
 
   claim if succeeds and result is :saved {
-    @has_applied(old self, kiosk, event) and @last_events.differs_only_at(old @last_events, kiosk)
+    @has_applied(old self, session.kiosk, event)
+      and @last_events.differs_only_at(old @last_events, session.kiosk)
   }
 
+  claim identical(@sign_ins, old @sign_ins)
   claim if fails { identical(self, old self) }
 
-  last = @last_events.get(kiosk) else panic("a kiosk is admitted before it sends events")
+  kiosk = session.kiosk
+  if @sign_ins.get(kiosk) != session.sign_in { fail Rejection.replaced }
+
+  last = @last_event(kiosk)
   if number <= last { return :repeat }
 
   // The missing event may have changed the menu, so nothing after it could be judged.

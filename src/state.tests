@@ -3,11 +3,11 @@ import ./report
 
 test "a restaurant that has used up its kiosk names keeps them, and doesn't shut out another" {
   var state = State {}
-  for n in 0..256 { expect state.admit(("north", "k{n}")) == 0 }
+  for n in 0..256 { expect state.sign_in(("north", "k{n}")).1 == 0 }
 
-  expect state.admit(("north", "one-more")) fails :too_many_kiosks
-  expect state.admit(("north", "k7")) == 0
-  expect state.admit(("south", "k7")) == 0
+  expect state.sign_in(("north", "one-more")) fails :too_many_kiosks
+  expect state.sign_in(("north", "k7")).1 == 0
+  expect state.sign_in(("south", "k7")).1 == 0
 }
 
 const door: KioskId = ("north", "door")
@@ -15,9 +15,9 @@ const usual_limits = Limits { bucket: 1_000, capacity: 50_000 }
 
 // Handles a line as talk.stet does, but without a disk.
 fn State.send(edit self, kiosk: KioskId, line: Str, limits: Limits = usual_limits) -> Receipt {
-  _ = @admit(kiosk)
+  (session, _) = @sign_in(kiosk)
   (number, event) = protocol.parse_event(line)
-  @receive(kiosk, number, event, limits)
+  @receive(session, number, event, limits)
 }
 
 fn State.items_at(self, kiosk: KioskId) -> Text {
@@ -45,7 +45,7 @@ test "events are applied once, in order" {
   expect state.send(door, "ON 4 cola") fails :gap
   expect state.send(door, "SKIP 3") == :saved
   expect state.items_at(door) == "burger"
-  expect state.admit(door) == 3
+  expect state.sign_in(door).1 == 3
 }
 
 test "a menu is sent whole at first, and has at most 1,000 items" {
@@ -154,12 +154,12 @@ test "every reported count is within its error of the truth, and listed in order
         (kiosk, lines) = (kiosks[Int(at_south)], [first] + others)
         items = lines.map(((dish, source)) => "{dish.name}*2:{source.name}").join(" ")
         time = if is_late { "23:00" } else { "12:00" }
-        _ = state.send(kiosk, "ORDER {state.admit(kiosk) + 1} {time} {items}", limits)
+        _ = state.send(kiosk, "ORDER {state.last_event(kiosk) + 1} {time} {items}", limits)
         placed.push(Placed { is_late, lines, missing: missing[Int(at_south)] })
       }
       :switch(at_south, dish, is_on) => {
         (kiosk, command) = (kiosks[Int(at_south)], if is_on { "ON" } else { "OFF" })
-        _ = state.send(kiosk, "{command} {state.admit(kiosk) + 1} {dish.name}", limits)
+        _ = state.send(kiosk, "{command} {state.last_event(kiosk) + 1} {dish.name}", limits)
         edit dishes = missing[Int(at_south)]
         if is_on { dishes.swap_remove(dish) } else { dishes.add(dish) }
       }

@@ -40,7 +40,10 @@ fn serve(edit connection: listener.Connection, tokens: Tokens, limits: Limits) {
   match protocol.parse_greeting(next_line(edit connection, max_line_size)) {
     :kiosk(name, token) => {
       restaurant = tokens.check_restaurant(connection.socket, token)
-      serve_kiosk(edit connection, (restaurant, name), limits)
+      serve_kiosk(edit connection, (restaurant, name), limits) catch Rejection.replaced {
+        Log.line("kiosk {name} in {restaurant} was replaced, so two kiosks may share that name")
+        fail Rejection.replaced
+      }
     }
     :planner(token) => {
       tokens.check_planner(connection.socket, token)
@@ -51,14 +54,14 @@ fn serve(edit connection: listener.Connection, tokens: Tokens, limits: Limits) {
 
 // Any failure ends the connection, since the events that follow can't be saved without this one.
 fn serve_kiosk(edit connection: listener.Connection, kiosk: KioskId, limits: Limits) {
-  last_event = database.change(rules.no_caller(), (state, _) => state.admit(kiosk))
+  (session, last_event) = database.change(rules.no_caller(), (state, _) => state.sign_in(kiosk))
   connection.idle_timeout = signed_in_idle_timeout
   connection.send("OK {last_event}\n")
   loop {
     (number, event) = protocol.parse_event(next_line(edit connection, max_event_size))
     connection.flush()  // Earlier replies shouldn't wait for this save.
     receipt = database.change(rules.no_caller(), (state, _) => {
-      state.receive(kiosk, number, event, limits)
+      state.receive(session, number, event, limits)
     })
 
     connection.send("OK {number} {receipt.name}\n")
