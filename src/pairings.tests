@@ -28,11 +28,17 @@ fn Summary.receive(edit self, orders: [Order]) {
   for batch in orders.chunks(1_000) { @absorb(batch, Limits { bucket: 1_000, capacity: 50_000 }) }
 }
 
-fn after_500_rounds(texts: [Text]) -> Summary {
+fn rounds_of(count: Size, texts: [Text]) -> List<Order> {
+  List.filled(count, orders_of(texts)).flat_map(round => round)
+}
+
+fn summary_of(orders: [Order]) -> Summary {
   var summary = Summary.new()
-  summary.receive(List.filled(500, orders_of(texts)).flat_map(round => round))
+  summary.receive(orders)
   summary
 }
+
+fn after_500_rounds(texts: [Text]) -> Summary { summary_of(rounds_of(500, texts)) }
 
 fn Summary.listed(self) -> List<Text> {
   report.answer(self, :list(:pairings, 10_000, none)).map(line => line.cut(' ').0)
@@ -211,6 +217,30 @@ test "items are a pairing only if some who pick two or more go without them" {
   round: List<Text> = ["burger fries pie", "cola", "coffee"]
   expect after_500_rounds(round).listed() == []
   expect after_500_rounds(round + ["wrap water"]).listed().has("burger+fries+pie")
+}
+
+// ## Bursts
+
+// Each round is 100 orders, in which nobody pairs anything, or takes wrap with beans.
+fn usual_trade(rounds: Size) -> List<Order> {
+  common = rounds_of(24, ["burger fries", "burger rings", "chicken fries", "chicken rings"])
+  rare = orders_of(["wrap fries", "wrap rings", "burger beans", "chicken beans"])
+  List.filled(rounds, common + rare).flat_map(round => round)
+}
+
+test "a dozen orders in a row make no pairing" {
+  summary = summary_of(usual_trade(200) + rounds_of(12, ["wrap beans"]) + usual_trade(10))
+  expect summary.listed() == []
+  expect summary.shows(["wrap", "beans"], "chosen=12 judged=1012 lift=11.86 pairing=no")
+}
+
+test "a pairing is listed once it has been chosen 30 times" {
+  round: List<Text> = ["fish slaw", "burger fries", "chicken rings", "wrap beans"]
+  early = summary_of(rounds_of(29, round))
+  expect early.listed() == []
+  expect early.shows(["fish", "slaw"], "lift=4.00 pairing=no")
+  expect summary_of(rounds_of(30, round)).listed()
+    == ["beans+wrap", "burger+fries", "chicken+rings", "fish+slaw"]
 }
 
 // ## Chains where nobody pairs anything
