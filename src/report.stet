@@ -5,7 +5,8 @@ import ./counts { Counts }
 import ./daypart { Daypart }
 import ./names { Name }
 import ./order { Order }
-import ./summary { Entry, Summary }
+import ./summary { Entry, figures_are_true, Summary }
+import ./truth
 
 pub type Question = status | count(Combination) | list(Listing, limit: Limit, item: Name?)
 
@@ -85,6 +86,22 @@ fn describe(combination: Combination, entry: Entry) -> Text {
     + "judged={evidence.judged()} expected={verdict.expected.to_fixed(1)} "
     + "lift={verdict.lift?.to_fixed(2) else "-"} "
     + "pairing={if verdict.is_pairing { "yes" } else { "no" }}"
+}
+
+// **A few orders make no pairing,** however they're bunched, and whichever orders are judged.
+pub proof fn small_burst_is_no_pairing(
+  summary: Summary,
+  history: [Order],
+  combination: Combination,
+) {
+  require summary.accounts_for(history), truth.times_chosen(history, combination) < 30
+
+  spec entry = summary.entry(combination)
+  claim if chance.judge(entry.evidence, combination.size()) returns verdict {
+    not verdict.is_pairing
+  }
+
+  figures_are_true(entry, history, combination)
 }
 
 // ## README.md's answers, for the claims
