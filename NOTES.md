@@ -4,7 +4,6 @@
 - **Is it acceptable to miss a pairing that's in nearly all of the largest orders?** If everyone takes three items, and some add both coffee and pie, that isn't listed. A party's order looks just the same, so there rule 4 goes before rule 7.
 - **Is it right to miss items that nearly everyone who picks two or more takes?** That's the price of setting apart one-item orders and fixed deals, which otherwise make dozens of false pairings.
 - **Should menus say what kind of thing each item is?** Where four orders in ten are tea and cake, about 70 false pairings are listed among the meals. Counts alone can't tell that from real tastes. Comparing a main only with other mains could, but kiosks would have to send that.
-- **Should a pairing need a least number of judged orders?** A burst of a rare combination is listed for a few thousand orders. A minimum would hide that, and delay every new pairing by as long.
 - **Should a full table keep a combination whose item is unavailable?** It may drop one, which is then judged afresh. Keeping them all would let retired items fill the table.
 
 ## What must always hold
@@ -14,8 +13,9 @@
 4. Items aren't called a pairing just because they're popular, because some orders feed several people, because many are just one item or a fixed deal, or because one of them is prompted or sold in a deal, whether beside the other or beside something else.
 5. The combinations take bounded memory, however many orders arrive.
 6. An order that the server has confirmed is never lost.
-7. A strong pairing that customers choose unaided is listed.
+7. A strong pairing that customers choose unaided is listed, once it has been chosen 30 times in its judged orders.
 8. After a greeting of `OK n`, only that connection can use the kiosk's numbers above n, until a newer sign-in replaces it.
+9. Nothing that was chosen fewer than 30 times is a pairing.
 
 ## Other rules
 - Old orders don't fade: counts run from the first order on.

@@ -10,7 +10,8 @@ import ./truth
 
 part proofs/chance
 
-const min_chosen = 5
+// A rare combination is judged only on recent orders, where one party can give it a high lift.
+const min_chosen = 30
 
 // A band still mixes parties of different sizes, and with enough orders that effect is significant.
 // In made-up chains it's usually a lift of under 1.2, and more where diners order very little.
@@ -33,7 +34,7 @@ pub fn judge(evidence: Evidence, item_count: ItemCount) -> Verdict {
   // README.md's three conditions are all needed, and they're enough.
   spec times = evidence.chosen - evidence.chosen_unjudged
   claim result.is_pairing
-    == (times >= 5
+    == (times >= 30
       and result.lift is some(lift)
       and lift >= 1.4
       and is_beyond_luck(F64(times), result.expected))

@@ -24,8 +24,14 @@ test "the figures match ones that were worked out by hand" {
 test "the same lift is a pairing only once there's enough evidence" {
   expect not pair(150, 200, 250, 500).is_pairing
   expect pair(180, 240, 300, 600).is_pairing
-  expect not pair(4, 4, 4, 1_000_000).is_pairing
-  expect pair(5, 5, 5, 1_000_000).is_pairing
+  expect not pair(29, 29, 29, 1_000_000).is_pairing
+  expect pair(30, 30, 30, 1_000_000).is_pairing
+}
+
+test "choices from before an upgrade don't count toward the 30" {
+  var bands: Bands = [[0; 8]; 7]
+  bands[1] = pair_band(29, 29, 29, 1_000_000)
+  expect not judge(Evidence { chosen: 129, chosen_unjudged: 100, bands }, 2).is_pairing
 }
 
 test "a slight lift isn't a pairing, however much evidence there is" {

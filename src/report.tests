@@ -91,7 +91,7 @@ test "a triple is a pairing if each item goes with the other two" {
 test "pairings go by lift, and other listings by their own figure and then by count" {
   on_offer = Frozen.of(menu.of(["a", "b", "c", "d", "e", "f", "g", "h"]))
   var summary = Summary.new()
-  for (first, second, chosen, deals) in [("a", "b", 40, 1), ("c", "d", 20, 2), ("e", "f", 50, 1)] {
+  for (first, second, chosen, deals) in [("a", "b", 40, 1), ("c", "d", 30, 2), ("e", "f", 50, 1)] {
     for (source, times) in [(Source.chosen, chosen), (Source.deal, deals)] {
       lines =
         [first, second].map(word => Line { item: Name.of(word) else panic("bad name"), source })

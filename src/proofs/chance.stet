@@ -271,7 +271,7 @@ proof fn sum_is_close(expected: [F64; 6], chosen: [Size; 6]) {
 }
 
 proof fn lift_is_low(chosen: Int, part: F64, expected: F64) {
-  require chosen >= 5, 0.0 <= part <= expected <= 1e39
+  require chosen >= 30, 0.0 <= part <= expected <= 1e39
   require 1.391 * part >= F64(chosen) or 1.392 * part >= F64(chosen)
   claim F64(chosen) / expected < 1.4
 }
@@ -291,7 +291,7 @@ proof fn enough_expected_is_no_pairing(evidence: Evidence, item: Int, item_count
 
   expected = highest_by_chance(item_count, evidence.bands, item_count)
   prove expected >= in_all_orders and expected >= with_choices and expected >= by_band
-  if chosen >= 5 {
+  if chosen >= 30 {
     // Any of the figures holds the lift down.
     lift_is_low(
       chosen,
