@@ -87,8 +87,8 @@ pub proof fn single_choices_are_no_pairing(
   enough_expected_is_no_pairing(evidence, position_in(combination, item), combination.size())
 }
 
-// **Nor do large orders,** if the item is just popular among the orders of each size, and a
-// combination that's in most orders of one size stays that common in the next.
+// **Nor do large orders,** if the item is just popular within each size as it's judged, whether
+// that's alone or joined to another.
 pub proof fn size_is_no_pairing(
   evidence: Evidence,
   orders: [Order],
@@ -97,14 +97,11 @@ pub proof fn size_is_no_pairing(
 ) {
   require evidence.is_judged_on(orders, combination), combination.items().has(item)
   require every band in 1..7 {
-    truth.is_just_popular(truth.in_band(orders, combination, band), combination, item)
+    truth.is_just_popular(truth.judged_together(orders, combination, band), combination, item)
   }
-
-  require every band in 1..6 { not truth.thins_out_after(orders, combination, band) }
 
   claim if judge(evidence, combination.size()) returns verdict { not verdict.is_pairing }
 
-  nothing_is_joined(evidence.bands, orders, combination)
   bands_explain(evidence.bands, orders, combination, item)
   enough_expected_is_no_pairing(evidence, position_in(combination, item), combination.size())
 }

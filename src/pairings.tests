@@ -204,6 +204,14 @@ test "a strong choice of side is listed, whatever the size of a meal" {
   expect chance.judge(total, 2).is_pairing
 }
 
+test "items that are just popular in two sizes that are judged as one make no pairing" {
+  var round: List<Text> = List.filled(20, "burger fries")
+  round.extend(["fish slaw fries cola pie", "fish slaw fries cola pie", "fish fries cola pie"])
+  round.push("burger slaw fries rings cola pie")
+  summary = summary_of(rounds_of(100, round))
+  expect summary.shows(["fish", "slaw"], "chosen=200 expected=225.0 lift=0.89 pairing=no")
+}
+
 // README.md gives this as a limit of the rule for sizes.
 test "two extras are a pairing only if some orders of like size go without them" {
   meals: List<Text> = ["burger fries cola", "fish rings shake", "wrap fries water"]

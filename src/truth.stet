@@ -145,6 +145,17 @@ pub spec fn thins_out_after(orders: [Order], combination: Combination, band: Int
       < times_offered(in_band(orders, combination, band + 1), combination)
 }
 
+pub spec fn in_bands(orders: [Order], combination: Combination, from: Int, to: Int) -> [Order] {
+  orders.filter(order => from <= size_band(order, combination) <= to)
+}
+
+// The orders of this size, and of the one below or above it if the two are judged as one.
+pub spec fn judged_together(orders: [Order], combination: Combination, band: Int) -> [Order] {
+  from = if band > 1 and thins_out_after(orders, combination, band - 1) { band - 1 } else { band }
+  to = if thins_out_after(orders, combination, band) { band + 1 } else { band }
+  in_bands(orders, combination, from, to)
+}
+
 // Leaving out the orders that didn't offer one of the items changes none of these figures.
 pub proof fn only_offers_count(orders: [Order], combination: Combination, item: Name) {
   require combination.items().has(item)

@@ -137,11 +137,13 @@ proof fn band_holds_its_orders(orders: [Order], combination: Combination, band: 
       + truth.times_judged(orders, combination, band, 7)
 }
 
-proof fn nothing_is_joined(bands: Bands, orders: [Order], combination: Combination) {
+proof fn joins_are_true(bands: Bands, orders: [Order], combination: Combination) {
   require evidence.are_bands_of(bands, orders, combination)
-  require every band in 1..6 { not truth.thins_out_after(orders, combination, band) }
-  claim every band in 0..7 { not joins_next(bands, band, combination.size()) }
+  claim every band in 1..7 {
+    joins_next(bands, band, combination.size()) == truth.thins_out_after(orders, combination, band)
+  }
 
+  prove truth.times_offered(truth.in_band(orders, combination, 7), combination) == 0
   prove every band in 0..7 {
     orders_in(bands[band])
       == truth.times_offered(truth.in_band(orders, combination, band), combination)
@@ -177,27 +179,88 @@ spec fn chosen_in_band(orders: [Order], combination: Combination, band: Int) -> 
   truth.times_chosen(truth.in_band(orders, combination, band), combination)
 }
 
-proof fn one_band_explains(
+// The choices in a band and any that joins it, or 0 if the band itself joins the next.
+spec fn chosen_in_group(bands: Bands, orders: [Order], combination: Combination, band: Int) -> Int {
+  if joins_next(bands, band, combination.size()) { return 0 }
+  is_joined = joins_next(bands, band - 1, combination.size())
+  chosen_in_band(orders, combination, band)
+    + if is_joined { chosen_in_band(orders, combination, band - 1) } else { 0 }
+}
+
+proof fn neighbors_add_up(
+  orders: [Order],
+  combination: Combination,
+  from: Int,
+  to: Int,
+  held: Int,
+) {
+  require to - 1 <= from <= to
+  claim times_held(truth.in_bands(orders, combination, from, to), combination, held)
+    == truth.times_judged(orders, combination, to, held)
+      + if from < to { truth.times_judged(orders, combination, from, held) } else { 0 }
+}
+
+proof fn choices_add_up(orders: [Order], combination: Combination, from: Int, to: Int) {
+  require to - 1 <= from <= to
+  claim truth.times_chosen(truth.in_bands(orders, combination, from, to), combination)
+    == chosen_in_band(orders, combination, to)
+      + if from < to { chosen_in_band(orders, combination, from) } else { 0 }
+}
+
+proof fn group_has_margins(
   bands: Bands,
   orders: [Order],
   combination: Combination,
   item: Name,
-  band: Int,
+  band: BandNumber,
 ) {
-  require combination.items().has(item),
-    evidence.are_bands_of(bands, orders, combination),
-    1 <= band < 7
-  require truth.is_just_popular(truth.in_band(orders, combination, band), combination, item)
-  claim 1.391 * by_chance_in(bands[band], position_in(combination, item), combination.size())
-    >= F64(chosen_in_band(orders, combination, band))
+  spec item_count = combination.size()
 
-  alike = truth.in_band(orders, combination, band)
+  require combination.items().has(item), evidence.are_bands_of(bands, orders, combination)
+  require band >= 1, not joins_next(bands, band, item_count)
+
+  spec at = position_in(combination, item)
+  spec alike = truth.judged_together(orders, combination, band)
+  claim in_group(bands, band, item_count, each => orders_in(each))
+    == truth.times_offered(alike, combination)
+  claim in_group(bands, band, item_count, each => orders_with_item(each, at))
+    == truth.times_with_item(alike, combination, item)
+  claim in_group(bands, band, item_count, each => orders_with_rest(each, at, item_count))
+    == truth.times_with_rest(alike, combination, item)
+  claim chosen_in_group(bands, orders, combination, band) == truth.times_chosen(alike, combination)
+
+  joins_are_true(bands, orders, combination)
+  from = if joins_next(bands, band - 1, item_count) { band - 1 } else { band }
+  prove identical(alike, truth.in_bands(orders, combination, from, band))
   prove every held in 0..8 {
-    truth.times_judged(orders, combination, band, held) == times_held(alike, combination, held)
+    times_held(alike, combination, held) == in_group(bands, band, item_count, each => each[held])
+  } by {
+    neighbors_add_up(orders, combination, from, band, held)
   }
 
-  band_has_margins(bands[band], alike, combination, item)
-  chance_explains(alike, combination, item)
+  band_has_margins(band_of(alike, combination), alike, combination, item)
+  choices_add_up(orders, combination, from, band)
+}
+
+proof fn one_group_explains(
+  bands: Bands,
+  orders: [Order],
+  combination: Combination,
+  item: Name,
+  band: BandNumber,
+) {
+  spec alike = truth.judged_together(orders, combination, band)
+
+  require combination.items().has(item), evidence.are_bands_of(bands, orders, combination)
+  require band >= 1, truth.is_just_popular(alike, combination, item)
+
+  claim 1.391 * by_chance_in_group(bands, band, position_in(combination, item), combination.size())
+    >= F64(chosen_in_group(bands, orders, combination, band))
+
+  if not joins_next(bands, band, combination.size()) {
+    group_has_margins(bands, orders, combination, item, band)
+    chance_explains(alike, combination, item)
+  }
 }
 
 proof fn bands_divide_choices(orders: [Order], combination: Combination) {
@@ -214,11 +277,22 @@ proof fn bands_divide_choices(orders: [Order], combination: Combination) {
   }
 }
 
+proof fn groups_divide_choices(bands: Bands, orders: [Order], combination: Combination) {
+  claim truth.times_chosen(orders, combination)
+    == chosen_in_group(bands, orders, combination, 1)
+      + chosen_in_group(bands, orders, combination, 2)
+      + chosen_in_group(bands, orders, combination, 3)
+      + chosen_in_group(bands, orders, combination, 4)
+      + chosen_in_group(bands, orders, combination, 5)
+      + chosen_in_group(bands, orders, combination, 6)
+
+  bands_divide_choices(orders, combination)
+}
+
 proof fn bands_explain(bands: Bands, orders: [Order], combination: Combination, item: Name) {
   require combination.items().has(item), evidence.are_bands_of(bands, orders, combination)
-  require every band in 0..7 { not joins_next(bands, band, combination.size()) }
   require every band in 1..7 {
-    truth.is_just_popular(truth.in_band(orders, combination, band), combination, item)
+    truth.is_just_popular(truth.judged_together(orders, combination, band), combination, item)
   }
 
   spec at = position_in(combination, item)
@@ -226,36 +300,29 @@ proof fn bands_explain(bands: Bands, orders: [Order], combination: Combination, 
     >= F64(truth.times_chosen(orders, combination))
 
   prove every band in 1..7 {
-    1.391 * by_chance_in(bands[band], at, combination.size())
-      >= F64(chosen_in_band(orders, combination, band))
+    1.391 * by_chance_in_group(bands, band, at, combination.size())
+      >= F64(chosen_in_group(bands, orders, combination, band))
   } by {
-    one_band_explains(bands, orders, combination, item, band)
+    one_group_explains(bands, orders, combination, item, band)
   }
 
-  prove every band in 1..7 {
-    identical(
-      by_chance_in(bands[band], at, combination.size()),
-      by_chance_in_group(bands, band, at, combination.size()),
-    )
-  }
-
-  bands_divide_choices(orders, combination)
+  groups_divide_choices(bands, orders, combination)
   sum_is_close(
     [
-      by_chance_in(bands[1], at, combination.size()),
-      by_chance_in(bands[2], at, combination.size()),
-      by_chance_in(bands[3], at, combination.size()),
-      by_chance_in(bands[4], at, combination.size()),
-      by_chance_in(bands[5], at, combination.size()),
-      by_chance_in(bands[6], at, combination.size()),
+      by_chance_in_group(bands, 1, at, combination.size()),
+      by_chance_in_group(bands, 2, at, combination.size()),
+      by_chance_in_group(bands, 3, at, combination.size()),
+      by_chance_in_group(bands, 4, at, combination.size()),
+      by_chance_in_group(bands, 5, at, combination.size()),
+      by_chance_in_group(bands, 6, at, combination.size()),
     ],
     [
-      chosen_in_band(orders, combination, 1),
-      chosen_in_band(orders, combination, 2),
-      chosen_in_band(orders, combination, 3),
-      chosen_in_band(orders, combination, 4),
-      chosen_in_band(orders, combination, 5),
-      chosen_in_band(orders, combination, 6),
+      chosen_in_group(bands, orders, combination, 1),
+      chosen_in_group(bands, orders, combination, 2),
+      chosen_in_group(bands, orders, combination, 3),
+      chosen_in_group(bands, orders, combination, 4),
+      chosen_in_group(bands, orders, combination, 5),
+      chosen_in_group(bands, orders, combination, 6),
     ],
   )
 }
