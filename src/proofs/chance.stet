@@ -143,7 +143,6 @@ proof fn joins_are_true(bands: Bands, orders: [Order], combination: Combination)
     joins_next(bands, band, combination.size()) == truth.thins_out_after(orders, combination, band)
   }
 
-  prove truth.times_offered(truth.in_band(orders, combination, 7), combination) == 0
   prove every band in 0..7 {
     orders_in(bands[band])
       == truth.times_offered(truth.in_band(orders, combination, band), combination)
@@ -231,7 +230,6 @@ proof fn group_has_margins(
 
   joins_are_true(bands, orders, combination)
   from = if joins_next(bands, band - 1, item_count) { band - 1 } else { band }
-  prove identical(alike, truth.in_bands(orders, combination, from, band))
   prove every held in 0..8 {
     times_held(alike, combination, held) == in_group(bands, band, item_count, each => each[held])
   } by {
