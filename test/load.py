@@ -201,7 +201,26 @@ def data_from_version_2():
         ]
 
 
+def data_from_version_3():
+    """That server reported these figures, but listed both pairs, since 5 choices were enough."""
+    unpack(3)
+    with server("data-3"):
+        assert ask("STATUS lunch") == ["orders=2012 combinations=10 max_error=0"]
+        assert ask("TOP lunch pairings 10") == [
+            "fish+slaw count=100 error=0 chosen=100 deal=0 prompted=0 unavailable=0 "
+            "judged=2012 expected=5.0 lift=20.12 pairing=yes"
+        ]
+        assert ask("COUNT lunch wrap+beans") == [
+            "beans+wrap count=12 error=0 chosen=12 deal=0 prompted=0 unavailable=0 "
+            "judged=1012 expected=1.0 lift=11.86 pairing=no"
+        ]
+        with connect(f"KIOSK k0 {KIOSK_TOKEN}") as (send, _):
+            assert send("ORDER 2013 12:00 chicken beans") == ["2013", "repeat"]
+            assert send("ORDER 2014 12:00 fish slaw") == ["2014", "saved"]
+
+
 data_from_version_1()
 data_from_version_2()
+data_from_version_3()
 a_busy_chain(random.Random(1))
 the_largest_sizes(random.Random(2))
