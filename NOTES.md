@@ -24,6 +24,6 @@ None.
 - The flags may change between runs, and the stated errors stay true.
 - Ties in a listing go to the higher count, and then by name.
 - A replaced connection stays open, and nothing is logged, until it sends an event. A line that can't be parsed gets its usual error there, and that includes the number 0 and a `MENU` of over 1,000 items.
-- A repeat is known by its number alone.
+- A repeat is known by its number alone, so rule 6 relies on two kiosks not taking turns under one name.
 - A restaurant can use 256 names, and they're never freed, so a replacement kiosk should take over the old one's.
 - An event's line may have 65,536 bytes, and any other line 1,024. A client that has signed in is disconnected after an hour of silence.
