@@ -13,6 +13,9 @@ None.
 7. A strong pairing that customers choose unaided is listed, once it has been chosen 30 times in its judged orders. Where this clashes with rule 4, rule 4 goes first. So one may be missed if it's in nearly all of the largest orders, or if nearly everyone who picks two items takes it.
 8. After a greeting of `OK n`, only that connection can use the kiosk's numbers above n, until a newer sign-in replaces it.
 9. Nothing that was chosen fewer than 30 times is a pairing.
+10. A kiosk is only told to suggest a side that it can sell and that isn't in the basket, because of an unbanned combination that's a pairing now or was one when it was kept.
+11. Asking, sides and rules never change a count, a planner's report or a kiosk's numbers.
+12. A confirmed side or rule survives a crash.
 
 ## Other rules
 - Old orders don't fade: counts run from the first order on.
@@ -23,7 +26,11 @@ None.
 - Forgetting happens after each batch, which is 1,000 orders, or `--bucket` if that's less, or 50,000 combinations. Until then, reports also include the batch's own combinations, so `STATUS` can show more than `--capacity`.
 - The flags may change between runs, and the stated errors stay true.
 - Ties in a listing go to the higher count, and then by name.
-- A replaced connection stays open, and nothing is logged, until it sends an event. A line that can't be parsed gets its usual error there, and that includes the number 0 and a `MENU` of over 1,000 items.
+- A replaced connection stays open, and nothing is logged, until it sends an event or a `SUGGEST`. A line that can't be parsed gets its usual error there, and that includes the number 0, a limit of 11 and a `MENU` of over 1,000 items.
+- An item in a basket is a reason for a suggestion even if it isn't on that kiosk's menu.
+- A `keep` that isn't a pairing gets `ERR not_pairing`, even if it would also be the 1,001st rule.
+- A ban replaces a `keep`, and the kept lift is gone. To be kept again, the combination has to be a pairing again.
+- A triple can be kept while one of its pairs is banned. It's used once that ban is removed.
 - A repeat is known by its number alone, so rule 6 relies on two kiosks not taking turns under one name.
 - A restaurant can use 256 names, and they're never freed, so a replacement kiosk should take over the old one's.
-- An event's line may have 65,536 bytes, and any other line 1,024. A client that has signed in is disconnected after an hour of silence.
+- An event's line or a `SUGGEST` may have 65,536 bytes, and any other line 1,024. A client that has signed in is disconnected after an hour of silence.
