@@ -89,7 +89,7 @@ test "a rejected event closes the connection, and the events after it aren't sav
   })
 }
 
-test "kiosks can't read, and planners can't write" {
+test "kiosks can't read reports, and planners can't send events" {
   with_server(() => {
     expect send("a", "PLANNER {north_token}") == "ERR bad_token"
     expect send("b", "KIOSK door {planner_token}") == "ERR bad_token"
@@ -403,5 +403,62 @@ test "whatever fails, an older connection saves nothing past the number in a new
     saved = number_in(replies[1]) - 1
     expect replies[0].count("saved") <= saved
     expect count_of("fish+slaw") == "count={saved} error=0"
+  })
+}
+
+// ## Sides
+
+fn open_planner(connection: Str) { expect send(connection, "PLANNER {planner_token}") == "OK" }
+
+fn expect_lines(connection: Str, request: Str, lines: [Text]) {
+  expect send(connection, request) == (["OK {lines.size}"] + lines).join("\n")
+}
+
+// Sends all of the changes without waiting in between, and expects each to be confirmed.
+fn change(connection: Str, changes: [Text]) {
+  expect send(connection, changes.join("\n")).lines() == changes.map(_ => "OK 0")
+}
+
+fn name_sides(items: [Text]) { change("pat", items.map(item => "SIDE {item} yes")) }
+
+test "sides start empty, are listed by name, and survive a power failure" {
+  with_server(() => {
+    open_planner("pat")
+    expect_lines("pat", "SIDES", [])
+    name_sides(["slaw", "beans", "fries", "pie", "rings", "slaw"])
+    expect_lines("pat", "SIDES", ["beans", "fries", "pie", "rings", "slaw"])
+    change("pat", ["SIDE fries no", "SIDE fries no", "SIDE cola no"])
+
+    power_loss()
+    start([])
+    open_planner("sam")
+    expect_lines("sam", "SIDES", ["beans", "pie", "rings", "slaw"])
+  })
+}
+
+test "there are at most 200 sides, even if two planners name the last at once" {
+  with_server(() => {
+    for name in ["pat", "sam"] { open_planner(name) }
+    name_sides(List.filled_by(199, n => "side{n}"))
+    replies = send_at_once([("pat", "SIDE slaw yes"), ("sam", "SIDE beans yes")])
+    expect replies.sorted() == ["ERR too_many_items", "OK 0"]
+
+    expect send("pat", "SIDE pie yes") == "ERR too_many_items"
+    expect send("pat", "SIDES").lines()[0] == "OK 200"
+    change("pat", ["SIDE side7 yes", "SIDE pie no", "SIDE side7 no", "SIDE pie yes"])
+  })
+}
+
+test "a side that can't be saved isn't confirmed, and the planner can carry on" {
+  with_server(() => {
+    open_planner("pat")
+    set_disk_fault(:full)
+    expect send("pat", "SIDE slaw yes") == "ERR try_later"
+    expect_lines("pat", "SIDES", [])
+
+    set_disk_fault(:ok)
+    scenarios.wait(1m)
+    name_sides(["slaw"])
+    expect_lines("pat", "SIDES", ["slaw"])
   })
 }

@@ -13,6 +13,8 @@ pub type Greeting = kiosk(name: Name, token: Text) | planner(token: Text)
 pub type EventNumber = Int where it >= 1
 pub type Event = order(Daypart, List<Line>) | change_menu(menu.Change) | skip
 
+pub type PlannerRequest = query(Daypart, Question) | set_side(Name, is_side: Bool) | list_sides
+
 pub fn parse_greeting(line: [u8]) -> Greeting {
   match words_of(line) {
     ["KIOSK", name, token] => :kiosk(parse_name(name), token)
@@ -33,6 +35,18 @@ pub fn parse_event(line: [u8]) -> (EventNumber, Event) {
   }
 
   (EventNumber.of(parse_number(words[1])) else fail Rejection.bad_number, event)
+}
+
+pub fn parse_planner_request(line: [u8]) -> PlannerRequest {
+  match words_of(line) {
+    ["SIDE", item, "yes"] => :set_side(parse_name(item), true)
+    ["SIDE", item, "no"] => :set_side(parse_name(item), false)
+    ["SIDES"] => :list_sides
+    else => {
+      (daypart, question) = parse_query(line)
+      :query(daypart, question)
+    }
+  }
 }
 
 pub fn parse_query(line: [u8]) -> (Daypart, Question) {

@@ -95,3 +95,21 @@ test "each time of day runs up to the start of the next" {
     expect parse_time(first).name == name and parse_time(last).name == name
   }
 }
+
+test "a planner's malformed setting is told why" {
+  for (line, rejection) in [
+    ("SIDE slaw", Rejection.bad_request),
+    ("SIDE slaw maybe", Rejection.bad_request),
+    ("SIDE slaw yes please", Rejection.bad_request),
+    ("SIDE Slaw yes", Rejection.bad_name),
+    ("SIDE slaw+fish no", Rejection.bad_name),
+    ("SIDES lunch", Rejection.bad_request),
+  ] {
+    expect planner_rejection_of(line) == rejection
+  }
+}
+
+fn planner_rejection_of(line: Str) -> Rejection? {
+  _ = parse_planner_request(line) catch reason { return reason }
+  none
+}

@@ -1,4 +1,4 @@
-// The stored data, and the changes that kiosks make to it.
+// The stored data, and the changes that kiosks and planners make to it.
 import server/saved_state
 import server/store
 import ./counts { Counts }
@@ -8,6 +8,7 @@ import ./names { Name }
 import ./order { Order }
 import ./protocol { Event, EventNumber }
 import ./rejection { Rejection }
+import ./sides { Sides }
 import ./summary { Limits }
 
 const max_kiosks_per_restaurant = 256
@@ -24,6 +25,7 @@ pub type State {
   sign_ins: store.Table<KioskId, Int, store.Unsaved> = store.Table(),
   menus: store.Table<KioskId, Frozen<Menu>> = store.Table(),
   pub readonly counts: Counts = Counts.new(),
+  pub readonly sides: Sides = Set(),
 }
 
 pub State is store.Tables
@@ -211,4 +213,10 @@ spec fn State.has_applied(self, before: State, kiosk: KioskId, event: Event) -> 
       and menu.follows(after, before.menu_at(kiosk), change)
     :skip => identical(@menus, before.menus) and identical(@counts, before.counts)
   }
+}
+
+// ## Planners' settings
+
+pub fn State.set_side(edit self, item: Name, is_side: Bool) {
+  @sides = sides.changed(@sides, item, is_side)
 }

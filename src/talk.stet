@@ -9,6 +9,7 @@ import ./access { Tokens }
 import ./protocol
 import ./rejection { Rejection }
 import ./report
+import ./sides
 import ./state { database, KioskId }
 import ./summary { Limits }
 
@@ -26,11 +27,8 @@ pub const options: listener.Options = listener.Options {
 pub fn handle_connection(edit connection: listener.Connection, tokens: Tokens, limits: Limits) {
   serve(edit connection, tokens, limits) catch e {
     match e {
-      Rejection(reason) => connection.send("ERR {reason.name}\n")
-      error.Error(failure) => {
-        Log.line("can't save a change: {failure}")
-        connection.send("ERR try_later\n")
-      }
+      Rejection(reason) => send_rejection(edit connection, reason)
+      error.Error(failure) => send_rejection(edit connection, log_failed_save(failure))
       listener.EndReason(reason) => fail reason
     }
   }
@@ -75,22 +73,50 @@ fn serve_planner(edit connection: listener.Connection) {
     line = next_line(edit connection, max_line_size)
     connection.flush()
     lines = answer(line) catch reason {
-      connection.send("ERR {reason.name}\n")
+      send_rejection(edit connection, reason)
       continue
     }
 
-    connection.send("OK {lines.size}\n")
-    for each in lines { connection.send("{each}\n") }
+    send_lines(edit connection, lines)
   }
 }
 
 fn answer(line: [u8]) -> List<Text> {
-  (daypart, question) = protocol.parse_query(line)
-  state = database.state()
+  match protocol.parse_planner_request(line) {
+    :query(daypart, question) => {
+      state = database.state()
 
-  // This visits the whole table, and kiosks shouldn't have to wait for that.
-  cores.compute(() => report.answer_from(state.counts, daypart, question))
-    else fail Rejection.try_later
+      // This visits the whole table, and kiosks shouldn't have to wait for that.
+      cores.compute(() => report.answer_from(state.counts, daypart, question))
+        else fail Rejection.try_later
+    }
+    :set_side(item, is_side) => {
+      database.change(
+        rules.no_caller(),
+        (state, _) => state.set_side(item, is_side),
+      ) catch error.Error(failure) {
+        fail log_failed_save(failure)
+      }
+
+      []
+    }
+    :list_sides => sides.list(database.state().sides)
+  }
+}
+
+// Returns what the client is told.
+fn log_failed_save(failure: error.Error) -> Rejection {
+  Log.line("can't save a change: {failure}")
+  :try_later
+}
+
+fn send_rejection(edit connection: listener.Connection, reason: Rejection) {
+  connection.send("ERR {reason.name}\n")
+}
+
+fn send_lines(edit connection: listener.Connection, lines: [Text]) {
+  connection.send("OK {lines.size}\n")
+  for line in lines { connection.send("{line}\n") }
 }
 
 fn next_line(edit connection: listener.Connection, max_size: Int) -> List<u8> {

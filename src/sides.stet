@@ -1,0 +1,15 @@
+// The items that planners allow kiosks to suggest, across the whole chain.
+import ./names { Name }
+import ./rejection { Rejection }
+
+const max_sides = 200
+
+pub type Sides = Set<Name> where it.size <= max_sides
+
+pub fn changed(sides: Sides, item: Name, is_side: Bool) -> Sides {
+  var items: Set<Name> = copy sides
+  if is_side { items.add(item) } else { items.swap_remove(item) }
+  Sides.of(items) else fail Rejection.too_many_items
+}
+
+pub fn list(sides: Sides) -> List<Text> { sides.keys().sorted() }
