@@ -3,7 +3,10 @@
 // Bringing a Summary up to date visits and rewrites all of it. So an order is saved in a batch, and
 // the Summary absorbs the batch when that's full. Reads include both.
 import server/store
+import ./chance
+import ./combination { Combination }
 import ./daypart { Daypart }
+import ./evidence { Evidence, Index }
 import ./order { Order }
 import ./summary { Limits, Summary }
 
@@ -145,13 +148,24 @@ pub fn Counts.summary(self, daypart: Daypart) -> Summary {
   summary
 }
 
+// Returns the combination's lift if it's a pairing, just as `summary` would have it. That copies
+// the whole table and counts the whole batch, which is too slow for a customer to wait for. The
+// index has to be of `orders_in_batch`, and can serve for many combinations.
+pub fn Counts.pairing_lift(self, daypart: Daypart, batch: Index, combination: Combination) -> F64? {
+  var evidence = @summaries.read(daypart.name, saved => saved.entry(combination).evidence)
+    else Evidence {}
+  evidence.add_from(batch, combination)
+  verdict = chance.judge(evidence, combination.size())
+  if verdict.is_pairing { verdict.lift } else { none }
+}
+
 fn Counts.saved_summary(self, daypart: Daypart) -> Summary {
   @summaries.get(daypart.name) else Summary.new()
 }
 
 fn Counts.batch(self, daypart: Daypart) -> Batch { @batches.get(daypart.name) else Batch {} }
 
-fn Counts.orders_in_batch(self, daypart: Daypart) -> List<Order> {
+pub fn Counts.orders_in_batch(self, daypart: Daypart) -> List<Order> {
   claim every orders: List<Order> {
     if @has_batched(daypart, orders) { identical(result, orders) }
   }

@@ -1,4 +1,5 @@
-import ./helpers { combination_of, order_of }
+import ./helpers { combination_of, order_from, order_of }
+import ./names { Name }
 
 test "every order is counted at once, in its own time of day, and full batches aren't kept" {
   var counts = Counts.new()
@@ -37,4 +38,31 @@ test "a closed batch leaves no rows behind, even if the bucket has shrunk" {
   counts.record(:lunch, order_of(["cola", "pie"]), Limits { bucket: 2, capacity: 9 })
   expect counts.batched_orders.size() == 0 and counts.batches.size() == 0
   expect counts.summary(:lunch).entry(combination_of(["cola", "pie"])).count == 6
+}
+
+test "one combination's lift is the whole summary's, in a batch, in the table and once forgotten" {
+  on_menu: List<Name> = ["burger", "cola", "fish", "fries", "pie", "slaw"]
+  limits = Limits { bucket: each(40, 1_000), capacity: each(5, 100) }  // The orders have seven.
+  round = [
+    order_from(on_menu, ["fish", "slaw"]),
+    order_from(on_menu, ["burger", "cola", "pie"]),
+    order_from(on_menu, ["burger", "fries"]),
+    order_from(on_menu[..5], ["cola", "fries"]),
+    order_from(on_menu, ["burger", "fries"]),
+  ]
+  combinations = order_of(on_menu).combinations()
+  var counts = Counts.new(), pairings_seen = 0
+  for n in 0..400 {
+    counts.record(:lunch, round[n % round.size], limits)
+    orders = counts.orders_in_batch(:lunch)
+    (summary, batch) = (counts.summary(:lunch), Index(orders, Set.of(on_menu)))
+    for combination in combinations {
+      verdict = chance.judge(summary.entry(combination).evidence, combination.size())
+      expect counts.pairing_lift(:lunch, batch, combination)
+        == if verdict.is_pairing { verdict.lift } else { none }
+      pairings_seen += Int(verdict.is_pairing)
+    }
+  }
+
+  expect pairings_seen > 0
 }
