@@ -212,10 +212,14 @@ fn open_door() {
   expect send("a", "KIOSK door {north_token}\nMENU 1 {menu}") == "OK 0\nOK 1 saved"
 }
 
-fn expect_replaced(connection: Str, lines: Str) {
+fn expect_closed_with(connection: Str, lines: Str, reason: Str) {
   reply = write_bytes(connection, "{lines}\n", 10s)
-  expect reply.bytes().utf8_lossy() == "ERR replaced\n"
+  expect reply.bytes().utf8_lossy() == "ERR {reason}\n"
   expect reply.is_closed()
+}
+
+fn expect_replaced(connection: Str, lines: Str) {
+  expect_closed_with(connection, lines, "replaced")
 }
 
 test "an older connection isn't told that a number which the newer one used is a repeat" {
@@ -250,7 +254,15 @@ test "another restaurant, another name or a wrong token replaces nobody" {
 }
 
 test "a replaced connection is refused and logged, whatever it sends, though the newer has gone" {
-  event = each("SKIP 1", "SKIP 2", "MENU 2 pie", "OFF 2 pie", "ON 9 pie", "ORDER 9 12:00 pie")
+  event = each(
+    "SKIP 1",
+    "SKIP 2",
+    "MENU 2 pie",
+    "OFF 2 pie",
+    "ON 9 pie",
+    "ORDER 9 12:00 pie",
+    "SUGGEST 12:00 3 fish",
+  )
   with_default_server(() => {
     open_door()
     since = scenarios.checkpoint()
@@ -460,5 +472,138 @@ test "a side that can't be saved isn't confirmed, and the planner can carry on" 
     scenarios.wait(1m)
     name_sides(["slaw"])
     expect_lines("pat", "SIDES", ["slaw"])
+  })
+}
+
+// ## Suggestions
+
+const full_menu = "burger chicken fish wrap fries rings slaw beans cola shake pie"
+const usual_sides: List<Text> = ["slaw", "beans", "fries", "pie", "rings"]
+
+const slaw = "slaw from=fish+slaw lift=2.67"
+const beans = "beans from=beans+fish lift=1.78"
+const fries = "fries from=burger+fries lift=2.22"
+
+// Sends rounds of 16 orders from connection "a", whose last event so far has this number.
+fn send_rounds(last: Int, rounds: Int, slaw_line: Str = "slaw") {
+  round = List<Text>.filled(3, "fish {slaw_line}")
+    + List<Text>.filled(2, "fish beans")
+    + List<Text>.filled(5, "burger fries")
+    + ["fish fries", "burger beans", "wrap cola pie", "wrap shake rings"]
+    + ["chicken cola rings", "chicken shake pie"]
+  orders = List.filled_by(16 * rounds, at => "ORDER {last + 1 + at} 12:00 {round[at % 16]}")
+  expect send("a", orders.join("\n")).count("saved") == orders.size
+}
+
+// Signs in north's door on connection "a", with so many rounds of orders, and a planner on "pat".
+fn open_restaurant(rounds: Int) {
+  expect send("a", "KIOSK door {north_token}\nMENU 1 {full_menu}") == "OK 0\nOK 1 saved"
+  send_rounds(1, rounds)
+  open_planner("pat")
+}
+
+// The same, with the usual sides, on a server of its own.
+fn with_restaurant(rounds: Int, scenario: fn()) {
+  with_default_server(() => {
+    open_restaurant(rounds)
+    name_sides(usual_sides)
+    scenario()
+  })
+}
+
+fn expect_suggestions(basket: Str, lines: [Text]) {
+  expect_lines("a", "SUGGEST 12:00 3 {basket}", lines)
+}
+
+test "a kiosk is told the sides that pair with its basket, and asking changes nothing" {
+  with_default_server(() => {
+    open_restaurant(100)
+    expect_suggestions("fish", [])
+
+    name_sides(usual_sides)
+    expect_suggestions("fish", [slaw, beans])
+    expect ask("COUNT lunch fish+fries").ends_with("lift=0.44 pairing=no")
+    expect_lines("a", "SUGGEST 12:00 1 fish", [slaw])
+    expect_lines("a", "SUGGEST 18:00 3 fish", [])
+    expect_lines("pat", "SIDES", ["beans", "fries", "pie", "rings", "slaw"])
+
+    change("pat", ["SIDE slaw no"])
+    expect_suggestions("fish", [beans])
+    expect ask("STATUS lunch").starts_with("orders=1600 ")
+    expect send("a", "SKIP 1602") == "OK 1602 saved"
+  })
+}
+
+test "choices and deals are reasons, prompts aren't, and nothing in the basket is suggested" {
+  with_restaurant(100, () => {
+    expect_suggestions("fish burger", [slaw, fries, beans])
+    expect_suggestions("fish*2:deal slaw:prompt", [beans])
+    expect_suggestions("fish:prompt fish", [slaw, beans])
+    for basket in ["fish:prompt", "slaw", ""] { expect_suggestions(basket, []) }
+  })
+}
+
+test "a kiosk is only told what's on its own menu, as of its latest event" {
+  with_restaurant(100, () => {
+    expect send("a", "OFF 1602 slaw\nSUGGEST 12:00 3 fish") == "OK 1602 saved\nOK 1\n{beans}"
+    expect send("b", "KIOSK till {north_token}\nMENU 1 {full_menu}") == "OK 0\nOK 1 saved"
+    expect_lines("b", "SUGGEST 12:00 3 fish", [slaw, beans])
+    expect send("a", "ON 1603 slaw\nSUGGEST 12:00 3 fish\nOFF 1604 fish")
+      == "OK 1603 saved\nOK 2\n{slaw}\n{beans}\nOK 1604 saved"
+
+    // Only the side has to be available.
+    expect_suggestions("fish", [slaw, beans])
+  })
+}
+
+test "a side is suggested as soon as its combination is a pairing" {
+  with_restaurant(29, () => {
+    expect_suggestions("wrap", [])
+    send_rounds(1 + 29 * 16, 1)
+    expect_suggestions("wrap", ["pie from=pie+wrap lift=4.00", "rings from=rings+wrap lift=4.00"])
+  })
+}
+
+test "a kiosk that asks wrongly is told why, and closed" {
+  items = List.filled_by(33, n => "{n}".pad_end(40, 'x'))
+  with_restaurant(100, () => {
+    expect_lines("a", "SUGGEST 12:00 10 {items[1..].join(" ")} {items[1]}", [])
+    expect send("new", "KIOSK till {north_token}") == "OK 0"
+    expect_closed_with("new", "SUGGEST 12:00 3 fish", "no_menu")
+
+    for (line, reason) in [
+      ("SUGGEST 12:00 0 fish", "bad_number"),
+      ("SUGGEST 12:00 11 fish", "bad_number"),
+      ("SUGGEST 24:00 3 fish", "bad_time"),
+      ("SUGGEST 12:00 3 {items.join(" ")}", "too_many_items"),
+      ("SIDE slaw no", "bad_request"),
+      ("SIDES", "bad_request"),
+    ] {
+      expect send("b", "KIOSK door {north_token}") == "OK 1601"
+      expect_closed_with("b", line, reason)
+      scenarios.close("b")
+    }
+
+    expect_replaced("a", "SUGGEST 12:00 3 fish")
+  })
+}
+
+test "while the disk is failing, a kiosk can still ask, and a replaced one still can't" {
+  fault = each(scenarios.DiskFault.full, scenarios.DiskFault.error)
+  with_restaurant(30, () => {
+    expect send("b", "KIOSK door {north_token}") == "OK 481"
+    set_disk_fault(fault)
+    expect send("pat", "SIDE slaw no") == "ERR try_later"
+    expect_lines("b", "SUGGEST 12:00 1 fish", [slaw])
+    expect_replaced("a", "SUGGEST 12:00 1 fish")
+  })
+}
+
+test "a kiosk that reconnects while the disk is full can ask at once" {
+  with_restaurant(30, () => {
+    set_disk_fault(:full)
+    expect send("pat", "SIDE slaw no") == "ERR try_later"
+    expect send("b", "KIOSK door {north_token}\nSUGGEST 12:00 1 fish") == "OK 481\nOK 1\n{slaw}"
+    expect_replaced("a", "SUGGEST 12:00 1 fish")
   })
 }

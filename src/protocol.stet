@@ -6,12 +6,17 @@ import ./names { Name }
 import ./order { Line, Source }
 import ./rejection { Rejection }
 import ./report { Limit, Listing, Question }
+import ./suggestions
 
 pub type Greeting = kiosk(name: Name, token: Text) | planner(token: Text)
 
 // A kiosk numbers its events from 1, so that it's safe to send one again.
 pub type EventNumber = Int where it >= 1
 pub type Event = order(Daypart, List<Line>) | change_menu(menu.Change) | skip
+
+pub type KioskRequest =
+  | event(EventNumber, Event)
+  | suggest(Daypart, suggestions.Limit, basket: List<Line>)
 
 pub type PlannerRequest = query(Daypart, Question) | set_side(Name, is_side: Bool) | list_sides
 
@@ -21,6 +26,16 @@ pub fn parse_greeting(line: [u8]) -> Greeting {
     ["PLANNER", token] => :planner(token)
     else => fail Rejection.bad_request
   }
+}
+
+pub fn parse_kiosk_request(line: [u8]) -> KioskRequest {
+  words = words_of(line)
+  if words is ["SUGGEST", time, limit, ..] {
+    return :suggest(parse_time(time), parse_suggestion_limit(limit), words[3..].map(parse_line))
+  }
+
+  (number, event) = parse_event(line)
+  :event(number, event)
 }
 
 pub fn parse_event(line: [u8]) -> (EventNumber, Event) {
@@ -66,6 +81,10 @@ pub fn parse_query(line: [u8]) -> (Daypart, Question) {
 fn parse_listing(word: Str) -> Listing { Listing.from_name(word) else fail Rejection.bad_listing }
 
 fn parse_limit(word: Str) -> Limit { Limit.of(parse_number(word)) else fail Rejection.bad_number }
+
+fn parse_suggestion_limit(word: Str) -> suggestions.Limit {
+  suggestions.Limit.of(parse_number(word)) else fail Rejection.bad_number
+}
 
 // Reads ITEM+ITEM[+ITEM].
 fn parse_combination(word: Str) -> Combination {

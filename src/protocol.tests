@@ -1,4 +1,4 @@
-test "a malformed event is told why" {
+test "a kiosk's malformed request is told why" {
   for (line, rejection) in [
     ("", Rejection.bad_request),
     ("MENU", Rejection.bad_request),
@@ -17,6 +17,11 @@ test "a malformed event is told why" {
     ("SKIP -1", Rejection.bad_number),
     ("SKIP 99999999999999999999", Rejection.bad_number),
     ("MENU pie cola", Rejection.bad_number),
+    ("SUGGEST 12:00", Rejection.bad_request),
+    ("SUGGEST 12:00 fish", Rejection.bad_number),
+    ("SUGGEST 12:00 3 Fish", Rejection.bad_name),
+    ("SUGGEST 12:00 3 fish*0", Rejection.bad_number),
+    ("SUGGEST 12:00 3 fish:free", Rejection.bad_source),
     ("ON 1 crème", Rejection.bad_name),
     ("ON 1 a-name-that-is-just-over-forty-bytes-long", Rejection.bad_name),
   ] {
@@ -27,7 +32,7 @@ test "a malformed event is told why" {
 expect parse_event(concat(["ON 1 pi", [0xff]])) fails :bad_request
 
 fn rejection_of(line: Str) -> Rejection? {
-  _ = parse_event(line) catch reason { return reason }
+  _ = parse_kiosk_request(line) catch reason { return reason }
   none
 }
 

@@ -5,10 +5,11 @@ import ./counts { Counts }
 import ./daypart { Daypart }
 import ./menu { Menu }
 import ./names { Name }
-import ./order { Order }
+import ./order { Line, Order }
 import ./protocol { Event, EventNumber }
 import ./rejection { Rejection }
 import ./sides { Sides }
+import ./suggestions { Suggestion }
 import ./summary { Limits }
 
 const max_kiosks_per_restaurant = 256
@@ -213,6 +214,22 @@ spec fn State.has_applied(self, before: State, kiosk: KioskId, event: Event) -> 
       and menu.follows(after, before.menu_at(kiosk), change)
     :skip => identical(@menus, before.menus) and identical(@counts, before.counts)
   }
+}
+
+// ## Suggestions
+
+pub fn State.suggest(
+  self,
+  session: Session,
+  daypart: Daypart,
+  limit: suggestions.Limit,
+  lines: [Line],
+) -> List<Suggestion> {
+  if @sign_ins.get(session.kiosk) != session.sign_in { fail Rejection.replaced }
+  on_offer = @menus.get(session.kiosk) else fail Rejection.no_menu
+  var best = suggestions.ranked(order.of(lines, on_offer), @sides, @counts, daypart)
+  best.truncate(limit)
+  best
 }
 
 // ## Planners' settings

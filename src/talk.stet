@@ -56,13 +56,24 @@ fn serve_kiosk(edit connection: listener.Connection, kiosk: KioskId, limits: Lim
   connection.idle_timeout = signed_in_idle_timeout
   connection.send("OK {last_event}\n")
   loop {
-    (number, event) = protocol.parse_event(next_line(edit connection, max_event_size))
-    connection.flush()  // Earlier replies shouldn't wait for this save.
-    receipt = database.change(rules.no_caller(), (state, _) => {
-      state.receive(session, number, event, limits)
-    })
+    request = protocol.parse_kiosk_request(next_line(edit connection, max_event_size))
+    connection.flush()  // Earlier replies shouldn't wait for this one.
+    match request {
+      :event(number, event) => {
+        receipt = database.change(rules.no_caller(), (state, _) => {
+          state.receive(session, number, event, limits)
+        })
 
-    connection.send("OK {number} {receipt.name}\n")
+        connection.send("OK {number} {receipt.name}\n")
+      }
+      :suggest(daypart, limit, basket) => {
+        // This has all of the kiosk's earlier events, since each was on disk before its reply.
+        state = database.state()
+        best = cores.compute(() => state.suggest(session, daypart, limit, basket))
+          else fail Rejection.try_later
+        send_lines(edit connection, best.map(each => each.text()))
+      }
+    }
   }
 }
 
