@@ -578,6 +578,8 @@ test "a kiosk that asks wrongly is told why, and closed" {
       ("SUGGEST 12:00 3 {items.join(" ")}", "too_many_items"),
       ("SIDE slaw no", "bad_request"),
       ("SIDES", "bad_request"),
+      ("RULE lunch fish+slaw ban", "bad_request"),
+      ("RULES lunch", "bad_request"),
     ] {
       expect send("b", "KIOSK door {north_token}") == "OK 1601"
       expect_closed_with("b", line, reason)
@@ -605,5 +607,86 @@ test "a kiosk that reconnects while the disk is full can ask at once" {
     expect send("pat", "SIDE slaw no") == "ERR try_later"
     expect send("b", "KIOSK door {north_token}\nSUGGEST 12:00 1 fish") == "OK 481\nOK 1\n{slaw}"
     expect_replaced("a", "SUGGEST 12:00 1 fish")
+  })
+}
+
+// ## Rules
+
+test "a rule replaces the last for its combination and time of day, and they're listed by name" {
+  with_restaurant(100, () => {
+    change("pat", ["RULE lunch slaw+fish keep", "RULE lunch fish+beans ban", "RULE late a+b ban"])
+    change("pat", ["RULE lunch beans+fish+pie ban", "RULE lunch beans+fish-pie ban"])
+    expect_lines("pat", "RULES lunch", [
+      "beans+fish ban",
+      "beans+fish+pie ban",
+      "beans+fish-pie ban",
+      "fish+slaw keep lift=2.67",
+    ])
+
+    change("pat", ["RULE lunch beans+fish keep", "RULE lunch fish+slaw ban"])
+    change("pat", ["RULE lunch beans+fish+pie auto", "RULE lunch beans+fish-pie auto"])
+    change("pat", ["RULE lunch beans+fish-pie auto", "RULE lunch fish+slaw ban"])
+    expect_lines("pat", "RULES lunch", ["beans+fish keep lift=1.78", "fish+slaw ban"])
+    expect_lines("pat", "RULES late", ["a+b ban"])
+  })
+}
+
+test "a planner's refused change does nothing, and leaves the connection open" {
+  with_restaurant(100, () => {
+    for (line, reason) in [
+      ("RULE lunch fish+fries keep", "not_pairing"),
+      ("RULE dinner fish+slaw keep", "not_pairing"),
+      ("RULE lunch fish ban", "bad_combination"),
+      ("RULE lunch fish+slaw maybe", "bad_request"),
+      ("SIDE slaw maybe", "bad_request"),
+      ("SUGGEST 12:00 3 fish", "bad_request"),
+    ] {
+      expect send("pat", line) == "ERR {reason}"
+    }
+
+    expect_lines("pat", "RULES lunch", [])
+    name_sides(List.filled_by(195, n => "side{n}"))
+    expect send("pat", "SIDE one-more yes") == "ERR too_many_items"
+    name_sides(["slaw"])
+
+    change("pat", ["RULE lunch fish+fries ban"])
+    expect send("pat", "RULE lunch fish+fries keep") == "ERR not_pairing"
+    expect_lines("pat", "RULES lunch", ["fish+fries ban"])
+  })
+}
+
+test "each time of day has room for 1,000 rules, which can still be changed when it's full" {
+  with_restaurant(30, () => {
+    change("pat", List.filled_by(999, n => "RULE lunch fish+side{n} ban"))
+    change("pat", ["RULE lunch fish+slaw ban"])
+    expect send("pat", "RULE lunch burger+fries {each("ban", "keep")}") == "ERR too_many_rules"
+    expect send("pat", "RULE lunch fish+fries keep") == "ERR not_pairing"
+    expect send("pat", "RULES lunch").lines()[0] == "OK 1000"
+
+    change("pat", ["RULE dinner burger+fries ban", "RULE lunch burger+fries auto"])
+    change("pat", ["RULE lunch fish+slaw keep", "RULE lunch fish+side7 ban"])
+    change("pat", ["RULE lunch fish+side7 auto", "RULE lunch burger+fries keep"])
+  })
+}
+
+test "whatever fails, a confirmed side or rule is kept, and sending it again is harmless" {
+  with_server(() => {
+    for name in ["pat", "sam"] { open_planner(name) }
+    changes = "SIDE slaw yes\nRULE lunch fish+slaw ban"
+    replies = simulate(() => send_at_once([("pat", changes), ("sam", changes)]))
+
+    power_loss()
+    start([])
+    open_planner("kim")
+    if replies.any(reply => reply.lines().get(0) == "OK 0") {
+      expect_lines("kim", "SIDES", ["slaw"])
+    }
+
+    if replies.any(reply => reply.lines().get(1) == "OK 0") {
+      expect_lines("kim", "RULES lunch", ["fish+slaw ban"])
+    }
+
+    expect send("kim", "{changes}\nSIDES\nRULES lunch")
+      == "OK 0\nOK 0\nOK 1\nslaw\nOK 1\nfish+slaw ban"
   })
 }

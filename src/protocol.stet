@@ -6,6 +6,7 @@ import ./names { Name }
 import ./order { Line, Source }
 import ./rejection { Rejection }
 import ./report { Limit, Listing, Question }
+import ./rulebook
 import ./suggestions
 
 pub type Greeting = kiosk(name: Name, token: Text) | planner(token: Text)
@@ -18,7 +19,12 @@ pub type KioskRequest =
   | event(EventNumber, Event)
   | suggest(Daypart, suggestions.Limit, basket: List<Line>)
 
-pub type PlannerRequest = query(Daypart, Question) | set_side(Name, is_side: Bool) | list_sides
+pub type PlannerRequest =
+  | query(Daypart, Question)
+  | set_side(Name, is_side: Bool)
+  | list_sides
+  | set_rule(Daypart, Combination, rulebook.Change)
+  | list_rules(Daypart)
 
 pub fn parse_greeting(line: [u8]) -> Greeting {
   match words_of(line) {
@@ -57,6 +63,11 @@ pub fn parse_planner_request(line: [u8]) -> PlannerRequest {
     ["SIDE", item, "yes"] => :set_side(parse_name(item), true)
     ["SIDE", item, "no"] => :set_side(parse_name(item), false)
     ["SIDES"] => :list_sides
+    ["RULE", name, items, word] => {
+      change = rulebook.Change.from_name(word) else fail Rejection.bad_request
+      :set_rule(parse_daypart(name), parse_combination(items), change)
+    }
+    ["RULES", name] => :list_rules(parse_daypart(name))
     else => {
       (daypart, question) = parse_query(line)
       :query(daypart, question)
@@ -75,8 +86,10 @@ pub fn parse_query(line: [u8]) -> (Daypart, Question) {
     else => fail Rejection.bad_request
   }
 
-  (Daypart.from_name(words[1]) else fail Rejection.bad_daypart, question)
+  (parse_daypart(words[1]), question)
 }
+
+fn parse_daypart(word: Str) -> Daypart { Daypart.from_name(word) else fail Rejection.bad_daypart }
 
 fn parse_listing(word: Str) -> Listing { Listing.from_name(word) else fail Rejection.bad_listing }
 

@@ -109,6 +109,13 @@ test "a planner's malformed setting is told why" {
     ("SIDE Slaw yes", Rejection.bad_name),
     ("SIDE slaw+fish no", Rejection.bad_name),
     ("SIDES lunch", Rejection.bad_request),
+    ("RULE lunch fish+slaw", Rejection.bad_request),
+    ("RULE brunch fish+slaw ban", Rejection.bad_daypart),
+    ("RULE lunch fish+fish ban", Rejection.bad_combination),
+    ("RULE lunch a+b+c+d auto", Rejection.bad_combination),
+    ("RULE lunch fish+ keep", Rejection.bad_name),
+    ("RULES", Rejection.bad_request),
+    ("RULES brunch", Rejection.bad_daypart),
   ] {
     expect planner_rejection_of(line) == rejection
   }

@@ -16,3 +16,5 @@ pub type Rejection =
   | bad_daypart      // There's no such time of day.
   | bad_combination  // It isn't two or three different items.
   | bad_listing      // There's no such listing.
+  | not_pairing      // Only a pairing can be kept.
+  | too_many_rules   // The time of day has used up its quota of rules.

@@ -1,13 +1,16 @@
 // The stored data, and the changes that kiosks and planners make to it.
 import server/saved_state
 import server/store
+import ./combination { Combination }
 import ./counts { Counts }
 import ./daypart { Daypart }
+import ./evidence { Index }
 import ./menu { Menu }
 import ./names { Name }
 import ./order { Line, Order }
 import ./protocol { Event, EventNumber }
 import ./rejection { Rejection }
+import ./rulebook { Rulebook }
 import ./sides { Sides }
 import ./suggestions { Suggestion }
 import ./summary { Limits }
@@ -27,6 +30,7 @@ pub type State {
   menus: store.Table<KioskId, Frozen<Menu>> = store.Table(),
   pub readonly counts: Counts = Counts.new(),
   pub readonly sides: Sides = Set(),
+  rulebooks: store.Table<Text, Frozen<Rulebook>> = store.Table(),  // Each key is a Daypart's name.
 }
 
 pub State is store.Tables
@@ -236,4 +240,20 @@ pub fn State.suggest(
 
 pub fn State.set_side(edit self, item: Name, is_side: Bool) {
   @sides = sides.changed(@sides, item, is_side)
+}
+
+pub fn State.set_rule(
+  edit self,
+  daypart: Daypart,
+  combination: Combination,
+  change: rulebook.Change,
+) {
+  orders = @counts.orders_in_batch(daypart)
+  lift_now = @counts.pairing_lift(daypart, Index(orders, Set.of(combination.items())), combination)
+  book = rulebook.changed(@rulebook(daypart).value, combination, change, lift_now)
+  @rulebooks.put(daypart.name, Frozen.of(book))
+}
+
+pub fn State.rulebook(self, daypart: Daypart) -> Frozen<Rulebook> {
+  @rulebooks.get(daypart.name) else Frozen.of(Map())
 }

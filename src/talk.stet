@@ -9,6 +9,7 @@ import ./access { Tokens }
 import ./protocol
 import ./rejection { Rejection }
 import ./report
+import ./rulebook
 import ./sides
 import ./state { database, KioskId }
 import ./summary { Limits }
@@ -112,6 +113,17 @@ fn answer(line: [u8]) -> List<Text> {
       []
     }
     :list_sides => sides.list(database.state().sides)
+    :set_rule(daypart, combination, change) => {
+      database.change(
+        rules.no_caller(),
+        (state, _) => state.set_rule(daypart, combination, change),
+      ) catch error.Error(failure) {
+        fail log_failed_save(failure)
+      }
+
+      []
+    }
+    :list_rules(daypart) => rulebook.list(database.state().rulebook(daypart).value)
   }
 }
 
