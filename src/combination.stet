@@ -24,6 +24,16 @@ pub fn Combination.items(self) -> List<Name> {
   if @third is some(third) { [@first, @second, third] } else { [@first, @second] }
 }
 
+// Returns the three pairs in a triple. A pair has no others in it.
+pub fn Combination.pairs(self) -> List<Combination> {
+  third = @third else return []
+  [
+    Combination { first: @first, second: @second },
+    Combination { first: @first, second: third },
+    Combination { first: @second, second: third },
+  ]
+}
+
 pub fn Combination.text(self) -> Text {
   claim result
     == if @third is some(third) { "{@first}+{@second}+{third}" } else { "{@first}+{@second}" }

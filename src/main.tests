@@ -484,15 +484,23 @@ const slaw = "slaw from=fish+slaw lift=2.67"
 const beans = "beans from=beans+fish lift=1.78"
 const fries = "fries from=burger+fries lift=2.22"
 
-// Sends rounds of 16 orders from connection "a", whose last event so far has this number.
+// Sends so many rounds of the orders from connection "a", whose last event so far has this number.
+fn send_orders(last: Int, rounds: Int, round: [Text]) {
+  orders = List.filled_by(round.size * rounds, at => {
+    "ORDER {last + 1 + at} 12:00 {round[at % round.size]}"
+  })
+
+  expect send("a", orders.join("\n")).count("saved") == orders.size
+}
+
+// The same, with the usual round of 16.
 fn send_rounds(last: Int, rounds: Int, slaw_line: Str = "slaw") {
   round = List<Text>.filled(3, "fish {slaw_line}")
     + List<Text>.filled(2, "fish beans")
     + List<Text>.filled(5, "burger fries")
     + ["fish fries", "burger beans", "wrap cola pie", "wrap shake rings"]
     + ["chicken cola rings", "chicken shake pie"]
-  orders = List.filled_by(16 * rounds, at => "ORDER {last + 1 + at} 12:00 {round[at % 16]}")
-  expect send("a", orders.join("\n")).count("saved") == orders.size
+  send_orders(last, rounds, round)
 }
 
 // Signs in north's door on connection "a", with so many rounds of orders, and a planner on "pat".
@@ -688,5 +696,86 @@ test "whatever fails, a confirmed side or rule is kept, and sending it again is 
 
     expect send("kim", "{changes}\nSIDES\nRULES lunch")
       == "OK 0\nOK 0\nOK 1\nslaw\nOK 1\nfish+slaw ban"
+  })
+}
+
+test "a banned pair stops a kept triple too, and no rule changes a report" {
+  with_restaurant(100, () => {
+    pairings = send("pat", "TOP lunch pairings 100")
+    expect pairings.lines()[0] == "OK 19"
+    rings = "rings from=cola+rings lift=4.00"
+    expect_suggestions("wrap cola", ["pie from=cola+pie+wrap lift=8.00", rings])
+
+    change("pat", ["RULE lunch wrap+cola+pie keep", "RULE lunch wrap+pie ban"])
+    expect_suggestions("wrap cola", ["pie from=cola+pie lift=4.00", rings])
+    expect_suggestions("wrap", ["rings from=rings+wrap lift=4.00"])
+    expect_lines("pat", "RULES lunch", ["cola+pie+wrap keep lift=8.00", "pie+wrap ban"])
+    expect_lines("pat", "RULES dinner", [])
+    expect send("pat", "TOP lunch pairings 100") == pairings
+  })
+}
+
+test "a ban of the basket's own pair stops its triples, and a triple's ban doesn't stop its pairs" {
+  banned = each("cola+wrap", "cola+pie+wrap")
+  with_restaurant(100, () => {
+    change("pat", ["RULE dinner cola+pie ban", "RULE lunch {banned} ban"])
+    expect_lines("a", "SUGGEST 12:00 1 wrap cola", ["pie from=cola+pie lift=4.00"])
+    change("pat", ["RULE lunch {banned} auto"])
+    expect_lines("a", "SUGGEST 12:00 1 wrap cola", ["pie from=cola+pie+wrap lift=8.00"])
+  })
+}
+
+test "a kept pairing is still suggested once prompting has worn it away, even after a crash" {
+  with_restaurant(100, () => {
+    change("pat", ["RULE lunch fish+slaw keep"])
+    send_rounds(1601, 200, "slaw:prompt")
+    figures = ask("COUNT lunch fish+slaw")
+    expect figures.contains(" chosen=300 deal=0 prompted=600 ")
+    expect figures.ends_with(" lift=0.89 pairing=no")
+    change("pat", ["RULE lunch fish+slaw keep"])
+
+    scenarios.kill()
+    start([])
+    for name in ["a", "pat"] { scenarios.close(name) }
+    expect send("a", "KIOSK door {north_token}") == "OK 4801"
+    open_planner("pat")
+    expect_suggestions("fish", [slaw, beans])
+    expect_lines("pat", "RULES lunch", ["fish+slaw keep lift=2.67"])
+
+    change("pat", ["RULE lunch fish+slaw auto"])
+    expect_suggestions("fish", [beans])
+    expect send("pat", "RULE lunch fish+slaw keep") == "ERR not_pairing"
+  })
+}
+
+test "a kept pairing has its kept lift when its own has risen, and when it's forgotten" {
+  with_flags(["--bucket", "100", "--capacity", "2"], () => {
+    expect send("a", "KIOSK door {north_token}\nMENU 1 {full_menu}") == "OK 0\nOK 1 saved"
+    open_planner("pat")
+    name_sides(["slaw"])
+    kept: List<Text> = ["slaw from=fish+slaw lift=4.00"]
+    send_orders(1, 50, ["fish slaw", "cola pie", "cola pie", "cola pie"])
+    change("pat", ["RULE lunch fish+slaw keep"])
+
+    send_orders(201, 200, ["cola pie"])
+    expect ask("COUNT lunch fish+slaw").ends_with(" lift=8.00 pairing=yes")
+    change("pat", ["RULE lunch fish+slaw keep"])
+    expect_suggestions("fish", kept)
+
+    send_orders(401, 100, ["burger fries"])
+    expect count_of("fish+slaw") == "count=0 error=50"
+    expect_suggestions("fish", kept)
+  })
+}
+
+test "a kiosk that asks while a planner bans gets an answer from before or after, and then after" {
+  with_restaurant(30, () => {
+    replies = simulate(only: [], () => {
+      send_at_once([("a", "SUGGEST 12:00 1 fish"), ("pat", "RULE lunch fish+slaw ban")])
+    })
+
+    expect replies[0] == "OK 1\n{slaw}" or replies[0] == "OK 0"
+    expect replies[1] == "OK 0"
+    expect_suggestions("fish", [])
   })
 }

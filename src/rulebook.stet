@@ -30,6 +30,16 @@ pub fn changed(
   Rulebook.of(rules) else fail Rejection.too_many_rules
 }
 
+// Returns the lift that a suggestion can use, or none if the combination isn't usable.
+pub fn usable_lift(book: Rulebook, combination: Combination, lift_now: F64?) -> F64? {
+  if combination.pairs().any(pair => book.get(pair) is some(:ban)) { return none }
+  match book.get(combination) {
+    some(:keep(lift)) => lift
+    some(:ban) => none
+    none => lift_now
+  }
+}
+
 pub fn list(book: Rulebook) -> List<Text> {
   book.keys().sorted_by(key => key.text()).map(key => describe(key, book[key]))
 }

@@ -231,7 +231,8 @@ pub fn State.suggest(
 ) -> List<Suggestion> {
   if @sign_ins.get(session.kiosk) != session.sign_in { fail Rejection.replaced }
   on_offer = @menus.get(session.kiosk) else fail Rejection.no_menu
-  var best = suggestions.ranked(order.of(lines, on_offer), @sides, @counts, daypart)
+  basket = order.of(lines, on_offer)
+  var best = suggestions.ranked(basket, @sides, @rulebook(daypart).value, @counts, daypart)
   best.truncate(limit)
   best
 }

@@ -5,6 +5,7 @@ import ./daypart { Daypart }
 import ./evidence { Index }
 import ./names { Name }
 import ./order { Order }
+import ./rulebook { Rulebook }
 import ./sides { Sides }
 
 pub type Limit = Int where 1 <= it <= 10
@@ -16,14 +17,21 @@ pub fn Suggestion.text(self) -> Text {
 }
 
 // Returns each side that can be suggested, best first. The basket has its kiosk's menu.
-pub fn ranked(basket: Order, sides: Sides, counts: Counts, daypart: Daypart) -> List<Suggestion> {
+pub fn ranked(
+  basket: Order,
+  sides: Sides,
+  book: Rulebook,
+  counts: Counts,
+  daypart: Daypart,
+) -> List<Suggestion> {
   reasons = basket.items.keys().filter(item => basket.items[item] is not :prompt)
   on_offer = sides.keys().filter(side => basket.menu.value.has(side) and not basket.items.has(side))
   orders = counts.orders_in_batch(daypart)
   batch = Index(orders, Set.of(reasons + on_offer))
   var found = on_offer.filter_map(side => {
     usable = combinations_with(side, reasons).filter_map(combination => {
-      Suggestion { side, combination, lift: try counts.pairing_lift(daypart, batch, combination) }
+      lift_now = counts.pairing_lift(daypart, batch, combination)
+      Suggestion { side, combination, lift: try rulebook.usable_lift(book, combination, lift_now) }
     })
 
     usable.min_by(each => (-each.lift, each.combination.text()))
