@@ -3,72 +3,12 @@
 import os
 import random
 import socket
-import subprocess
 import tarfile
-import time
 from collections import Counter
 from concurrent.futures import ThreadPoolExecutor
-from contextlib import contextmanager
 from itertools import combinations
 
-PORT = int(os.environ["PORT"])
-KIOSK_TOKEN, PLANNER_TOKEN = "kiosk-0123456789abcdef", "planner-0123456789abcdef"
-
-
-@contextmanager
-def server(data, *flags):
-    settings = {
-        "DATA": data,
-        "KIOSK_TOKENS": f"north:{KIOSK_TOKEN}",
-        "PLANNER_TOKENS": f"pat:{PLANNER_TOKEN}",
-    }
-    command = [os.environ["PROGRAM"], "--listen", f"127.0.0.1:{PORT}", *flags]
-    with subprocess.Popen(command, env=os.environ | settings, stdout=subprocess.PIPE) as process:
-        try:
-            assert process.stdout.readline().startswith(b"listening"), "the server didn't start"
-            yield process
-        finally:
-            process.kill()
-
-
-@contextmanager
-def connect(greeting):
-    """Yields a function that sends a line and returns its reply, and the stream of replies."""
-    with socket.create_connection(("127.0.0.1", PORT), 120) as link, link.makefile() as replies:
-
-        def send(line):
-            link.sendall(line.encode() + b"\n")
-            reply = replies.readline().split()
-            assert reply[:1] == ["OK"], (line[:80], reply)
-            return reply[1:]
-
-        send(greeting)
-        yield send, replies
-
-
-def ask(query):
-    with connect(f"PLANNER {PLANNER_TOKEN}") as (send, replies):
-        return [replies.readline().strip() for _ in range(int(send(query)[0]))]
-
-
-def fields(line):
-    return dict(word.split("=") for word in line.split() if "=" in word)
-
-
-def stream(kiosks):
-    """Sends each kiosk's menu and orders, with all of the kiosks at once."""
-
-    def run(number):
-        menu, orders = kiosks[number]
-        with connect(f"KIOSK k{number} {KIOSK_TOKEN}") as (send, _):
-            send("MENU 1 " + " ".join(menu))
-            for event, order in enumerate(orders, 2):
-                assert send(f"ORDER {event} 12:00 " + " ".join(order)) == [str(event), "saved"]
-
-    began = time.monotonic()
-    with ThreadPoolExecutor(len(kiosks)) as pool:
-        list(pool.map(run, range(len(kiosks))))
-    print(f"{sum(len(orders) for _, orders in kiosks)} orders in {time.monotonic() - began:.1f} s")
+from harness import KIOSK_TOKEN, PORT, ask, connect, fields, server, stream
 
 
 def check_counts(kiosks):
@@ -214,9 +154,15 @@ def data_from_version_3():
             "beans+wrap count=12 error=0 chosen=12 deal=0 prompted=0 unavailable=0 "
             "judged=1012 expected=1.0 lift=11.86 pairing=no"
         ]
-        with connect(f"KIOSK k0 {KIOSK_TOKEN}") as (send, _):
+
+        # That server had no sides or rules.
+        assert ask("SIDES") == [] and ask("RULES lunch") == []
+        assert ask("SIDE slaw yes") == [] and ask("RULE lunch fish+slaw keep") == []
+        with connect(f"KIOSK k0 {KIOSK_TOKEN}") as (send, replies):
             assert send("ORDER 2013 12:00 chicken beans") == ["2013", "repeat"]
             assert send("ORDER 2014 12:00 fish slaw") == ["2014", "saved"]
+            assert send("SUGGEST 12:00 3 fish") == ["1"]
+            assert replies.readline() == "slaw from=fish+slaw lift=20.12\n"
 
 
 data_from_version_1()

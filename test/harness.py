@@ -1,0 +1,66 @@
+"""Starts the built server and talks to it, for the scripts in this folder."""
+import os
+import socket
+import subprocess
+import time
+from concurrent.futures import ThreadPoolExecutor
+from contextlib import contextmanager
+
+PORT = int(os.environ["PORT"])
+KIOSK_TOKEN, PLANNER_TOKEN = "kiosk-0123456789abcdef", "planner-0123456789abcdef"
+
+
+@contextmanager
+def server(data, *flags):
+    settings = {
+        "DATA": data,
+        "KIOSK_TOKENS": f"north:{KIOSK_TOKEN}",
+        "PLANNER_TOKENS": f"pat:{PLANNER_TOKEN}",
+    }
+    command = [os.environ["PROGRAM"], "--listen", f"127.0.0.1:{PORT}", *flags]
+    with subprocess.Popen(command, env=os.environ | settings, stdout=subprocess.PIPE) as process:
+        try:
+            assert process.stdout.readline().startswith(b"listening"), "the server didn't start"
+            yield process
+        finally:
+            process.kill()
+
+
+@contextmanager
+def connect(greeting):
+    """Yields a function that sends a line and returns its reply, and the stream of replies."""
+    with socket.create_connection(("127.0.0.1", PORT), 120) as link, link.makefile() as replies:
+
+        def send(line):
+            link.sendall(line.encode() + b"\n")
+            reply = replies.readline().split()
+            assert reply[:1] == ["OK"], (line[:80], reply)
+            return reply[1:]
+
+        send(greeting)
+        yield send, replies
+
+
+def ask(query):
+    with connect(f"PLANNER {PLANNER_TOKEN}") as (send, replies):
+        return [replies.readline().strip() for _ in range(int(send(query)[0]))]
+
+
+def fields(line):
+    return dict(word.split("=") for word in line.split() if "=" in word)
+
+
+def stream(kiosks):
+    """Sends each kiosk's menu and orders, with all of the kiosks at once."""
+
+    def run(number):
+        menu, orders = kiosks[number]
+        with connect(f"KIOSK k{number} {KIOSK_TOKEN}") as (send, _):
+            send("MENU 1 " + " ".join(menu))
+            for event, order in enumerate(orders, 2):
+                assert send(f"ORDER {event} 12:00 " + " ".join(order)) == [str(event), "saved"]
+
+    began = time.monotonic()
+    with ThreadPoolExecutor(len(kiosks)) as pool:
+        list(pool.map(run, range(len(kiosks))))
+    print(f"{sum(len(orders) for _, orders in kiosks)} orders in {time.monotonic() - began:.1f} s")
