@@ -249,10 +249,15 @@ pub fn State.set_rule(
   combination: Combination,
   change: rulebook.Change,
 ) {
-  orders = @counts.orders_in_batch(daypart)
-  lift_now = @counts.pairing_lift(daypart, Index(orders, Set.of(combination.items())), combination)
+  // Kiosks wait for this, and finding a lift reads the whole batch.
+  lift_now = if change is :keep { @lift_now(daypart, combination) } else { none }
   book = rulebook.changed(@rulebook(daypart).value, combination, change, lift_now)
   @rulebooks.put(daypart.name, Frozen.of(book))
+}
+
+fn State.lift_now(self, daypart: Daypart, combination: Combination) -> F64? {
+  orders = @counts.orders_in_batch(daypart)
+  @counts.pairing_lift(daypart, Index(orders, Set.of(combination.items())), combination)
 }
 
 pub fn State.rulebook(self, daypart: Daypart) -> Frozen<Rulebook> {
