@@ -1,5 +1,8 @@
+import random
+import ./chance
 import ./order { Source }
 import ./report
+import ./summary { Summary }
 
 test "a restaurant that has used up its kiosk names keeps them, and doesn't shut out another" {
   var state = State {}
@@ -170,4 +173,137 @@ test "every reported count is within its error of the truth, and listed in order
   check_reports(state, "lunch", placed.filter(order => not order.is_late))
   check_reports(state, "late", placed.filter(order => order.is_late))
   for daypart in ["lunch", "late"] { check_listings(state, daypart) }
+}
+
+// ## Suggestions, against a model that knows only what was sent and what the reports say
+
+const on_sale: List<Name> = ["a", "a-b", "ab", "c", "d", "e", "f", "g", "h", "i"]
+
+// Every pair and triple of those, each sorted.
+fn all_combinations() -> List<List<Name>> {
+  subsets = List.filled_by(1 << on_sale.size, bits => {
+    List.filled_by(on_sale.size, at => at).filter(at => ((bits >> at) & 1) == 1)
+  })
+
+  subsets.filter(subset => subset.size is 2 | 3).map(subset => subset.map(at => on_sale[at]))
+}
+
+data Model {
+  menu: Set<Name> = Set.of(on_sale),
+  sides: Set<Name> = Set(),
+  kept: Map<List<Name>, F64> = Map(),
+  banned: Set<List<Name>> = Set(),
+}
+
+// The lift before rounding, if COUNT says that it's a pairing.
+fn reported_lift(summary: Summary, items: [Name]) -> F64? {
+  key = combination.of(items) else panic("not a combination")
+  if not report.answer(summary, :count(key))[0].ends_with("pairing=yes") { return none }
+  chance.judge(summary.entry(key).evidence, key.size()).lift
+}
+
+fn Model.answer(self, summary: Summary, basket: [Line], limit: Int) -> List<Text> {
+  var options = List<(F64, Text, Text)>()
+  for items in all_combinations() {
+    if @banned.any(ban => ban.all(item => items.has(item))) { continue }
+    others = items.filter(item => {
+      not basket.any(line => line.item == item and line.source is not :prompt)
+    })
+
+    [side] = others else continue
+    if basket.any(line => line.item == side) { continue }
+    if not @sides.has(side) or not @menu.has(side) { continue }
+    lift = (@kept.get(items) else reported_lift(summary, items)) else continue
+    options.push((lift, side, items.join("+")))
+  }
+
+  var lines = List<Text>()
+  while lines.size < limit {
+    best = options.min_by(((lift, side, name)) => (-lift, side[..], name[..])) else break
+    (lift, side, name) = copy best
+    lines.push("{side} from={name} lift={lift.to_fixed(2)}")
+    options.retain(option => option.1 != side)
+  }
+
+  lines
+}
+
+fn Model.set_rule(edit self, summary: Summary, items: List<Name>, word: Str) -> Rejection? {
+  if word == "keep" {
+    lift = (@kept.get(items) else reported_lift(summary, items)) else return :not_pairing
+    @kept[items] = lift
+  } else {
+    @kept.swap_remove(items)
+  }
+
+  if word == "ban" { @banned.add(items) } else { @banned.swap_remove(items) }
+  none
+}
+
+fn State.try_rule(edit self, line: Str) -> Rejection? {
+  :set_rule(daypart, key, change) = protocol.parse_planner_request(line) else panic("not a rule")
+  @set_rule(daypart, key, change) catch reason { return reason }
+  none
+}
+
+fn State.send_next(edit self, command: Str, rest: Str, limits: Limits) {
+  expect @send(door, "{command} {@last_event(door) + 1} {rest}", limits) == :saved
+}
+
+fn random_lines(edit rng: random.Rng, size: Int) -> List<Line> {
+  var lines = List<Line>()
+  for _ in 0..size {
+    source = if rng.below(3) > 0 { Source.chosen } else { Source.all[rng.below(3)] }
+    lines.push(Line { item: on_sale[rng.below(on_sale.size)], source })
+  }
+
+  lines
+}
+
+// A pairing takes many orders, which generated steps would seldom reach. So each seed makes a long
+// run, with favorite meals that change now and then.
+test "suggestions are those of the model, as orders, menus, sides and rules change" {
+  var rng = random.new(u64(each(0..12))), state = State {}, model = Model {}
+  limits = Limits { bucket: [70, 1_000][rng.below(2)], capacity: [12, 100][rng.below(2)] }
+  expect state.send(door, "MENU 1 {on_sale.join(" ")}") == :saved
+  combinations = all_combinations()
+  var meals = List<List<Name>>(), lines_seen = 0
+  for step in 0..120 {
+    if step % 40 == 0 {
+      meals.clear()
+      for _ in 0..6 { meals.push(combinations[rng.below(combinations.size)]) }
+    }
+
+    for meal in meals + meals + meals { state.send_next("ORDER", "12:00 {meal.join(" ")}", limits) }
+    odd = random_lines(edit rng, 3).map(line => "{line.item}:{line.source.name}")
+    state.send_next("ORDER", "12:00 {odd.join(" ")}", limits)
+
+    (dish, is_yes) = (on_sale[rng.below(on_sale.size)], rng.below(6) > 0)
+    if rng.below(2) == 0 {
+      state.set_side(dish, is_yes)
+      if is_yes { model.sides.add(dish) } else { model.sides.swap_remove(dish) }
+    } else {
+      state.send_next(if is_yes { "ON" } else { "OFF" }, dish, limits)
+      if is_yes { model.menu.add(dish) } else { model.menu.swap_remove(dish) }
+    }
+
+    summary = state.counts.summary(:lunch)
+    meal = meals[rng.below(meals.size)]
+    from_meal = combinations.filter(items => items.all(item => meal.has(item)))
+    items = from_meal[rng.below(from_meal.size)]
+    word = ["keep", "keep", "keep", "ban", "auto", "auto"][rng.below(6)]
+    expect state.try_rule("RULE lunch {items.reversed().join("+")} {word}")
+      == model.set_rule(summary, items, word)
+
+    (session, _) = state.sign_in(door)
+    for size in 0..6 {
+      basket = random_lines(edit rng, size)
+      limit = suggestions.Limit.of(1 + rng.below(4)) else panic("not a limit")
+      lines = state.suggest(session, :lunch, limit, basket).map(each => each.text())
+      expect lines == model.answer(summary, basket, limit)
+      lines_seen += lines.size
+    }
+  }
+
+  expect lines_seen > 30
 }
