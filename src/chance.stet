@@ -43,6 +43,10 @@ pub fn judge(evidence: Evidence, item_count: ItemCount) -> Verdict {
     if result.expected == 0.0 { none } else { some(F64(times) / result.expected) },
   )
   claim identical(result.expected, highest_by_chance(item_count, evidence.bands, item_count))
+  claim identical(
+    if result.is_pairing { result.lift } else { none },
+    lift_if_pairing(evidence, item_count),
+  )
 
   expected = expected_by_chance(evidence.bands, item_count)
   if expected == 0.0 { return Verdict { expected, lift: none, is_pairing: false } }
@@ -222,6 +226,18 @@ fn deviance(observed: F64, expected: F64) -> F64 {
 }
 
 // ## README.md's rules, for the claims
+
+pub spec fn lift_if_pairing(evidence: Evidence, item_count: ItemCount) -> F64? {
+  opaque
+
+  claim if evidence.chosen == 0 { result is none }
+
+  times = evidence.chosen - evidence.chosen_unjudged
+  expected = highest_by_chance(item_count, evidence.bands, item_count)
+  if times < 30 or expected == 0.0 { return none }
+  lift = F64(times) / expected
+  if lift >= 1.4 and is_beyond_luck(F64(times), expected) { lift } else { none }
+}
 
 spec fn is_beyond_luck(chosen: F64, expected: F64) -> Bool {
   2.0 * (chosen * (chosen / expected).ln() - (chosen - expected)) >= 25.0

@@ -1,5 +1,6 @@
 // A pair or a triple of different items.
 import ./names { Name }
+import ./truth
 
 // The items are sorted, so that each combination can be written in only one way.
 pub data Combination { first: Name, second: Name, third: Name? = none }
@@ -7,11 +8,17 @@ pub data Combination { first: Name, second: Name, third: Name? = none }
 
 // Returns none unless there are two or three items, all different.
 pub fn of(items: [Name]) -> Combination? {
+  claim every each: Combination { (result == each) == is_made_of(each, items) }
+
   match items.sorted() {
     [first, second] if first < second => Combination { first, second }
     [first, second, third] if first < second < third => Combination { first, second, third }
     else => none
   }
+}
+
+spec fn is_made_of(combination: Combination, items: [Name]) -> Bool {
+  items.size == combination.size() and truth.all_items(combination, item => items.has(item))
 }
 
 pub type ItemCount = Int where 2 <= it <= 3

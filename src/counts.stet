@@ -9,6 +9,7 @@ import ./daypart { Daypart }
 import ./evidence { Evidence, Index }
 import ./order { Order }
 import ./summary { Limits, Summary }
+import ./truth
 
 part proofs/counts
 
@@ -139,6 +140,15 @@ pub fn Counts.summary(self, daypart: Daypart) -> Summary {
     if @accounts_for(daypart, history) { result.accounts_for(history) }
   }
 
+  claim result.has_weighed(@saved_summary(daypart), @orders_in_batch(daypart))
+  claim every each: Combination {
+    result.has_gained(
+      @saved_summary(daypart),
+      each,
+      truth.times_in(@orders_in_batch(daypart), each),
+    )
+  }
+
   // Reading forgets nothing.
   claim result.max_error == @saved_summary(daypart).max_error
   claim every each, _ in @saved_summary(daypart).entries { result.entries.has(each) }
@@ -152,9 +162,20 @@ pub fn Counts.summary(self, daypart: Daypart) -> Summary {
 // the whole table and counts the whole batch, which is too slow for a customer to wait for. The
 // index has to be of `orders_in_batch`, and can serve for many combinations.
 pub fn Counts.pairing_lift(self, daypart: Daypart, batch: Index, combination: Combination) -> F64? {
+  proved require identical(batch.orders, @orders_in_batch(daypart))
+  proved require truth.all_items(combination, item => batch.knows(item))
+  claim if @summary(daypart) returns whole { identical(result, whole.pairing_lift(combination)) }
+
   var evidence = @summaries.read(daypart.name, saved => saved.entry(combination).evidence)
     else Evidence {}
   evidence.add_from(batch, combination)
+  proof lift_is_summarized(
+    @saved_summary(daypart),
+    @summary(daypart),
+    batch.orders,
+    combination,
+    evidence,
+  )
   verdict = chance.judge(evidence, combination.size())
   if verdict.is_pairing { verdict.lift } else { none }
 }

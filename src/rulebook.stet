@@ -1,6 +1,7 @@
 // Planners' rules for one time of day, which say what may be used for a suggestion.
 import ./combination { Combination }
 import ./rejection { Rejection }
+import ./truth
 
 const max_rules = 1_000
 
@@ -17,6 +18,9 @@ pub fn changed(
   change: Change,
   lift_now: F64?,
 ) -> Rulebook {
+  claim succeeds == allows(book, combination, change, lift_now)
+  claim if succeeds { follows(result, book, combination, change, lift_now) }
+
   var rules: Map<Combination, Rule> = copy book
   match change {
     :keep => {
@@ -32,6 +36,8 @@ pub fn changed(
 
 // Returns the lift that a suggestion can use, or none if the combination isn't usable.
 pub fn usable_lift(book: Rulebook, combination: Combination, lift_now: F64?) -> F64? {
+  claim identical(result, lift_under(book, combination, lift_now))
+
   if combination.pairs().any(pair => book.get(pair) is some(:ban)) { return none }
   match book.get(combination) {
     some(:keep(lift)) => lift
@@ -49,4 +55,56 @@ fn describe(combination: Combination, rule: Rule) -> Text {
     :keep(lift) => "{combination.text()} keep lift={lift.to_fixed(2)}"
     :ban => "{combination.text()} ban"
   }
+}
+
+// ## README.md's rules, for the claims
+
+pub spec fn allows(
+  book: Rulebook,
+  combination: Combination,
+  change: Change,
+  lift_now: F64?,
+) -> Bool {
+  has_room = book.has(combination) or book.size < 1_000
+  match change {
+    :keep => book.get(combination) is some(:keep(_)) or (lift_now is not none and has_room)
+    :ban => has_room
+    :auto => true
+  }
+}
+
+// Whether the change, and nothing else, has made `after` from `before`.
+pub spec fn follows(
+  after: Rulebook,
+  before: Rulebook,
+  combination: Combination,
+  change: Change,
+  lift_now: F64?,
+) -> Bool {
+  (every other: Combination {
+    other == combination or identical(after.get(other), before.get(other))
+  })
+    and match change {
+      :keep => after.get(combination) is some(:keep(lift))
+        and if before.get(combination) is some(:keep(was)) {
+          identical(lift, was)
+        } else {
+          identical(some(lift), lift_now)
+        }
+      :ban => after.get(combination) is some(:ban)
+      :auto => not after.has(combination)
+    }
+}
+
+// A ban stops every combination that has all of its items.
+pub spec fn is_banned(book: Rulebook, combination: Combination) -> Bool {
+  any banned: Combination {
+    book.get(banned) is some(:ban)
+      and truth.all_items(banned, item => truth.has_item(combination, item))
+  }
+}
+
+pub spec fn lift_under(book: Rulebook, combination: Combination, lift_now: F64?) -> F64? {
+  if is_banned(book, combination) { return none }
+  if book.get(combination) is some(:keep(lift)) { lift } else { lift_now }
 }

@@ -44,6 +44,8 @@ pub State is saved_state.Stored {
       proved require after.reuses_no_number_of(before)
       proved require after.revives_no_session_of(before)
       proved require identical(after.counts, before.counts) or after.has_one_more_order_than(before)
+      proved require identical(after.rulebooks, before.rulebooks)
+        or after.keeps_only_pairings_of(before)
     }
   }
 }
@@ -66,6 +68,25 @@ spec fn State.revives_no_session_of(self, before: State) -> Bool {
   every session: Session {
     if before.has_replaced(session) { @has_replaced(session) }
   }
+}
+
+// Whether each kept lift is as it was, or else is the one that a report showed for a pairing.
+spec fn State.keeps_only_pairings_of(self, before: State) -> Bool {
+  opaque
+
+  every daypart: Daypart {
+    every combination: Combination {
+      rule = @rulebook_at(daypart).get(combination)
+      if rule is some(:keep(lift)) and before.counts.summary(daypart) returns summary {
+        identical(rule, before.rulebook_at(daypart).get(combination))
+          or identical(some(lift), summary.pairing_lift(combination))
+      }
+    }
+  }
+}
+
+spec fn State.rulebook_at(self, daypart: Daypart) -> Rulebook {
+  @rulebooks.row(daypart.name)?.value else Map()
 }
 
 spec fn State.is_newest(self, session: Session) -> Bool {
@@ -168,6 +189,7 @@ pub fn State.receive(
   }
 
   claim identical(@sign_ins, old @sign_ins)
+  claim identical(@sides, old @sides) and identical(@rulebooks, old @rulebooks)
   claim if fails { identical(self, old self) }
 
   kiosk = session.kiosk
@@ -229,6 +251,21 @@ pub fn State.suggest(
   limit: suggestions.Limit,
   lines: [Line],
 ) -> List<Suggestion> {
+  claim if not @is_newest(session) { fails Rejection.replaced }
+  claim succeeds == (@is_newest(session) and @menus.has(session.kiosk) and order.fits(lines))
+
+  // **Sound suggestions,** by this kiosk's own menu, and only the limit keeps a side out.
+  spec book = @rulebook_at(daypart)
+  claim if succeeds and @counts.summary(daypart) returns summary {
+    @menus.row(session.kiosk) is some(on_offer) and any basket: Order {
+      basket.is_made_of(lines, on_offer)
+        and (every each in result { each.is_allowed(basket, @sides, book, summary) })
+        and (result.size == limit or suggestions.covers_all(result, basket, @sides, book, summary))
+    }
+  }
+
+  claim if succeeds { result.size <= limit }
+
   if @sign_ins.get(session.kiosk) != session.sign_in { fail Rejection.replaced }
   on_offer = @menus.get(session.kiosk) else fail Rejection.no_menu
   basket = order.of(lines, on_offer)
@@ -240,6 +277,11 @@ pub fn State.suggest(
 // ## Planners' settings
 
 pub fn State.set_side(edit self, item: Name, is_side: Bool) {
+  claim succeeds == (not is_side or (old @sides).has(item) or old @sides.size < 200)
+  claim if succeeds { sides.follows(@sides, old @sides, item, is_side) }
+  claim identical(self, State { ..old self, sides: @sides })
+  claim if fails { identical(self, old self) }
+
   @sides = sides.changed(@sides, item, is_side)
 }
 
@@ -249,6 +291,17 @@ pub fn State.set_rule(
   combination: Combination,
   change: rulebook.Change,
 ) {
+  claim if (old @counts).summary(daypart) returns summary {
+    (before, reported) = ((old self).rulebook_at(daypart), summary.pairing_lift(combination))
+    succeeds == rulebook.allows(before, combination, change, reported)
+      and (fails or rulebook.follows(@rulebook_at(daypart), before, combination, change, reported))
+  }
+
+  claim @keeps_only_pairings_of(old self)
+  claim @rulebooks.differs_only_at(old @rulebooks, daypart.name)
+  claim identical(self, State { ..old self, rulebooks: @rulebooks })
+  claim if fails { identical(self, old self) }
+
   // Kiosks wait for this, and finding a lift reads the whole batch.
   lift_now = if change is :keep { @lift_now(daypart, combination) } else { none }
   book = rulebook.changed(@rulebook(daypart).value, combination, change, lift_now)
@@ -256,6 +309,10 @@ pub fn State.set_rule(
 }
 
 fn State.lift_now(self, daypart: Daypart, combination: Combination) -> F64? {
+  claim if @counts.summary(daypart) returns summary {
+    identical(result, summary.pairing_lift(combination))
+  }
+
   orders = @counts.orders_in_batch(daypart)
   @counts.pairing_lift(daypart, Index(orders, Set.of(combination.items())), combination)
 }

@@ -4,6 +4,7 @@
 // any forgotten combination could have had. That's never more, and it stays true whatever is
 // forgotten, so the table can have a hard limit, and the limits can change between runs.
 import server/store
+import ./chance
 import ./combination { Combination }
 import ./evidence { all_offered_are_judged, Evidence, Index }
 import ./names { Name }
@@ -69,6 +70,11 @@ pub fn Summary.entry(self, combination: Combination) -> Entry {
   claim result.error <= @max_error and result.evidence.ordered() <= result.count
 
   @entries.get(combination) else Entry { error: @max_error }
+}
+
+// The lift that a report shows for the combination, if it shows it as a pairing.
+pub spec fn Summary.pairing_lift(self, combination: Combination) -> F64? {
+  chance.lift_if_pairing(@entry(combination).evidence, combination.size())
 }
 
 // Whether every combination's true count in these orders is within what the summary states.

@@ -12,6 +12,10 @@ pub spec fn all_items(combination: Combination, test: fn(Name) -> Bool) -> Bool 
     and (combination.third is not some(third) or test(third))
 }
 
+pub spec fn has_item(combination: Combination, item: Name) -> Bool {
+  item == combination.first or item == combination.second or combination.third == item
+}
+
 // Whether all of the items were available when the order was placed.
 pub spec fn offers(order: Order, combination: Combination) -> Bool {
   all_items(combination, item => order.menu.value.has(item))
