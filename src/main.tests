@@ -779,3 +779,15 @@ test "a kiosk that asks while a planner bans gets an answer from before or after
     expect_suggestions("fish", [])
   })
 }
+
+test "lines go by lift before rounding, and then by the side's name, whenever it was named" {
+  with_restaurant(100, () => {
+    (pie, rings) = ("pie from=pie+wrap lift=4.00", "rings from=rings+wrap lift=4.00")
+    change("pat", ["SIDE pie no", "SIDE pie yes", "RULE lunch pie+wrap keep"])
+    expect_suggestions("wrap", [pie, rings])
+
+    // This takes the lift that isn't kept to 4.0025.
+    send_orders(1601, 1, ["burger fries"])
+    expect_suggestions("wrap", [rings, pie])
+  })
+}
