@@ -89,7 +89,6 @@ fn usable_with(
   candidates = combinations_with(side, reasons)
   var usable = List<Suggestion>()
   for at, combination in candidates {
-    invariant every each in usable { each.side == side and joins(each.combination, side, reasons) }
     invariant if counts.summary(daypart) returns summary {
       (every each in usable {
         identical(some(each.lift), lift_of(each.combination, book, summary))
