@@ -791,3 +791,18 @@ test "lines go by lift before rounding, and then by the side's name, whenever it
     expect_suggestions("wrap", [rings, pie])
   })
 }
+
+test "whatever fails, an answer reflects the kiosk's sign-in and events, beside others' saves" {
+  with_restaurant(30, () => {
+    open_kiosk("till")
+    lines = "KIOSK door {north_token}\nSUGGEST 12:00 1 fish\nOFF 482 slaw\nSUGGEST 12:00 1 fish"
+    replies = simulate(() => {
+      send_at_once([("till", "SKIP 2\nSKIP 3"), ("b", lines), ("pat", "SIDE cola yes")])
+    })
+
+    // A fault may cut the replies short, but can't change them.
+    expect "OK 481\nOK 1\n{slaw}\nOK 482 saved\nOK 0".starts_with(
+      replies[1].trim_suffix("ERR try_later")
+    )
+  })
+}
