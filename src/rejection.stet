@@ -9,8 +9,7 @@ pub type Rejection =
   | bad_number       // A number is malformed or out of range.
   | gap              // The kiosk has left out an event before this one.
   | no_menu          // The kiosk has to send a MENU first.
-  // There are too many different items in a menu, order or basket, or too many sides.
-  | too_many_items
+  | too_many_items   // A menu, an order, a basket or the list of sides has too many items.
   | bad_time         // The time isn't from 00:00 to 23:59.
   | bad_source       // An item is marked with something other than chosen, deal or prompt.
   | bad_daypart      // There's no such time of day.
