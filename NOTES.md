@@ -29,6 +29,7 @@ None.
 - A replaced connection stays open, and nothing is logged, until it sends an event or a `SUGGEST`. A line that can't be parsed gets its usual error there, and that includes the number 0, a limit of 11 and a `MENU` of over 1,000 items.
 - An item in a basket is a reason for a suggestion even if it isn't on that kiosk's menu.
 - A `keep` that isn't a pairing gets `ERR not_pairing`, even if it would also be the 1,001st rule.
+- A planner's change that can't be saved gets `ERR try_later`, and the connection stays open. Unlike a refusal, that doesn't promise that nothing changed, since a failing disk can't say.
 - A ban replaces a `keep`, and the kept lift is gone. To be kept again, the combination has to be a pairing again.
 - A triple can be kept while one of its pairs is banned. It's used once that ban is removed.
 - A repeat is known by its number alone, so rule 6 relies on two kiosks not taking turns under one name.
