@@ -16,6 +16,8 @@ None.
 10. A kiosk is only told to suggest a side that it can sell and that isn't in the basket, because of an unbanned combination that's a pairing now or was one when it was kept.
 11. Asking, sides and rules never change a count, a planner's report or a kiosk's numbers.
 12. A confirmed side or rule survives a crash.
+13. A whole-day answer shows all five times of day as of one moment, with every order that was confirmed before the question. Asking for one changes nothing.
+14. A whole-day listing has a combination once, with the line that `COUNT all` gives for it.
 
 ## Other rules
 - Old orders don't fade: counts run from the first order on.
@@ -26,6 +28,8 @@ None.
 - Forgetting happens after each batch, which is 1,000 orders, or `--bucket` if that's less, or 50,000 combinations. Until then, reports also include the batch's own combinations, so `STATUS` can show more than `--capacity`.
 - The flags may change between runs, and the stated errors stay true.
 - Ties in a listing go to the higher count, and then by name.
+- A whole-day `error` adds up all five times of day's, even where the combination isn't held. It may have been ordered there and forgotten, and rule 1 holds for the whole day too. So `STATUS all` adds up the five `max_error`s.
+- For `all`, `pairings` is a bad listing like any other, so it gets `ERR bad_listing` even if the limit or the item is bad too.
 - A replaced connection stays open, and nothing is logged, until it sends an event or a `SUGGEST`. A line that can't be parsed gets its usual error there, and that includes the number 0, a limit of 11 and a `MENU` of over 1,000 items.
 - An item in a basket is a reason for a suggestion even if it isn't on that kiosk's menu.
 - A `keep` that isn't a pairing gets `ERR not_pairing`, even if it would also be the 1,001st rule.
