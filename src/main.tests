@@ -485,9 +485,9 @@ const beans = "beans from=beans+fish lift=1.78"
 const fries = "fries from=burger+fries lift=2.22"
 
 // Sends so many rounds of the orders from connection "a", whose last event so far has this number.
-fn send_orders(last: Int, rounds: Int, round: [Text]) {
+fn send_orders(last: Int, rounds: Int, round: [Text], time: Str = "12:00") {
   orders = List.filled_by(round.size * rounds, at => {
-    "ORDER {last + 1 + at} 12:00 {round[at % round.size]}"
+    "ORDER {last + 1 + at} {time} {round[at % round.size]}"
   })
 
   expect send("a", orders.join("\n")).count("saved") == orders.size
@@ -804,5 +804,117 @@ test "whatever fails, an answer reflects the kiosk's sign-in and events, beside 
     expect "OK 481\nOK 1\n{slaw}\nOK 482 saved\nOK 0".starts_with(
       replies[1].trim_suffix("ERR try_later")
     )
+  })
+}
+
+// ## The whole day
+
+const coffee_and_pie = "coffee+pie count=10 error=0 chosen=6 deal=0 prompted=3 unavailable=1"
+const burger_and_fries = "burger+fries count=8 error=0 chosen=2 deal=6 prompted=0 unavailable=0"
+const day_status = "orders=23 combinations=6 max_error=0"
+
+fn only_in_deals(combination: Str) -> Text {
+  "{combination} count=6 error=0 chosen=0 deal=6 prompted=0 unavailable=0"
+}
+
+// Signs in north's door on connection "a", with no orders, and a planner on "pat".
+fn open_cafe() {
+  expect send("a", "KIOSK door {north_token}\nMENU 1 burger coffee cola fries muffin pie")
+    == "OK 0\nOK 1 saved"
+  open_planner("pat")
+}
+
+// The same, with a day's orders, on a server of its own.
+fn with_day_of_orders(scenario: fn()) {
+  with_default_server(() => {
+    open_cafe()
+    send_orders(1, 5, ["coffee muffin"], "08:00")
+    send_orders(6, 3, ["coffee pie"], "08:00")
+    send_orders(9, 6, ["burger:deal fries:deal cola"], "12:00")
+    send_orders(15, 3, ["coffee pie*2"], "12:00")
+    send_orders(18, 2, ["burger fries"], "18:00")
+    send_orders(20, 3, ["coffee pie:prompt"], "18:00")
+    expect send("a", "OFF 24 pie\nORDER 25 23:00 coffee pie") == "OK 24 saved\nOK 25 saved"
+    scenario()
+  })
+}
+
+test "a whole day's count totals the times of day, and judges no pairing" {
+  with_day_of_orders(() => {
+    expect ask("COUNT all pie+coffee") == coffee_and_pie
+    expect ask("COUNT all burger+fries") == burger_and_fries
+    expect ask("COUNT lunch coffee+pie")
+      == "coffee+pie count=3 error=0 chosen=3 deal=0 prompted=0 unavailable=0 judged=9 expected=3.0 lift=1.00 pairing=no"
+  })
+}
+
+test "a combination can lead the whole day without leading breakfast or lunch" {
+  with_day_of_orders(() => {
+    expect_lines("pat", "TOP all common 1", [coffee_and_pie])
+    expect_lines("pat", "TOP all common 3", [
+      coffee_and_pie,
+      burger_and_fries,
+      only_in_deals("burger+cola"),
+    ])
+    expect_lines("pat", "TOP all common 10 coffee", [
+      coffee_and_pie,
+      "coffee+muffin count=5 error=0 chosen=5 deal=0 prompted=0 unavailable=0",
+    ])
+  })
+}
+
+test "a whole day's deals and prompts are listed with all of the day's figures" {
+  with_day_of_orders(() => {
+    expect_lines("pat", "TOP all deals 10", [
+      burger_and_fries,
+      only_in_deals("burger+cola"),
+      only_in_deals("burger+cola+fries"),
+      only_in_deals("cola+fries"),
+    ])
+
+    expect_lines("pat", "TOP all prompted 10", [coffee_and_pie])
+    expect_lines("pat", "TOP all deals 10 muffin", [])
+  })
+}
+
+test "a whole day has a status, but no pairings or rules, and a mistake leaves the connection open" {
+  with_day_of_orders(() => {
+    expect_lines("pat", "STATUS all", [day_status])
+    for (line, reason) in [
+      ("TOP all pairings 5", "bad_listing"),
+      ("RULE all coffee+pie ban", "bad_daypart"),
+      ("RULES all", "bad_daypart"),
+      ("COUNT all coffee", "bad_combination"),
+      ("TOP all common 0", "bad_number"),
+    ] {
+      expect send("pat", line) == "ERR {reason}"
+    }
+
+    expect_lines("pat", "STATUS all", [day_status])
+  })
+}
+
+test "a day with no orders has nothing in it" {
+  with_default_server(() => {
+    open_planner("pat")
+    expect ask("STATUS all") == "orders=0 combinations=0 max_error=0"
+    expect_lines("pat", "TOP all common 5", [])
+    expect ask("COUNT all coffee+pie")
+      == "coffee+pie count=0 error=0 chosen=0 deal=0 prompted=0 unavailable=0"
+  })
+}
+
+test "a whole day has both counted and waiting orders, even after a crash" {
+  with_default_server(() => {
+    open_cafe()
+    send_orders(1, 1_200, ["coffee pie"], "12:00")
+    send_orders(1_201, 1_100, ["coffee pie"], "15:00")
+    count = "coffee+pie count=2300 error=0 chosen=2300 deal=0 prompted=0 unavailable=0"
+    status = "orders=2300 combinations=1 max_error=0"
+    expect (ask("COUNT all coffee+pie"), ask("STATUS all")) == (count, status)
+
+    scenarios.kill()
+    start([])
+    expect (ask("COUNT all coffee+pie"), ask("STATUS all")) == (count, status)
   })
 }

@@ -5,7 +5,7 @@ import ./menu
 import ./names { Name }
 import ./order { Line, Source }
 import ./rejection { Rejection }
-import ./report { Limit, Listing, Question }
+import ./report { Limit, Listing, Period, Question }
 import ./rulebook
 import ./suggestions
 
@@ -20,7 +20,7 @@ pub type KioskRequest =
   | suggest(Daypart, suggestions.Limit, basket: List<Line>)
 
 pub type PlannerRequest =
-  | query(Daypart, Question)
+  | query(Period, Question)
   | set_side(Name, is_side: Bool)
   | list_sides
   | set_rule(Daypart, Combination, rulebook.Change)
@@ -69,24 +69,30 @@ pub fn parse_planner_request(line: [u8]) -> PlannerRequest {
     }
     ["RULES", name] => :list_rules(parse_daypart(name))
     else => {
-      (daypart, question) = parse_query(line)
-      :query(daypart, question)
+      (period, question) = parse_query(line)
+      :query(period, question)
     }
   }
 }
 
-pub fn parse_query(line: [u8]) -> (Daypart, Question) {
+pub fn parse_query(line: [u8]) -> (Period, Question) {
   words = words_of(line)
   question: Question = match words {
     ["STATUS", _] => :status
     ["COUNT", _, items] => :count(parse_combination(items))
+    // Two breakfast favorites would look like a pairing over a whole day.
+    ["TOP", "all", "pairings", _] | ["TOP", "all", "pairings", _, _] => fail Rejection.bad_listing
     ["TOP", _, listing, limit] => :list(parse_listing(listing), parse_limit(limit), none)
     ["TOP", _, listing, limit, item] =>
       :list(parse_listing(listing), parse_limit(limit), parse_name(item))
     else => fail Rejection.bad_request
   }
 
-  (parse_daypart(words[1]), question)
+  (parse_period(words[1]), question)
+}
+
+fn parse_period(word: Str) -> Period {
+  if word == "all" { :whole_day } else { :part_of_day(parse_daypart(word)) }
 }
 
 fn parse_daypart(word: Str) -> Daypart { Daypart.from_name(word) else fail Rejection.bad_daypart }

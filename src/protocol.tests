@@ -121,6 +121,22 @@ test "a planner's malformed setting is told why" {
   }
 }
 
+test "a planner's malformed question about the whole day is told why" {
+  for (line, rejection) in [
+    ("TOP all pairings 5 pie", Rejection.bad_listing),
+    ("TOP all pairings 0", Rejection.bad_listing),
+    ("TOP all best 5", Rejection.bad_listing),
+    ("TOP all pairings", Rejection.bad_request),
+    ("TOP all deals 10001", Rejection.bad_number),
+    ("TOP all deals 5 Pie", Rejection.bad_name),
+    ("COUNT all pie+", Rejection.bad_name),
+    ("STATUS all day", Rejection.bad_request),
+    ("STATUS All", Rejection.bad_daypart),
+  ] {
+    expect planner_rejection_of(line) == rejection
+  }
+}
+
 fn planner_rejection_of(line: Str) -> Rejection? {
   _ = parse_planner_request(line) catch reason { return reason }
   none

@@ -14,6 +14,6 @@ pub type Rejection =
   | bad_source       // An item is marked with something other than chosen, deal or prompt.
   | bad_daypart      // There's no such time of day.
   | bad_combination  // It isn't two or three different items.
-  | bad_listing      // There's no such listing.
+  | bad_listing      // There's no such listing, or it's the pairings of a whole day.
   | not_pairing      // Only a pairing can be kept.
   | too_many_rules   // The time of day has used up its quota of rules.

@@ -1,4 +1,4 @@
-// Answers a planner's questions about one time of day.
+// Answers a planner's questions about one time of day, or the whole day.
 import ./chance
 import ./combination { Combination }
 import ./counts { Counts }
@@ -6,7 +6,10 @@ import ./daypart { Daypart }
 import ./names { Name }
 import ./order { Order }
 import ./summary { Entry, figures_are_true, Summary }
+import ./totals { Tally, Totals }
 import ./truth
+
+pub type Period = part_of_day(Daypart) | whole_day
 
 pub type Question = status | count(Combination) | list(Listing, limit: Limit, item: Name?)
 
@@ -14,6 +17,15 @@ pub type Listing = pairings | common | deals | prompted
 pub type Limit = Int where 1 <= it <= 10_000
 
 // Returns the lines of the answer, from all of the orders that have been recorded.
+pub fn answer_about(counts: Counts, period: Period, question: Question) -> List<Text> {
+  match period {
+    :part_of_day(daypart) => answer_from(counts, daypart, question)
+    :whole_day => answer_for_day(totals.of(counts), question)
+  }
+}
+
+// ## One time of day
+
 pub fn answer_from(counts: Counts, daypart: Daypart, question: Question) -> List<Text> {
   // **Honest reports.** The lines show a Summary whose figures are true of those orders.
   spec summary = counts.summary(daypart)
@@ -29,7 +41,7 @@ pub fn answer(summary: Summary, question: Question) -> List<Text> {
   claim answers(result, summary, question)
 
   match question {
-    :status => [status(summary)]
+    :status => [status(summary.order_count, summary.entries.size, summary.max_error)]
     :count(combination) => [describe(combination, summary.entry(combination))]
     :list(listing, limit, item) => list(summary, listing, limit, item)
   }
@@ -45,11 +57,14 @@ fn list(summary: Summary, listing: Listing, limit: Limit, item: Name?) -> List<T
 fn ranked(summary: Summary, listing: Listing, item: Name?) -> List<Combination> {
   claim every each: Combination { result.has(each) == belongs(each, summary, listing, item) }
 
-  var rows = summary.entries.filter_map((combination, entry) => {
+  best_first(summary.entries.filter_map((combination, entry) => {
     if item is some(wanted) and not combination.items().has(wanted) { return none }
     (try score(listing, combination, entry), entry.count, combination.text(), combination)
-  })
+  }))
+}
 
+// Each row has a combination's score, its count and its name, which decide in that order.
+fn best_first(take rows: List<(F64, Size, Text, Combination)>) -> List<Combination> {
   rows.sort_by(((points, count, text, _)) => (-points, -count, text[..]))
   rows.map(((_, _, _, combination)) => combination)
 }
@@ -71,8 +86,8 @@ fn if_any(orders: Size) -> F64? {
   if orders > 0 { F64(orders) } else { none }
 }
 
-fn status(summary: Summary) -> Text {
-  "orders={summary.order_count} combinations={summary.entries.size} max_error={summary.max_error}"
+fn status(orders: Size, combinations: Size, max_error: Size) -> Text {
+  "orders={orders} combinations={combinations} max_error={max_error}"
 }
 
 fn describe(combination: Combination, entry: Entry) -> Text {
@@ -80,12 +95,16 @@ fn describe(combination: Combination, entry: Entry) -> Text {
 
   evidence = entry.evidence
   verdict = chance.judge(evidence, combination.size())
-  unavailable = entry.count - evidence.chosen - evidence.deal - evidence.prompted
-  "{combination.text()} count={entry.count} error={entry.error} chosen={evidence.chosen} "
-    + "deal={evidence.deal} prompted={evidence.prompted} unavailable={unavailable} "
+  "{describe_tally(combination, Tally.of_entry(entry))} "
     + "judged={evidence.judged()} expected={verdict.expected.to_fixed(1)} "
     + "lift={verdict.lift?.to_fixed(2) else "-"} "
     + "pairing={if verdict.is_pairing { "yes" } else { "no" }}"
+}
+
+fn describe_tally(combination: Combination, tally: Tally) -> Text {
+  unavailable = tally.count - tally.chosen - tally.deal - tally.prompted
+  "{combination.text()} count={tally.count} error={tally.error} chosen={tally.chosen} "
+    + "deal={tally.deal} prompted={tally.prompted} unavailable={unavailable}"
 }
 
 // **A few orders make no pairing,** however they're bunched, and whichever orders are judged.
@@ -102,6 +121,38 @@ pub proof fn small_burst_is_no_pairing(
   }
 
   figures_are_true(entry, history, combination)
+}
+
+// ## The whole day
+
+fn answer_for_day(day: Totals, question: Question) -> List<Text> {
+  match question {
+    :status => [status(day.order_count, day.tallies.size, day.max_error)]
+    :count(combination) => [describe_tally(combination, day.tally(combination))]
+    :list(listing, limit, item) => list_for_day(day, listing, limit, item)
+  }
+}
+
+fn list_for_day(day: Totals, listing: Listing, limit: Limit, item: Name?) -> List<Text> {
+  ranked_for_day(day, listing, item)
+    .first_items(limit)
+    .map(key => describe_tally(key, day.tally(key)))
+}
+
+fn ranked_for_day(day: Totals, listing: Listing, item: Name?) -> List<Combination> {
+  best_first(day.tallies.filter_map((combination, tally) => {
+    if item is some(wanted) and not combination.items().has(wanted) { return none }
+    (try score_for_day(listing, tally), tally.count, combination.text(), combination)
+  }))
+}
+
+fn score_for_day(listing: Listing, tally: Tally) -> F64? {
+  match listing {
+    :pairings => none  // There are none over a whole day, and src/protocol.stet refuses to ask.
+    :common => if_any(tally.count)
+    :deals => if_any(tally.deal)
+    :prompted => if_any(tally.prompted)
+  }
 }
 
 // ## README.md's answers, for the claims

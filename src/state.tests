@@ -104,8 +104,8 @@ fn Placed.field_for(self, dishes: [Dish]) -> Str? {
 }
 
 fn State.ask(self, query: Str) -> List<Text> {
-  (daypart, question) = protocol.parse_query(query)
-  report.answer_from(@counts, daypart, question)
+  (period, question) = protocol.parse_query(query)
+  report.answer_about(@counts, period, question)
 }
 
 fn number_in(line: Str, field: Str) -> Int {

@@ -95,11 +95,11 @@ fn serve_planner(edit connection: listener.Connection) {
 
 fn answer(line: [u8]) -> List<Text> {
   match protocol.parse_planner_request(line) {
-    :query(daypart, question) => {
-      state = database.state()
+    :query(period, question) => {
+      state = database.state()  // This doesn't change, so a whole day is read as of one moment.
 
       // This visits the whole table, and kiosks shouldn't have to wait for that.
-      cores.compute(() => report.answer_from(state.counts, daypart, question))
+      cores.compute(() => report.answer_about(state.counts, period, question))
         else fail Rejection.try_later
     }
     :set_side(item, is_side) => {
