@@ -918,3 +918,38 @@ test "a whole day has both counted and waiting orders, even after a crash" {
     expect (ask("COUNT all coffee+pie"), ask("STATUS all")) == (count, status)
   })
 }
+
+test "asking about the whole day changes no other answer, and uses no kiosk's number" {
+  with_day_of_orders(() => {
+    questions = ["breakfast", "lunch", "afternoon", "dinner", "late"]
+      .map(daypart => "STATUS {daypart}\nTOP {daypart} common 10")
+      .join("\n")
+    before = send("pat", questions)
+    expect send("pat", "STATUS all\nTOP all common 10\nCOUNT all cola+pie").count("OK") == 3
+    expect send("pat", questions) == before
+    expect send("a", "SKIP 26") == "OK 26 saved"
+  })
+}
+
+// The orders go to the day's first part, its last and its first again. So an answer that mixed two
+// moments, in either direction, would have a later order without an earlier one.
+test "whatever fails, a whole day is of one moment, and has each order that was confirmed" {
+  with_server(() => {
+    open_cafe()
+    open_planner("sam")
+    orders =
+      "ORDER 2 08:00 coffee pie\nORDER 3 23:00 coffee pie:deal\nORDER 4 08:00 coffee pie:prompt"
+    moments = List.filled_by(4, n => {
+      "OK 1\ncoffee+pie count={n} error=0 chosen={Int(n > 0)} deal={Int(n > 1)} prompted={Int(n > 2)} unavailable=0"
+    })
+
+    question = "COUNT all coffee+pie"
+    replies = simulate(() => send_at_once([("a", orders), ("pat", question), ("sam", question)]))
+    for reply in replies[1..] {
+      // A fault may cut a reply short, but can't change it.
+      expect moments.any(moment => moment.starts_with(reply))
+    }
+
+    expect moments[replies[0].count("saved")..].has("OK 1\n{ask(question)}")
+  })
+}

@@ -125,6 +125,7 @@ fn check_reports(state: State, daypart: Str, orders: [Placed]) {
       expect 0 <= fields.count(each => each == field) - number_in(line, field) <= error
     }
 
+    if daypart == "all" { continue }  // A whole day isn't judged.
     expect number_in(line, "judged")
       <= orders.count(order => dishes.all(dish => not order.missing.has(dish)))
   }
@@ -172,7 +173,59 @@ test "every reported count is within its error of the truth, and listed in order
 
   check_reports(state, "lunch", placed.filter(order => not order.is_late))
   check_reports(state, "late", placed.filter(order => order.is_late))
-  for daypart in ["lunch", "late"] { check_listings(state, daypart) }
+  check_reports(state, "all", placed)
+  for daypart in ["lunch", "late", "all"] { check_listings(state, daypart) }
+  check_whole_day(state)
+}
+
+// What a planner gets by asking about each time of day, and adding up these fields of the answers.
+fn added_by_hand(state: State, command: Str, rest: Str, fields: [Text]) -> Text {
+  lines = Daypart.all.map(daypart => state.ask("{command} {daypart.name} {rest}")[0])
+  fields.map(field => "{field}={lines.sum(line => number_in(line, field))}").join(" ")
+}
+
+fn check_whole_day(state: State) {
+  var held = Set<Text>()
+  for daypart in Daypart.all {
+    for line in state.ask("TOP {daypart.name} common 10000") { held.add(line.cut(' ').0) }
+  }
+
+  orders = added_by_hand(state, "STATUS", "", ["orders"])
+  max_error = added_by_hand(state, "STATUS", "", ["max_error"])
+  expect state.ask("STATUS all") == ["{orders} combinations={held.size} {max_error}"]
+
+  fields: List<Text> = ["count", "error", "chosen", "deal", "prompted", "unavailable"]
+  lines = held.map(name => "{name} {added_by_hand(state, "COUNT", name, fields)}")
+  for line in lines { expect state.ask("COUNT all {line.cut(' ').0}") == [line] }
+  for (listing, field) in [("common", "count"), ("deals", "deal"), ("prompted", "prompted")] {
+    expect state.ask("TOP all {listing} 10000").sorted()
+      == lines.filter(line => number_in(line, field) > 0).sorted()
+  }
+}
+
+// Generated steps are few, and have two times of day. These runs make all five forget.
+test "the whole day is the five times of day added up, and is within its error of the truth" {
+  var rng = random.new(u64(each(0..8))), state = State {}, placed = List<Placed>()
+  limits = each(Limits { bucket: 3, capacity: 100 }, Limits { bucket: 9, capacity: 3 })
+  expect state.send(door, "MENU 1 a b c") == :saved
+  for step in 1..=200 {
+    var lines = List<(Dish, Source)>()
+    for _ in 0..3 {
+      lines.push((Dish.all[rng.below(4)], Source.all[rng.below(3)]))
+    }
+
+    items = lines.map(((dish, source)) => "{dish.name}:{source.name}").join(" ")
+    time = ["08:00", "12:00", "15:00", "18:00", "23:00"][rng.below(5)]
+    state.send_next("ORDER", "{time} {items}", limits)
+    placed.push(Placed { is_late: time == "23:00", lines, missing: Set.of([Dish.d]) })
+    if step % 20 == 0 {
+      check_reports(state, "all", placed)
+      check_listings(state, "all")
+      check_whole_day(state)
+    }
+  }
+
+  expect Daypart.all.all(daypart => state.counts.summary(daypart).max_error > 0)
 }
 
 // ## Suggestions, against a model that knows only what was sent and what the reports say
