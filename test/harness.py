@@ -50,15 +50,15 @@ def fields(line):
     return dict(word.split("=") for word in line.split() if "=" in word)
 
 
-def stream(kiosks):
-    """Sends each kiosk's menu and orders, with all of the kiosks at once."""
+def stream(kiosks, times=("12:00",)):
+    """Sends each kiosk's menu and orders, with all of the kiosks at once. They take the times in turn."""
 
     def run(number):
-        menu, orders = kiosks[number]
+        (menu, orders), at = kiosks[number], times[number % len(times)]
         with connect(f"KIOSK k{number} {KIOSK_TOKEN}") as (send, _):
             send("MENU 1 " + " ".join(menu))
             for event, order in enumerate(orders, 2):
-                assert send(f"ORDER {event} 12:00 " + " ".join(order)) == [str(event), "saved"]
+                assert send(f"ORDER {event} {at} " + " ".join(order)) == [str(event), "saved"]
 
     began = time.monotonic()
     with ThreadPoolExecutor(len(kiosks)) as pool:

@@ -107,6 +107,11 @@ def data_from_version_1():
             assert [line.split(" judged")[0] for line in ask(f"TOP {daypart} common 10")] == counts
             assert ask(f"TOP {daypart} pairings 10000") == []
 
+        # Dinner may have forgotten an order of either of lunch's pairs.
+        assert ask("STATUS all") == ["orders=6003 combinations=6 max_error=1"]
+        lunch_all_day = [line.replace("error=0", "error=1") for line in lunch]
+        assert ask("TOP all common 10") == dinner[:1] + lunch_all_day + dinner[1:]
+
         # These close a batch. The old choices mustn't be weighed against the new orders' chance.
         orders = ["burger rings:prompt", "burger", "chicken rings", "chicken"]
         orders = [order.split() for order in orders + ["fish slaw rings", "fish slaw"]] * 200
@@ -153,6 +158,11 @@ def data_from_version_3():
         assert ask("COUNT lunch wrap+beans") == [
             "beans+wrap count=12 error=0 chosen=12 deal=0 prompted=0 unavailable=0 "
             "judged=1012 expected=1.0 lift=11.86 pairing=no"
+        ]
+
+        assert ask("STATUS all") == ["orders=2012 combinations=10 max_error=0"]
+        assert ask("COUNT all fish+slaw") == [
+            "fish+slaw count=100 error=0 chosen=100 deal=0 prompted=0 unavailable=0"
         ]
 
         # That server had no sides or rules.
