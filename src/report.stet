@@ -18,6 +18,11 @@ pub type Limit = Int where 1 <= it <= 10_000
 
 // Returns the lines of the answer, from all of the orders that have been recorded.
 pub fn answer_about(counts: Counts, period: Period, question: Question) -> List<Text> {
+  claim match period {
+    :part_of_day(daypart) => answers(result, counts.summary(daypart), question)
+    :whole_day => answers_for_day(result, totals.of(counts), question)
+  }
+
   match period {
     :part_of_day(daypart) => answer_from(counts, daypart, question)
     :whole_day => answer_for_day(totals.of(counts), question)
@@ -126,6 +131,8 @@ pub proof fn small_burst_is_no_pairing(
 // ## The whole day
 
 fn answer_for_day(day: Totals, question: Question) -> List<Text> {
+  claim answers_for_day(result, day, question)
+
   match question {
     :status => [status(day.order_count, day.tallies.size, day.max_error)]
     :count(combination) => [describe_tally(combination, day.tally(combination))]
@@ -134,12 +141,17 @@ fn answer_for_day(day: Totals, question: Question) -> List<Text> {
 }
 
 fn list_for_day(day: Totals, listing: Listing, limit: Limit, item: Name?) -> List<Text> {
+  claim lists_for_day(result, day, listing, limit, item)
+
   ranked_for_day(day, listing, item)
     .first_items(limit)
     .map(key => describe_tally(key, day.tally(key)))
 }
 
 fn ranked_for_day(day: Totals, listing: Listing, item: Name?) -> List<Combination> {
+  claim every each: Combination { result.has(each) == belongs_in_day(each, day, listing, item) }
+  claim has_no_repeats(result)
+
   best_first(day.tallies.filter_map((combination, tally) => {
     if item is some(wanted) and not combination.items().has(wanted) { return none }
     (try score_for_day(listing, tally), tally.count, combination.text(), combination)
@@ -215,4 +227,71 @@ spec fn shows(line: Str, combination: Combination, entry: Entry) -> Bool {
       + "judged={evidence.judged()} expected={verdict.expected.to_fixed(1)} "
       + "lift={verdict.lift?.to_fixed(2) else "-"} "
       + "pairing={if verdict.is_pairing { "yes" } else { "no" }}"
+}
+
+spec fn answers_for_day(lines: [Text], day: Totals, question: Question) -> Bool {
+  opaque
+
+  match question {
+    :status => lines is [line]
+      and line
+        == "orders={day.order_count} combinations={day.tallies.size} max_error={day.max_error}"
+    :count(combination) =>
+      lines is [line] and shows_tally(line, combination, day.tally(combination))
+    :list(listing, limit, item) => lists_for_day(lines, day, listing, limit, item)
+  }
+}
+
+// Whether the lines are those of different combinations that belong in the listing, each as `COUNT`
+// shows it, and only the limit has kept any out.
+spec fn lists_for_day(
+  lines: [Text],
+  day: Totals,
+  listing: Listing,
+  limit: Limit,
+  item: Name?,
+) -> Bool {
+  lines.size <= limit and any listed: List<Combination> {
+    listed.size == lines.size
+      and has_no_repeats(listed)
+      and (every at, each in listed {
+        belongs_in_day(each, day, listing, item) and shows_tally(lines[at], each, day.tally(each))
+      })
+      and (lines.size == limit or every each: Combination {
+        if belongs_in_day(each, day, listing, item) { listed.has(each) }
+      })
+  }
+}
+
+spec fn has_no_repeats(listed: [Combination]) -> Bool {
+  every i in 0..listed.size {
+    every j in 0..i { listed[i] != listed[j] }
+  }
+}
+
+spec fn belongs_in_day(
+  combination: Combination,
+  day: Totals,
+  listing: Listing,
+  item: Name?,
+) -> Bool {
+  opaque
+
+  tally = day.tallies.get(combination) else return false
+  if item is some(wanted) and not combination.items().has(wanted) { return false }
+  match listing {
+    :pairings => false
+    :common => tally.count > 0
+    :deals => tally.deal > 0
+    :prompted => tally.prompted > 0
+  }
+}
+
+spec fn shows_tally(line: Str, combination: Combination, tally: Tally) -> Bool {
+  opaque
+
+  line
+    == "{combination.text()} count={tally.count} error={tally.error} chosen={tally.chosen} "
+      + "deal={tally.deal} prompted={tally.prompted} "
+      + "unavailable={tally.count - tally.chosen - tally.deal - tally.prompted}"
 }
