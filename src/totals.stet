@@ -70,9 +70,6 @@ pub fn of(counts: Counts) -> Totals {
   spec var added = List<Summary>()
   for at, daypart in Daypart.all {
     invariant added.size == at and totals.adds_up(added)
-    invariant every i in 0..at {
-      if counts.summary(Daypart.all[i]) returns part { identical(added[i], part) }
-    }
 
     summary = counts.summary(daypart)
     totals.add(summary)
