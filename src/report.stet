@@ -32,7 +32,7 @@ pub fn answer_about(counts: Counts, period: Period, question: Question) -> List<
 // ## One time of day
 
 pub fn answer_from(counts: Counts, daypart: Daypart, question: Question) -> List<Text> {
-  // **Honest reports.** The lines show a Summary whose figures are true of those orders.
+  // **Honest reports.** The lines show a Summary whose figures are true of the recorded orders.
   spec summary = counts.summary(daypart)
   claim answers(result, summary, question)
   claim every history: List<Order> {

@@ -51,7 +51,7 @@ def fields(line):
 
 
 def stream(kiosks, times=("12:00",)):
-    """Sends each kiosk's menu and orders, with all of the kiosks at once. They take the times in turn."""
+    """Sends each kiosk's menu and orders, all at once. The kiosks take the times in turn."""
 
     def run(number):
         (menu, orders), at = kiosks[number], times[number % len(times)]

@@ -26,7 +26,10 @@ def check_against_truth(kiosks):
     """Checks the day's commonest combinations against exact counts, and returns its status."""
     orders = [order for _, orders in kiosks for order in orders]
     truth = Counter(
-        "+".join(each) for order in orders for size in (2, 3) for each in combinations(sorted(order), size)
+        "+".join(each)
+        for order in orders
+        for size in (2, 3)
+        for each in combinations(sorted(order), size)
     )
     status = numbers(timed("STATUS all")[0])
     assert status["orders"] == len(orders) and status["max_error"] > 0
@@ -47,7 +50,7 @@ def check_against_truth(kiosks):
 
 
 def check_one_moment():
-    """Orders go to breakfast and late in turn, so at any moment breakfast has as many or one more."""
+    """Orders go to breakfast and late in turn, so breakfast always has as many or one more."""
     rounds = 200
     confirmed = 0
 
