@@ -792,6 +792,30 @@ test "lines go by lift before rounding, and then by the side's name, whenever it
   })
 }
 
+test "equal lifts tie, whether or not they're kept" {
+  (with_beans, with_slaw) = each((150, 100), (100, 150))
+  by_name: List<Text> = ["beans+fish", "fish+slaw"]
+  by_count = if with_beans > with_slaw { by_name } else { by_name.reversed() }
+  with_default_server(() => {
+    open_door()
+    open_planner("pat")
+    name_sides(["beans", "slaw"])
+    send_orders(1, with_beans, ["fish beans"])
+    send_orders(1 + with_beans, with_slaw, ["fish slaw"])
+    send_orders(251, 350, ["burger fries"])
+
+    lines = send("pat", "TOP lunch pairings 5 fish").lines()[1..]
+    expect lines.map(line => copy line.cut(' ').0) == by_count
+    expect lines.all(line => line.ends_with(" lift=2.40 pairing=yes"))
+
+    expect_lines("a", "SUGGEST 12:00 1 fish", ["beans from=beans+fish lift=2.40"])
+    for combination in by_name.reversed() {
+      change("pat", ["RULE lunch {combination} keep"])
+      expect_lines("a", "SUGGEST 12:00 1 fish", ["beans from=beans+fish lift=2.40"])
+    }
+  })
+}
+
 test "whatever fails, an answer reflects the kiosk's sign-in and events, beside others' saves" {
   with_restaurant(30, () => {
     open_kiosk("till")
