@@ -1,3 +1,4 @@
+import arrays
 import ./evidence { Bands }
 
 fn pair_band(both: Size, first: Size, second: Size, judged: Size) -> Band {
@@ -37,6 +38,16 @@ test "choices from before an upgrade don't count toward the 30" {
 test "a slight lift isn't a pairing, however much evidence there is" {
   expect not pair(139_000, 1_000_000, 1_000_000, 10_000_000).is_pairing
   expect pair(141_000, 1_000_000, 1_000_000, 10_000_000).is_pairing
+}
+
+test "a lift of exactly 1.4 is a pairing, whatever the counts" {
+  for both in 300..2_000 { expect pair(both, both, 5_000, 7_000).is_pairing }
+}
+
+test "the same trade over again has exactly the same lift" (counts: [[u16; 8]; 6], times: u16) {
+  once = counts.map(band => arrays.map(band, orders => Size(orders)))
+  again = counts.map(band => arrays.map(band, orders => Size(Int(orders) * (1 + Int(times)))))
+  expect judge_bands(once, 3).lift == judge_bands(again, 3).lift
 }
 
 test "popular items, and items that avoid each other, aren't pairings" {

@@ -360,3 +360,46 @@ test "suggestions are those of the model, as orders, menus, sides and rules chan
 
   expect lines_seen > 30
 }
+
+// ## The order of lifts
+
+// A side is bought with fish so many times, and perhaps as often again with cola.
+data Side { with_fish: Times, is_also_with_cola: Bool, is_kept: Bool }
+type Times = Int where 60 <= it <= 120
+type Repeats = Int where 0 <= it <= 2
+
+// The trade is repeated after a lift is kept, which changes every count and no lift.
+test "exactly equal lifts tie, and others go by the higher, kept or not" (
+  trade: [Side; 4],
+  repeats: Repeats,
+) {
+  names: List<Name> = ["s0", "s1", "s2", "s3"]
+  var state = State {}, orders = List<Text>()
+  expect state.send(door, "MENU 1 burger cola fish fries {names.join(" ")}") == :saved
+  for at, side in trade {
+    state.set_side(names[at], true)
+    orders += List.filled(side.with_fish, "fish {names[at]}")
+    if side.is_also_with_cola { orders += List.filled(side.with_fish, "cola {names[at]}") }
+  }
+
+  orders += List<Text>.filled(1_500, "burger fries")
+  for _ in 0..=repeats {
+    for items in orders { state.send_next("ORDER", "12:00 {items}", usual_limits) }
+    for at, side in trade {
+      if side.is_kept {
+        expect state.try_rule("RULE lunch fish+{names[at]} keep") is none
+      }
+    }
+  }
+
+  // A side's lift is halved if it's also bought with cola, and its count makes no difference.
+  by_lift = [0, 1, 2, 3].sorted_by(at => trade[at].is_also_with_cola)
+  by_count = by_lift.sorted_by(at => (trade[at].is_also_with_cola, -trade[at].with_fish))
+  expect state.ask("TOP lunch pairings 10 fish").map(line => copy line.cut(' ').0)
+    == by_count.map(at => "fish+{names[at]}")
+
+  (session, _) = state.sign_in(door)
+  basket = [Line { item: "fish", source: :chosen }]
+  expect state.suggest(session, :lunch, 10, basket).map(each => each.side)
+    == by_lift.map(at => names[at])
+}
