@@ -4,6 +4,7 @@
 // in all of them. So a real pair and a popular drink don't make a real triple.
 import ./combination { Combination, ItemCount }
 import ./evidence { Band, Bands, Evidence }
+import ./fraction { Fraction, higher, Ratio }
 import ./names { Name }
 import ./order { Order }
 import ./truth
@@ -15,15 +16,15 @@ const min_chosen = 30
 
 // A band still mixes parties of different sizes, and with enough orders that effect is significant.
 // In made-up chains it's usually a lift of under 1.2, and more where diners order very little.
-const min_lift = 1.4
+const min_lift = fraction.of(14, 10)
 
 // Chance gets this far in under one try in 250,000. It's strict because a table has tens of
 // thousands of combinations, and each is a try.
 const min_deviance = 25.0
 
 pub data Verdict {
-  expected: F64,  // How many judged orders would have had the combination by chance.
-  lift: F64?,     // How many times that it was chosen, unless none were expected.
+  expected: Fraction,  // How many judged orders would have had the combination by chance.
+  lift: Fraction?,     // How many times that it was chosen, unless none were expected.
   is_pairing: Bool,
 }
 
@@ -36,25 +37,37 @@ pub fn judge(evidence: Evidence, item_count: ItemCount) -> Verdict {
   claim result.is_pairing
     == (times >= 30
       and result.lift is some(lift)
-      and lift >= 1.4
-      and is_beyond_luck(F64(times), result.expected))
-  claim identical(
-    result.lift,
-    if result.expected == 0.0 { none } else { some(F64(times) / result.expected) },
-  )
-  claim identical(result.expected, highest_by_chance(item_count, evidence.bands, item_count))
-  claim identical(
-    if result.is_pairing { result.lift } else { none },
-    lift_if_pairing(evidence, item_count),
-  )
+      and 10 * lift.value().top >= 14 * lift.value().bottom
+      and is_beyond_luck(F64(times), result.expected.to_float()))
+
+  // **Nothing is rounded,** so equal lifts are equal.
+  spec by_chance = highest_by_chance(item_count, evidence.bands, item_count)
+  claim result.expected.value() == by_chance
+  claim (result.lift is none) == (by_chance.top == 0)
+  claim if result.lift is some(lift) {
+    lift.value() == Ratio { top: by_chance.bottom * times, bottom: by_chance.top }
+  }
 
   expected = expected_by_chance(evidence.bands, item_count)
-  if expected == 0.0 { return Verdict { expected, lift: none, is_pairing: false } }
   chosen = evidence.chosen - evidence.chosen_unjudged
-  lift = F64(chosen) / expected
-  is_pairing =
-    chosen >= min_chosen and lift >= min_lift and deviance(F64(chosen), expected) >= min_deviance
+  lift = expected.inverse()?.times(chosen)
+    else return Verdict { expected, lift: none, is_pairing: false }
+  is_pairing = chosen >= min_chosen
+    and not min_lift.is_above(lift)
+    and deviance(F64(chosen), expected.to_float()) >= min_deviance
   Verdict { expected, lift, is_pairing }
+}
+
+pub fn lift_if_pairing(evidence: Evidence, item_count: ItemCount) -> Fraction? {
+  claim if evidence.chosen == 0 { result is none }
+  claim if judge(evidence, item_count) returns verdict {
+    identical(result, if verdict.is_pairing { verdict.lift } else { none })
+  }
+
+  // This saves judging most of a table.
+  if evidence.chosen < min_chosen { return none }
+  verdict = judge(evidence, item_count)
+  if verdict.is_pairing { verdict.lift } else { none }
 }
 
 // **A popular item makes no pairing,** however it got into the orders.
@@ -113,36 +126,20 @@ pub proof fn size_is_no_pairing(
 // Prompts and deals make some orders larger, which can crowd the rest into one band. So a pairing
 // has to beat chance among all of the orders, and among all with two choices, as well as band by
 // band among those.
-fn expected_by_chance(bands: Bands, item_count: ItemCount) -> F64 {
-  claim identical(result, highest_by_chance(item_count, bands, item_count))
+fn expected_by_chance(bands: Bands, item_count: ItemCount) -> Fraction {
+  claim result.value() == highest_by_chance(item_count, bands, item_count)
 
   (all_orders, with_choices) = (pooled(bands, 0), pooled(bands, 1))
   groups = joined(bands, item_count)
-  var expected = 0.0
+  var expected = fraction.of(0)
   for item in 0..item_count {
-    invariant identical(expected, highest_by_chance(item, bands, item_count))
+    invariant expected.value() == highest_by_chance(item, bands, item_count)
 
-    prove every at in 1..7 {
-      identical(
-        by_chance_in(groups[at], item, item_count),
-        by_chance_in_group(bands, at, item, item_count),
-      )
-    }
-
-    var by_band = 0.0
-    for at in 1..groups.size { by_band += expected_in(groups[at], item, item_count) }
-    prove identical(by_band, by_chance_band_by_band(bands, item, item_count))
-    prove identical(
-      by_chance_in(all_orders, item, item_count),
-      by_chance_from(0, bands, item, item_count),
-    )
-    prove identical(
-      by_chance_in(with_choices, item, item_count),
-      by_chance_from(1, bands, item, item_count),
-    )
+    var by_band = fraction.of(0)
+    for group in groups[1..] { by_band = by_band.plus(expected_in(group, item, item_count)) }
     unbanded =
-      max(expected_in(all_orders, item, item_count), expected_in(with_choices, item, item_count))
-    expected = max(expected, max(by_band, unbanded))
+      higher(expected_in(all_orders, item, item_count), expected_in(with_choices, item, item_count))
+    expected = higher(expected, higher(by_band, unbanded))
   }
 
   expected
@@ -204,9 +201,9 @@ fn pooled(bands: Bands, first: FirstBand) -> Band {
 
 // How many of a band's orders would have had everything, if this item came without regard to the
 // rest.
-fn expected_in(band: Band, item: Int, item_count: ItemCount) -> F64 {
+fn expected_in(band: Band, item: Int, item_count: ItemCount) -> Fraction {
   proved require 0 <= item < item_count
-  claim identical(result, by_chance_in(band, item, item_count))
+  claim result.value() == by_chance_in(band, item, item_count)
 
   (everything, item_bit) = ((1 << item_count) - 1, 1 << item)
   var judged = 0, with_item = 0
@@ -216,7 +213,7 @@ fn expected_in(band: Band, item: Int, item_count: ItemCount) -> F64 {
   }
 
   with_rest = band[everything] + band[everything - item_bit]
-  if judged == 0 { 0.0 } else { F64(with_item) * F64(with_rest) / F64(judged) }
+  if judged == 0 { fraction.of(0) } else { fraction.of(with_item, judged).times(with_rest) }
 }
 
 // The Poisson deviance. By Chernoff's bound, chance exceeds what's expected by this much with a
@@ -227,37 +224,20 @@ fn deviance(observed: F64, expected: F64) -> F64 {
 
 // ## README.md's rules, for the claims
 
-pub spec fn lift_if_pairing(evidence: Evidence, item_count: ItemCount) -> F64? {
-  opaque
-
-  claim if evidence.chosen == 0 { result is none }
-
-  times = evidence.chosen - evidence.chosen_unjudged
-  expected = highest_by_chance(item_count, evidence.bands, item_count)
-  if times < 30 or expected == 0.0 { return none }
-  lift = F64(times) / expected
-  if lift >= 1.4 and is_beyond_luck(F64(times), expected) { lift } else { none }
-}
-
 spec fn is_beyond_luck(chosen: F64, expected: F64) -> Bool {
   2.0 * (chosen * (chosen / expected).ln() - (chosen - expected)) >= 25.0
 }
 
 // The highest figure for any of the first so many items.
-spec fn highest_by_chance(items: Int, bands: Bands, item_count: ItemCount) -> F64 {
+spec fn highest_by_chance(items: Int, bands: Bands, item_count: ItemCount) -> Ratio {
   opaque
 
-  claim 0.0 <= result <= 1e39
-
-  if items <= 0 { return 0.0 }
+  if items <= 0 { return Ratio { top: 0, bottom: 1 } }
   item = items - 1
-  max(
-    highest_by_chance(item, bands, item_count),
-    max(
-      by_chance_band_by_band(bands, item, item_count),
-      max(by_chance_from(0, bands, item, item_count), by_chance_from(1, bands, item, item_count)),
-    ),
-  )
+  unbanded =
+    by_chance_from(0, bands, item, item_count).or_higher(by_chance_from(1, bands, item, item_count))
+  highest_by_chance(item, bands, item_count)
+    .or_higher(by_chance_band_by_band(bands, item, item_count).or_higher(unbanded))
 }
 
 // A figure's total over a band and any that joins it, or 0 if the band itself joins the next.
@@ -278,21 +258,23 @@ spec fn joins_next(bands: Bands, at: Int, item_count: ItemCount) -> Bool {
     and 2 * bands[at + 1][whole] < orders_in(bands[at + 1])
 }
 
-spec fn by_chance_band_by_band(bands: Bands, item: Int, item_count: ItemCount) -> F64 {
+spec fn by_chance_band_by_band(bands: Bands, item: Int, item_count: ItemCount) -> Ratio {
   opaque
 
-  claim 0.0 <= result <= 1e39
-
-  0.0
-    + by_chance_in_group(bands, 1, item, item_count)
-    + by_chance_in_group(bands, 2, item, item_count)
-    + by_chance_in_group(bands, 3, item, item_count)
-    + by_chance_in_group(bands, 4, item, item_count)
-    + by_chance_in_group(bands, 5, item, item_count)
-    + by_chance_in_group(bands, 6, item, item_count)
+  by_chance_in_group(bands, 1, item, item_count)
+    .plus(by_chance_in_group(bands, 2, item, item_count))
+    .plus(by_chance_in_group(bands, 3, item, item_count))
+    .plus(by_chance_in_group(bands, 4, item, item_count))
+    .plus(by_chance_in_group(bands, 5, item, item_count))
+    .plus(by_chance_in_group(bands, 6, item, item_count))
 }
 
-spec fn by_chance_in_group(bands: Bands, at: BandNumber, item: Int, item_count: ItemCount) -> F64 {
+spec fn by_chance_in_group(
+  bands: Bands,
+  at: BandNumber,
+  item: Int,
+  item_count: ItemCount,
+) -> Ratio {
   by_chance(
     in_group(bands, at, item_count, band => orders_with_item(band, item)),
     in_group(bands, at, item_count, band => orders_with_rest(band, item, item_count)),
@@ -300,7 +282,7 @@ spec fn by_chance_in_group(bands: Bands, at: BandNumber, item: Int, item_count: 
   )
 }
 
-spec fn by_chance_from(first: FirstBand, bands: Bands, item: Int, item_count: ItemCount) -> F64 {
+spec fn by_chance_from(first: FirstBand, bands: Bands, item: Int, item_count: ItemCount) -> Ratio {
   by_chance(
     total_from(first, bands, band => orders_with_item(band, item)),
     total_from(first, bands, band => orders_with_rest(band, item, item_count)),
@@ -308,18 +290,13 @@ spec fn by_chance_from(first: FirstBand, bands: Bands, item: Int, item_count: It
   )
 }
 
-spec fn by_chance_in(band: Band, item: Int, item_count: ItemCount) -> F64 {
+spec fn by_chance_in(band: Band, item: Int, item_count: ItemCount) -> Ratio {
   by_chance(orders_with_item(band, item), orders_with_rest(band, item, item_count), orders_in(band))
 }
 
-type Total = Int where 0 <= it <= 1 << 62
-
-spec fn by_chance(with_item: Total, with_rest: Total, judged: Total) -> F64 {
-  opaque
-
-  claim 0.0 <= result <= 1e38
-
-  if judged == 0 { 0.0 } else { F64(with_item) * F64(with_rest) / F64(judged) }
+spec fn by_chance(with_item: Int, with_rest: Int, judged: Int) -> Ratio {
+  if judged == 0 { return Ratio { top: 0, bottom: 1 } }
+  Ratio { top: with_item * with_rest, bottom: judged }
 }
 
 spec fn total_from(first: FirstBand, bands: Bands, figure: fn(Band) -> Int) -> Int {

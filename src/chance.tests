@@ -19,7 +19,9 @@ fn pair(both: Size, first: Size, second: Size, judged: Size) -> Verdict {
 
 test "the figures match ones that were worked out by hand" {
   expect deviance(30.0, 20.0).to_fixed(3) == "4.328"  // 2 * (30 ln 1.5 - 10)
-  expect pair(30, 40, 50, 100) == Verdict { expected: 20.0, lift: 1.5, is_pairing: false }
+  verdict = pair(30, 40, 50, 100)
+  expect verdict.expected.to_float() == 20.0 and verdict.lift?.to_float() == 1.5
+  expect not verdict.is_pairing
 }
 
 test "the same lift is a pairing only once there's enough evidence" {
@@ -47,7 +49,10 @@ test "a lift of exactly 1.4 is a pairing, whatever the counts" {
 test "the same trade over again has exactly the same lift" (counts: [[u16; 8]; 6], times: u16) {
   once = counts.map(band => arrays.map(band, orders => Size(orders)))
   again = counts.map(band => arrays.map(band, orders => Size(Int(orders) * (1 + Int(times)))))
-  expect judge_bands(once, 3).lift == judge_bands(again, 3).lift
+  match (judge_bands(once, 3).lift, judge_bands(again, 3).lift) {
+    (some(one), some(other)) => expect not one.is_above(other) and not other.is_above(one)
+    (one, other) => expect one is none and other is none
+  }
 }
 
 test "popular items, and items that avoid each other, aren't pairings" {
@@ -69,23 +74,23 @@ test "an item that everyone chooses is in no pairing" (counts: [[u32; 8]; 6], po
 test "a real pair with a popular item isn't a real triple" {
   // Items 0 and 2 always go together, and half of all orders have item 1.
   verdict = judge_bands([[4_500, 0, 4_500, 0, 0, 500, 0, 500]], 3)
-  expect verdict.lift == 1.0 and not verdict.is_pairing
+  expect verdict.lift?.to_float() == 1.0 and not verdict.is_pairing
 }
 
 test "items that are both commoner in large orders aren't a pairing" {
   (small, large) = (pair_band(90, 900, 900, 9_000), pair_band(250, 500, 500, 1_000))
-  expect judge_bands([small, [0; 8], large], 2).lift == 1.0
+  expect judge_bands([small, [0; 8], large], 2).lift?.to_float() == 1.0
   expect pair(340, 1_400, 1_400, 10_000).is_pairing  // These are the same orders, in one band.
 }
 
 test "a band is judged with the next if the combination is in most of it, and not of the next" {
   (most, half) = (pair_band(600, 600, 600, 1_000), pair_band(500, 500, 500, 1_000))
   few = pair_band(0, 0, 0, 1_000)
-  expect judge_bands([most, few], 2).expected == 180.0  // 600 * 600 / 2,000
-  expect judge_bands([half, few], 2).expected == 250.0
-  expect judge_bands([most, half], 2).expected == 360.0 + 250.0
-  expect judge_bands([few, most], 2).expected == 360.0
-  expect judge_bands([most, [0; 8], few], 2).expected == 360.0
+  expect judge_bands([most, few], 2).expected.to_float() == 180.0  // 600 * 600 / 2,000
+  expect judge_bands([half, few], 2).expected.to_float() == 250.0
+  expect judge_bands([most, half], 2).expected.to_float() == 360.0 + 250.0
+  expect judge_bands([few, most], 2).expected.to_float() == 360.0
+  expect judge_bands([most, [0; 8], few], 2).expected.to_float() == 360.0
 }
 
 test "there's no lift without evidence, and huge counts don't overflow" {

@@ -7,6 +7,7 @@ import ./chance
 import ./combination { Combination }
 import ./daypart { Daypart }
 import ./evidence { Evidence, Index }
+import ./fraction { Fraction }
 import ./order { Order }
 import ./summary { Limits, Summary }
 import ./truth
@@ -161,7 +162,12 @@ pub fn Counts.summary(self, daypart: Daypart) -> Summary {
 // Returns the combination's lift if it's a pairing, just as `summary` would have it. That copies
 // the whole table and counts the whole batch, which is too slow for a customer to wait for. The
 // index has to be of `orders_in_batch`, and can serve for many combinations.
-pub fn Counts.pairing_lift(self, daypart: Daypart, batch: Index, combination: Combination) -> F64? {
+pub fn Counts.pairing_lift(
+  self,
+  daypart: Daypart,
+  batch: Index,
+  combination: Combination,
+) -> Fraction? {
   proved require identical(batch.orders, @orders_in_batch(daypart))
   proved require truth.all_items(combination, item => batch.knows(item))
   claim if @summary(daypart) returns whole { identical(result, whole.pairing_lift(combination)) }
@@ -176,8 +182,7 @@ pub fn Counts.pairing_lift(self, daypart: Daypart, batch: Index, combination: Co
     combination,
     evidence,
   )
-  verdict = chance.judge(evidence, combination.size())
-  if verdict.is_pairing { verdict.lift } else { none }
+  chance.lift_if_pairing(evidence, combination.size())
 }
 
 fn Counts.saved_summary(self, daypart: Daypart) -> Summary {

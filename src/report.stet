@@ -62,33 +62,45 @@ fn list(summary: Summary, listing: Listing, limit: Limit, item: Name?) -> List<T
 fn ranked(summary: Summary, listing: Listing, item: Name?) -> List<Combination> {
   claim every each: Combination { result.has(each) == belongs(each, summary, listing, item) }
 
+  if listing is :pairings { return ranked_pairings(summary, item) }
   best_first(summary.entries.filter_map((combination, entry) => {
     if item is some(wanted) and not combination.items().has(wanted) { return none }
-    (try score(listing, combination, entry), entry.count, combination.text(), combination)
+    (try score(listing, Tally.of_entry(entry)), entry.count, combination.text(), combination)
   }))
 }
 
+// The highest lift comes first, and equal lifts go by count and then by name.
+fn ranked_pairings(summary: Summary, item: Name?) -> List<Combination> {
+  claim every each: Combination { result.has(each) == belongs(each, summary, :pairings, item) }
+
+  var rows = summary.entries.filter_map((combination, entry) => {
+    if item is some(wanted) and not combination.items().has(wanted) { return none }
+    (try chance.lift_if_pairing(entry.evidence, combination.size()), entry.count, combination)
+  })
+
+  rows.sort_by(((_, count, combination)) => (-count, combination.text()))
+  rows.sort_with((one, other) => one.0.is_above(other.0))
+  rows.map(((_, _, combination)) => combination)
+}
+
 // Each row has a combination's score, its count and its name, which decide in that order.
-fn best_first(take rows: List<(F64, Size, Text, Combination)>) -> List<Combination> {
+fn best_first(take rows: List<(Size, Size, Text, Combination)>) -> List<Combination> {
   rows.sort_by(((points, count, text, _)) => (-points, -count, text[..]))
   rows.map(((_, _, _, combination)) => combination)
 }
 
 // Returns none if the combination doesn't belong in the listing.
-fn score(listing: Listing, combination: Combination, entry: Entry) -> F64? {
+fn score(listing: Listing, tally: Tally) -> Size? {
   match listing {
-    :pairings => {
-      verdict = chance.judge(entry.evidence, combination.size())
-      if verdict.is_pairing { verdict.lift } else { none }
-    }
-    :common => if_any(entry.count)
-    :deals => if_any(entry.evidence.deal)
-    :prompted => if_any(entry.evidence.prompted)
+    :pairings => none  // A tally can't show one, so a whole day has none.
+    :common => if_any(tally.count)
+    :deals => if_any(tally.deal)
+    :prompted => if_any(tally.prompted)
   }
 }
 
-fn if_any(orders: Size) -> F64? {
-  if orders > 0 { F64(orders) } else { none }
+fn if_any(orders: Size) -> Size? {
+  if orders > 0 { orders } else { none }
 }
 
 fn status(orders: Size, combinations: Size, max_error: Size) -> Text {
@@ -101,8 +113,8 @@ fn describe(combination: Combination, entry: Entry) -> Text {
   evidence = entry.evidence
   verdict = chance.judge(evidence, combination.size())
   "{describe_tally(combination, Tally.of_entry(entry))} "
-    + "judged={evidence.judged()} expected={verdict.expected.to_fixed(1)} "
-    + "lift={verdict.lift?.to_fixed(2) else "-"} "
+    + "judged={evidence.judged()} expected={verdict.expected.to_float().to_fixed(1)} "
+    + "lift={verdict.lift?.to_float().to_fixed(2) else "-"} "
     + "pairing={if verdict.is_pairing { "yes" } else { "no" }}"
 }
 
@@ -154,17 +166,8 @@ fn ranked_for_day(day: Totals, listing: Listing, item: Name?) -> List<Combinatio
 
   best_first(day.tallies.filter_map((combination, tally) => {
     if item is some(wanted) and not combination.items().has(wanted) { return none }
-    (try score_for_day(listing, tally), tally.count, combination.text(), combination)
+    (try score(listing, tally), tally.count, combination.text(), combination)
   }))
-}
-
-fn score_for_day(listing: Listing, tally: Tally) -> F64? {
-  match listing {
-    :pairings => none  // There are none over a whole day, and src/protocol.stet refuses to ask.
-    :common => if_any(tally.count)
-    :deals => if_any(tally.deal)
-    :prompted => if_any(tally.prompted)
-  }
 }
 
 // ## README.md's answers, for the claims
@@ -224,8 +227,8 @@ spec fn shows(line: Str, combination: Combination, entry: Entry) -> Bool {
   line
     == "{combination.text()} count={entry.count} error={entry.error} chosen={evidence.chosen} "
       + "deal={evidence.deal} prompted={evidence.prompted} unavailable={entry.count - evidence.ordered()} "
-      + "judged={evidence.judged()} expected={verdict.expected.to_fixed(1)} "
-      + "lift={verdict.lift?.to_fixed(2) else "-"} "
+      + "judged={evidence.judged()} expected={verdict.expected.to_float().to_fixed(1)} "
+      + "lift={verdict.lift?.to_float().to_fixed(2) else "-"} "
       + "pairing={if verdict.is_pairing { "yes" } else { "no" }}"
 }
 

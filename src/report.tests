@@ -76,7 +76,7 @@ test "only real pairings are listed, and popular items, deals and prompts are se
 
   // The specials would look five times likelier than chance if they were judged on every order.
   lift = chance.judge(summary.entry(combination_of(["ribs", "shake"])).evidence, 2).lift
-  expect lift is some(times) and 0.8 < times < 1.2
+  expect lift?.to_float() is some(times) and 0.8 < times < 1.2
 }
 
 test "a triple is a pairing if each item goes with the other two" {

@@ -1,11 +1,12 @@
 // Planners' rules for one time of day, which say what may be used for a suggestion.
 import ./combination { Combination }
+import ./fraction { Fraction }
 import ./rejection { Rejection }
 import ./truth
 
 const max_rules = 1_000
 
-pub type Rule = keep(lift: F64) | ban
+pub type Rule = keep(lift: Fraction) | ban
 
 pub type Rulebook = Map<Combination, Rule> where it.size <= max_rules
 
@@ -16,7 +17,7 @@ pub fn changed(
   book: Rulebook,
   combination: Combination,
   change: Change,
-  lift_now: F64?,
+  lift_now: Fraction?,
 ) -> Rulebook {
   claim succeeds == allows(book, combination, change, lift_now)
   claim if succeeds { follows(result, book, combination, change, lift_now) }
@@ -35,7 +36,7 @@ pub fn changed(
 }
 
 // Returns the lift that a suggestion can use, or none if the combination isn't usable.
-pub fn usable_lift(book: Rulebook, combination: Combination, lift_now: F64?) -> F64? {
+pub fn usable_lift(book: Rulebook, combination: Combination, lift_now: Fraction?) -> Fraction? {
   claim identical(result, lift_under(book, combination, lift_now))
 
   if combination.pairs().any(pair => book.get(pair) is some(:ban)) { return none }
@@ -52,7 +53,7 @@ pub fn list(book: Rulebook) -> List<Text> {
 
 fn describe(combination: Combination, rule: Rule) -> Text {
   match rule {
-    :keep(lift) => "{combination.text()} keep lift={lift.to_fixed(2)}"
+    :keep(lift) => "{combination.text()} keep lift={lift.to_float().to_fixed(2)}"
     :ban => "{combination.text()} ban"
   }
 }
@@ -63,7 +64,7 @@ pub spec fn allows(
   book: Rulebook,
   combination: Combination,
   change: Change,
-  lift_now: F64?,
+  lift_now: Fraction?,
 ) -> Bool {
   has_room = book.has(combination) or book.size < 1_000
   match change {
@@ -79,7 +80,7 @@ pub spec fn follows(
   before: Rulebook,
   combination: Combination,
   change: Change,
-  lift_now: F64?,
+  lift_now: Fraction?,
 ) -> Bool {
   (every other: Combination {
     other == combination or identical(after.get(other), before.get(other))
@@ -104,7 +105,7 @@ pub spec fn is_banned(book: Rulebook, combination: Combination) -> Bool {
   }
 }
 
-pub spec fn lift_under(book: Rulebook, combination: Combination, lift_now: F64?) -> F64? {
+pub spec fn lift_under(book: Rulebook, combination: Combination, lift_now: Fraction?) -> Fraction? {
   if is_banned(book, combination) { return none }
   if book.get(combination) is some(:keep(lift)) { lift } else { lift_now }
 }

@@ -5,6 +5,7 @@ import ./combination { Combination }
 import ./counts { Counts }
 import ./daypart { Daypart }
 import ./evidence { Index }
+import ./fraction { Fraction }
 import ./menu { Menu }
 import ./names { Name }
 import ./order { Line, Order }
@@ -308,7 +309,7 @@ pub fn State.set_rule(
   @rulebooks.put(daypart.name, Frozen.of(book))
 }
 
-fn State.lift_now(self, daypart: Daypart, combination: Combination) -> F64? {
+fn State.lift_now(self, daypart: Daypart, combination: Combination) -> Fraction? {
   claim if @counts.summary(daypart) returns summary {
     identical(result, summary.pairing_lift(combination))
   }

@@ -248,11 +248,11 @@ data Model {
   banned: Set<List<Name>> = Set(),
 }
 
-// The lift before rounding, if COUNT says that it's a pairing.
+// The lift as a float, if COUNT says that it's a pairing.
 fn reported_lift(summary: Summary, items: [Name]) -> F64? {
   key = combination.of(items) else panic("not a combination")
   if not report.answer(summary, :count(key))[0].ends_with("pairing=yes") { return none }
-  chance.judge(summary.entry(key).evidence, key.size()).lift
+  chance.judge(summary.entry(key).evidence, key.size()).lift?.to_float()
 }
 
 fn Model.answer(self, summary: Summary, basket: [Line], limit: Int) -> List<Text> {

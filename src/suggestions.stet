@@ -3,6 +3,7 @@ import ./combination { Combination }
 import ./counts { Counts }
 import ./daypart { Daypart }
 import ./evidence { Index }
+import ./fraction { Fraction }
 import ./names { Name }
 import ./order { Order }
 import ./rulebook { Rulebook }
@@ -12,10 +13,10 @@ import ./truth
 
 pub type Limit = Int where 1 <= it <= 10
 
-pub data Suggestion { side: Name, combination: Combination, lift: F64 }
+pub data Suggestion { side: Name, combination: Combination, lift: Fraction }
 
 pub fn Suggestion.text(self) -> Text {
-  "{@side} from={@combination.text()} lift={@lift.to_fixed(2)}"
+  "{@side} from={@combination.text()} lift={@lift.to_float().to_fixed(2)}"
 }
 
 // Returns each side that can be suggested, best first. The basket has its kiosk's menu.
@@ -55,14 +56,19 @@ pub fn ranked(
         }
     }
 
-    options = usable_with(side, reasons, book, counts, daypart, batch)
-    if options.min_by(each => (-each.lift, each.combination.text())) is some(best) {
-      found.push(best)
-    }
+    var options = usable_with(side, reasons, book, counts, daypart, batch)
+    sort_by_lift(edit options, each => each.combination.text())
+    if options.first() is some(best) { found.push(best) }
   }
 
-  found.sort_by(each => (-each.lift, each.side[..]))
+  sort_by_lift(edit found, each => each.side)
   found
+}
+
+// The highest lift comes first, and equal lifts go by name.
+fn sort_by_lift(edit suggestions: List<Suggestion>, name: fn(Suggestion) -> Text) {
+  suggestions.sort_by(name)
+  suggestions.sort_with((one, other) => one.lift.is_above(other.lift))
 }
 
 // Returns each usable combination that the side makes with one or two of the reasons.
@@ -156,7 +162,7 @@ pub spec fn Suggestion.is_allowed(
 }
 
 // This is none unless the combination is usable.
-spec fn lift_of(combination: Combination, book: Rulebook, summary: Summary) -> F64? {
+spec fn lift_of(combination: Combination, book: Rulebook, summary: Summary) -> Fraction? {
   opaque
 
   rulebook.lift_under(book, combination, summary.pairing_lift(combination))

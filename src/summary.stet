@@ -7,6 +7,7 @@ import server/store
 import ./chance
 import ./combination { Combination }
 import ./evidence { all_offered_are_judged, Evidence, Index }
+import ./fraction { Fraction }
 import ./names { Name }
 import ./order { Order }
 import ./truth { times_in }
@@ -73,7 +74,7 @@ pub fn Summary.entry(self, combination: Combination) -> Entry {
 }
 
 // The lift that a report shows for the combination, if it shows it as a pairing.
-pub spec fn Summary.pairing_lift(self, combination: Combination) -> F64? {
+pub spec fn Summary.pairing_lift(self, combination: Combination) -> Fraction? {
   chance.lift_if_pairing(@entry(combination).evidence, combination.size())
 }
 

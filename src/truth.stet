@@ -93,16 +93,12 @@ pub spec fn times_with_rest(orders: [Order], combination: Combination, item: Nam
 }
 
 // Whether the item is just popular: those who had the rest chose the whole combination hardly more
-// often than anyone had the item. The 1.39 leaves room for rounding below README.md's 1.4.
+// often than anyone had the item.
 pub spec fn is_just_popular(orders: [Order], combination: Combination, item: Name) -> Bool {
   opaque
 
-  orders.size <= 1 << 48
-    and F64(times_chosen(orders, combination)) * F64(times_offered(orders, combination))
-      <= 1.39 * (
-        F64(times_with_item(orders, combination, item))
-          * F64(times_with_rest(orders, combination, item))
-      )
+  100 * times_chosen(orders, combination) * times_offered(orders, combination)
+    <= 139 * times_with_item(orders, combination, item) * times_with_rest(orders, combination, item)
 }
 
 pub spec fn with_two_choices(orders: [Order]) -> [Order] {

@@ -175,8 +175,35 @@ def data_from_version_3():
             assert replies.readline() == "slaw from=fish+slaw lift=20.12\n"
 
 
+def data_with_rules():
+    """That server saved its kept lifts as floats."""
+    unpack("3-rules")
+    for _ in range(2):
+        with server("data-3-rules"):
+            with socket.create_connection(("127.0.0.1", PORT), 120) as link:
+                link.sendall(f"KIOSK k0 {KIOSK_TOKEN}\n".encode())
+                assert link.makefile().readline() == "OK 6668\n"
+
+            assert ask("STATUS lunch") == ["orders=6400 combinations=72 max_error=0"]
+            assert ask("COUNT lunch chicken+pie")[0].startswith(
+                "chicken+pie count=800 error=0 chosen=800 deal=0 prompted=0 unavailable=0 "
+            )
+            assert ask("SIDES") == ["pie"]
+            assert ask("RULES lunch") == ["chicken+pie keep lift=2.00"]
+
+            # This saves dinner's rules in the new form, for the second start to read.
+            assert ask("RULE dinner cola+pie ban") == []
+            assert ask("RULES dinner") == [
+                "burger+fries ban",
+                "chicken+pie keep lift=1.78",
+                "cola+pie ban",
+                "fish+slaw keep lift=2.67",
+            ]
+
+
 data_from_version_1()
 data_from_version_2()
 data_from_version_3()
+data_with_rules()
 a_busy_chain(random.Random(1))
 the_largest_sizes(random.Random(2))

@@ -151,27 +151,22 @@ proof fn joins_are_true(bands: Bands, orders: [Order], combination: Combination)
   }
 }
 
-// ## Rounding
+// ## From the orders to the verdict
+
+// Whether so many choices are at most 1.39 times the figure.
+spec fn explains(figure: Ratio, chosen: Int) -> Bool {
+  figure.top >= 0 and figure.bottom > 0 and 100 * chosen * figure.bottom <= 139 * figure.top
+}
 
 proof fn chance_explains(orders: [Order], combination: Combination, item: Name) {
   require truth.is_just_popular(orders, combination, item)
-  claim 1.391 * by_chance(
-    truth.times_with_item(orders, combination, item),
-    truth.times_with_rest(orders, combination, item),
-    truth.times_offered(orders, combination),
-  ) >= F64(truth.times_chosen(orders, combination))
 
-  quotient_is_close(
-    truth.times_chosen(orders, combination),
+  spec figure = by_chance(
     truth.times_with_item(orders, combination, item),
     truth.times_with_rest(orders, combination, item),
     truth.times_offered(orders, combination),
   )
-}
-
-proof fn quotient_is_close(chosen: Total, with_item: Total, with_rest: Total, judged: Total) {
-  require chosen <= judged, F64(chosen) * F64(judged) <= 1.39 * (F64(with_item) * F64(with_rest))
-  claim 1.391 * by_chance(with_item, with_rest, judged) >= F64(chosen)
+  claim explains(figure, truth.times_chosen(orders, combination))
 }
 
 spec fn chosen_in_band(orders: [Order], combination: Combination, band: Int) -> Int {
@@ -252,8 +247,10 @@ proof fn one_group_explains(
   require combination.items().has(item), evidence.are_bands_of(bands, orders, combination)
   require band >= 1, truth.is_just_popular(alike, combination, item)
 
-  claim 1.391 * by_chance_in_group(bands, band, position_in(combination, item), combination.size())
-    >= F64(chosen_in_group(bands, orders, combination, band))
+  claim explains(
+    by_chance_in_group(bands, band, position_in(combination, item), combination.size()),
+    chosen_in_group(bands, orders, combination, band),
+  )
 
   if not joins_next(bands, band, combination.size()) {
     group_has_margins(bands, orders, combination, item, band)
@@ -294,80 +291,30 @@ proof fn bands_explain(bands: Bands, orders: [Order], combination: Combination, 
   }
 
   spec at = position_in(combination, item)
-  claim 1.392 * by_chance_band_by_band(bands, at, combination.size())
-    >= F64(truth.times_chosen(orders, combination))
+  claim explains(
+    by_chance_band_by_band(bands, at, combination.size()),
+    truth.times_chosen(orders, combination),
+  )
 
   prove every band in 1..7 {
-    1.391 * by_chance_in_group(bands, band, at, combination.size())
-      >= F64(chosen_in_group(bands, orders, combination, band))
+    explains(
+      by_chance_in_group(bands, band, at, combination.size()),
+      chosen_in_group(bands, orders, combination, band),
+    )
   } by {
     one_group_explains(bands, orders, combination, item, band)
   }
 
   groups_divide_choices(bands, orders, combination)
-  sum_is_close(
-    [
-      by_chance_in_group(bands, 1, at, combination.size()),
-      by_chance_in_group(bands, 2, at, combination.size()),
-      by_chance_in_group(bands, 3, at, combination.size()),
-      by_chance_in_group(bands, 4, at, combination.size()),
-      by_chance_in_group(bands, 5, at, combination.size()),
-      by_chance_in_group(bands, 6, at, combination.size()),
-    ],
-    [
-      chosen_in_group(bands, orders, combination, 1),
-      chosen_in_group(bands, orders, combination, 2),
-      chosen_in_group(bands, orders, combination, 3),
-      chosen_in_group(bands, orders, combination, 4),
-      chosen_in_group(bands, orders, combination, 5),
-      chosen_in_group(bands, orders, combination, 6),
-    ],
-  )
-}
-
-proof fn sum_is_close(expected: [F64; 6], chosen: [Size; 6]) {
-  require every band in 0..6 {
-    0.0 <= expected[band] <= 1e38 and 1.391 * expected[band] >= F64(chosen[band])
-  }
-
-  claim 1.392
-      * (0.0 + expected[0] + expected[1] + expected[2] + expected[3] + expected[4] + expected[5])
-    >= F64(chosen[0] + chosen[1] + chosen[2] + chosen[3] + chosen[4] + chosen[5])
-}
-
-proof fn lift_is_low(chosen: Int, part: F64, expected: F64) {
-  require chosen >= 30, 0.0 <= part <= expected <= 1e39
-  require 1.391 * part >= F64(chosen) or 1.392 * part >= F64(chosen)
-  claim F64(chosen) / expected < 1.4
 }
 
 proof fn enough_expected_is_no_pairing(evidence: Evidence, item: Int, item_count: ItemCount) {
   spec chosen = evidence.chosen - evidence.chosen_unjudged
-  spec in_all_orders = by_chance_from(0, evidence.bands, item, item_count)
-  spec with_choices = by_chance_from(1, evidence.bands, item, item_count)
-  spec by_band = by_chance_band_by_band(evidence.bands, item, item_count)
 
   require 0 <= item < item_count
-  require 1.391 * in_all_orders >= F64(chosen)
-    or 1.391 * with_choices >= F64(chosen)
-    or 1.392 * by_band >= F64(chosen)
+  require explains(by_chance_from(0, evidence.bands, item, item_count), chosen)
+    or explains(by_chance_from(1, evidence.bands, item, item_count), chosen)
+    or explains(by_chance_band_by_band(evidence.bands, item, item_count), chosen)
 
   claim if judge(evidence, item_count) returns verdict { not verdict.is_pairing }
-
-  expected = highest_by_chance(item_count, evidence.bands, item_count)
-  prove expected >= in_all_orders and expected >= with_choices and expected >= by_band
-  if chosen >= 30 {
-    // Any of the figures holds the lift down.
-    lift_is_low(
-      chosen,
-      if 1.392 * by_band >= F64(chosen) {
-        by_band
-      } else if 1.391 * with_choices >= F64(chosen) {
-        with_choices
-      } else {
-        in_all_orders
-      },
-      expected,
-    )
-  }
 }
