@@ -14,13 +14,16 @@ const mains: List<Name> = ["burger", "chicken", "fish", "cheeseburger", "wrap", 
 const sides: List<Name> = ["fries", "rings", "slaw", "sundae", "pie", "salad", "beans"]
 const drinks: List<Name> = ["cola", "shake", "water", "lemonade", "coffee"]
 
-// Each text is an order's lines, as a kiosk sends them.
+// Each text is an order's lines, as a kiosk sends them. Every item is on the menu.
 fn orders_of(texts: [Text]) -> List<Order> {
-  on_offer = Frozen.of(menu.of(mains + sides + drinks))
-  texts.map(text => {
+  receipts = texts.map(text => {
     (_, :order(_, lines)) = protocol.parse_event("ORDER 1 12:00 {text}") else panic("not an order")
-    order.of(lines, on_offer)
+    lines
   })
+
+  ordered: List<Name> = receipts.flat_map(lines => lines.map(line => line.item))
+  on_offer = Frozen.of(menu.of(Set.of(mains + sides + drinks + ordered).keys()))
+  receipts.map(lines => order.of(lines, on_offer))
 }
 
 // Counts the orders as a server with the default flags does.
@@ -225,6 +228,52 @@ test "items are a pairing only if some who pick two or more go without them" {
   round: List<Text> = ["burger fries pie", "cola", "coffee"]
   expect after_500_rounds(round).listed() == []
   expect after_500_rounds(round + ["wrap water"]).listed().has("burger+fries+pie")
+}
+
+// ## Parties and a dessert
+
+// Each set of so many of the first `count` numbers.
+fn sets_of(size: Int, count: Int) -> List<List<Int>> {
+  numbers = List.filled_by(count, n => n)
+  List
+    .filled_by(1 << count, bits => numbers.filter(n => ((bits >> n) & 1) == 1))
+    .filter(set => set.size == size)
+}
+
+// So many orders of these items, of which some add pie.
+fn some_with_pie(items: Str, orders: Size, with_pie: Size) -> List<Text> {
+  List.filled_by(orders, n => if n < with_pie { "{items} pie" } else { copy items })
+}
+
+test "a dessert that parties take more often doesn't pair with every main" {
+  var texts = List<Text>()
+  for party in sets_of(5, 10) {
+    texts += some_with_pie("{party.map(n => "main{n}").join(" ")} fries cola", 5, 2)
+    for n in party { texts += some_with_pie("main{n} fries cola", 10, 1) }
+  }
+
+  summary = summary_of(orders_of(texts))
+  expect summary.order_count == 13_860
+  expect summary.listed() == []
+  expect summary.shows(["main0", "pie"], "count=378 error=0 chosen=378 lift=1.00 pairing=no")
+}
+
+test "only the real taste is listed, where a few orders feed about five and some add a dessert" {
+  var rng = random.new(u64(each(1, 2, 3))), texts = List<Text>()
+  for _ in 0..50_000 {
+    var items = List<Text>()
+    diners = if rng.below(100) < 94 { 1 } else { 4 + rng.below(3) }
+    for _ in 0..diners {
+      main = rng.below(20)
+      side = if main == 0 and rng.below(2) == 0 { 0 } else { rng.below(8) }
+      items.push("main{main} side{side} drink{rng.below(8)}")
+      if rng.below(100) < 5 { items.push("pie") }
+    }
+
+    texts.push(items.join(" "))
+  }
+
+  expect summary_of(orders_of(texts)).listed() == ["main0+side0"]
 }
 
 // ## Bursts
