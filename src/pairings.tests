@@ -1,6 +1,7 @@
 // What's listed as a pairing, in chains whose customers' tastes are known.
 import random
 import ./chance
+import ./combination { Combination }
 import ./evidence { Evidence, Index }
 import ./helpers { combination_of, order_from, order_of }
 import ./menu
@@ -255,7 +256,7 @@ test "a dessert that parties take more often doesn't pair with every main" {
   summary = summary_of(orders_of(texts))
   expect summary.order_count == 13_860
   expect summary.listed() == []
-  expect summary.shows(["main0", "pie"], "count=378 error=0 chosen=378 lift=1.00 pairing=no")
+  expect summary.shows(["main0", "pie"], "count=378 error=0 chosen=378 pairing=no")
 }
 
 test "only the real taste is listed, where a few orders feed about five and some add a dessert" {
@@ -384,28 +385,35 @@ fn Promotion.applied_to(self, meals: Shares) -> Shares {
   shares
 }
 
-// Returns the pairings after a billion orders. There's a batch for each binary digit of the number
-// of times that a tray is ordered, and the evidence is doubled from one digit to the next.
+// Returns the pairings after a billion orders.
 fn pairings_in_the_long_run(shares: Shares) -> List<Text> {
   on_offer = Frozen.of(menu.of(small_menu))
-  orders = shares.map((tray, share) => {
+  pairings_after(shares.map((tray, share) => {
     var lines = List<Line>()
     for at, item in small_menu {
       if tray[at] is some(source) { lines.push(Line { item, source }) }
     }
 
     (order.of(lines, on_offer), (share * 1e9).to_int() else panic("not a share"))
-  })
+  }))
+}
 
-  everything = order_of(small_menu).combinations()
-  var totals = Map.of(everything.keys(), combination => (combination, Evidence {}))
+// Each order is placed so many times. There's a batch for each binary digit of those numbers, and
+// the evidence is doubled from one digit to the next.
+fn pairings_after(trade: [(Order, Int)]) -> List<Text> {
+  items = trade[0].0.menu.value
+  var totals = Map<Combination, Evidence>()
+  for (placed, _) in trade {
+    for combination in placed.combinations() { totals[combination] = Evidence {} }
+  }
+
   for digit in reverse 0..30 {
     batch =
-      orders.filter_map(((each, times)) => if ((times >> digit) & 1) == 1 { each } else { none })
-    index = Index(batch, Set.of(small_menu))
+      trade.filter_map(((each, times)) => if ((times >> digit) & 1) == 1 { each } else { none })
+    index = Index(batch, Set.of(items.keys()))
     for combination, edit total in totals {
       total.add(copy total)
-      total.add(index.evidence(combination))
+      if not batch.is_empty() { total.add(index.evidence(combination)) }
     }
   }
 
@@ -476,4 +484,72 @@ test "customers who pick one item or none make no pairings" (
   for meals in [diner.meals(), with_parties(diner.meals(), parties)] {
     expect pairings_in_the_long_run(with_quick_buys(meals, buys)) == []
   }
+}
+
+// ## Meals of a fixed size, with an optional dessert
+
+// Each text is ordered so many thousand times.
+fn pairings_in_thousands(trade: [(Text, Int)]) -> List<Text> {
+  orders = orders_of(trade.map(((text, _)) => text))
+  pairings_after(List.filled_by(trade.size, at => (orders[at], 1_000 * trade[at].1)))
+}
+
+type FewTenths = Int where 1 <= it <= 3
+type MoreTenths = Int where 4 <= it <= 9
+type Diners = Int where 5 <= it <= 7
+type PerParty = Int where 3 <= it <= 30
+
+// What else goes on among those who dine alone.
+type Twist =
+  | nothing
+  | dip_is_prompted    // beside three of the mains
+  | main0_comes_alone  // without the staples
+  | coffees            // Half of the orders are just a coffee.
+
+// An order has a main for each diner, from a menu of eight, and some staples. Whether it has pie
+// depends only on whether it's for a party.
+data Dining {
+  party_size: Diners,
+  alone_per_party: PerParty,
+  pie_alone: FewTenths,
+  pie_in_party: MoreTenths,
+}
+
+fn Dining.trade(self, staple_count: Size, twist: Twist) -> List<(Text, Int)> {
+  staples = List.filled_by(staple_count, n => " staple{n}").join("")
+  parties = sets_of(@party_size, 8)
+  var trade = List<(Text, Int)>()
+  for party in parties {
+    trade += with_pie(party.map(n => "main{n}").join(" ") + staples, 8, @pie_in_party)
+  }
+
+  each_main = parties.size * @alone_per_party
+  for n in 0..8 {
+    rest = match twist {
+      :dip_is_prompted if n < 3 => "{staples} dip:prompt"
+      :main0_comes_alone if n == 0 => ""
+      else => staples
+    }
+
+    trade += with_pie("main{n}{rest}", each_main, @pie_alone)
+  }
+
+  if twist is :coffees { trade.push(("coffee", trade.sum(((_, times)) => times))) }
+  trade
+}
+
+fn with_pie(items: Str, tens: Int, tenths: Int) -> List<(Text, Int)> {
+  [("{items} pie", tens * tenths), (copy items, tens * (10 - tenths))]
+}
+
+test "however often parties and single diners take a dessert, it pairs with nothing" (
+  dining: Dining,
+) {
+  (staples, twist) = (each(0..=4), each(Twist.all))
+  pairings = pairings_in_thousands(dining.trade(staples, twist))
+  expect not pairings.any(name => name.contains("pie"))
+
+  // Nor does anything else pair, unless one diner's six items are in the same size as a party's
+  // eight, or nine that count as eight. README.md gives that as a limit.
+  expect pairings == [] or (staples == 3 and twist is :dip_is_prompted and dining.party_size <= 6)
 }
