@@ -2,6 +2,7 @@
 //
 // A combination is split into one item and the rest, in each possible way, and has to beat chance
 // in all of them. So a real pair and a popular drink don't make a real triple.
+import arrays
 import ./combination { Combination, ItemCount }
 import ./evidence { Band, Bands, Evidence }
 import ./fraction { Fraction, higher, Ratio }
@@ -81,10 +82,8 @@ pub proof fn popularity_is_no_pairing(
   require truth.is_just_popular(orders, combination, item)
   claim if judge(evidence, combination.size()) returns verdict { not verdict.is_pairing }
 
-  at = position_in(combination, item)
-  margins_are_true(evidence.bands, orders, combination, item)
-  chance_explains(orders, combination, item)
-  enough_expected_is_no_pairing(evidence, at, combination.size())
+  range_explains(evidence.bands, orders, combination, item, 0)
+  enough_expected_is_no_pairing(evidence, position_in(combination, item), combination.size())
 }
 
 // **Nor do single choices,** however many there are, if the item is just popular among the rest.
@@ -98,9 +97,7 @@ pub proof fn single_choices_are_no_pairing(
   require truth.is_just_popular(truth.with_two_choices(orders), combination, item)
   claim if judge(evidence, combination.size()) returns verdict { not verdict.is_pairing }
 
-  rest_have_margins(evidence.bands, orders, combination, item)
-  choices_are_kept(orders, combination)
-  chance_explains(truth.with_two_choices(orders), combination, item)
+  range_explains(evidence.bands, orders, combination, item, 1)
   enough_expected_is_no_pairing(evidence, position_in(combination, item), combination.size())
 }
 
@@ -123,87 +120,66 @@ pub proof fn size_is_no_pairing(
   enough_expected_is_no_pairing(evidence, position_in(combination, item), combination.size())
 }
 
-// Prompts and deals make some orders larger, which can crowd the rest into one band. So a pairing
-// has to beat chance among all of the orders, and among all with two choices, as well as band by
-// band among those.
 fn expected_by_chance(bands: Bands, item_count: ItemCount) -> Fraction {
   claim result.value() == highest_by_chance(item_count, bands, item_count)
 
-  (all_orders, with_choices) = (pooled(bands, 0), pooled(bands, 1))
-  groups = joined(bands, item_count)
   var expected = fraction.of(0)
   for item in 0..item_count {
     invariant expected.value() == highest_by_chance(item, bands, item_count)
 
-    var by_band = fraction.of(0)
-    for group in groups[1..] { by_band = by_band.plus(expected_in(group, item, item_count)) }
-    unbanded =
-      higher(expected_in(all_orders, item, item_count), expected_in(with_choices, item, item_count))
-    expected = higher(expected, higher(by_band, unbanded))
+    expected = higher(expected, expected_for(item, bands, item_count))
   }
 
   expected
 }
 
-// Orders with the whole combination count as smaller, which can leave them in a band with few
-// others to compare with. If they're most of that band but not of the next one up, then large
-// orders don't explain them, so the two bands are judged as one. The first band stays apart.
-fn joined(bands: Bands, item_count: ItemCount) -> Bands {
-  claim every at in 0..7 {
-    every held in 0..8 {
-      result[at][held] == in_group(bands, at, item_count, band => band[held])
-    }
-  }
-
-  everything = (1 << item_count) - 1
-  var groups = copy bands
-  for at in 2..bands.size {
-    // The bands before `at - 1` are final, and those from `at` on are untouched.
-    invariant every each in 0..7 {
-      every held in 0..8 {
-        groups[each][held]
-          == if each >= at or (each == at - 1 and joins_next(bands, each, item_count)) {
-            bands[each][held]
-          } else {
-            in_group(bands, each, item_count, band => band[held])
-          }
-      }
-    }
-
-    (smaller, larger) = (bands[at - 1], bands[at])
-    if 2 * smaller[everything] > smaller.sum() and 2 * larger[everything] < larger.sum() {
-      groups[at] = added(smaller, larger)
-      groups[at - 1] = [0; 8]
-    }
-  }
-
-  groups
-}
-
-fn added(one: Band, other: Band) -> Band {
-  claim every held in 0..8 { result[held] == one[held] + other[held] }
-
-  var total = copy one
-  for held, orders in other { total[held] += orders }
-  total
-}
-
-type BandNumber = Int where 0 <= it < 7
-type FirstBand = Int where 0 <= it <= 1
-
-fn pooled(bands: Bands, first: FirstBand) -> Band {
-  claim every held in 0..8 { result[held] == total_from(first, bands, band => band[held]) }
-
-  var total: Band = [0; 8]
-  for band in bands[first..] { total = added(total, band) }
-  total
-}
-
-// How many of a band's orders would have had everything, if this item came without regard to the
-// rest.
-fn expected_in(band: Band, item: Int, item_count: ItemCount) -> Fraction {
+// How many orders would have had everything, if this item came without regard to the rest. That
+// depends on which orders are compared, so it's the highest figure for any of README.md's ways.
+fn expected_for(item: Int, bands: Bands, item_count: ItemCount) -> Fraction {
   proved require 0 <= item < item_count
-  claim result.value() == by_chance_in(band, item, item_count)
+  claim result.value() == by_chance_for(item, bands, item_count)
+
+  margins = arrays.map(bands, band => margins_of(band, item, item_count))
+  [one_choice, to_3, to_5, to_8, to_12, to_18, largest] = margins
+  among_all = expected_by_size([total([one_choice, to_3, to_5]), to_8, to_12, to_18, largest])
+  higher(expected_by_size(margins[1..]), among_all)
+}
+
+// A size's edge can cut through one diner's orders, leaving those with an optional item on one side
+// and those without on the other. So the sizes are compared one by one, and also in two lots, the
+// smaller and the larger, for each place where parties might begin. The last lot is all of them.
+fn expected_by_size(sizes: [Margins]) -> Fraction {
+  claim result.value() == by_chance_by_size(sizes)
+
+  var one_by_one = fraction.of(0), in_two = fraction.of(0), start = 0
+  for at in 0..sizes.size {
+    invariant one_by_one.value() == by_chance_one_by_one(sizes, at)
+    invariant in_two.value() == by_chance_in_two(sizes, at)
+    invariant start == at - Int(joins_next(sizes, at - 1))
+
+    end = at + 1
+    if end < sizes.size and are_one_size(sizes[at], sizes[end]) { continue }
+    one_by_one = one_by_one.plus(expected_in(sizes[start..end]))
+    in_two = higher(in_two, expected_in(sizes[..end]).plus(expected_in(sizes[end..])))
+    start = end
+  }
+
+  higher(one_by_one, in_two)
+}
+
+// Orders with the whole combination count as smaller, which can leave them in a size with few
+// others to compare with. If they're most of that size but not of the next one up, then large
+// orders don't explain them, so the two are judged as one.
+fn are_one_size(smaller: Margins, larger: Margins) -> Bool {
+  2 * smaller.with_all > smaller.judged and 2 * larger.with_all < larger.judged
+}
+
+// How many orders there were, and how many had one item, the rest of the combination, and both.
+data Margins { judged: Int, with_item: Int, with_rest: Int, with_all: Int }
+
+fn margins_of(band: Band, item: Int, item_count: ItemCount) -> Margins {
+  proved require 0 <= item < item_count
+  claim result == margins_in(band, item, item_count)
 
   (everything, item_bit) = ((1 << item_count) - 1, 1 << item)
   var judged = 0, with_item = 0
@@ -212,7 +188,24 @@ fn expected_in(band: Band, item: Int, item_count: ItemCount) -> Fraction {
     if (held & item_bit) != 0 { with_item += orders }
   }
 
-  with_rest = band[everything] + band[everything - item_bit]
+  with_all = band[everything]
+  Margins { judged, with_item, with_rest: with_all + band[everything - item_bit], with_all }
+}
+
+fn total(parts: [Margins]) -> Margins {
+  Margins {
+    judged: parts.sum(part => part.judged),
+    with_item: parts.sum(part => part.with_item),
+    with_rest: parts.sum(part => part.with_rest),
+    with_all: parts.sum(part => part.with_all),
+  }
+}
+
+// What chance expects of these orders, taken together.
+fn expected_in(parts: [Margins]) -> Fraction {
+  claim result.value() == by_chance_in(parts)
+
+  Margins { judged, with_item, with_rest, .. } = total(parts)
   if judged == 0 { fraction.of(0) } else { fraction.of(with_item, judged).times(with_rest) }
 }
 
@@ -228,105 +221,108 @@ spec fn is_beyond_luck(chosen: F64, expected: F64) -> Bool {
   2.0 * (chosen * (chosen / expected).ln() - (chosen - expected)) >= 25.0
 }
 
+spec fn nothing() -> Ratio { Ratio { top: 0, bottom: 1 } }
+
 // The highest figure for any of the first so many items.
 spec fn highest_by_chance(items: Int, bands: Bands, item_count: ItemCount) -> Ratio {
   opaque
 
-  if items <= 0 { return Ratio { top: 0, bottom: 1 } }
-  item = items - 1
-  unbanded =
-    by_chance_from(0, bands, item, item_count).or_higher(by_chance_from(1, bands, item, item_count))
-  highest_by_chance(item, bands, item_count)
-    .or_higher(by_chance_band_by_band(bands, item, item_count).or_higher(unbanded))
+  if items <= 0 { return nothing() }
+  highest_by_chance(items - 1, bands, item_count)
+    .or_higher(by_chance_for(items - 1, bands, item_count))
 }
 
-// A figure's total over a band and any that joins it, or 0 if the band itself joins the next.
-spec fn in_group(
-  bands: Bands,
-  at: BandNumber,
-  item_count: ItemCount,
-  figure: fn(Band) -> Int,
-) -> Int {
-  if joins_next(bands, at, item_count) { return 0 }
-  figure(bands[at]) + if joins_next(bands, at - 1, item_count) { figure(bands[at - 1]) } else { 0 }
-}
-
-spec fn joins_next(bands: Bands, at: Int, item_count: ItemCount) -> Bool {
-  whole = if item_count == 2 { 3 } else { 7 }
-  1 <= at < 6
-    and 2 * bands[at][whole] > orders_in(bands[at])
-    and 2 * bands[at + 1][whole] < orders_in(bands[at + 1])
-}
-
-spec fn by_chance_band_by_band(bands: Bands, item: Int, item_count: ItemCount) -> Ratio {
+spec fn by_chance_for(item: Int, bands: Bands, item_count: ItemCount) -> Ratio {
   opaque
 
-  by_chance_in_group(bands, 1, item, item_count)
-    .plus(by_chance_in_group(bands, 2, item, item_count))
-    .plus(by_chance_in_group(bands, 3, item, item_count))
-    .plus(by_chance_in_group(bands, 4, item, item_count))
-    .plus(by_chance_in_group(bands, 5, item, item_count))
-    .plus(by_chance_in_group(bands, 6, item, item_count))
+  each = margins_by_band(bands, item, item_count)
+  up_to_five = together(together(each[0], each[1]), each[2])
+  by_chance_by_size(each[1..]).or_higher(by_chance_by_size([up_to_five] + each[3..]))
 }
 
-spec fn by_chance_in_group(
-  bands: Bands,
-  at: BandNumber,
-  item: Int,
-  item_count: ItemCount,
-) -> Ratio {
+spec fn by_chance_by_size(sizes: [Margins]) -> Ratio {
+  opaque
+
+  by_chance_one_by_one(sizes, sizes.size).or_higher(by_chance_in_two(sizes, sizes.size))
+}
+
+// The total for the first so many sizes. One that joins the next is counted with it.
+spec fn by_chance_one_by_one(sizes: [Margins], count: Int) -> Ratio {
+  opaque
+
+  if count <= 0 or count > sizes.size { return nothing() }
+  (last, earlier) = (count - 1, by_chance_one_by_one(sizes, count - 1))
+  if joins_next(sizes, last) { return earlier }
+  earlier.plus(by_chance_in(sizes[last - Int(joins_next(sizes, last - 1))..count]))
+}
+
+// The highest figure for a split after any of the first so many sizes, unless it joins the next.
+spec fn by_chance_in_two(sizes: [Margins], count: Int) -> Ratio {
+  opaque
+
+  if count <= 0 or count > sizes.size { return nothing() }
+  earlier = by_chance_in_two(sizes, count - 1)
+  if joins_next(sizes, count - 1) { return earlier }
+  earlier.or_higher(by_chance_in(sizes[..count]).plus(by_chance_in(sizes[count..])))
+}
+
+spec fn joins_next(sizes: [Margins], at: Int) -> Bool {
+  0 <= at < sizes.size - 1
+    and 2 * sizes[at].with_all > sizes[at].judged
+    and 2 * sizes[at + 1].with_all < sizes[at + 1].judged
+}
+
+spec fn by_chance_in(parts: [Margins]) -> Ratio {
+  opaque
+
   by_chance(
-    in_group(bands, at, item_count, band => orders_with_item(band, item)),
-    in_group(bands, at, item_count, band => orders_with_rest(band, item, item_count)),
-    in_group(bands, at, item_count, band => orders_in(band)),
+    parts.sum(part => part.with_item),
+    parts.sum(part => part.with_rest),
+    parts.sum(part => part.judged),
   )
-}
-
-spec fn by_chance_from(first: FirstBand, bands: Bands, item: Int, item_count: ItemCount) -> Ratio {
-  by_chance(
-    total_from(first, bands, band => orders_with_item(band, item)),
-    total_from(first, bands, band => orders_with_rest(band, item, item_count)),
-    total_from(first, bands, band => orders_in(band)),
-  )
-}
-
-spec fn by_chance_in(band: Band, item: Int, item_count: ItemCount) -> Ratio {
-  by_chance(orders_with_item(band, item), orders_with_rest(band, item, item_count), orders_in(band))
 }
 
 spec fn by_chance(with_item: Int, with_rest: Int, judged: Int) -> Ratio {
-  if judged == 0 { return Ratio { top: 0, bottom: 1 } }
-  Ratio { top: with_item * with_rest, bottom: judged }
+  if judged == 0 { nothing() } else { Ratio { top: with_item * with_rest, bottom: judged } }
 }
 
-spec fn total_from(first: FirstBand, bands: Bands, figure: fn(Band) -> Int) -> Int {
-  (if first == 0 { figure(bands[0]) } else { 0 })
-    + figure(bands[1])
-    + figure(bands[2])
-    + figure(bands[3])
-    + figure(bands[4])
-    + figure(bands[5])
-    + figure(bands[6])
-}
+spec fn together(one: Margins, other: Margins) -> Margins {
+  require one.is_small() and other.is_small()
 
-spec fn orders_in(band: Band) -> Int {
-  band[0] + band[1] + band[2] + band[3] + band[4] + band[5] + band[6] + band[7]
-}
-
-spec fn orders_with_item(band: Band, item: Int) -> Int {
-  match item {
-    0 => band[1] + band[3] + band[5] + band[7]
-    1 => band[2] + band[3] + band[6] + band[7]
-    else => band[4] + band[5] + band[6] + band[7]
+  Margins {
+    judged: one.judged + other.judged,
+    with_item: one.with_item + other.with_item,
+    with_rest: one.with_rest + other.with_rest,
+    with_all: one.with_all + other.with_all,
   }
 }
 
-spec fn orders_with_rest(band: Band, item: Int, item_count: ItemCount) -> Int {
-  match (item_count, item) {
-    (2, 0) => band[2] + band[3]
-    (2, _) => band[1] + band[3]
-    (_, 0) => band[6] + band[7]
-    (_, 1) => band[5] + band[7]
-    else => band[3] + band[7]
+spec fn Margins.is_small(self) -> Bool {
+  0 <= @judged < 1 << 61
+    and 0 <= @with_item < 1 << 61
+    and 0 <= @with_rest < 1 << 61
+    and 0 <= @with_all < 1 << 61
+}
+
+spec fn margins_by_band(bands: Bands, item: Int, item_count: ItemCount) -> [Margins] {
+  bands.map(band => margins_in(band, item, item_count))
+}
+
+spec fn margins_in(band: Band, item: Int, item_count: ItemCount) -> Margins {
+  Margins {
+    judged: band[0] + band[1] + band[2] + band[3] + band[4] + band[5] + band[6] + band[7],
+    with_item: match item {
+      0 => band[1] + band[3] + band[5] + band[7]
+      1 => band[2] + band[3] + band[6] + band[7]
+      else => band[4] + band[5] + band[6] + band[7]
+    },
+    with_rest: match (item_count, item) {
+      (2, 0) => band[2] + band[3]
+      (2, _) => band[1] + band[3]
+      (_, 0) => band[6] + band[7]
+      (_, 1) => band[5] + band[7]
+      else => band[3] + band[7]
+    },
+    with_all: if item_count == 2 { band[3] } else { band[7] },
   }
 }

@@ -93,6 +93,13 @@ test "a band is judged with the next if the combination is in most of it, and no
   expect judge_bands([most, [0; 8], few], 2).expected.to_float() == 360.0
 }
 
+test "an optional item that crosses a size's edge doesn't hide that parties take it more" {
+  // Those who dine alone with the second item are a size up, unless they have the first too.
+  (without, with_second) = (pair_band(100, 1_000, 100, 9_100), pair_band(0, 0, 900, 900))
+  parties = pair_band(200, 500, 400, 1_000)
+  expect not judge_bands([without, with_second, [0; 8], parties], 2).is_pairing
+}
+
 test "there's no lift without evidence, and huge counts don't overflow" {
   expect judge(Evidence {}, 2).lift is none and pair(0, 0, 5, 10).lift is none
   expect pair(1 << 50, 1 << 51, 1 << 51, 1 << 54).is_pairing
