@@ -618,6 +618,32 @@ test "a kiosk that reconnects while the disk is full can ask at once" {
   })
 }
 
+// Twenty orders of these items, of which some add pie, four a sundae and four a cookie.
+fn with_desserts(items: Str, with_pie: Size) -> List<Text> {
+  List.filled(with_pie, "{items} pie")
+    + List.filled(4, "{items} sundae")
+    + List.filled(4, "{items} cookie")
+    + List.filled(12 - with_pie, "{items}")
+}
+
+test "what goes with a named deal is listed and suggested, and can be kept" {
+  deal = "meal1 burger:deal fries:deal cola:deal"
+  others = ["chicken cola", "chicken water", "fish cola", "fish water"]
+  with_default_server(() => {
+    menu = "{full_menu} meal1 water sundae cookie"
+    expect send("a", "KIOSK door {north_token}\nMENU 1 {menu}") == "OK 0\nOK 1 saved"
+    round = with_desserts(deal, 8) + others.flat_map(meal => with_desserts(meal, 1))
+    for sent in 0..10 { send_orders(1 + 1_000 * sent, 10, round) }
+    open_planner("pat")
+    listing = send("pat", "TOP lunch pairings 10000")
+    expect listing.starts_with("OK 1\nmeal1+pie count=800 error=0 chosen=800 ")
+
+    name_sides(["pie", "sundae", "cookie"])
+    expect_suggestions(deal, ["pie from=meal1+pie lift=3.33"])
+    change("pat", ["RULE lunch meal1+pie keep"])
+  })
+}
+
 // ## Rules
 
 test "a rule replaces the last for its combination and time of day, and they're listed by name" {

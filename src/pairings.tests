@@ -277,6 +277,38 @@ test "only the real taste is listed, where a few orders feed about five and some
   expect summary_of(orders_of(texts)).listed() == ["main0+side0"]
 }
 
+// ## Named deals
+
+// Each way to take one item from every course.
+fn meals_of(courses: [Text]) -> List<Text> {
+  var meals: List<Text> = [""]
+  for course in courses {
+    meals = meals.flat_map(meal => course.words().map(item => "{meal} {item}"))
+  }
+
+  meals
+}
+
+fn meals_and_named_deals() -> List<Text> {
+  meals_of(["chicken fish", "rings slaw", "cola water", "pie sundae"])
+    + List<Text>.filled(8, "meal1 burger:deal fries:deal cola")
+    + List<Text>.filled(8, "meal1 burger:deal fries:deal water")
+}
+
+test "naming a deal makes no pairings among other customers' items" {
+  coffees = List<Text>.filled(each(0, 32), "coffee")
+  summary = summary_of(rounds_of(200, meals_and_named_deals() + coffees))
+  expect summary.listed() == []
+  expect summary.shows(["chicken", "pie"], "count=800 error=0 chosen=800 pairing=no")
+}
+
+test "only the real pairing is listed beside a named deal" {
+  wraps = meals_of(["wrap", "beans", "cola water", "pie sundae"])
+  summary = summary_of(rounds_of(200, meals_and_named_deals() + wraps))
+  expect summary.listed() == ["beans+wrap"]
+  expect summary.shows(["beans", "wrap"], "count=800 error=0 chosen=800")
+}
+
 // ## Bursts
 
 // Each round is 100 orders, in which nobody pairs anything, or takes wrap with beans.
