@@ -585,3 +585,64 @@ test "however often parties and single diners take a dessert, it pairs with noth
   // eight, or nine that count as eight. README.md gives that as a limit.
   expect pairings == [] or (staples == 3 and twist is :dip_is_prompted and dining.party_size <= 6)
 }
+
+// ## Named deals, of any size and share
+
+type Courses = Int where 2 <= it <= 5
+type DealSize = Int where 2 <= it <= 6
+type DealCount = Int where 1 <= it <= 3
+type Added = Int where 0 <= it <= 2
+type Share = Int where 1 <= it <= 8
+
+// Some customers pick one of two items from each course. Others buy a named deal, and add to it
+// from the last few courses. Anyone may take pie too, and some just buy a coffee.
+data Chain {
+  courses: Courses,
+  deals: DealCount,
+  deal_size: DealSize,
+  added: Added,
+  deal_tenths: Share,  // The deals' part of all the meals.
+  pie: FewTenths,
+  has_coffees: Bool,
+}
+
+// The first deal's buyers take pie in so many orders out of ten.
+fn Chain.trade(self, pie_with_first_deal: Int) -> List<(Text, Int)> {
+  courses = List.filled_by(@courses, n => "a{n} b{n}")
+  (meals, additions) = (meals_of(courses), meals_of(courses.last_items(@added)))
+  var trade = List<(Text, Int)>()
+  for meal in meals {
+    trade += with_pie(meal, (10 - @deal_tenths) * @deals * additions.size, @pie)
+  }
+
+  for n in 0..@deals {
+    shared = List.filled_by(@deal_size - 1, at => " part{at}:deal").join("")
+    for addition in additions {
+      tenths = if n == 0 { pie_with_first_deal } else { @pie }
+      items = "meal{n} main{n}:deal{shared}{addition}"
+      trade += with_pie(items, @deal_tenths * meals.size, tenths)
+    }
+  }
+
+  if @has_coffees { trade.push(("coffee", trade.sum(((_, times)) => times))) }
+  trade
+}
+
+test "named deals make no pairings, whatever their buyers add" (chain: Chain) {
+  expect pairings_in_thousands(chain.trade(chain.pie)) == []
+}
+
+// README.md's limits are that the deal comes to at most five items before the pie, as do the other
+// meals, and that a lift can't be high if the deal is most of the trade.
+test "what a named deal's buyers strongly favor is listed" (chain: Chain) {
+  deal_size = each(2, 3, 4)
+  within_limits = Chain {
+    ..chain,
+    deal_size,
+    added: min(chain.added, 4 - deal_size),
+    deal_tenths: min(chain.deal_tenths, 4),
+    pie: 1,
+  }
+
+  expect pairings_in_thousands(within_limits.trade(5)) == ["meal0+pie"]
+}
