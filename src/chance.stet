@@ -5,7 +5,7 @@
 import arrays
 import ./combination { Combination, ItemCount }
 import ./evidence { Band, Bands, Evidence }
-import ./fraction { Fraction, higher, Ratio }
+import ./fraction { Fraction, higher, lower, Ratio }
 import ./names { Name }
 import ./order { Order }
 import ./truth
@@ -42,14 +42,14 @@ pub fn judge(evidence: Evidence, item_count: ItemCount) -> Verdict {
       and is_beyond_luck(F64(times), result.expected.to_float()))
 
   // **Nothing is rounded,** so equal lifts are equal.
-  spec by_chance = highest_by_chance(item_count, evidence.bands, item_count)
+  spec by_chance = highest_by_chance(item_count, evidence, item_count)
   claim result.expected.value() == by_chance
   claim (result.lift is none) == (by_chance.top == 0)
   claim if result.lift is some(lift) {
     lift.value() == Ratio { top: by_chance.bottom * times, bottom: by_chance.top }
   }
 
-  expected = expected_by_chance(evidence.bands, item_count)
+  expected = expected_by_chance(evidence, item_count)
   chosen = evidence.chosen - evidence.chosen_unjudged
   lift = expected.inverse()?.times(chosen)
     else return Verdict { expected, lift: none, is_pairing: false }
@@ -82,7 +82,7 @@ pub proof fn popularity_is_no_pairing(
   require truth.is_just_popular(orders, combination, item)
   claim if judge(evidence, combination.size()) returns verdict { not verdict.is_pairing }
 
-  range_explains(evidence.bands, orders, combination, item, 0)
+  range_explains(evidence, orders, combination, item, 0)
   enough_expected_is_no_pairing(evidence, position_in(combination, item), combination.size())
 }
 
@@ -97,12 +97,13 @@ pub proof fn single_choices_are_no_pairing(
   require truth.is_just_popular(truth.with_two_choices(orders), combination, item)
   claim if judge(evidence, combination.size()) returns verdict { not verdict.is_pairing }
 
-  range_explains(evidence.bands, orders, combination, item, 1)
+  range_explains(evidence, orders, combination, item, 1)
   enough_expected_is_no_pairing(evidence, position_in(combination, item), combination.size())
 }
 
 // **Nor do large orders,** if the item is just popular within each size as it's judged, whether
-// that's alone or joined to another.
+// that's alone or joined to another. The deal orders have two sizes of their own, and what's chosen
+// with a deal's name is compared with other orders instead.
 pub proof fn size_is_no_pairing(
   evidence: Evidence,
   orders: [Order],
@@ -110,39 +111,79 @@ pub proof fn size_is_no_pairing(
   item: Name,
 ) {
   require evidence.is_judged_on(orders, combination), combination.items().has(item)
-  require every band in 1..7 {
+  require evidence.chosen_beside_deal == 0
+    or not names_a_deal(evidence.bands.value, combination.size())
+  require every band in 1..9 {
     truth.is_just_popular(truth.judged_together(orders, combination, band), combination, item)
   }
 
   claim if judge(evidence, combination.size()) returns verdict { not verdict.is_pairing }
 
-  bands_explain(evidence.bands, orders, combination, item)
+  bands_explain(evidence, orders, combination, item)
   enough_expected_is_no_pairing(evidence, position_in(combination, item), combination.size())
 }
 
-fn expected_by_chance(bands: Bands, item_count: ItemCount) -> Fraction {
-  claim result.value() == highest_by_chance(item_count, bands, item_count)
+fn expected_by_chance(evidence: Evidence, item_count: ItemCount) -> Fraction {
+  claim result.value() == highest_by_chance(item_count, evidence, item_count)
 
+  has_name = has_deal_name(evidence.bands.value, item_count)
   var expected = fraction.of(0)
   for item in 0..item_count {
-    invariant expected.value() == highest_by_chance(item, bands, item_count)
+    invariant expected.value() == highest_by_chance(item, evidence, item_count)
 
-    expected = higher(expected, expected_for(item, bands, item_count))
+    expected = higher(expected, expected_for(item, evidence, item_count, has_name))
   }
 
   expected
 }
 
+// A deal's name is hardly ever in a small order without a deal. But nor are extras that only the
+// deal's buyers take. So if several items are like that, a name has to be in nearly all deal
+// orders.
+fn has_deal_name(bands: Bands, item_count: ItemCount) -> Bool {
+  claim result == names_a_deal(bands, item_count)
+
+  var candidates = 0
+  for item in 0..item_count {
+    margins = arrays.map(bands, band => margins_of(band, item, item_count))
+    (others, deals) = (total(margins[1..3]), total(margins[7..]))
+    if not is_nearly_all(deals.with_item, deals.with_item + others.with_item) { continue }
+    if is_nearly_all(deals.with_item, deals.judged) { return true }
+    candidates += 1
+  }
+
+  candidates == 1
+}
+
+// A stray order, as from a kiosk that's set up wrongly, shouldn't decide anything for good.
+fn is_nearly_all(part: Int, whole: Int) -> Bool { 100 * i128(part) > 99 * i128(whole) }
+
 // How many orders would have had everything, if this item came without regard to the rest. That
 // depends on which orders are compared, so it's the highest figure for any of README.md's ways.
-fn expected_for(item: Int, bands: Bands, item_count: ItemCount) -> Fraction {
+fn expected_for(item: Int, evidence: Evidence, item_count: ItemCount, has_name: Bool) -> Fraction {
   proved require 0 <= item < item_count
-  claim result.value() == by_chance_for(item, bands, item_count)
+    and has_name == names_a_deal(evidence.bands.value, item_count)
+  claim result.value() == by_chance_for(item, evidence, item_count)
 
-  margins = arrays.map(bands, band => margins_of(band, item, item_count))
-  [one_choice, to_3, to_5, to_8, to_12, to_18, largest] = margins
-  among_all = expected_by_size([total([one_choice, to_3, to_5]), to_8, to_12, to_18, largest])
-  higher(expected_by_size(margins[1..]), among_all)
+  margins = arrays.map(evidence.bands.value, band => margins_of(band, item, item_count))
+  [one_choice, to_3, to_5, to_8, to_12, to_18, largest, small_deals, large_deals] = margins
+
+  // Deal orders are compared only with each other, and explain no more than was chosen in them.
+  // But a name is in no others, so that would explain whatever goes with it.
+  var apart = expected_by_size(margins[1..7])
+  if not has_name {
+    among_deals = expected_by_size(margins[7..])
+    apart = apart.plus(lower(among_deals, fraction.of(evidence.chosen_beside_deal)))
+  }
+
+  // Those who add nothing to a named deal are among the single choices. Without them it would seem
+  // to go with every extra, and so it would if all the others, such as coffees, came in too.
+  unrelated = if has_name { evidence.bands.value[0][0] } else { 0 }
+  singles = Margins { ..one_choice, judged: one_choice.judged - unrelated }
+  small = total([singles, to_3, to_5, small_deals])
+  together = expected_by_size([small, total([to_8, large_deals]), to_12, to_18, largest])
+
+  higher(expected_in(margins[1..]), higher(apart, together))
 }
 
 // A size's edge can cut through one diner's orders, leaving those with an optional item on one side
@@ -224,20 +265,55 @@ spec fn is_beyond_luck(chosen: F64, expected: F64) -> Bool {
 spec fn nothing() -> Ratio { Ratio { top: 0, bottom: 1 } }
 
 // The highest figure for any of the first so many items.
-spec fn highest_by_chance(items: Int, bands: Bands, item_count: ItemCount) -> Ratio {
+spec fn highest_by_chance(items: Int, evidence: Evidence, item_count: ItemCount) -> Ratio {
   opaque
 
   if items <= 0 { return nothing() }
-  highest_by_chance(items - 1, bands, item_count)
-    .or_higher(by_chance_for(items - 1, bands, item_count))
+  highest_by_chance(items - 1, evidence, item_count)
+    .or_higher(by_chance_for(items - 1, evidence, item_count))
 }
 
-spec fn by_chance_for(item: Int, bands: Bands, item_count: ItemCount) -> Ratio {
+spec fn by_chance_for(item: Int, evidence: Evidence, item_count: ItemCount) -> Ratio {
   opaque
 
+  by_chance_in(margins_by_band(evidence.bands.value, item, item_count)[1..]).or_higher(
+    by_chance_apart(item, evidence, item_count)
+      .or_higher(by_chance_by_size(all_sizes(item, evidence.bands.value, item_count)))
+  )
+}
+
+// The figure when the deal orders are judged apart from the others with two choices.
+spec fn by_chance_apart(item: Int, evidence: Evidence, item_count: ItemCount) -> Ratio {
+  opaque
+
+  each = margins_by_band(evidence.bands.value, item, item_count)
+  if names_a_deal(evidence.bands.value, item_count) { return by_chance_by_size(each[1..7]) }
+  chosen = Ratio { top: evidence.chosen_beside_deal, bottom: 1 }
+  by_chance_by_size(each[1..7]).plus(by_chance_by_size(each[7..]).or_lower(chosen))
+}
+
+// The sizes when all kinds of order are judged together.
+spec fn all_sizes(item: Int, bands: Bands, item_count: ItemCount) -> [Margins] {
   each = margins_by_band(bands, item, item_count)
-  up_to_five = together(together(each[0], each[1]), each[2])
-  by_chance_by_size(each[1..]).or_higher(by_chance_by_size([up_to_five] + each[3..]))
+  left_out = if names_a_deal(bands, item_count) { bands[0][0] } else { 0 }
+  singles = Margins { ..each[0], judged: each[0].judged - left_out }
+  up_to_five = added(added(singles, each[1]), added(each[2], each[7]))
+  [up_to_five, added(each[3], each[8]), each[4], each[5], each[6]]
+}
+
+spec fn names_a_deal(bands: Bands, item_count: ItemCount) -> Bool {
+  opaque
+
+  candidates = range_list(0, item_count).filter(item => is_only_with_deals(item, bands, item_count))
+  candidates.size == 1 or any item in candidates {
+    each = margins_by_band(bands, item, item_count)
+    100 * (each[7].with_item + each[8].with_item) > 99 * (each[7].judged + each[8].judged)
+  }
+}
+
+spec fn is_only_with_deals(item: Int, bands: Bands, item_count: ItemCount) -> Bool {
+  each = margins_by_band(bands, item, item_count)
+  each[7].with_item + each[8].with_item > 99 * (each[1].with_item + each[2].with_item)
 }
 
 spec fn by_chance_by_size(sizes: [Margins]) -> Ratio {
@@ -286,7 +362,7 @@ spec fn by_chance(with_item: Int, with_rest: Int, judged: Int) -> Ratio {
   if judged == 0 { nothing() } else { Ratio { top: with_item * with_rest, bottom: judged } }
 }
 
-spec fn together(one: Margins, other: Margins) -> Margins {
+spec fn added(one: Margins, other: Margins) -> Margins {
   require one.is_small() and other.is_small()
 
   Margins {

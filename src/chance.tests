@@ -1,5 +1,5 @@
 import arrays
-import ./evidence { Bands }
+import ./evidence { Bands, SavedBands }
 
 fn pair_band(both: Size, first: Size, second: Size, judged: Size) -> Band {
   [judged - first - second + both, first - both, second - both, both, 0, 0, 0, 0]
@@ -7,10 +7,10 @@ fn pair_band(both: Size, first: Size, second: Size, judged: Size) -> Band {
 
 // The bands are of orders with two choices, from the smallest up. The rest are empty.
 fn judge_bands(first_bands: [Band], item_count: ItemCount) -> Verdict {
-  var bands: Bands = [[0; 8]; 7]
+  var bands: Bands = [[0; 8]; 9]
   for at, band in first_bands { bands[at + 1] = band }
   chosen = bands.sum(band => band[(1 << item_count) - 1])
-  judge(Evidence { chosen, bands }, item_count)
+  judge(Evidence { chosen, bands: SavedBands(bands) }, item_count)
 }
 
 fn pair(both: Size, first: Size, second: Size, judged: Size) -> Verdict {
@@ -32,9 +32,12 @@ test "the same lift is a pairing only once there's enough evidence" {
 }
 
 test "choices from before an upgrade don't count toward the 30" {
-  var bands: Bands = [[0; 8]; 7]
+  var bands: Bands = [[0; 8]; 9]
   bands[1] = pair_band(29, 29, 29, 1_000_000)
-  expect not judge(Evidence { chosen: 129, chosen_unjudged: 100, bands }, 2).is_pairing
+  expect not judge(
+    Evidence { chosen: 129, chosen_unjudged: 100, bands: SavedBands(bands) },
+    2,
+  ).is_pairing
 }
 
 test "a slight lift isn't a pairing, however much evidence there is" {

@@ -1,35 +1,70 @@
 // What a batch of orders says about whether a combination's items go together.
+import leb128
 import server/store
 import ./combination { Combination }
 import ./names { Name }
-import ./order { max_items, Order, Source }
+import ./order { Order, Source }
 import ./positions { Positions }
 import ./truth
 
 part proofs/evidence
 
 // A family's order has more of everything, which would make any two items seem to go together. So
-// orders are compared within bands, by how many different items they have. Each band starts here.
-//
-// The combination's own items count, since they're as much a sign of a large party as any others.
-// But a real taste can add an item to a meal, so an order with all of them counts as one smaller.
-//
-// The first band is for the orders that `size_for_judging` sets apart.
-const band_starts = [0, 1, 4, 6, 9, 13, 19]
+// orders are compared within bands, by how many different items they have. Bands 1 to 6 start here.
+const band_starts = [0, 4, 6, 9, 13, 19]
 
-// An order with fewer than two choices, such as one drink or a fixed deal, can't show a pairing.
-// Among the others it would make every item look rarer, and so any two seem to go together.
-fn size_for_judging(order: Order) -> Size {
-  claim result == if truth.has_two_choices(order) { order.items.size } else { 0 }
+type BandNumber = Int where 0 <= it < 9
 
+fn band_of(order: Order, has_combination: Bool) -> BandNumber {
+  claim result == truth.band_if(order, has_combination)
+
+  // An order with fewer than two choices, such as one drink or a fixed deal, can't show a pairing.
+  // Among the others it would make every item look rarer, and so any two seem to go together.
   choices = order.items.count((_, source) => source is :chosen)
-  if choices >= 2 { order.items.size } else { 0 }
+  if choices < 2 { return 0 }
+
+  // The combination's own items count, since they're as much a sign of a large party as any others.
+  // But a real taste can add an item to a meal, so an order with all of them counts as one smaller.
+  size = order.items.size - Int(has_combination)
+
+  // A deal's name looks like a choice, so these may be no more than a fixed deal and a drink. They
+  // get bands of their own. A larger order with more choices is more like a party's.
+  if order.items.any((_, source) => source is :deal) {
+    if size <= 5 { return 7 }
+    if choices <= 3 { return 8 }
+  }
+
+  band_starts.count(start => start <= size)
 }
 
 // A band's orders, counted by which of the combination's items they have. Bit n of a position
 // stands for item n, so a pair uses only the first four.
 pub type Band = [Size; 8]
-pub type Bands = [Band; 7]
+pub type Bands = [Band; 9]
+
+// A table is saved as one row, which can't be over 64 MiB. An array would give each count eight
+// bytes once one needed five, and the largest table wouldn't fit. So they're saved as varints.
+pub type SavedBands = distinct Bands
+
+pub SavedBands is StandIn {
+  fn stand_in(self) -> List<u8> {
+    var saved = List<u8>()
+    for band in @value {
+      for orders in band { leb128.put(edit saved, u64(orders)) }
+    }
+
+    saved
+  }
+
+  fn from_stand_in(take saved: List<u8>) -> SavedBands? {
+    var bands: Bands = [[0; 8]; 9], at = 0
+    for edit band in bands {
+      for edit orders in band { orders = try Size.of(try leb128.read(saved, edit at)) }
+    }
+
+    if at == saved.size { SavedBands(bands) } else { none }
+  }
+}
 
 // Each of these is a number of orders.
 //
@@ -40,17 +75,36 @@ pub data Evidence {
   chosen: Size = 0,  // They were, and the customer chose them all.
   prompted: Size = 0,  // They were all available and ordered, with a prompt but no deal.
   deal: Size = 0,  // They were all available and ordered, and at least one came in a deal.
-  bands: Bands = [[0; 8]; 7],  // The offered orders that were judged.
+  bands: SavedBands = SavedBands([[0; 8]; 9]),  // The offered orders that were judged.
+  chosen_beside_deal: Size = 0,  // The part of `chosen` that's in bands 7 and 8.
   chosen_unjudged: Size = 0,  // The part of `chosen` that an older version saved.
 }
 
 // An older version's bands can't be turned into these, so judging starts afresh.
 pub Evidence is store.Row {
+  version = 4
+
+  fn upgrade(take old: EvidenceV3) -> Evidence {
+    EvidenceV3 { offered, chosen, prompted, deal, .. } = old
+    Evidence { offered, chosen, prompted, deal, chosen_unjudged: chosen }
+  }
+}
+
+data EvidenceV3 {
+  offered: Size = 0,
+  chosen: Size = 0,
+  prompted: Size = 0,
+  deal: Size = 0,
+  bands: [Band; 7] = [[0; 8]; 7],
+  chosen_unjudged: Size = 0,
+}
+
+pub EvidenceV3 is store.Row {
   version = 3
 
-  fn upgrade(take old: EvidenceV2) -> Evidence {
+  fn upgrade(take old: EvidenceV2) -> EvidenceV3 {
     EvidenceV2 { offered, chosen, prompted, deal, .. } = old
-    Evidence { offered, chosen, prompted, deal, chosen_unjudged: chosen }
+    EvidenceV3 { offered, chosen, prompted, deal, chosen_unjudged: chosen }
   }
 }
 
@@ -82,15 +136,15 @@ data EvidenceV1 {
 
 pub EvidenceV1 is store.Row
 
-pub fn Evidence.judged(self) -> Int { @bands.sum(band => band.sum()) }
+pub fn Evidence.judged(self) -> Int { @bands.value.sum(band => band.sum()) }
 
 // The offered orders that had the whole combination, however they came by it.
 pub spec fn Evidence.ordered(self) -> Int { @chosen + @deal + @prompted }
 
 pub fn Evidence.add(edit self, more: Evidence) {
-  claim every band in 0..7 {
+  claim every band in 0..9 {
     every held in 0..8 {
-      @bands[band][held] == (old @bands)[band][held] + more.bands[band][held]
+      @bands.value[band][held] == (old @bands.value)[band][held] + more.bands.value[band][held]
     }
   }
 
@@ -98,9 +152,10 @@ pub fn Evidence.add(edit self, more: Evidence) {
   @chosen += more.chosen
   @prompted += more.prompted
   @deal += more.deal
+  @chosen_beside_deal += more.chosen_beside_deal
   @chosen_unjudged += more.chosen_unjudged
-  for at, band in more.bands {
-    for held, orders in band { @bands[at][held] += orders }
+  for at, band in more.bands.value {
+    for held, orders in band { @bands.value[at][held] += orders }
   }
 }
 
@@ -126,19 +181,22 @@ pub spec fn Evidence.has_gained(
     and @chosen == before.chosen + truth.times_chosen(orders, combination)
     and @deal == before.deal + truth.times_in_deal(orders, combination)
     and @prompted == before.prompted + truth.times_prompted(orders, combination)
+    and @chosen_beside_deal
+      == before.chosen_beside_deal + truth.times_chosen_beside_deal(orders, combination)
     and @chosen_unjudged == before.chosen_unjudged
-    and every band in 0..7 {
+    and every band in 0..9 {
       every held in 0..8 {
-        @bands[band][held]
-          == before.bands[band][held] + truth.times_judged(orders, combination, band, held)
+        @bands.value[band][held]
+          == before.bands.value[band][held] + truth.times_judged(orders, combination, band, held)
       }
     }
 }
 
 // Whether all that a verdict is made from is true of these orders.
 pub spec fn Evidence.is_judged_on(self, orders: [Order], combination: Combination) -> Bool {
-  are_bands_of(@bands, orders, combination)
+  are_bands_of(@bands.value, orders, combination)
     and @chosen - @chosen_unjudged == truth.times_chosen(orders, combination)
+    and @chosen_beside_deal == truth.times_chosen_beside_deal(orders, combination)
 }
 
 // Whether `offered`, `chosen`, `deal` and `prompted` are the true figures for these orders.
@@ -150,7 +208,7 @@ pub spec fn Evidence.tallies(self, orders: [Order], combination: Combination) ->
 }
 
 pub spec fn are_bands_of(bands: Bands, orders: [Order], combination: Combination) -> Bool {
-  every band in 0..7 {
+  every band in 0..9 {
     every held in 0..8 {
       bands[band][held] == truth.times_judged(orders, combination, band, held)
     }
@@ -158,11 +216,11 @@ pub spec fn are_bands_of(bands: Bands, orders: [Order], combination: Combination
 }
 
 pub proof fn all_offered_are_judged(evidence: Evidence, orders: [Order], combination: Combination) {
-  require are_bands_of(evidence.bands, orders, combination)
+  require are_bands_of(evidence.bands.value, orders, combination)
   claim if evidence.judged() returns judged { judged == truth.times_offered(orders, combination) }
 
-  prove every band in 0..7 {
-    evidence.bands[band].sum() == offered_in_band(orders, combination, band)
+  prove every band in 0..9 {
+    evidence.bands.value[band].sum() == offered_in_band(orders, combination, band)
   } by {
     cells_add_up(orders, combination, band)
   }
@@ -182,13 +240,13 @@ data Column {
 pub type Index {
   pub readonly orders: [Order],
   columns: Map<Name, Column>,
-  with_at_least: List<Positions>,  // For each n, the orders whose size for judging is n or more.
+  bands_without: List<Positions>,  // Each band's orders, if they lack some of the combination.
+  bands_with: List<Positions>,     // The same, if they have it all.
 }
   claim every item, column in @columns {
     column.records_menus(@orders, item) and column.records_lines(@orders, item)
   }
-  claim @with_at_least.size == max_items + 1
-  claim every n, set in @with_at_least { set.marks(@orders, order => size_for_judging(order) >= n) }
+  claim marks_bands(@bands_without, @orders, false) and marks_bands(@bands_with, @orders, true)
 
 pub spec fn Index.knows(self, item: Name) -> Bool { @columns.has(item) }
 
@@ -199,32 +257,35 @@ pub fn Index.new(orders: [Order], items: Set<Name>) -> Index {
   var columns = Map<Name, Column>()
   for item in items { columns[item] = Column {} }
 
-  var with_at_least = List.filled(max_items + 1, Positions.new())
   for position, order in orders {
     invariant every item, column in columns {
       column.records_menus(orders[..position], item)
         and column.records_lines(orders[..position], item)
     }
 
-    invariant every n, set in with_at_least {
-      set.marks(orders[..position], each => size_for_judging(each) >= n)
-    }
-
-    note_size(edit with_at_least, order, position)
     note_menu(edit columns, order, position)
     note_lines(edit columns, order, position)
   }
 
-  Index { orders, columns, with_at_least }
+  Index {
+    orders,
+    columns,
+    bands_without: by_band(orders, false),
+    bands_with: by_band(orders, true),
+  }
 }
 
-fn note_size(edit with_at_least: List<Positions>, order: Order, position: Size) {
-  claim with_at_least.size == old with_at_least.size
-  claim every n, set in with_at_least {
-    set.is_with((old with_at_least)[n], position, size_for_judging(order) >= n)
+fn by_band(orders: [Order], has_combination: Bool) -> List<Positions> {
+  claim marks_bands(result, orders, has_combination)
+
+  var bands = List.filled(9, Positions.new())
+  for position, order in orders {
+    invariant marks_bands(bands, orders[..position], has_combination)
+
+    bands[band_of(order, has_combination)].add(position)
   }
 
-  for n in 0..=size_for_judging(order) { with_at_least[n].add(position) }
+  bands
 }
 
 fn note_menu(edit columns: Map<Name, Column>, order: Order, position: Size) {
@@ -274,12 +335,13 @@ fn note_lines(edit columns: Map<Name, Column>, order: Order, position: Size) {
 pub fn Index.evidence(self, combination: Combination) -> Evidence {
   proved require truth.all_items(combination, item => @knows(item))
   claim result.tallies(@orders, combination) and result.chosen_unjudged == 0
-  claim are_bands_of(result.bands, @orders, combination)
+  claim result.is_judged_on(@orders, combination)
 
   items = combination.items()
   offered = @shared_by(items, column => column.offered)
   ordered = @shared_by(items, column => column.ordered)
-  unaided = @shared_by(items, column => column.chosen)
+  var unaided = @shared_by(items, column => column.chosen)
+  unaided.retain_all(offered)
   var without_deals = copy offered
   for at, item in items {
     invariant every each: Int {
@@ -293,7 +355,10 @@ pub fn Index.evidence(self, combination: Combination) -> Evidence {
 
   prove offered.marks(@orders, order => truth.offers(order, combination))
   prove ordered.marks(@orders, order => order.holds(combination))
-  prove unaided.marks(@orders, order => truth.is_unaided(order, combination))
+  prove unaided.marks(
+    @orders,
+    order => truth.offers(order, combination) and truth.is_unaided(order, combination),
+  )
   prove without_deals.marks(
     @orders,
     order => truth.offers(order, combination) and truth.is_outside_deals(order, combination),
@@ -307,7 +372,8 @@ pub fn Index.evidence(self, combination: Combination) -> Evidence {
     chosen,
     prompted: outside_deals - chosen,
     deal: offered.count_shared(ordered) - outside_deals,
-    bands: @bands(offered, combination),
+    bands: SavedBands(@bands(offered, combination)),
+    chosen_beside_deal: unaided.count_shared(@bands_with[7]) + unaided.count_shared(@bands_with[8]),
   }
 }
 
@@ -340,26 +406,21 @@ fn Index.bands(self, judged: Positions, combination: Combination) -> Bands {
   claim never panics
 
   items = combination.items()
-  var bands: Bands = [[0; 8]; 7]
+  var bands: Bands = [[0; 8]; 9]
   prove every order in @orders {
     held_among(order, items) == truth.held_in(order, combination)
   }
 
   for held, part in @split_by_items(judged, items) {
-    // The earlier parts are counted in all seven bands.
-    invariant is_filled_to(bands, @orders, combination, held, 7)
+    // The earlier parts are counted in all nine bands.
+    invariant is_filled_to(bands, @orders, combination, held, 0)
 
     has_all = held == (1 << items.size) - 1
-    var in_higher_bands = 0
-    for at, start in reverse band_starts {
+    for at, band in if has_all { @bands_with } else { @bands_without } {
       invariant is_filled_to(bands, @orders, combination, held, at)
-      invariant in_higher_bands == judged_from(@orders, combination, at, held)
 
-      large_enough = @with_at_least[start + Int(has_all and start > 0)]
-      proof band_is_counted(@orders, combination, at, held, part, large_enough)
-      from_here_up = part.count_shared(large_enough)
-      bands[at][held] = from_here_up - in_higher_bands
-      in_higher_bands = from_here_up
+      proof band_is_counted(@orders, combination, at, held, part, band)
+      bands[at][held] = part.count_shared(band)
     }
   }
 

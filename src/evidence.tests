@@ -7,12 +7,15 @@ const items: List<Name> = ["a", "b", "c"]
 // What happened to one item in one order.
 data Fate { is_on_menu: Bool, source: Source? }
 
-// The extras are other items that the customer chose.
-data Visit { fates: [Fate; 3], extras: Extras }
+// The extras are other items, of which the customer chose some and took the rest in a deal.
+data Visit { fates: [Fate; 3], extras: Extras, in_deal: Extras }
 type Extras = Int where 0 <= it <= 29
 
 fn order_with(visit: Visit) -> Order {
-  var lines = List.filled_by(visit.extras, n => Line { item: "extra{n}", source: :chosen })
+  var lines = List.filled_by(visit.extras, n => {
+    Line { item: "extra{n}", source: if n < visit.in_deal { :deal } else { :chosen } }
+  })
+
   var on_menu = List<Name>()
   for at, fate in visit.fates {
     if fate.is_on_menu { on_menu.push(items[at]) }
@@ -44,16 +47,21 @@ fn plain_evidence(batch: [Visit], size: Size) -> Evidence {
     }
 
     order_size = visit.extras + visit.fates.count(fate => fate.source is not none) - Int(has_all)
-    choices = visit.extras + visit.fates.count(fate => fate.source == :chosen)
+    extras_chosen = max(visit.extras - visit.in_deal, 0)
+    choices = extras_chosen + visit.fates.count(fate => fate.source == :chosen)
+    has_deal = extras_chosen < visit.extras or visit.fates.any(fate => fate.source == :deal)
     band = if choices < 2 {
       0
+    } else if has_deal and (order_size <= 5 or choices <= 3) {
+      total.chosen_beside_deal += Int(fates.all(fate => fate.source == :chosen))
+      if order_size <= 5 { 7 } else { 8 }
     } else {
       1 + [3, 5, 8, 12, 18].count(largest => order_size > largest)
     }
 
     var position = 0
     for at, fate in fates { position += Int(fate.source is not none) << at }
-    total.bands[band][position] += 1
+    total.bands.value[band][position] += 1
   }
 
   total
@@ -68,9 +76,15 @@ test "the index agrees with a plain count" (batch: List<Visit>) {
 fn every_order() -> List<Visit> {
   sources: List<Source?> = [none, :chosen, :deal, :prompt]
   fates = [false, true].flat_map(is_on_menu => sources.map(source => Fate { is_on_menu, source }))
-  List.filled_by(512 * 30, n => Visit {
+  outside_deals = List.filled_by(512 * 30, n => Visit {
     fates: [fates[n % 8], fates[n / 8 % 8], fates[n / 64 % 8]],
     extras: n / 512,
+    in_deal: 0,
+  })
+
+  // Past six extras, a deal makes no difference that it doesn't make at six.
+  outside_deals + outside_deals.filter(visit => visit.extras <= 6).flat_map(visit => {
+    List.filled_by(visit.extras, n => Visit { ..visit, in_deal: n + 1 })
   })
 }
 
@@ -89,4 +103,8 @@ test "orders placed while an item was unavailable say nothing about it, even if 
   missing = each(0..3)
   expect evidence_in(every_order().filter(visit => not visit.fates[missing].is_on_menu), 3)
     == Evidence {}
+}
+
+test "the bands are read back as they were saved" (bands: Bands) {
+  expect SavedBands.from_stand_in(SavedBands(bands).stand_in()) == SavedBands(bands)
 }

@@ -77,6 +77,12 @@ pub fn higher(take one: Fraction, take other: Fraction) -> Fraction {
   if other.is_above(one) { other } else { one }
 }
 
+pub fn lower(take one: Fraction, take other: Fraction) -> Fraction {
+  claim result.value() == one.value().or_lower(other.value())
+
+  if one.is_above(other) { other } else { one }
+}
+
 // Returns the nearest float, so equal fractions give the same one.
 pub fn Fraction.to_float(self) -> F64 {
   @numerator.to_integer().divide_to_float(@denominator.to_integer())
@@ -101,4 +107,8 @@ pub spec fn Ratio.plus(self, other: Ratio) -> Ratio {
 
 pub spec fn Ratio.or_higher(self, other: Ratio) -> Ratio {
   if other.is_above(self) { other } else { self }
+}
+
+pub spec fn Ratio.or_lower(self, other: Ratio) -> Ratio {
+  if @is_above(other) { other } else { self }
 }

@@ -309,6 +309,47 @@ test "only the real pairing is listed beside a named deal" {
   expect summary.shows(["beans", "wrap"], "count=800 error=0 chosen=800")
 }
 
+test "a real pairing is listed, though it's also a named deal that people add a drink to" {
+  round =
+    meals_of(["burger chicken", "fries rings"]) + ["fish slaw", "meal1 fish:deal slaw:deal cola"]
+  expect after_500_rounds(round).listed().has("fish+slaw")
+}
+
+test "what a deal's buyers add is judged among them, whether or not the deal is named" {
+  deal = "{each("", "meal1 ")}burger:deal fries:deal"
+  snacks =
+    meals_of(["tea coffee", "cake scone", "jam cream"]).flat_map(snack => List.filled(3, snack))
+  unpaired = meals_of(["cola water", "pie sundae"]).map(added => "{deal}{added}")
+  expect after_500_rounds(snacks + unpaired).listed().all(name => name.contains("meal1"))
+
+  paired: List<Text> = ["{deal} cola pie", "{deal} water sundae"]
+  expect after_500_rounds(snacks + paired).listed().filter(name => not name.contains("meal1"))
+    == ["cola+pie", "sundae+water"]
+}
+
+test "what only a named deal's buyers take is listed with it" {
+  var round = meals_of(["chicken fish", "cola water"])
+  round.extend(["meal1 burger:deal fries:deal pie", "meal1 burger:deal fries:deal"])
+  expect after_500_rounds(round).listed() == ["meal1+pie"]
+}
+
+test "a deal's name is still known for one after a stray order without the deal" {
+  var round = meals_of(["chicken fish", "cola water", "fries rings slaw pie"])
+  round.extend(["meal1 burger:deal fries:deal pie", "meal1 burger:deal fries:deal sundae"])
+  expect summary_of(orders_of(["meal1 cola"]) + rounds_of(500, round)).listed().has("meal1+pie")
+}
+
+test "parties make no pairings with a named deal" {
+  with_name = List.filled_by(10, n => if n == 0 { "meal1 main0:deal" } else { "main{n}" })
+  var trade = List<(Text, Int)>()
+  for party in sets_of(5, 10) {
+    trade += with_pie("{party.map(n => with_name[n]).join(" ")} fries cola", 1, 4)
+    for n in party { trade += with_pie("{with_name[n]} fries cola", 2, 1) }
+  }
+
+  expect pairings_in_thousands(trade) == []
+}
+
 // ## Bursts
 
 // Each round is 100 orders, in which nobody pairs anything, or takes wrap with beans.

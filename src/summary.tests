@@ -77,7 +77,8 @@ test "the largest table fits in one change" {
   huge = 1 << 40
   var evidence = Evidence { offered: huge, chosen: huge, prompted: huge, deal: huge }
   evidence.chosen_unjudged = huge
-  for edit band in evidence.bands { band = [huge; 8] }
+  evidence.chosen_beside_deal = huge
+  for edit band in evidence.bands.value { band = [huge; 8] }
 
   var summary = Summary { order_count: 64 * huge, max_error: huge }
   for n in 0..1_000 {

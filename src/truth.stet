@@ -29,10 +29,12 @@ pub spec fn is_outside_deals(order: Order, combination: Combination) -> Bool {
   all_items(combination, item => order.items.get(item) != :deal)
 }
 
-// Whether the customer picked two or more different items unaided.
-pub spec fn has_two_choices(order: Order) -> Bool {
-  order.items.count((_, source) => source is :chosen) >= 2
-}
+// How many different items the customer picked unaided.
+spec fn choices_in(order: Order) -> Int { order.items.count((_, source) => source is :chosen) }
+
+pub spec fn has_two_choices(order: Order) -> Bool { choices_in(order) >= 2 }
+
+pub spec fn has_deal(order: Order) -> Bool { order.items.any((_, source) => source is :deal) }
 
 // ## Many orders
 
@@ -114,12 +116,25 @@ pub spec fn held_in(order: Order, combination: Combination) -> Int {
     + 4 * Int(combination.third is some(third) and order.items.has(third))
 }
 
-// An order with the whole combination counts as one item smaller. Band 0 is for the orders with
-// fewer than two choices, whatever their size.
 pub spec fn size_band(order: Order, combination: Combination) -> Int {
+  band_if(order, order.holds(combination))
+}
+
+// An order with the whole combination counts as one item smaller. Band 0 is for the orders with
+// fewer than two choices, whatever their size, and bands 7 and 8 are for README.md's deal orders.
+pub spec fn band_if(order: Order, has_combination: Bool) -> Int {
   if not has_two_choices(order) { return 0 }
-  size = order.items.size - Int(order.holds(combination))
+  size = order.items.size - Int(has_combination)
+  if has_deal(order) and (size <= 5 or choices_in(order) <= 3) { return 7 + Int(size > 5) }
   1 + Int(size > 3) + Int(size > 5) + Int(size > 8) + Int(size > 12) + Int(size > 18)
+}
+
+pub spec fn times_chosen_beside_deal(orders: [Order], combination: Combination) -> Int {
+  orders.count(order => {
+    offers(order, combination)
+      and is_unaided(order, combination)
+      and size_band(order, combination) >= 7
+  })
 }
 
 pub spec fn in_band(orders: [Order], combination: Combination, band: Int) -> [Order] {
@@ -136,10 +151,11 @@ pub spec fn times_judged(orders: [Order], combination: Combination, band: Int, h
 }
 
 // Whether the combination is in over half of this band's judged orders, and under half of the
-// next's.
+// next's. Band 6 is the largest size, and has no next.
 pub spec fn thins_out_after(orders: [Order], combination: Combination, band: Int) -> Bool {
   whole = if combination.third is none { 3 } else { 7 }
-  2 * times_judged(orders, combination, band, whole)
+  band != 6
+    and 2 * times_judged(orders, combination, band, whole)
       > times_offered(in_band(orders, combination, band), combination)
     and 2 * times_judged(orders, combination, band + 1, whole)
       < times_offered(in_band(orders, combination, band + 1), combination)
@@ -165,7 +181,8 @@ pub proof fn only_offers_count(orders: [Order], combination: Combination, item: 
   claim times_chosen(rest, combination) == times_chosen(orders, combination)
   claim times_in_deal(rest, combination) == times_in_deal(orders, combination)
   claim times_prompted(rest, combination) == times_prompted(orders, combination)
-  claim every band in 0..7 {
+  claim times_chosen_beside_deal(rest, combination) == times_chosen_beside_deal(orders, combination)
+  claim every band in 0..9 {
     every held in 0..8 {
       times_judged(rest, combination, band, held) == times_judged(orders, combination, band, held)
     }

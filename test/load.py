@@ -147,18 +147,18 @@ def data_from_version_2():
 
 
 def data_from_version_3():
-    """That server reported these figures, but listed both pairs, since 5 choices were enough."""
+    """That server reported these counts, and listed both pairs. Its batch had 12 orders."""
     unpack(3)
     with server("data-3"):
         assert ask("STATUS lunch") == ["orders=2012 combinations=10 max_error=0"]
-        assert ask("TOP lunch pairings 10") == [
+        assert ask("TOP lunch pairings 10") == []
+        assert ask("COUNT lunch fish+slaw") == [
             "fish+slaw count=100 error=0 chosen=100 deal=0 prompted=0 unavailable=0 "
-            "judged=2012 expected=5.0 lift=20.12 pairing=yes"
+            "judged=12 expected=0.0 lift=- pairing=no"
         ]
-        assert ask("COUNT lunch wrap+beans") == [
-            "beans+wrap count=12 error=0 chosen=12 deal=0 prompted=0 unavailable=0 "
-            "judged=1012 expected=1.0 lift=11.86 pairing=no"
-        ]
+        assert ask("COUNT lunch wrap+beans")[0].startswith(
+            "beans+wrap count=12 error=0 chosen=12 deal=0 prompted=0 unavailable=0 judged=12 "
+        )
 
         assert ask("STATUS all") == ["orders=2012 combinations=10 max_error=0"]
         assert ask("COUNT all fish+slaw") == [
@@ -167,16 +167,21 @@ def data_from_version_3():
 
         # That server had no sides or rules.
         assert ask("SIDES") == [] and ask("RULES lunch") == []
-        assert ask("SIDE slaw yes") == [] and ask("RULE lunch fish+slaw keep") == []
         with connect(f"KIOSK k0 {KIOSK_TOKEN}") as (send, replies):
             assert send("ORDER 2013 12:00 chicken beans") == ["2013", "repeat"]
-            assert send("ORDER 2014 12:00 fish slaw") == ["2014", "saved"]
+
+            # The pairing comes back once it has been chosen 30 times more.
+            for event in range(2014, 2122):
+                order = "fish slaw" if event < 2044 else "burger fries"
+                assert send(f"ORDER {event} 12:00 {order}") == [str(event), "saved"]
+
+            assert ask("SIDE slaw yes") == [] and ask("RULE lunch fish+slaw keep") == []
             assert send("SUGGEST 12:00 3 fish") == ["1"]
-            assert replies.readline() == "slaw from=fish+slaw lift=20.12\n"
+            assert replies.readline() == "slaw from=fish+slaw lift=4.00\n"
 
 
 def data_with_rules():
-    """That server saved its kept lifts as floats."""
+    """That server listed 20 false pairings beside a named deal, and saved kept lifts as floats."""
     unpack("3-rules")
     for _ in range(2):
         with server("data-3-rules"):
@@ -188,6 +193,7 @@ def data_with_rules():
             assert ask("COUNT lunch chicken+pie")[0].startswith(
                 "chicken+pie count=800 error=0 chosen=800 deal=0 prompted=0 unavailable=0 "
             )
+            assert ask("TOP lunch pairings 10000") == []
             assert ask("SIDES") == ["pie"]
             assert ask("RULES lunch") == ["chicken+pie keep lift=2.00"]
 

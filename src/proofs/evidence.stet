@@ -28,6 +28,12 @@ spec fn Column.has_noted_line(self, before: Column?, position: Int, source: Sour
     and @in_deal.is_with(was.in_deal, position, source == :deal)
 }
 
+spec fn marks_bands(bands: [Positions], orders: [Order], has_combination: Bool) -> Bool {
+  bands.size == 9 and every n, band in bands {
+    band.marks(orders, order => truth.band_if(order, has_combination) == n)
+  }
+}
+
 // ## Reading it
 
 proof fn counts_are_true(
@@ -40,7 +46,10 @@ proof fn counts_are_true(
 ) {
   require offered.marks(orders, order => truth.offers(order, combination))
   require ordered.marks(orders, order => order.holds(combination))
-  require unaided.marks(orders, order => truth.is_unaided(order, combination))
+  require unaided.marks(
+    orders,
+    order => truth.offers(order, combination) and truth.is_unaided(order, combination),
+  )
   require without_deals.marks(
     orders,
     order => truth.offers(order, combination) and truth.is_outside_deals(order, combination),
@@ -95,16 +104,7 @@ spec fn Index.is_split(self, parts: [Positions], whole: Positions, items: [Name]
   }
 }
 
-// As truth.times_judged, for this band and all higher ones.
-spec fn judged_from(orders: [Order], combination: Combination, band: Int, held: Int) -> Int {
-  orders.count(
-    order => truth.offers(order, combination)
-      and truth.size_band(order, combination) >= band
-      and truth.held_in(order, combination) == held
-  )
-}
-
-// Whether the figures are in for each `held` below this one, and for this one from `band` up.
+// Whether the figures are in for each `held` below this one, and for this one below `band`.
 spec fn is_filled_to(
   bands: Bands,
   orders: [Order],
@@ -112,10 +112,10 @@ spec fn is_filled_to(
   held: Int,
   band: Int,
 ) -> Bool {
-  every at in 0..7 {
+  every at in 0..9 {
     every each in 0..8 {
       bands[at][each]
-        == if each < held or (each == held and at >= band) {
+        == if each < held or (each == held and at < band) {
           truth.times_judged(orders, combination, at, each)
         } else {
           0
@@ -130,29 +130,24 @@ proof fn band_is_counted(
   band: Int,
   held: Int,
   part: Positions,
-  large_enough: Positions,
+  in_band: Positions,
 ) {
-  require 0 <= band < 7
   require part.marks(
     orders,
     order => truth.offers(order, combination) and truth.held_in(order, combination) == held,
   )
-  require large_enough.marks(
+  require in_band.marks(
     orders,
-    order => size_for_judging(order)
-      >= band_starts[band] + Int(held == (1 << combination.size()) - 1 and band > 0),
+    order => truth.band_if(order, held == (1 << combination.size()) - 1) == band,
   )
-  claim part.shared_size(large_enough) == judged_from(orders, combination, band, held)
-  claim judged_from(orders, combination, band, held)
-    == judged_from(orders, combination, band + 1, held)
-      + truth.times_judged(orders, combination, band, held)
+  claim part.shared_size(in_band) == truth.times_judged(orders, combination, band, held)
 
   positions.shared_are_counted(
     part,
-    large_enough,
+    in_band,
     orders,
     order => truth.offers(order, combination)
-      and truth.size_band(order, combination) >= band
+      and truth.size_band(order, combination) == band
       and truth.held_in(order, combination) == held,
   )
 }
@@ -172,5 +167,5 @@ proof fn cells_add_up(orders: [Order], combination: Combination, band: Int) {
 
 proof fn bands_add_up(orders: [Order], combination: Combination) {
   claim truth.times_offered(orders, combination)
-    == range_list(0, 7).sum(band => offered_in_band(orders, combination, band))
+    == range_list(0, 9).sum(band => offered_in_band(orders, combination, band))
 }
