@@ -46,7 +46,7 @@ pub fn judge(evidence: Evidence, item_count: ItemCount) -> Verdict {
   claim result.expected.value() == by_chance
   claim (result.lift is none) == (by_chance.top == 0)
   claim if result.lift is some(lift) {
-    lift.value() == Ratio { top: by_chance.bottom * times, bottom: by_chance.top }
+    lift.value().top == by_chance.bottom * times and lift.value().bottom == by_chance.top
   }
 
   expected = expected_by_chance(evidence, item_count)
@@ -82,7 +82,7 @@ pub proof fn popularity_is_no_pairing(
   require truth.is_just_popular(orders, combination, item)
   claim if judge(evidence, combination.size()) returns verdict { not verdict.is_pairing }
 
-  range_explains(evidence, orders, combination, item, 0)
+  all_orders_explain(evidence, orders, combination, item)
   enough_expected_is_no_pairing(evidence, position_in(combination, item), combination.size())
 }
 
@@ -97,7 +97,7 @@ pub proof fn single_choices_are_no_pairing(
   require truth.is_just_popular(truth.with_two_choices(orders), combination, item)
   claim if judge(evidence, combination.size()) returns verdict { not verdict.is_pairing }
 
-  range_explains(evidence, orders, combination, item, 1)
+  two_choices_explain(evidence, orders, combination, item)
   enough_expected_is_no_pairing(evidence, position_in(combination, item), combination.size())
 }
 
@@ -123,6 +123,53 @@ pub proof fn size_is_no_pairing(
   enough_expected_is_no_pairing(evidence, position_in(combination, item), combination.size())
 }
 
+// **Nor do parties that are plainly larger.** The orders are split by how many items they really
+// have, at the top of one size, and the item is just popular on each side of that.
+pub proof fn parties_are_no_pairing(
+  evidence: Evidence,
+  orders: [Order],
+  combination: Combination,
+  item: Name,
+  band: Int,
+) {
+  require evidence.is_judged_on(orders, combination), combination.items().has(item)
+  require 1 <= band <= 5, not truth.thins_out_after(orders, combination, band)
+  require truth.times_chosen_beside_deal(orders, combination) == 0
+
+  spec most = [3, 5, 8, 12, 18][band - 1]
+  spec meals = truth.in_bands(orders, combination, 1, 6)
+
+  require every order in orders {
+    not (order.holds(combination) and order.items.size == most + 1)
+  }
+
+  require truth.is_just_popular(meals.filter(order => order.items.size <= most), combination, item)
+  require truth.is_just_popular(meals.filter(order => order.items.size > most), combination, item)
+
+  claim if judge(evidence, combination.size()) returns verdict { not verdict.is_pairing }
+
+  sizes_are_true(orders, combination, band, most)
+  split_explains(evidence, orders, combination, item, band)
+  enough_expected_is_no_pairing(evidence, position_in(combination, item), combination.size())
+}
+
+// **Nor do deal orders,** however many there are and whatever their names, if the item is just
+// popular among the other orders with two choices, and nobody chose the combination in one.
+pub proof fn deal_orders_are_no_pairing(
+  evidence: Evidence,
+  orders: [Order],
+  combination: Combination,
+  item: Name,
+) {
+  require evidence.is_judged_on(orders, combination), combination.items().has(item)
+  require truth.times_chosen_beside_deal(orders, combination) == 0
+  require truth.is_just_popular(truth.in_bands(orders, combination, 1, 6), combination, item)
+  claim if judge(evidence, combination.size()) returns verdict { not verdict.is_pairing }
+
+  split_explains(evidence, orders, combination, item, 6)
+  enough_expected_is_no_pairing(evidence, position_in(combination, item), combination.size())
+}
+
 fn expected_by_chance(evidence: Evidence, item_count: ItemCount) -> Fraction {
   claim result.value() == highest_by_chance(item_count, evidence, item_count)
 
@@ -145,8 +192,11 @@ fn has_deal_name(bands: Bands, item_count: ItemCount) -> Bool {
 
   var candidates = 0
   for item in 0..item_count {
-    margins = arrays.map(bands, band => margins_of(band, item, item_count))
-    (others, deals) = (total(margins[1..3]), total(margins[7..]))
+    invariant candidates == possible_names(item, bands, item_count)
+    invariant every earlier in 0..item { not is_surely_a_name(earlier, bands, item_count) }
+
+    margins = margins_of_all(bands, item, item_count)
+    (others, deals) = (margins[1].plus(margins[2]), margins[7].plus(margins[8]))
     if not is_nearly_all(deals.with_item, deals.with_item + others.with_item) { continue }
     if is_nearly_all(deals.with_item, deals.judged) { return true }
     candidates += 1
@@ -165,7 +215,7 @@ fn expected_for(item: Int, evidence: Evidence, item_count: ItemCount, has_name: 
     and has_name == names_a_deal(evidence.bands.value, item_count)
   claim result.value() == by_chance_for(item, evidence, item_count)
 
-  margins = arrays.map(evidence.bands.value, band => margins_of(band, item, item_count))
+  margins = margins_of_all(evidence.bands.value, item, item_count)
   [one_choice, to_3, to_5, to_8, to_12, to_18, largest, small_deals, large_deals] = margins
 
   // Deal orders are compared only with each other, and explain no more than was chosen in them.
@@ -180,10 +230,12 @@ fn expected_for(item: Int, evidence: Evidence, item_count: ItemCount, has_name: 
   // to go with every extra, and so it would if all the others, such as coffees, came in too.
   unrelated = if has_name { evidence.bands.value[0][0] } else { 0 }
   singles = Margins { ..one_choice, judged: one_choice.judged - unrelated }
-  small = total([singles, to_3, to_5, small_deals])
-  together = expected_by_size([small, total([to_8, large_deals]), to_12, to_18, largest])
+  small = singles.plus(to_3).plus(to_5).plus(small_deals)
+  sizes = [small, to_8.plus(large_deals), to_12, to_18, largest]
+  prove apart.value() == by_chance_apart(item, evidence, item_count)
+  prove sizes == all_sizes(item, evidence.bands.value, item_count)
 
-  higher(expected_in(margins[1..]), higher(apart, together))
+  higher(expected_in(margins[1..]), higher(apart, expected_by_size(sizes)))
 }
 
 // A size's edge can cut through one diner's orders, leaving those with an optional item on one side
@@ -216,7 +268,15 @@ fn are_one_size(smaller: Margins, larger: Margins) -> Bool {
 }
 
 // How many orders there were, and how many had one item, the rest of the combination, and both.
-data Margins { judged: Int, with_item: Int, with_rest: Int, with_all: Int }
+data Margins { judged: Count, with_item: Count, with_rest: Count, with_all: Count }
+type Count = Int where it >= 0
+
+fn margins_of_all(bands: Bands, item: Int, item_count: ItemCount) -> [Margins; 9] {
+  proved require 0 <= item < item_count
+  claim result == margins_by_band(bands, item, item_count)
+
+  arrays.map(bands, band => margins_of(band, item, item_count))
+}
 
 fn margins_of(band: Band, item: Int, item_count: ItemCount) -> Margins {
   proved require 0 <= item < item_count
@@ -233,12 +293,12 @@ fn margins_of(band: Band, item: Int, item_count: ItemCount) -> Margins {
   Margins { judged, with_item, with_rest: with_all + band[everything - item_bit], with_all }
 }
 
-fn total(parts: [Margins]) -> Margins {
+fn Margins.plus(self, more: Margins) -> Margins {
   Margins {
-    judged: parts.sum(part => part.judged),
-    with_item: parts.sum(part => part.with_item),
-    with_rest: parts.sum(part => part.with_rest),
-    with_all: parts.sum(part => part.with_all),
+    judged: @judged + more.judged,
+    with_item: @with_item + more.with_item,
+    with_rest: @with_rest + more.with_rest,
+    with_all: @with_all + more.with_all,
   }
 }
 
@@ -246,8 +306,9 @@ fn total(parts: [Margins]) -> Margins {
 fn expected_in(parts: [Margins]) -> Fraction {
   claim result.value() == by_chance_in(parts)
 
-  Margins { judged, with_item, with_rest, .. } = total(parts)
-  if judged == 0 { fraction.of(0) } else { fraction.of(with_item, judged).times(with_rest) }
+  judged = parts.sum(part => part.judged)
+  if judged == 0 { return fraction.of(0) }
+  fraction.of(parts.sum(part => part.with_item), judged).times(parts.sum(part => part.with_rest))
 }
 
 // The Poisson deviance. By Chernoff's bound, chance exceeds what's expected by this much with a
@@ -304,16 +365,24 @@ spec fn all_sizes(item: Int, bands: Bands, item_count: ItemCount) -> [Margins] {
 spec fn names_a_deal(bands: Bands, item_count: ItemCount) -> Bool {
   opaque
 
-  candidates = range_list(0, item_count).filter(item => is_only_with_deals(item, bands, item_count))
-  candidates.size == 1 or any item in candidates {
-    each = margins_by_band(bands, item, item_count)
-    100 * (each[7].with_item + each[8].with_item) > 99 * (each[7].judged + each[8].judged)
-  }
+  possible_names(item_count, bands, item_count) == 1
+    or any item in 0..item_count { is_surely_a_name(item, bands, item_count) }
 }
 
-spec fn is_only_with_deals(item: Int, bands: Bands, item_count: ItemCount) -> Bool {
+// How many of the first so many items could be a deal's name.
+spec fn possible_names(items: Int, bands: Bands, item_count: ItemCount) -> Int {
+  range_list(0, items).count(item => could_be_a_name(item, bands, item_count))
+}
+
+spec fn could_be_a_name(item: Int, bands: Bands, item_count: ItemCount) -> Bool {
   each = margins_by_band(bands, item, item_count)
   each[7].with_item + each[8].with_item > 99 * (each[1].with_item + each[2].with_item)
+}
+
+spec fn is_surely_a_name(item: Int, bands: Bands, item_count: ItemCount) -> Bool {
+  each = margins_by_band(bands, item, item_count)
+  could_be_a_name(item, bands, item_count)
+    and 100 * (each[7].with_item + each[8].with_item) > 99 * (each[7].judged + each[8].judged)
 }
 
 spec fn by_chance_by_size(sizes: [Margins]) -> Ratio {
@@ -359,6 +428,8 @@ spec fn by_chance_in(parts: [Margins]) -> Ratio {
 }
 
 spec fn by_chance(with_item: Int, with_rest: Int, judged: Int) -> Ratio {
+  require with_item >= 0, with_rest >= 0, judged >= 0
+
   if judged == 0 { nothing() } else { Ratio { top: with_item * with_rest, bottom: judged } }
 }
 
@@ -374,10 +445,7 @@ spec fn added(one: Margins, other: Margins) -> Margins {
 }
 
 spec fn Margins.is_small(self) -> Bool {
-  0 <= @judged < 1 << 61
-    and 0 <= @with_item < 1 << 61
-    and 0 <= @with_rest < 1 << 61
-    and 0 <= @with_all < 1 << 61
+  @judged < 1 << 61 and @with_item < 1 << 61 and @with_rest < 1 << 61 and @with_all < 1 << 61
 }
 
 spec fn margins_by_band(bands: Bands, item: Int, item_count: ItemCount) -> [Margins] {

@@ -340,8 +340,7 @@ pub fn Index.evidence(self, combination: Combination) -> Evidence {
   items = combination.items()
   offered = @shared_by(items, column => column.offered)
   ordered = @shared_by(items, column => column.ordered)
-  var unaided = @shared_by(items, column => column.chosen)
-  unaided.retain_all(offered)
+  unaided = @shared_by(items, column => column.chosen)
   var without_deals = copy offered
   for at, item in items {
     invariant every each: Int {
@@ -355,10 +354,7 @@ pub fn Index.evidence(self, combination: Combination) -> Evidence {
 
   prove offered.marks(@orders, order => truth.offers(order, combination))
   prove ordered.marks(@orders, order => order.holds(combination))
-  prove unaided.marks(
-    @orders,
-    order => truth.offers(order, combination) and truth.is_unaided(order, combination),
-  )
+  prove unaided.marks(@orders, order => truth.is_unaided(order, combination))
   prove without_deals.marks(
     @orders,
     order => truth.offers(order, combination) and truth.is_outside_deals(order, combination),
@@ -373,8 +369,25 @@ pub fn Index.evidence(self, combination: Combination) -> Evidence {
     prompted: outside_deals - chosen,
     deal: offered.count_shared(ordered) - outside_deals,
     bands: SavedBands(@bands(offered, combination)),
-    chosen_beside_deal: unaided.count_shared(@bands_with[7]) + unaided.count_shared(@bands_with[8]),
+    chosen_beside_deal: @chosen_beside_deal(offered, unaided, combination),
   }
+}
+
+fn Index.chosen_beside_deal(
+  self,
+  offered: Positions,
+  unaided: Positions,
+  combination: Combination,
+) -> Size {
+  proved require offered.marks(@orders, order => truth.offers(order, combination))
+  proved require unaided.marks(@orders, order => truth.is_unaided(order, combination))
+  claim result == truth.times_chosen_beside_deal(@orders, combination)
+  claim never panics
+
+  var chosen = copy offered
+  chosen.retain_all(unaided)
+  proof deal_orders_are_counted(@orders, combination, chosen, @bands_with)
+  chosen.count_shared(@bands_with[7]) + chosen.count_shared(@bands_with[8])
 }
 
 // **Unavailable items.** Orders that were placed while one of a combination's items was off the

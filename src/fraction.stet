@@ -91,11 +91,9 @@ pub fn Fraction.to_float(self) -> F64 {
 
 // ## For the claims
 
-pub spec data Ratio { top: Int, bottom: Int }
+pub spec data Ratio { top: Int, bottom: Int } where top >= 0 and bottom > 0
 
 pub spec fn Fraction.value(self) -> Ratio {
-  claim result.top >= 0 and result.bottom > 0
-
   Ratio { top: @numerator.value(), bottom: @denominator.value() }
 }
 

@@ -3,6 +3,7 @@ import ./chance
 import ./combination { Combination }
 import ./counts { Counts }
 import ./daypart { Daypart }
+import ./fraction { Fraction }
 import ./names { Name }
 import ./order { Order }
 import ./summary { Entry, figures_are_true, Summary }
@@ -69,14 +70,20 @@ fn ranked(summary: Summary, listing: Listing, item: Name?) -> List<Combination> 
   }))
 }
 
-// The highest lift comes first, and equal lifts go by count and then by name.
 fn ranked_pairings(summary: Summary, item: Name?) -> List<Combination> {
   claim every each: Combination { result.has(each) == belongs(each, summary, :pairings, item) }
 
-  var rows = summary.entries.filter_map((combination, entry) => {
+  rows = summary.entries.filter_map((combination, entry) => {
     if item is some(wanted) and not combination.items().has(wanted) { return none }
     (try chance.lift_if_pairing(entry.evidence, combination.size()), entry.count, combination)
   })
+
+  highest_lift_first(rows)
+}
+
+// Each row has a combination's lift and its count, which decide in that order, and then its name.
+fn highest_lift_first(take rows: List<(Fraction, Size, Combination)>) -> List<Combination> {
+  claim every each: Combination { result.has(each) == (old rows).any(row => row.2 == each) }
 
   rows.sort_by(((_, count, combination)) => (-count, combination.text()))
   rows.sort_with((one, other) => one.0.is_above(other.0))
@@ -85,7 +92,11 @@ fn ranked_pairings(summary: Summary, item: Name?) -> List<Combination> {
 
 // Each row has a combination's score, its count and its name, which decide in that order.
 fn best_first(take rows: List<(Size, Size, Text, Combination)>) -> List<Combination> {
+  claim every each: Combination { result.has(each) == (old rows).any(row => row.3 == each) }
+  claim if (old rows).all_distinct(row => row.3) { has_no_repeats(result) }
+
   rows.sort_by(((points, count, text, _)) => (-points, -count, text[..]))
+  proof permutation_distinct(rows, old rows, row => row.3)
   rows.map(((_, _, _, combination)) => combination)
 }
 
@@ -211,7 +222,7 @@ spec fn belongs(combination: Combination, summary: Summary, listing: Listing, it
   entry = summary.entries.get(combination) else return false
   if item is some(wanted) and not combination.items().has(wanted) { return false }
   match listing {
-    :pairings => chance.judge(entry.evidence, combination.size()).is_pairing
+    :pairings => chance.lift_if_pairing(entry.evidence, combination.size()) is not none
     :common => entry.count > 0
     :deals => entry.evidence.deal > 0
     :prompted => entry.evidence.prompted > 0

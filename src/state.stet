@@ -78,9 +78,11 @@ spec fn State.keeps_only_pairings_of(self, before: State) -> Bool {
   every daypart: Daypart {
     every combination: Combination {
       rule = @rulebook_at(daypart).get(combination)
-      if rule is some(:keep(lift)) and before.counts.summary(daypart) returns summary {
+      if rule is some(:keep(lift))
+          and before.counts.summary(daypart) returns summary
+          and summary.pairing_lift(combination) returns reported {
         identical(rule, before.rulebook_at(daypart).get(combination))
-          or identical(some(lift), summary.pairing_lift(combination))
+          or identical(some(lift), reported)
       }
     }
   }

@@ -74,7 +74,7 @@ pub fn Summary.entry(self, combination: Combination) -> Entry {
 }
 
 // The lift that a report shows for the combination, if it shows it as a pairing.
-pub spec fn Summary.pairing_lift(self, combination: Combination) -> Fraction? {
+pub fn Summary.pairing_lift(self, combination: Combination) -> Fraction? {
   chance.lift_if_pairing(@entry(combination).evidence, combination.size())
 }
 

@@ -151,10 +151,10 @@ pub spec fn times_judged(orders: [Order], combination: Combination, band: Int, h
 }
 
 // Whether the combination is in over half of this band's judged orders, and under half of the
-// next's. Band 6 is the largest size, and has no next.
+// next's. Bands 6 and 8 are the largest of their kinds, and have no next.
 pub spec fn thins_out_after(orders: [Order], combination: Combination, band: Int) -> Bool {
   whole = if combination.third is none { 3 } else { 7 }
-  band != 6
+  band is not 6 | 8
     and 2 * times_judged(orders, combination, band, whole)
       > times_offered(in_band(orders, combination, band), combination)
     and 2 * times_judged(orders, combination, band + 1, whole)

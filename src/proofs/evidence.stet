@@ -46,10 +46,7 @@ proof fn counts_are_true(
 ) {
   require offered.marks(orders, order => truth.offers(order, combination))
   require ordered.marks(orders, order => order.holds(combination))
-  require unaided.marks(
-    orders,
-    order => truth.offers(order, combination) and truth.is_unaided(order, combination),
-  )
+  require unaided.marks(orders, order => truth.is_unaided(order, combination))
   require without_deals.marks(
     orders,
     order => truth.offers(order, combination) and truth.is_outside_deals(order, combination),
@@ -82,6 +79,43 @@ proof fn counts_are_true(
     orders,
     order => truth.offers(order, combination) and order.holds(combination),
   )
+}
+
+spec fn is_chosen_in(order: Order, combination: Combination, band: Int) -> Bool {
+  truth.offers(order, combination)
+    and truth.is_unaided(order, combination)
+    and truth.band_if(order, true) == band
+}
+
+proof fn deal_orders_are_counted(
+  orders: [Order],
+  combination: Combination,
+  chosen: Positions,
+  bands: [Positions],
+) {
+  require marks_bands(bands, orders, true)
+  require chosen.marks(
+    orders,
+    order => truth.offers(order, combination) and truth.is_unaided(order, combination),
+  )
+  claim chosen.shared_size(bands[7]) + chosen.shared_size(bands[8])
+    == truth.times_chosen_beside_deal(orders, combination)
+
+  positions.shared_are_counted(
+    chosen,
+    bands[7],
+    orders,
+    order => is_chosen_in(order, combination, 7),
+  )
+  positions.shared_are_counted(
+    chosen,
+    bands[8],
+    orders,
+    order => is_chosen_in(order, combination, 8),
+  )
+  prove truth.times_chosen_beside_deal(orders, combination)
+    == orders.count(order => is_chosen_in(order, combination, 7))
+      + orders.count(order => is_chosen_in(order, combination, 8))
 }
 
 // Which of the items the order has, with a bit for each.
