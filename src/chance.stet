@@ -39,7 +39,7 @@ pub fn judge(evidence: Evidence, item_count: ItemCount) -> Verdict {
     == (times >= 30
       and result.lift is some(lift)
       and 10 * lift.value().top >= 14 * lift.value().bottom
-      and is_beyond_luck(F64(times), result.expected.to_float()))
+      and is_beyond_luck(times, result.expected.value()))
 
   // **Nothing is rounded,** so equal lifts are equal.
   spec by_chance = highest_by_chance(item_count, evidence, item_count)
@@ -55,12 +55,13 @@ pub fn judge(evidence: Evidence, item_count: ItemCount) -> Verdict {
     else return Verdict { expected, lift: none, is_pairing: false }
   is_pairing = chosen >= min_chosen
     and not min_lift.is_above(lift)
-    and deviance(F64(chosen), expected.to_float()) >= min_deviance
+    and deviance(F64(chosen), F64(expected.in_millionths()) / 1e6) >= min_deviance
   Verdict { expected, lift, is_pairing }
 }
 
 pub fn lift_if_pairing(evidence: Evidence, item_count: ItemCount) -> Fraction? {
   claim if evidence.chosen == 0 { result is none }
+  claim if result is some(lift) { is_pairing_at(evidence, item_count, lift.value()) }
   claim if judge(evidence, item_count) returns verdict {
     identical(result, if verdict.is_pairing { verdict.lift } else { none })
   }
@@ -319,7 +320,23 @@ fn deviance(observed: F64, expected: F64) -> F64 {
 
 // ## README.md's rules, for the claims
 
-spec fn is_beyond_luck(chosen: F64, expected: F64) -> Bool {
+// Whether the combination is a pairing, and this is its lift.
+pub spec fn is_pairing_at(evidence: Evidence, item_count: ItemCount, lift: Ratio) -> Bool {
+  opaque
+
+  times = evidence.chosen - evidence.chosen_unjudged
+  expected = highest_by_chance(item_count, evidence, item_count)
+  lift.top == expected.bottom * times
+    and lift.bottom == expected.top
+    and times >= 30
+    and 10 * lift.top >= 14 * lift.bottom
+    and is_beyond_luck(times, expected)
+}
+
+spec fn is_beyond_luck(times: Int, by_chance: Ratio) -> Bool {
+  millionths = by_chance.in_millionths()
+  if not (0 <= times <= 1 << 56 and 0 <= millionths <= i128.max_value()) { return false }
+  (chosen, expected) = (F64(times), F64(i128(millionths)) / 1e6)
   2.0 * (chosen * (chosen / expected).ln() - (chosen - expected)) >= 25.0
 }
 

@@ -170,7 +170,10 @@ pub fn Counts.pairing_lift(
 ) -> Fraction? {
   proved require identical(batch.orders, @orders_in_batch(daypart))
   proved require truth.all_items(combination, item => batch.knows(item))
-  claim if @summary(daypart) returns whole { identical(result, whole.pairing_lift(combination)) }
+  claim if @summary(daypart) returns whole {
+    identical(result, whole.pairing_lift(combination))
+      and (result is not some(lift) or whole.has_pairing_at(combination, lift))
+  }
 
   var evidence = @summaries.read(daypart.name, saved => saved.entry(combination).evidence)
     else Evidence {}

@@ -1,5 +1,5 @@
 // Exact fractions. Floats would round two equal lifts apart, or two different ones together.
-import big { Nat }
+import big { Nat, NatDivision }
 import server/store
 
 // It isn't reduced, so compare two with `is_above` and not `==`.
@@ -83,6 +83,16 @@ pub fn lower(take one: Fraction, take other: Fraction) -> Fraction {
   if one.is_above(other) { other } else { one }
 }
 
+// Rounds up. Unlike `to_float`, this says exactly what it gives, for a test that a claim describes.
+pub fn Fraction.in_millionths(self) -> i128 {
+  claim result == @value().in_millionths()
+
+  NatDivision { quotient, remainder } =
+    @numerator.mul(natural(1_000_000)).div_rem(@denominator) else panic("the denominator isn't 0")
+  whole = quotient.to_integer().to_i128() else panic("no figure is that large")
+  whole + Int(not remainder.is_zero())
+}
+
 // Returns the nearest float, so equal fractions give the same one.
 pub fn Fraction.to_float(self) -> F64 {
   @numerator.to_integer().divide_to_float(@denominator.to_integer())
@@ -109,4 +119,8 @@ pub spec fn Ratio.or_higher(self, other: Ratio) -> Ratio {
 
 pub spec fn Ratio.or_lower(self, other: Ratio) -> Ratio {
   if @is_above(other) { other } else { self }
+}
+
+pub spec fn Ratio.in_millionths(self) -> Int {
+  1_000_000 * @top / @bottom + Int(1_000_000 * @top % @bottom != 0)
 }

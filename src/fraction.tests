@@ -15,3 +15,7 @@ type SavedLift = F64 where 1.4 <= it <= 1e18
 test "a lift that was saved as a float is just as it was" (old: SavedLift) {
   expect Fraction.upgrade(old).to_float() == old
 }
+
+test "millionths are rounded up" {
+  expect of(1, 3).in_millionths() == 333_334 and of(5, 2).in_millionths() == 2_500_000
+}

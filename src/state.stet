@@ -78,11 +78,9 @@ spec fn State.keeps_only_pairings_of(self, before: State) -> Bool {
   every daypart: Daypart {
     every combination: Combination {
       rule = @rulebook_at(daypart).get(combination)
-      if rule is some(:keep(lift))
-          and before.counts.summary(daypart) returns summary
-          and summary.pairing_lift(combination) returns reported {
+      if rule is some(:keep(lift)) and before.counts.summary(daypart) returns summary {
         identical(rule, before.rulebook_at(daypart).get(combination))
-          or identical(some(lift), reported)
+          or summary.has_pairing_at(combination, lift)
       }
     }
   }
@@ -314,6 +312,7 @@ pub fn State.set_rule(
 fn State.lift_now(self, daypart: Daypart, combination: Combination) -> Fraction? {
   claim if @counts.summary(daypart) returns summary {
     identical(result, summary.pairing_lift(combination))
+      and (result is not some(lift) or summary.has_pairing_at(combination, lift))
   }
 
   orders = @counts.orders_in_batch(daypart)

@@ -74,8 +74,13 @@ pub fn Summary.entry(self, combination: Combination) -> Entry {
 }
 
 // The lift that a report shows for the combination, if it shows it as a pairing.
-pub fn Summary.pairing_lift(self, combination: Combination) -> Fraction? {
+pub spec fn Summary.pairing_lift(self, combination: Combination) -> Fraction? {
   chance.lift_if_pairing(@entry(combination).evidence, combination.size())
+}
+
+// The same as a test, which runs none of the code, so that a store's rule can use it.
+pub spec fn Summary.has_pairing_at(self, combination: Combination, lift: Fraction) -> Bool {
+  chance.is_pairing_at(@entry(combination).evidence, combination.size(), lift.value())
 }
 
 // Whether every combination's true count in these orders is within what the summary states.
