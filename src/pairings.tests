@@ -231,6 +231,19 @@ test "items are a pairing only if some who pick two or more go without them" {
   expect after_500_rounds(round + ["wrap water"]).listed().has("burger+fries+pie")
 }
 
+// README.md gives this as a limit. Each pair is judged on the orders that offered both its items.
+test "the items that are left during an outage look like pairings, until later orders water it down" {
+  every_pair = List.filled_by(100, n => "main{n / 10} side{n % 10}")
+  left: List<Name> = ["main0", "main1", "side0", "side1"]
+  during = List.filled_by(500, n => order_from(left, [left[n % 2], left[2 + n / 2 % 2]]))
+  var summary = summary_of(rounds_of(50, every_pair) + during + rounds_of(50, every_pair))
+  expect summary.listed() == ["main0+side0", "main0+side1", "main1+side0", "main1+side1"]
+  expect summary.shows(["main0", "side0"], "lift=1.51")
+
+  summary.receive(rounds_of(100, every_pair))
+  expect summary.listed() == []
+}
+
 // ## Parties and a dessert
 
 // Each set of so many of the first `count` numbers.
