@@ -96,7 +96,6 @@ fn best_first(take rows: List<(Size, Size, Text, Combination)>) -> List<Combinat
   claim if (old rows).all_distinct(row => row.3) { has_no_repeats(result) }
 
   rows.sort_by(((points, count, text, _)) => (-points, -count, text[..]))
-  proof permutation_distinct(rows, old rows, row => row.3)
   rows.map(((_, _, _, combination)) => combination)
 }
 

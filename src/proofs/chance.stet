@@ -17,22 +17,14 @@ spec fn explains(figure: Ratio, chosen: Int) -> Bool {
   100 * chosen * figure.bottom <= 139 * figure.top
 }
 
-proof fn none_are_explained(figure: Ratio) { claim explains(figure, 0) }
-
 proof fn sum_explains(one: Ratio, some_chosen: Int, other: Ratio, more_chosen: Int) {
   require explains(one, some_chosen), explains(other, more_chosen)
   claim explains(one.plus(other), some_chosen + more_chosen)
-
-  prove 100 * some_chosen * one.bottom * other.bottom <= 139 * one.top * other.bottom
-  prove 100 * more_chosen * other.bottom * one.bottom <= 139 * other.top * one.bottom
 }
 
 proof fn no_less_explains(low: Ratio, high: Ratio, chosen: Int) {
   require explains(low, chosen), not low.is_above(high)
   claim explains(high, chosen)
-
-  prove 100 * chosen * low.bottom * high.bottom <= 139 * low.top * high.bottom
-  prove (100 * chosen * high.bottom) * low.bottom <= (139 * high.top) * low.bottom
 }
 
 proof fn higher_explains(one: Ratio, other: Ratio, chosen: Int) {
@@ -40,7 +32,6 @@ proof fn higher_explains(one: Ratio, other: Ratio, chosen: Int) {
   claim explains(one.or_higher(other), chosen)
 
   if explains(one, chosen) and other.is_above(one) { no_less_explains(one, other, chosen) }
-  if explains(other, chosen) and not other.is_above(one) { no_less_explains(other, one, chosen) }
 }
 
 proof fn fewer_orders_explain(
@@ -64,8 +55,6 @@ proof fn chance_explains(orders: [Order], combination: Combination, item: Name) 
     truth.times_offered(orders, combination),
   )
   claim explains(figure, truth.times_chosen(orders, combination))
-
-  prove truth.times_chosen(orders, combination) <= truth.times_offered(orders, combination)
 }
 
 proof fn splits_explain(sizes: [Margins], split: Int, count: Int, chosen: Int) {
@@ -107,7 +96,6 @@ proof fn any_way_explains(evidence: Evidence, item: Int, item_count: ItemCount, 
   claim explains(by_chance_for(item, evidence, item_count), chosen)
 
   if not explains(with_choices, chosen) { higher_explains(apart, together, chosen) }
-  higher_explains(with_choices, apart.or_higher(together), chosen)
 }
 
 proof fn parts_explain(evidence: Evidence, item: Int, item_count: ItemCount, chosen: Int) {
@@ -121,9 +109,7 @@ proof fn parts_explain(evidence: Evidence, item: Int, item_count: ItemCount, cho
   claim explains(by_chance_for(item, evidence, item_count), chosen + beside_deal)
 
   among_deals = by_chance_by_size(each[7..]).or_lower(Ratio { top: beside_deal, bottom: 1 })
-  prove explains(Ratio { top: beside_deal, bottom: 1 }, beside_deal)
   sum_explains(by_chance_by_size(each[1..7]), chosen, among_deals, beside_deal)
-  prove explains(by_chance_apart(item, evidence, item_count), chosen + beside_deal)
   any_way_explains(evidence, item, item_count, chosen + beside_deal)
 }
 
@@ -149,11 +135,6 @@ proof fn highest_explains(
   )
 }
 
-proof fn lift_is_low(expected: Ratio, chosen: Int) {
-  require explains(expected, chosen), expected.top > 0
-  claim 10 * (expected.bottom * chosen) < 14 * expected.top
-}
-
 proof fn enough_expected_is_no_pairing(evidence: Evidence, item: Int, item_count: ItemCount) {
   spec chosen = evidence.chosen - evidence.chosen_unjudged
 
@@ -162,8 +143,6 @@ proof fn enough_expected_is_no_pairing(evidence: Evidence, item: Int, item_count
   claim if judge(evidence, item_count) returns verdict { not verdict.is_pairing }
 
   highest_explains(item_count, item, evidence, item_count, chosen)
-  expected = highest_by_chance(item_count, evidence, item_count)
-  if expected.top > 0 { lift_is_low(expected, chosen) }
 }
 
 // ## From the bands to the orders
@@ -241,11 +220,6 @@ spec fn are_margins_of(
     and parts.sum(part => part.with_rest) == truth.times_with_rest(orders, combination, item)
 }
 
-proof fn band_holds_its_orders(orders: [Order], combination: Combination, band: Int, held: Int) {
-  claim times_held(truth.in_band(orders, combination, band), combination, held)
-    == truth.times_judged(orders, combination, band, held)
-}
-
 proof fn one_band_is_true(
   evidence: Evidence,
   orders: [Order],
@@ -262,12 +236,6 @@ proof fn one_band_is_true(
   claim margins.with_rest == truth.times_with_rest(alike, combination, item)
   claim margins.with_all
     == truth.times_judged(orders, combination, band, if combination.third is none { 3 } else { 7 })
-
-  prove every held in 0..8 {
-    evidence.bands.value[band][held] == times_held(alike, combination, held)
-  } by {
-    band_holds_its_orders(orders, combination, band, held)
-  }
 
   band_has_margins(evidence.bands.value[band], alike, combination, item)
 }
@@ -286,11 +254,6 @@ proof fn one_more_band(orders: [Order], combination: Combination, item: Name, fr
   claim truth.times_with_rest(whole, combination, item)
     == truth.times_with_rest(earlier, combination, item)
       + truth.times_with_rest(last, combination, item)
-}
-
-proof fn no_bands(orders: [Order], combination: Combination, from: Int, to: Int) {
-  require to < from
-  claim truth.in_bands(orders, combination, from, to).size == 0
 }
 
 proof fn bands_are_true(
@@ -317,9 +280,6 @@ proof fn bands_are_true(
     bands_are_true(evidence, orders, combination, item, from, to - 1)
     one_band_is_true(evidence, orders, combination, item, to)
     one_more_band(orders, combination, item, from, to)
-    prove each[from..to + 1] == each[from..to] + [each[to]]
-  } else {
-    no_bands(orders, combination, from, to)
   }
 }
 
@@ -358,10 +318,7 @@ proof fn range_explains(
   spec figure = by_chance_in(margins_for(evidence, combination, item)[from..to + 1])
   claim explains(figure, chosen_in(orders, combination, from, to))
 
-  if to < from {
-    no_bands(orders, combination, from, to)
-    none_are_explained(figure)
-  } else {
+  if from <= to {
     bands_are_true(evidence, orders, combination, item, from, to)
     chance_explains(truth.in_bands(orders, combination, from, to), combination, item)
   }
@@ -444,8 +401,9 @@ proof fn all_orders_explain(
   sizes = all_sizes(at, evidence.bands.value, combination.size())
   all_are_in_bands(orders, combination)
   bands_are_true(evidence, orders, combination, item, 0, 8)
-  prove are_margins_of(margins_for(evidence, combination, item), orders, combination, item)
   all_sizes_add_up(at, evidence.bands.value, combination.size())
+
+  // All of the orders explain it, and leaving out some that have none of the items only helps.
   chance_explains(orders, combination, item)
   fewer_orders_explain(
     truth.times_with_item(orders, combination, item),
@@ -454,8 +412,6 @@ proof fn all_orders_explain(
     sizes.sum(part => part.judged),
     chosen,
   )
-  prove explains(by_chance_in(sizes), chosen)
-  none_are_explained(by_chance_in(sizes[5..]))
   two_lots_explain(sizes, 5, chosen, 0)
   any_way_explains(evidence, at, combination.size(), chosen)
 }
@@ -520,7 +476,6 @@ proof fn split_explains(
   range_explains(evidence, orders, combination, item, 1, band)
   range_explains(evidence, orders, combination, item, band + 1, 6)
   join_is_true(evidence, orders, combination, item, 1, 6, band)
-  prove each[1..7][..band] == each[1..band + 1] and each[1..7][band..] == each[band + 1..7]
   two_lots_explain(
     each[1..7],
     band,
@@ -530,7 +485,6 @@ proof fn split_explains(
   choices_add_up(orders, combination, 1, band, 6)
   choices_add_up(orders, combination, 1, 6, 8)
   choices_are_in_bands(orders, combination)
-  none_are_explained(by_chance_by_size(each[7..]))
   parts_explain(evidence, at, combination.size(), chosen_in(orders, combination, 1, 6))
 }
 
@@ -560,11 +514,7 @@ proof fn sizes_explain(
     chosen_in(orders, combination, first, band - Int(joins_next(sizes, count - 1))),
   )
 
-  if band < first {
-    no_bands(orders, combination, first, band)
-    none_are_explained(by_chance_one_by_one(sizes, count))
-    return
-  }
+  if band < first { return }
 
   sizes_explain(evidence, orders, combination, item, first, last, band - 1)
   if joins_next(sizes, count - 1) { return }
@@ -575,12 +525,7 @@ proof fn sizes_explain(
     join_is_true(evidence, orders, combination, item, first, last, band - 1)
   }
 
-  prove identical(
-    truth.judged_together(orders, combination, band),
-    truth.in_bands(orders, combination, from, band),
-  )
   range_explains(evidence, orders, combination, item, from, band)
-  prove sizes[from - first..count] == margins_for(evidence, combination, item)[from..band + 1]
   sum_explains(
     by_chance_one_by_one(sizes, count - 1),
     chosen_in(orders, combination, first, from - 1),
@@ -619,7 +564,6 @@ proof fn bands_explain(evidence: Evidence, orders: [Order], combination: Combina
   sizes_explain(evidence, orders, combination, item, 1, 6, 6)
   sizes_explain(evidence, orders, combination, item, 7, 8, 8)
   one_by_one_explains(each[1..7], chosen_in(orders, combination, 1, 6))
-  one_by_one_explains(each[7..], chosen_in(orders, combination, 7, 8))
   choices_add_up(orders, combination, 1, 6, 8)
   choices_are_in_bands(orders, combination)
   parts_explain(evidence, at, combination.size(), chosen_in(orders, combination, 1, 6))
