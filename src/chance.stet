@@ -66,10 +66,22 @@ pub fn lift_if_pairing(evidence: Evidence, item_count: ItemCount) -> Fraction? {
     identical(result, if verdict.is_pairing { verdict.lift } else { none })
   }
 
-  // This saves judging most of a table.
-  if evidence.chosen < min_chosen { return none }
+  // Exact figures are slow to work out, and these two tests rule out most of a table.
+  if evidence.chosen < min_chosen or is_plainly_just_popular(evidence, item_count) { return none }
   verdict = judge(evidence, item_count)
   if verdict.is_pairing { verdict.lift } else { none }
+}
+
+// Tries just one of the figures that a pairing has to beat.
+fn is_plainly_just_popular(evidence: Evidence, item_count: ItemCount) -> Bool {
+  claim if result and judge(evidence, item_count) returns verdict { not verdict.is_pairing }
+
+  chosen = evidence.chosen - evidence.chosen_unjudged
+  expected = expected_in(margins_of_all(evidence.bands.value, 0, item_count)[1..])
+  if fraction.of(100 * chosen, 139).is_above(expected) { return false }
+  proof any_way_explains(evidence, 0, item_count, chosen)
+  proof enough_expected_is_no_pairing(evidence, 0, item_count)
+  true
 }
 
 // **A popular item makes no pairing,** however it got into the orders.
@@ -185,9 +197,9 @@ fn expected_by_chance(evidence: Evidence, item_count: ItemCount) -> Fraction {
   expected
 }
 
-// A deal's name is hardly ever in a small order without a deal. But nor are extras that only the
-// deal's buyers take. So if several items are like that, a name has to be in nearly all deal
-// orders.
+// A deal's name is hardly ever in a small order without a deal. But nor is an extra that only the
+// deal's buyers take. So where several items are like that, one is only taken for a name if it's in
+// nearly all of the deal orders.
 fn has_deal_name(bands: Bands, item_count: ItemCount) -> Bool {
   claim result == names_a_deal(bands, item_count)
 
@@ -227,8 +239,9 @@ fn expected_for(item: Int, evidence: Evidence, item_count: ItemCount, has_name: 
     apart = apart.plus(lower(among_deals, fraction.of(evidence.chosen_beside_deal)))
   }
 
-  // Those who add nothing to a named deal are among the single choices. Without them it would seem
-  // to go with every extra, and so it would if all the others, such as coffees, came in too.
+  // Then all kinds of order are compared together, with the single choices among the smallest,
+  // since those who take a main or a named deal alone are there. A name would seem to go with every
+  // extra if the unrelated ones, such as coffees, came in too.
   unrelated = if has_name { evidence.bands.value[0][0] } else { 0 }
   singles = Margins { ..one_choice, judged: one_choice.judged - unrelated }
   small = singles.plus(to_3).plus(to_5).plus(small_deals)
