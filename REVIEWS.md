@@ -1,5 +1,7 @@
 # Reviews
 
+Bugs 1 to 4 below have been fixed, and README.md now gives the limit about outages. The other gaps stand.
+
 ## 2027-01-09, at 9787e92
 
 Two bugs. Both appear when a kiosk follows README.md's advice to put a deal's own name in the order as a plain item. No count was wrong, and no confirmed order was lost.
