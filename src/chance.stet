@@ -2,7 +2,6 @@
 //
 // A combination is split into one item and the rest, in each possible way, and has to beat chance
 // in all of them. So a real pair and a popular drink don't make a real triple.
-import arrays
 import ./combination { Combination, ItemCount }
 import ./evidence { Band, Bands, Evidence }
 import ./fraction { Fraction, higher, lower, Ratio }
@@ -289,7 +288,9 @@ fn margins_of_all(bands: Bands, item: Int, item_count: ItemCount) -> [Margins; 9
   proved require 0 <= item < item_count
   claim result == margins_by_band(bands, item, item_count)
 
-  arrays.map(bands, band => margins_of(band, item, item_count))
+  var margins = [Margins { judged: 0, with_item: 0, with_rest: 0, with_all: 0 }; 9]
+  for at, band in bands { margins[at] = margins_of(band, item, item_count) }
+  margins
 }
 
 fn margins_of(band: Band, item: Int, item_count: ItemCount) -> Margins {

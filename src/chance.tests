@@ -1,4 +1,3 @@
-import arrays
 import ./evidence { Bands, SavedBands }
 
 fn pair_band(both: Size, first: Size, second: Size, judged: Size) -> Band {
@@ -50,8 +49,14 @@ test "a lift of exactly 1.4 is a pairing, whatever the counts" {
 }
 
 test "the same trade over again has exactly the same lift" (counts: [[u16; 8]; 6], times: u16) {
-  once = counts.map(band => arrays.map(band, orders => Size(orders)))
-  again = counts.map(band => arrays.map(band, orders => Size(Int(orders) * (1 + Int(times)))))
+  var once: [Band; 6] = [[0; 8]; 6], again: [Band; 6] = [[0; 8]; 6]
+  for at, band in counts {
+    for held, orders in band {
+      once[at][held] = orders
+      again[at][held] = Int(orders) * (1 + Int(times))
+    }
+  }
+
   match (judge_bands(once, 3).lift, judge_bands(again, 3).lift) {
     (some(one), some(other)) => expect not one.is_above(other) and not other.is_above(one)
     (one, other) => expect one is none and other is none
