@@ -26,24 +26,35 @@ def server(data, *flags):
             process.kill()
 
 
+class Client:
+    """A connection that has signed in. Any reply but OK fails the script."""
+
+    def __init__(self, link, replies, greeting):
+        self.link, self.replies = link, replies
+        self.greeting_reply = self.send(greeting)
+
+    def send(self, line):
+        """Returns the words after the OK."""
+        self.link.sendall(line.encode() + b"\n")
+        reply = self.replies.readline().split()
+        assert reply[:1] == ["OK"], (line[:80], reply)
+        return reply[1:]
+
+    def ask(self, line):
+        """Returns the lines after the OK."""
+        (size,) = self.send(line)
+        return [self.replies.readline().removesuffix("\n") for _ in range(int(size))]
+
+
 @contextmanager
 def connect(greeting):
-    """Yields a function that sends a line and returns its reply, and the stream of replies."""
     with socket.create_connection(("127.0.0.1", PORT), 120) as link, link.makefile() as replies:
-
-        def send(line):
-            link.sendall(line.encode() + b"\n")
-            reply = replies.readline().split()
-            assert reply[:1] == ["OK"], (line[:80], reply)
-            return reply[1:]
-
-        send(greeting)
-        yield send, replies
+        yield Client(link, replies, greeting)
 
 
 def ask(query):
-    with connect(f"PLANNER {PLANNER_TOKEN}") as (send, replies):
-        return [replies.readline().strip() for _ in range(int(send(query)[0]))]
+    with connect(f"PLANNER {PLANNER_TOKEN}") as planner:
+        return planner.ask(query)
 
 
 def fields(line):
@@ -55,10 +66,10 @@ def stream(kiosks, times=("12:00",)):
 
     def run(number):
         (menu, orders), at = kiosks[number], times[number % len(times)]
-        with connect(f"KIOSK k{number} {KIOSK_TOKEN}") as (send, _):
-            send("MENU 1 " + " ".join(menu))
+        with connect(f"KIOSK k{number} {KIOSK_TOKEN}") as kiosk:
+            kiosk.send("MENU 1 " + " ".join(menu))
             for event, order in enumerate(orders, 2):
-                assert send(f"ORDER {event} {at} " + " ".join(order)) == [str(event), "saved"]
+                assert kiosk.send(f"ORDER {event} {at} " + " ".join(order)) == [str(event), "saved"]
 
     began = time.monotonic()
     with ThreadPoolExecutor(len(kiosks)) as pool:

@@ -8,19 +8,18 @@ from harness import KIOSK_TOKEN, PLANNER_TOKEN, ask, connect, fields, server, st
 
 
 def change(lines):
-    with connect(f"PLANNER {PLANNER_TOKEN}") as (send, _):
+    with connect(f"PLANNER {PLANNER_TOKEN}") as planner:
         for line in lines:
-            assert send(line) == ["0"], line
+            assert planner.send(line) == ["0"], line
 
 
-def suggest(baskets, kiosk="k0"):
+def suggest(baskets, name="k0"):
     """Returns each basket's answer, and the median time in milliseconds."""
     answers, times = [], []
-    with connect(f"KIOSK {kiosk} {KIOSK_TOKEN}") as (send, replies):
+    with connect(f"KIOSK {name} {KIOSK_TOKEN}") as kiosk:
         for basket in baskets:
             began = time.monotonic()
-            size = int(send("SUGGEST 12:00 10 " + " ".join(basket))[0])
-            answers.append([replies.readline().strip() for _ in range(size)])
+            answers.append(kiosk.ask("SUGGEST 12:00 10 " + " ".join(basket)))
             times.append(1000 * (time.monotonic() - began))
 
     times.sort()
@@ -93,8 +92,8 @@ def the_largest_sizes(rng):
 
         kiosks = [f"k{n}" for n in range(1, 9)]
         for name in kiosks:
-            with connect(f"KIOSK {name} {KIOSK_TOKEN}") as (send, _):
-                send("MENU 1 " + " ".join(menu))
+            with connect(f"KIOSK {name} {KIOSK_TOKEN}") as kiosk:
+                kiosk.send("MENU 1 " + " ".join(menu))
         with ThreadPoolExecutor(8) as pool:
             for answers, _ in pool.map(lambda name: suggest([basket], name), kiosks):
                 assert answers == [answer]

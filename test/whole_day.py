@@ -56,22 +56,22 @@ def check_one_moment():
 
     def order():
         nonlocal confirmed
-        with connect(f"KIOSK racer {KIOSK_TOKEN}") as (send, _):
-            send("MENU 1 scone tea")
+        with connect(f"KIOSK racer {KIOSK_TOKEN}") as kiosk:
+            kiosk.send("MENU 1 scone tea")
             for event in range(2, 2 + 2 * rounds, 2):
-                send(f"ORDER {event} 08:00 scone tea")
+                kiosk.send(f"ORDER {event} 08:00 scone tea")
                 confirmed += 1
-                send(f"ORDER {event + 1} 23:00 scone tea:deal")
+                kiosk.send(f"ORDER {event + 1} 23:00 scone tea:deal")
                 confirmed += 1
                 time.sleep(0.005)
 
     with ThreadPoolExecutor(1) as pool:
-        kiosk = pool.submit(order)
-        while not kiosk.done():
+        sending = pool.submit(order)
+        while not sending.done():
             before = confirmed
             report = numbers(ask("COUNT all scone+tea")[0])
             assert report["count"] >= before and report["chosen"] - report["deal"] in (0, 1), report
-        kiosk.result()
+        sending.result()
 
 
 def the_usual_sizes(rng):
