@@ -1,37 +1,10 @@
 #!/usr/bin/env python3
 """Runs the built server at real sizes, and checks its reports."""
 import random
-from collections import Counter
 from concurrent.futures import ThreadPoolExecutor
-from itertools import combinations
 
-from harness import ask, fields, server, stream
-
-
-def check_counts(kiosks):
-    """Checks the commonest combinations against the truth, and returns the server's status."""
-    truth = Counter(
-        combination
-        for _, orders in kiosks
-        for order in orders
-        for size in (2, 3)
-        for combination in combinations(sorted(order), size)
-    )
-    status = {name: int(value) for name, value in fields(ask("STATUS lunch")[0]).items()}
-    assert status["orders"] == sum(len(orders) for _, orders in kiosks)
-
-    lines = ask("TOP lunch common 10000")
-    assert len(lines) == min(10_000, status["combinations"])
-    for line in lines:
-        true_count, report = truth[tuple(line.split()[0].split("+"))], fields(line)
-        assert 0 <= true_count - int(report["count"]) <= int(report["error"]), (line, true_count)
-
-    # Nothing that's left out can be commoner than the last line and the error allow.
-    listed = {tuple(line.split()[0].split("+")) for line in lines}
-    most_left_out = max(count for each, count in truth.items() if each not in listed)
-    assert most_left_out <= int(fields(lines[-1])["count"]) + status["max_error"]
-    print(f"{len(truth)} combinations were ordered, and the server has {status}")
-    return status
+from harness import ask, server, stream
+from truth import check_counts
 
 
 def a_busy_chain(rng):
@@ -54,7 +27,7 @@ def a_busy_chain(rng):
     # The first server was killed.
     with server("chain") as process:
         assert ask("TOP lunch common 10000") == before
-        status = check_counts(kiosks)
+        status = check_counts("lunch", kiosks)
         assert status["max_error"] <= status["orders"] // 1000
         pairings = [line.split()[0] for line in ask("TOP lunch pairings 100")]
         assert pairings == ["coffee+pie"], pairings
@@ -68,7 +41,7 @@ def the_largest_sizes(rng):
     kiosks = [(menu, [rng.sample(menu, 32) for _ in range(15)]) for _ in range(10)]
     with server("largest", "--capacity", "100000"):
         stream(kiosks)
-        assert check_counts(kiosks)["combinations"] == 100_000
+        assert check_counts("lunch", kiosks)["combinations"] == 100_000
         with ThreadPoolExecutor(8) as pool:
             assert all(len(lines) == 10_000 for lines in pool.map(ask, ["TOP lunch common 10000"] * 8))
 

@@ -2,51 +2,12 @@
 """Asks the built server about the whole day at real sizes, and checks and times its answers."""
 import random
 import time
-from collections import Counter
 from concurrent.futures import ThreadPoolExecutor
-from itertools import combinations
 
 from harness import KIOSK_TOKEN, ask, connect, fields, server, stream
+from truth import check_counts
 
 TIMES = ["08:00", "12:00", "15:00", "18:00", "23:00"]
-
-
-def timed(query):
-    began = time.monotonic()
-    lines = ask(query)
-    print(f"{query[:24]} took {time.monotonic() - began:.2f} s")
-    return lines
-
-
-def numbers(line):
-    return {name: int(value) for name, value in fields(line).items()}
-
-
-def check_against_truth(kiosks):
-    """Checks the day's commonest combinations against exact counts, and returns its status."""
-    orders = [order for _, orders in kiosks for order in orders]
-    truth = Counter(
-        "+".join(each)
-        for order in orders
-        for size in (2, 3)
-        for each in combinations(sorted(order), size)
-    )
-    status = numbers(timed("STATUS all")[0])
-    assert status["orders"] == len(orders) and status["max_error"] > 0
-
-    lines = timed("TOP all common 10000")
-    listed = {line.split()[0]: numbers(line) for line in lines}
-    assert len(listed) == len(lines) == min(10_000, status["combinations"])
-    assert list(listed) == sorted(listed, key=lambda name: (-listed[name]["count"], name))
-    for name, report in listed.items():
-        assert 0 <= truth[name] - report["count"] <= report["error"] <= status["max_error"], name
-
-    # Nothing that's left out can be commoner than the last line and the error allow.
-    most_left_out = max(count for name, count in truth.items() if name not in listed)
-    assert most_left_out <= numbers(lines[-1])["count"] + status["max_error"]
-    assert timed(f"COUNT all {lines[-1].split()[0]}") == lines[-1:]
-    print(f"{len(truth)} combinations were ordered, and the server has {status}")
-    return status
 
 
 def check_one_moment():
@@ -69,7 +30,8 @@ def check_one_moment():
         sending = pool.submit(order)
         while not sending.done():
             before = confirmed
-            report = numbers(ask("COUNT all scone+tea")[0])
+            line = ask("COUNT all scone+tea")[0]
+            report = {name: int(value) for name, value in fields(line).items()}
             assert report["count"] >= before and report["chosen"] - report["deal"] in (0, 1), report
         sending.result()
 
@@ -84,8 +46,8 @@ def the_usual_sizes(rng):
 
     with server("usual"):
         stream(kiosks, TIMES)
-        status = check_against_truth(kiosks)
-        assert status["max_error"] <= status["orders"] // 1000
+        status = check_counts("all", kiosks)
+        assert 0 < status["max_error"] <= status["orders"] // 1000
         check_one_moment()
 
 
@@ -95,7 +57,8 @@ def the_largest_sizes(rng):
     kiosks = [(menu, [rng.sample(menu, 32) for _ in range(39)]) for _ in TIMES]
     with server("largest", "--capacity", "100000"):
         stream(kiosks, TIMES)
-        assert check_against_truth(kiosks)["combinations"] > 700_000
+        status = check_counts("all", kiosks)
+        assert status["combinations"] > 700_000 and status["max_error"] > 0
 
 
 the_usual_sizes(random.Random(1))
