@@ -1,12 +1,13 @@
 // These tests run the real main on a simulated network, disk and clock.
 import tasks
 import server/scenarios { power_loss, set_disk_fault, start, write_bytes }
+import ./clients {
+  ask, change, count_of, expect_closed_with, expect_lines, expect_replaced, full_menu, Kiosk,
+  name_sides, north_token, number_in, open_kiosk, open_planner, planner_token, send, send_at_once,
+  south_token,
+}
 
 with scenarios
-
-const north_token = "north-0123456789abcdef"
-const south_token = "south-0123456789abcdef"
-const planner_token = "planner-0123456789abcdef"
 
 fn with_flags(flags: [Text], scenario: fn()) {
   settings: List<Text> = [
@@ -18,40 +19,14 @@ fn with_flags(flags: [Text], scenario: fn()) {
   scenarios.run(main, settings: settings + flags, scenario)
 }
 
-// This server closes a batch after every third order.
-fn with_server(scenario: fn()) { with_flags(["--bucket", "3"], scenario) }
-
 fn with_default_server(scenario: fn()) { with_flags([], scenario) }
 
-// Sends lines on the named connection, which stays open. Returns the reply, which is empty if there
-// wasn't one.
-fn send(connection: Str, lines: Str) -> Text {
-  write_bytes(connection, "{lines}\n", 10s).bytes().utf8_lossy().trim_end()
-}
+fn with_batches_of_three(scenario: fn()) { with_flags(["--bucket", "3"], scenario) }
 
-fn send_at_once(requests: [(Text, Text)]) -> List<Text> {
-  tasks.map(requests, ((connection, lines)) => send(connection, lines))
-}
-
-// Signs a new kiosk in, and sends its menu as event 1.
-fn open_kiosk(name: Str) {
-  expect send(name, "KIOSK {name} {north_token}\nMENU 1 burger cola fries pie")
-    == "OK 0\nOK 1 saved"
-}
-
-// Asks a question with a one-line answer, on a connection of its own.
-fn ask(query: Str) -> Text {
-  reply = send("planner", "PLANNER {planner_token}\n{query}")
-  scenarios.close("planner")
-  reply.strip_prefix("OK\nOK 1\n") else panic("the reply was {reply}")
-}
-
-fn count_of(combination: Str) -> Text {
-  ask("COUNT lunch {combination}").words().list()[1..3].join(" ")
-}
+// ## Signing in and counting
 
 test "a kiosk signs in with its restaurant's token" {
-  with_server(() => {
+  with_batches_of_three(() => {
     expect send("a", "KIOSK door {north_token}") == "OK 0"
     expect send("b", "KIOSK door wrong-0123456789abcdef") == "ERR bad_token"
     expect send("c", "KIOSK Door {north_token}") == "ERR bad_name"
@@ -60,7 +35,7 @@ test "a kiosk signs in with its restaurant's token" {
 }
 
 test "a line that isn't a greeting closes the connection, and the lines after it aren't run" {
-  with_server(() => {
+  with_batches_of_three(() => {
     reply = write_bytes("stranger", "HELLO\nKIOSK door {north_token}\n", 1s)
     expect reply.bytes() == "ERR bad_request\n"
     expect reply.is_closed()
@@ -68,7 +43,7 @@ test "a line that isn't a greeting closes the connection, and the lines after it
 }
 
 test "a kiosk is told where to carry on after a power failure" {
-  with_server(() => {
+  with_batches_of_three(() => {
     expect send("a", "KIOSK door {north_token}") == "OK 0"
     expect send("a", "MENU 1 burger pie\nOFF 2 pie") == "OK 1 saved\nOK 2 saved"
 
@@ -81,7 +56,7 @@ test "a kiosk is told where to carry on after a power failure" {
 }
 
 test "a rejected event closes the connection, and the events after it aren't saved" {
-  with_server(() => {
+  with_batches_of_three(() => {
     reply = write_bytes("a", "KIOSK door {north_token}\nMENU 1 Pie\nMENU 1 pie\n", 1s)
     expect reply.bytes() == "OK 0\nERR bad_name\n"
     expect reply.is_closed()
@@ -90,7 +65,7 @@ test "a rejected event closes the connection, and the events after it aren't sav
 }
 
 test "kiosks can't read reports, and planners can't send events" {
-  with_server(() => {
+  with_batches_of_three(() => {
     expect send("a", "PLANNER {north_token}") == "ERR bad_token"
     expect send("b", "KIOSK door {planner_token}") == "ERR bad_token"
     expect send("c", "STATUS lunch") == "ERR bad_request"
@@ -100,7 +75,7 @@ test "kiosks can't read reports, and planners can't send events" {
 }
 
 test "a planner can carry on after a mistake" {
-  with_server(() => {
+  with_batches_of_three(() => {
     expect send("a", "PLANNER {planner_token}") == "OK"
     expect send("a", "STATUS brunch") == "ERR bad_daypart"
     expect send("a", "COUNT lunch pie+pie") == "ERR bad_combination"
@@ -113,8 +88,8 @@ test "a planner can carry on after a mistake" {
 }
 
 test "a planner reads each count with its error" {
-  with_server(() => {
-    open_kiosk("door")
+  with_batches_of_three(() => {
+    _ = open_kiosk("door")
     _ = send("door", "ORDER 2 12:00 burger*2 fries*3\nORDER 3 12:01 cola pie")
     expect count_of("pie+cola") == "count=1 error=0"
 
@@ -130,8 +105,8 @@ test "a planner reads each count with its error" {
 
 // The power fails with the orders in a batch, and again once the batch has been counted.
 test "an order is judged by its own kiosk's menu at the time, even after a power failure" {
-  with_server(() => {
-    for name in ["a", "b"] { open_kiosk(name) }
+  with_batches_of_three(() => {
+    for name in ["a", "b"] { _ = open_kiosk(name) }
     expect send("a", "OFF 2 pie\nORDER 3 12:00 cola pie\nON 4 pie\nOFF 5 cola").count("saved") == 4
     expect send("b", "ORDER 2 12:01 cola pie") == "OK 2 saved"
     figures = "cola+pie count=2 error=0 chosen=1 deal=0 prompted=0 unavailable=1 judged=1 expected=1.0 lift=1.00 pairing=no"
@@ -148,8 +123,8 @@ test "an order is judged by its own kiosk's menu at the time, even after a power
 }
 
 test "kiosks that send at once are all counted, and one with two connections is counted once" {
-  with_server(() => {
-    for name in ["a", "b"] { open_kiosk(name) }
+  with_batches_of_three(() => {
+    for name in ["a", "b"] { _ = open_kiosk(name) }
     expect send("a-again", "KIOSK a {north_token}") == "OK 1"
 
     orders = "ORDER 2 12:00 burger fries\nORDER 3 12:01 burger fries"
@@ -160,8 +135,8 @@ test "kiosks that send at once are all counted, and one with two connections is 
 }
 
 test "an order that can't be saved isn't confirmed or counted" {
-  with_server(() => {
-    open_kiosk("door")
+  with_batches_of_three(() => {
+    _ = open_kiosk("door")
     set_disk_fault(:full)
     expect send("door", "ORDER 2 12:00 burger fries") == "ERR try_later"
     expect count_of("burger+fries") == "count=0 error=0"
@@ -170,14 +145,13 @@ test "an order that can't be saved isn't confirmed or counted" {
 
 // The third order closes a batch, so the faults reach that as well as a plain save.
 test "whatever fails, a confirmed order is kept, and one that's sent again counts once" {
-  with_server(() => {
-    open_kiosk("door")
+  with_batches_of_three(() => {
+    _ = open_kiosk("door")
     expect send("door", "ORDER 2 12:00 burger fries") == "OK 2 saved"
     orders = "ORDER 3 12:01 burger fries\nORDER 4 12:02 burger fries"
     confirmed = simulate(() => send("door", orders)).count("saved")
 
-    greeting = send("door-again", "KIOSK door {north_token}")
-    last = greeting.trim_prefix("OK ").to_int() else panic("the reply was {greeting}")
+    last = number_in(send("door-again", "KIOSK door {north_token}"))
     expect last >= 2 + confirmed
     expect count_of("burger+fries") == "count={last - 1} error=0"
 
@@ -189,8 +163,8 @@ test "whatever fails, a confirmed order is kept, and one that's sent again count
 }
 
 test "a repeat isn't confirmed until the first copy is safe" {
-  with_server(() => {
-    open_kiosk("door")
+  with_batches_of_three(() => {
+    _ = open_kiosk("door")
     order = "ORDER 2 12:00 burger fries"
     replies = simulate(() => {
       send_at_once([("door", order), ("door-again", "KIOSK door {north_token}\n{order}")])
@@ -206,28 +180,12 @@ test "a repeat isn't confirmed until the first copy is safe" {
 
 // ## Kiosks that share a name
 
-// Signs connection "a" in as north's door.
-fn open_door() {
-  menu = "burger chicken fish wrap fries rings slaw beans cola pie"
-  expect send("a", "KIOSK door {north_token}\nMENU 1 {menu}") == "OK 0\nOK 1 saved"
-}
-
-fn expect_closed_with(connection: Str, lines: Str, reason: Str) {
-  reply = write_bytes(connection, "{lines}\n", 10s)
-  expect reply.bytes().utf8_lossy() == "ERR {reason}\n"
-  expect reply.is_closed()
-}
-
-fn expect_replaced(connection: Str, lines: Str) {
-  expect_closed_with(connection, lines, "replaced")
-}
-
 test "an older connection isn't told that a number which the newer one used is a repeat" {
   with_default_server(() => {
-    open_door()
-    expect send("b", "KIOSK door {north_token}") == "OK 1"
-    expect send("b", "ORDER 2 12:00 burger fries") == "OK 2 saved"
-    expect_replaced("a", "ORDER 2 12:00 fish slaw")
+    _ = open_kiosk("door")
+    expect send("door-again", "KIOSK door {north_token}") == "OK 1"
+    expect send("door-again", "ORDER 2 12:00 burger fries") == "OK 2 saved"
+    expect_replaced("door", "ORDER 2 12:00 fish slaw")
     expect count_of("burger+fries") == "count=1 error=0"
     expect count_of("fish+slaw") == "count=0 error=0"
   })
@@ -235,21 +193,21 @@ test "an older connection isn't told that a number which the newer one used is a
 
 test "an older connection can't use up the newer one's next number" {
   with_default_server(() => {
-    open_door()
-    expect send("b", "KIOSK door {north_token}") == "OK 1"
-    expect_replaced("a", "ORDER 2 12:00 fish slaw")
-    expect send("b", "ORDER 2 12:00 burger fries") == "OK 2 saved"
-    expect send("b", "ORDER 2 12:00 burger fries") == "OK 2 repeat"
+    _ = open_kiosk("door")
+    expect send("door-again", "KIOSK door {north_token}") == "OK 1"
+    expect_replaced("door", "ORDER 2 12:00 fish slaw")
+    expect send("door-again", "ORDER 2 12:00 burger fries") == "OK 2 saved"
+    expect send("door-again", "ORDER 2 12:00 burger fries") == "OK 2 repeat"
   })
 }
 
 test "another restaurant, another name or a wrong token replaces nobody" {
   with_default_server(() => {
-    open_door()
-    expect send("b", "KIOSK door {south_token}") == "OK 0"
-    expect send("c", "KIOSK till {north_token}") == "OK 0"
-    expect send("d", "KIOSK door wrong-0123456789abcdef") == "ERR bad_token"
-    expect send("a", "ORDER 2 12:00 fish slaw") == "OK 2 saved"
+    _ = open_kiosk("door")
+    expect send("south", "KIOSK door {south_token}") == "OK 0"
+    expect send("till", "KIOSK till {north_token}") == "OK 0"
+    expect send("stranger", "KIOSK door wrong-0123456789abcdef") == "ERR bad_token"
+    expect send("door", "ORDER 2 12:00 fish slaw") == "OK 2 saved"
   })
 }
 
@@ -264,54 +222,58 @@ test "a replaced connection is refused and logged, whatever it sends, though the
     "SUGGEST 12:00 3 fish",
   )
   with_default_server(() => {
-    open_door()
+    _ = open_kiosk("door")
     since = scenarios.checkpoint()
-    expect send("b", "KIOSK door {north_token}") == "OK 1"
-    scenarios.close("b")
-    expect_replaced("a", event)
+    expect send("door-again", "KIOSK door {north_token}") == "OK 1"
+    scenarios.close("door-again")
+    expect_replaced("door", event)
     expect since.log_lines()
       == ["kiosk door in north was replaced, so two kiosks may share that name"]
-    expect send("c", "KIOSK door {north_token}") == "OK 1"
+    expect send("third", "KIOSK door {north_token}") == "OK 1"
   })
 }
 
 test "a kiosk can reconnect while the disk is full" {
   with_default_server(() => {
-    open_door()
-    open_kiosk("till")
+    _ = open_kiosk("door")
+    _ = open_kiosk("till")
     set_disk_fault(:full)
     expect send("till", "SKIP 2") == "ERR try_later"
-    expect send("b", "KIOSK door {north_token}") == "OK 1"
-    expect_replaced("a", "SKIP 2")
+    expect send("door-again", "KIOSK door {north_token}") == "OK 1"
+    expect_replaced("door", "SKIP 2")
   })
 }
 
 test "a failed save undoes no sign-in, and one that's refused because of it replaces nobody" {
   with_default_server(() => {
-    open_door()
-    open_kiosk("till")
-    expect send("b", "KIOSK door {north_token}") == "OK 1"
+    _ = open_kiosk("door")
+    _ = open_kiosk("till")
+    expect send("door-again", "KIOSK door {north_token}") == "OK 1"
     set_disk_fault(:error)
     expect send("till", "SKIP 2") == "ERR try_later"
-    expect send("c", "KIOSK door {north_token}") == "ERR try_later"
+    expect send("third", "KIOSK door {north_token}") == "ERR try_later"
 
     set_disk_fault(:ok)
     scenarios.wait(1m)
-    expect_replaced("a", "SKIP 2")
-    expect send("b", "SKIP 2") == "OK 2 saved"
+    expect_replaced("door", "SKIP 2")
+    expect send("door-again", "SKIP 2") == "OK 2 saved"
   })
 }
 
 test "whatever fails, a sign-in that's refused replaces nobody" {
   with_default_server(() => {
-    open_door()
-    open_kiosk("till")
+    _ = open_kiosk("door")
+    _ = open_kiosk("till")
     replies = simulate(() => {
-      send_at_once([("till", "SKIP 2"), ("b", "KIOSK door {north_token}"), ("a", "SKIP 2")])
+      send_at_once([
+        ("till", "SKIP 2"),
+        ("door-again", "KIOSK door {north_token}"),
+        ("door", "SKIP 2"),
+      ])
     })
 
     if replies[1].starts_with("ERR") {
-      expect not "{replies[2]}{send("a", "SKIP 2")}".contains("replaced")
+      expect not "{replies[2]}{send("door", "SKIP 2")}".contains("replaced")
     }
   })
 }
@@ -340,12 +302,9 @@ data Link { greeting: Text, last: Int, is_replaced: Bool = false }
 fn resume(connection: Str, greeting: Str) -> Int {
   last = number_in(send(connection, greeting))
   if last > 0 { return last }
-  expect send(connection, "MENU 1 burger cola fish fries pie slaw") == "OK 1 saved"
-  1
-}
-
-fn number_in(reply: Str) -> Int {
-  reply.strip_prefix("OK ")?.to_int() else panic("the reply was {reply}")
+  var kiosk = Kiosk { connection, last_event: 0 }
+  kiosk.save("MENU", [full_menu])
+  kiosk.last_event
 }
 
 test "however names are shared, a machine's confirmed orders are counted, and no others" (
@@ -407,9 +366,10 @@ test "however names are shared, a machine's confirmed orders are counted, and no
 
 test "whatever fails, an older connection saves nothing past the number in a newer one's greeting" {
   with_default_server(() => {
-    open_door()
+    _ = open_kiosk("door")
     orders = "ORDER 2 12:00 fish slaw\nORDER 3 12:00 fish slaw\nORDER 4 12:00 fish slaw"
-    replies = simulate(() => send_at_once([("a", orders), ("b", "KIOSK door {north_token}")]))
+    replies =
+      simulate(() => send_at_once([("door", orders), ("door-again", "KIOSK door {north_token}")]))
     if not replies[1].starts_with("OK") { return }
 
     saved = number_in(replies[1]) - 1
@@ -420,24 +380,11 @@ test "whatever fails, an older connection saves nothing past the number in a new
 
 // ## Sides
 
-fn open_planner(connection: Str) { expect send(connection, "PLANNER {planner_token}") == "OK" }
-
-fn expect_lines(connection: Str, request: Str, lines: [Text]) {
-  expect send(connection, request) == (["OK {lines.size}"] + lines).join("\n")
-}
-
-// Sends all of the changes without waiting in between, and expects each to be confirmed.
-fn change(connection: Str, changes: [Text]) {
-  expect send(connection, changes.join("\n")).lines() == changes.map(_ => "OK 0")
-}
-
-fn name_sides(items: [Text]) { change("pat", items.map(item => "SIDE {item} yes")) }
-
 test "sides start empty, are listed by name, and survive a power failure" {
-  with_server(() => {
+  with_batches_of_three(() => {
     open_planner("pat")
     expect_lines("pat", "SIDES", [])
-    name_sides(["slaw", "beans", "fries", "pie", "rings", "slaw"])
+    name_sides("pat", ["slaw", "beans", "fries", "pie", "rings", "slaw"])
     expect_lines("pat", "SIDES", ["beans", "fries", "pie", "rings", "slaw"])
     change("pat", ["SIDE fries no", "SIDE fries no", "SIDE cola no"])
 
@@ -449,9 +396,9 @@ test "sides start empty, are listed by name, and survive a power failure" {
 }
 
 test "there are at most 200 sides, even if two planners name the last at once" {
-  with_server(() => {
+  with_batches_of_three(() => {
     for name in ["pat", "sam"] { open_planner(name) }
-    name_sides(List.filled_by(199, n => "side{n}"))
+    name_sides("pat", List.filled_by(199, n => "side{n}"))
     replies = send_at_once([("pat", "SIDE slaw yes"), ("sam", "SIDE beans yes")])
     expect replies.sorted() == ["ERR too_many_items", "OK 0"]
 
@@ -462,7 +409,7 @@ test "there are at most 200 sides, even if two planners name the last at once" {
 }
 
 test "a side that can't be saved isn't confirmed, and the planner can carry on" {
-  with_server(() => {
+  with_batches_of_three(() => {
     open_planner("pat")
     set_disk_fault(:full)
     expect send("pat", "SIDE slaw yes") == "ERR try_later"
@@ -470,114 +417,98 @@ test "a side that can't be saved isn't confirmed, and the planner can carry on" 
 
     set_disk_fault(:ok)
     scenarios.wait(1m)
-    name_sides(["slaw"])
+    name_sides("pat", ["slaw"])
     expect_lines("pat", "SIDES", ["slaw"])
   })
 }
 
 // ## Suggestions
 
-const full_menu = "burger chicken fish wrap fries rings slaw beans cola shake pie"
 const usual_sides: List<Text> = ["slaw", "beans", "fries", "pie", "rings"]
 
 const slaw = "slaw from=fish+slaw lift=2.67"
 const beans = "beans from=beans+fish lift=1.78"
 const fries = "fries from=burger+fries lift=2.22"
 
-// Sends so many rounds of the orders from connection "a", whose last event so far has this number.
-fn send_orders(last: Int, rounds: Int, round: [Text], time: Str = "12:00") {
-  orders = List.filled_by(round.size * rounds, at => {
-    "ORDER {last + 1 + at} {time} {round[at % round.size]}"
-  })
-
-  expect send("a", orders.join("\n")).count("saved") == orders.size
-}
-
-// The same, with the usual round of 16.
-fn send_rounds(last: Int, rounds: Int, slaw_line: Str = "slaw") {
-  round = List<Text>.filled(3, "fish {slaw_line}")
+fn usual_round(slaw_line: Str = "slaw") -> List<Text> {
+  List<Text>.filled(3, "fish {slaw_line}")
     + List<Text>.filled(2, "fish beans")
     + List<Text>.filled(5, "burger fries")
     + ["fish fries", "burger beans", "wrap cola pie", "wrap shake rings"]
     + ["chicken cola rings", "chicken shake pie"]
-  send_orders(last, rounds, round)
 }
 
-// Signs in north's door on connection "a", with so many rounds of orders, and a planner on "pat".
-fn open_restaurant(rounds: Int) {
-  expect send("a", "KIOSK door {north_token}\nMENU 1 {full_menu}") == "OK 0\nOK 1 saved"
-  send_rounds(1, rounds)
-  open_planner("pat")
-}
-
-// The same, with the usual sides, on a server of its own.
-fn with_restaurant(rounds: Int, scenario: fn()) {
+// The kiosk "door" has sent so many of the usual round, and "pat" has named the usual sides.
+fn with_restaurant(rounds: Size, scenario: fn(edit Kiosk)) {
   with_default_server(() => {
-    open_restaurant(rounds)
-    name_sides(usual_sides)
-    scenario()
+    var door = open_kiosk("door")
+    door.send_orders(rounds, usual_round())
+    open_planner("pat")
+    name_sides("pat", usual_sides)
+    scenario(edit door)
   })
-}
-
-fn expect_suggestions(basket: Str, lines: [Text]) {
-  expect_lines("a", "SUGGEST 12:00 3 {basket}", lines)
 }
 
 test "a kiosk is told the sides that pair with its basket, and asking changes nothing" {
   with_default_server(() => {
-    open_restaurant(100)
-    expect_suggestions("fish", [])
+    var door = open_kiosk("door")
+    door.send_orders(100, usual_round())
+    open_planner("pat")
+    door.expect_suggestions("fish", [])
 
-    name_sides(usual_sides)
-    expect_suggestions("fish", [slaw, beans])
+    name_sides("pat", usual_sides)
+    door.expect_suggestions("fish", [slaw, beans])
     expect ask("COUNT lunch fish+fries").ends_with("lift=0.44 pairing=no")
-    expect_lines("a", "SUGGEST 12:00 1 fish", [slaw])
-    expect_lines("a", "SUGGEST 18:00 3 fish", [])
+    expect_lines("door", "SUGGEST 12:00 1 fish", [slaw])
+    expect_lines("door", "SUGGEST 18:00 3 fish", [])
     expect_lines("pat", "SIDES", ["beans", "fries", "pie", "rings", "slaw"])
 
     change("pat", ["SIDE slaw no"])
-    expect_suggestions("fish", [beans])
+    door.expect_suggestions("fish", [beans])
     expect ask("STATUS lunch").starts_with("orders=1600 ")
-    expect send("a", "SKIP 1602") == "OK 1602 saved"
+    door.expect_next_number_is_free()
   })
 }
 
 test "choices and deals are reasons, prompts aren't, and nothing in the basket is suggested" {
-  with_restaurant(100, () => {
-    expect_suggestions("fish burger", [slaw, fries, beans])
-    expect_suggestions("fish*2:deal slaw:prompt", [beans])
-    expect_suggestions("fish:prompt fish", [slaw, beans])
-    for basket in ["fish:prompt", "slaw", ""] { expect_suggestions(basket, []) }
+  with_restaurant(100, door => {
+    door.expect_suggestions("fish burger", [slaw, fries, beans])
+    door.expect_suggestions("fish*2:deal slaw:prompt", [beans])
+    door.expect_suggestions("fish:prompt fish", [slaw, beans])
+    for basket in ["fish:prompt", "slaw", ""] { door.expect_suggestions(basket, []) }
   })
 }
 
 test "a kiosk is only told what's on its own menu, as of its latest event" {
-  with_restaurant(100, () => {
-    expect send("a", "OFF 1602 slaw\nSUGGEST 12:00 3 fish") == "OK 1602 saved\nOK 1\n{beans}"
-    expect send("b", "KIOSK till {north_token}\nMENU 1 {full_menu}") == "OK 0\nOK 1 saved"
-    expect_lines("b", "SUGGEST 12:00 3 fish", [slaw, beans])
-    expect send("a", "ON 1603 slaw\nSUGGEST 12:00 3 fish\nOFF 1604 fish")
-      == "OK 1603 saved\nOK 2\n{slaw}\n{beans}\nOK 1604 saved"
+  with_restaurant(100, door => {
+    next = door.last_event + 1
+    expect send("door", "OFF {next} slaw\nSUGGEST 12:00 3 fish") == "OK {next} saved\nOK 1\n{beans}"
+    open_kiosk("till").expect_suggestions("fish", [slaw, beans])
+    expect send("door", "ON {next + 1} slaw\nSUGGEST 12:00 3 fish\nOFF {next + 2} fish")
+      == "OK {next + 1} saved\nOK 2\n{slaw}\n{beans}\nOK {next + 2} saved"
 
     // Only the side has to be available.
-    expect_suggestions("fish", [slaw, beans])
+    door.expect_suggestions("fish", [slaw, beans])
   })
 }
 
 test "a side is suggested as soon as its combination is a pairing" {
-  with_restaurant(29, () => {
-    expect_suggestions("wrap", [])
-    send_rounds(1 + 29 * 16, 1)
-    expect_suggestions("wrap", ["pie from=pie+wrap lift=4.00", "rings from=rings+wrap lift=4.00"])
+  with_restaurant(29, door => {
+    door.expect_suggestions("wrap", [])
+    door.send_orders(1, usual_round())
+    door.expect_suggestions("wrap", [
+      "pie from=pie+wrap lift=4.00",
+      "rings from=rings+wrap lift=4.00",
+    ])
   })
 }
 
 test "a kiosk that asks wrongly is told why, and closed" {
   items = List.filled_by(33, n => "{n}".pad_end(40, 'x'))
-  with_restaurant(100, () => {
-    expect_lines("a", "SUGGEST 12:00 10 {items[1..].join(" ")} {items[1]}", [])
-    expect send("new", "KIOSK till {north_token}") == "OK 0"
-    expect_closed_with("new", "SUGGEST 12:00 3 fish", "no_menu")
+  with_restaurant(100, door => {
+    expect_lines("door", "SUGGEST 12:00 10 {items[1..].join(" ")} {items[1]}", [])
+    expect send("till", "KIOSK till {north_token}") == "OK 0"
+    expect_closed_with("till", "SUGGEST 12:00 3 fish", "no_menu")
 
     for (line, reason) in [
       ("SUGGEST 12:00 0 fish", "bad_number"),
@@ -589,32 +520,33 @@ test "a kiosk that asks wrongly is told why, and closed" {
       ("RULE lunch fish+slaw ban", "bad_request"),
       ("RULES lunch", "bad_request"),
     ] {
-      expect send("b", "KIOSK door {north_token}") == "OK 1601"
-      expect_closed_with("b", line, reason)
-      scenarios.close("b")
+      expect send("door-again", "KIOSK door {north_token}") == "OK {door.last_event}"
+      expect_closed_with("door-again", line, reason)
+      scenarios.close("door-again")
     }
 
-    expect_replaced("a", "SUGGEST 12:00 3 fish")
+    expect_replaced("door", "SUGGEST 12:00 3 fish")
   })
 }
 
 test "while the disk is failing, a kiosk can still ask, and a replaced one still can't" {
   fault = each(scenarios.DiskFault.full, scenarios.DiskFault.error)
-  with_restaurant(30, () => {
-    expect send("b", "KIOSK door {north_token}") == "OK 481"
+  with_restaurant(30, door => {
+    expect send("door-again", "KIOSK door {north_token}") == "OK {door.last_event}"
     set_disk_fault(fault)
     expect send("pat", "SIDE slaw no") == "ERR try_later"
-    expect_lines("b", "SUGGEST 12:00 1 fish", [slaw])
-    expect_replaced("a", "SUGGEST 12:00 1 fish")
+    expect_lines("door-again", "SUGGEST 12:00 1 fish", [slaw])
+    expect_replaced("door", "SUGGEST 12:00 1 fish")
   })
 }
 
 test "a kiosk that reconnects while the disk is full can ask at once" {
-  with_restaurant(30, () => {
+  with_restaurant(30, door => {
     set_disk_fault(:full)
     expect send("pat", "SIDE slaw no") == "ERR try_later"
-    expect send("b", "KIOSK door {north_token}\nSUGGEST 12:00 1 fish") == "OK 481\nOK 1\n{slaw}"
-    expect_replaced("a", "SUGGEST 12:00 1 fish")
+    expect send("door-again", "KIOSK door {north_token}\nSUGGEST 12:00 1 fish")
+      == "OK {door.last_event}\nOK 1\n{slaw}"
+    expect_replaced("door", "SUGGEST 12:00 1 fish")
   })
 }
 
@@ -630,16 +562,15 @@ test "what goes with a named deal is listed and suggested, and can be kept" {
   deal = "meal1 burger:deal fries:deal cola:deal"
   others = ["chicken cola", "chicken water", "fish cola", "fish water"]
   with_default_server(() => {
-    menu = "{full_menu} meal1 water sundae cookie"
-    expect send("a", "KIOSK door {north_token}\nMENU 1 {menu}") == "OK 0\nOK 1 saved"
+    var door = open_kiosk("door")
     round = with_desserts(deal, 8) + others.flat_map(meal => with_desserts(meal, 1))
-    for sent in 0..10 { send_orders(1 + 1_000 * sent, 10, round) }
+    for _ in 0..10 { door.send_orders(10, round) }
     open_planner("pat")
     listing = send("pat", "TOP lunch pairings 10000")
     expect listing.starts_with("OK 1\nmeal1+pie count=800 error=0 chosen=800 ")
 
-    name_sides(["pie", "sundae", "cookie"])
-    expect_suggestions(deal, ["pie from=meal1+pie lift=3.33"])
+    name_sides("pat", ["pie", "sundae", "cookie"])
+    door.expect_suggestions(deal, ["pie from=meal1+pie lift=3.33"])
     change("pat", ["RULE lunch meal1+pie keep"])
   })
 }
@@ -647,7 +578,7 @@ test "what goes with a named deal is listed and suggested, and can be kept" {
 // ## Rules
 
 test "a rule replaces the last for its combination and time of day, and they're listed by name" {
-  with_restaurant(100, () => {
+  with_restaurant(100, _ => {
     change("pat", ["RULE lunch slaw+fish keep", "RULE lunch fish+beans ban", "RULE late a+b ban"])
     change("pat", ["RULE lunch beans+fish+pie ban", "RULE lunch beans+fish-pie ban"])
     expect_lines("pat", "RULES lunch", [
@@ -666,7 +597,7 @@ test "a rule replaces the last for its combination and time of day, and they're 
 }
 
 test "a planner's refused change does nothing, and leaves the connection open" {
-  with_restaurant(100, () => {
+  with_restaurant(100, _ => {
     for (line, reason) in [
       ("RULE lunch fish+fries keep", "not_pairing"),
       ("RULE dinner fish+slaw keep", "not_pairing"),
@@ -679,9 +610,9 @@ test "a planner's refused change does nothing, and leaves the connection open" {
     }
 
     expect_lines("pat", "RULES lunch", [])
-    name_sides(List.filled_by(195, n => "side{n}"))
+    name_sides("pat", List.filled_by(195, n => "side{n}"))
     expect send("pat", "SIDE one-more yes") == "ERR too_many_items"
-    name_sides(["slaw"])
+    name_sides("pat", ["slaw"])
 
     change("pat", ["RULE lunch fish+fries ban"])
     expect send("pat", "RULE lunch fish+fries keep") == "ERR not_pairing"
@@ -690,7 +621,7 @@ test "a planner's refused change does nothing, and leaves the connection open" {
 }
 
 test "each time of day has room for 1,000 rules, which can still be changed when it's full" {
-  with_restaurant(30, () => {
+  with_restaurant(30, _ => {
     change("pat", List.filled_by(999, n => "RULE lunch fish+side{n} ban"))
     change("pat", ["RULE lunch fish+slaw ban"])
     expect send("pat", "RULE lunch burger+fries {each("ban", "keep")}") == "ERR too_many_rules"
@@ -704,7 +635,7 @@ test "each time of day has room for 1,000 rules, which can still be changed when
 }
 
 test "whatever fails, a confirmed side or rule is kept, and sending it again is harmless" {
-  with_server(() => {
+  with_batches_of_three(() => {
     for name in ["pat", "sam"] { open_planner(name) }
     changes = "SIDE slaw yes\nRULE lunch fish+slaw ban"
     replies = simulate(() => send_at_once([("pat", changes), ("sam", changes)]))
@@ -726,15 +657,15 @@ test "whatever fails, a confirmed side or rule is kept, and sending it again is 
 }
 
 test "a banned pair stops a kept triple too, and no rule changes a report" {
-  with_restaurant(100, () => {
+  with_restaurant(100, door => {
     pairings = send("pat", "TOP lunch pairings 100")
     expect pairings.lines()[0] == "OK 19"
     rings = "rings from=cola+rings lift=4.00"
-    expect_suggestions("wrap cola", ["pie from=cola+pie+wrap lift=8.00", rings])
+    door.expect_suggestions("wrap cola", ["pie from=cola+pie+wrap lift=8.00", rings])
 
     change("pat", ["RULE lunch wrap+cola+pie keep", "RULE lunch wrap+pie ban"])
-    expect_suggestions("wrap cola", ["pie from=cola+pie lift=4.00", rings])
-    expect_suggestions("wrap", ["rings from=rings+wrap lift=4.00"])
+    door.expect_suggestions("wrap cola", ["pie from=cola+pie lift=4.00", rings])
+    door.expect_suggestions("wrap", ["rings from=rings+wrap lift=4.00"])
     expect_lines("pat", "RULES lunch", ["cola+pie+wrap keep lift=8.00", "pie+wrap ban"])
     expect_lines("pat", "RULES dinner", [])
     expect send("pat", "TOP lunch pairings 100") == pairings
@@ -743,18 +674,18 @@ test "a banned pair stops a kept triple too, and no rule changes a report" {
 
 test "a ban of the basket's own pair stops its triples, and a triple's ban doesn't stop its pairs" {
   banned = each("cola+wrap", "cola+pie+wrap")
-  with_restaurant(100, () => {
+  with_restaurant(100, _ => {
     change("pat", ["RULE dinner cola+pie ban", "RULE lunch {banned} ban"])
-    expect_lines("a", "SUGGEST 12:00 1 wrap cola", ["pie from=cola+pie lift=4.00"])
+    expect_lines("door", "SUGGEST 12:00 1 wrap cola", ["pie from=cola+pie lift=4.00"])
     change("pat", ["RULE lunch {banned} auto"])
-    expect_lines("a", "SUGGEST 12:00 1 wrap cola", ["pie from=cola+pie+wrap lift=8.00"])
+    expect_lines("door", "SUGGEST 12:00 1 wrap cola", ["pie from=cola+pie+wrap lift=8.00"])
   })
 }
 
 test "a kept pairing is still suggested once prompting has worn it away, even after a crash" {
-  with_restaurant(100, () => {
+  with_restaurant(100, door => {
     change("pat", ["RULE lunch fish+slaw keep"])
-    send_rounds(1601, 200, "slaw:prompt")
+    door.send_orders(200, usual_round("slaw:prompt"))
     figures = ask("COUNT lunch fish+slaw")
     expect figures.contains(" chosen=300 deal=0 prompted=600 ")
     expect figures.ends_with(" lift=0.89 pairing=no")
@@ -762,59 +693,59 @@ test "a kept pairing is still suggested once prompting has worn it away, even af
 
     scenarios.kill()
     start([])
-    for name in ["a", "pat"] { scenarios.close(name) }
-    expect send("a", "KIOSK door {north_token}") == "OK 4801"
+    for name in ["door", "pat"] { scenarios.close(name) }
+    expect send("door", "KIOSK door {north_token}") == "OK {door.last_event}"
     open_planner("pat")
-    expect_suggestions("fish", [slaw, beans])
+    door.expect_suggestions("fish", [slaw, beans])
     expect_lines("pat", "RULES lunch", ["fish+slaw keep lift=2.67"])
 
     change("pat", ["RULE lunch fish+slaw auto"])
-    expect_suggestions("fish", [beans])
+    door.expect_suggestions("fish", [beans])
     expect send("pat", "RULE lunch fish+slaw keep") == "ERR not_pairing"
   })
 }
 
 test "a kept pairing has its kept lift when its own has risen, and when it's forgotten" {
   with_flags(["--bucket", "100", "--capacity", "2"], () => {
-    expect send("a", "KIOSK door {north_token}\nMENU 1 {full_menu}") == "OK 0\nOK 1 saved"
+    var door = open_kiosk("door")
     open_planner("pat")
-    name_sides(["slaw"])
+    name_sides("pat", ["slaw"])
     kept: List<Text> = ["slaw from=fish+slaw lift=4.00"]
-    send_orders(1, 50, ["fish slaw", "cola pie", "cola pie", "cola pie"])
+    door.send_orders(50, ["fish slaw", "cola pie", "cola pie", "cola pie"])
     change("pat", ["RULE lunch fish+slaw keep"])
 
-    send_orders(201, 200, ["cola pie"])
+    door.send_orders(200, ["cola pie"])
     expect ask("COUNT lunch fish+slaw").ends_with(" lift=8.00 pairing=yes")
     change("pat", ["RULE lunch fish+slaw keep"])
-    expect_suggestions("fish", kept)
+    door.expect_suggestions("fish", kept)
 
-    send_orders(401, 100, ["burger fries"])
+    door.send_orders(100, ["burger fries"])
     expect count_of("fish+slaw") == "count=0 error=50"
-    expect_suggestions("fish", kept)
+    door.expect_suggestions("fish", kept)
   })
 }
 
 test "a kiosk that asks while a planner bans gets an answer from before or after, and then after" {
-  with_restaurant(30, () => {
+  with_restaurant(30, door => {
     replies = simulate(only: [], () => {
-      send_at_once([("a", "SUGGEST 12:00 1 fish"), ("pat", "RULE lunch fish+slaw ban")])
+      send_at_once([("door", "SUGGEST 12:00 1 fish"), ("pat", "RULE lunch fish+slaw ban")])
     })
 
     expect replies[0] == "OK 1\n{slaw}" or replies[0] == "OK 0"
     expect replies[1] == "OK 0"
-    expect_suggestions("fish", [])
+    door.expect_suggestions("fish", [])
   })
 }
 
 test "lines go by lift before rounding, and then by the side's name, whenever it was named" {
-  with_restaurant(100, () => {
+  with_restaurant(100, door => {
     (pie, rings) = ("pie from=pie+wrap lift=4.00", "rings from=rings+wrap lift=4.00")
     change("pat", ["SIDE pie no", "SIDE pie yes", "RULE lunch pie+wrap keep"])
-    expect_suggestions("wrap", [pie, rings])
+    door.expect_suggestions("wrap", [pie, rings])
 
     // This takes the lift that isn't kept to 4.0025.
-    send_orders(1601, 1, ["burger fries"])
-    expect_suggestions("wrap", [rings, pie])
+    door.send_orders(1, ["burger fries"])
+    door.expect_suggestions("wrap", [rings, pie])
   })
 }
 
@@ -823,35 +754,36 @@ test "equal lifts tie, whether or not they're kept" {
   by_name: List<Text> = ["beans+fish", "fish+slaw"]
   by_count = if with_beans > with_slaw { by_name } else { by_name.reversed() }
   with_default_server(() => {
-    open_door()
+    var door = open_kiosk("door")
     open_planner("pat")
-    name_sides(["beans", "slaw"])
-    send_orders(1, with_beans, ["fish beans"])
-    send_orders(1 + with_beans, with_slaw, ["fish slaw"])
-    send_orders(251, 350, ["burger fries"])
+    name_sides("pat", ["beans", "slaw"])
+    door.send_orders(with_beans, ["fish beans"])
+    door.send_orders(with_slaw, ["fish slaw"])
+    door.send_orders(350, ["burger fries"])
 
     lines = send("pat", "TOP lunch pairings 5 fish").lines()[1..]
     expect lines.map(line => copy line.cut(' ').0) == by_count
     expect lines.all(line => line.ends_with(" lift=2.40 pairing=yes"))
 
-    expect_lines("a", "SUGGEST 12:00 1 fish", ["beans from=beans+fish lift=2.40"])
+    expect_lines("door", "SUGGEST 12:00 1 fish", ["beans from=beans+fish lift=2.40"])
     for combination in by_name.reversed() {
       change("pat", ["RULE lunch {combination} keep"])
-      expect_lines("a", "SUGGEST 12:00 1 fish", ["beans from=beans+fish lift=2.40"])
+      expect_lines("door", "SUGGEST 12:00 1 fish", ["beans from=beans+fish lift=2.40"])
     }
   })
 }
 
 test "whatever fails, an answer reflects the kiosk's sign-in and events, beside others' saves" {
-  with_restaurant(30, () => {
-    open_kiosk("till")
-    lines = "KIOSK door {north_token}\nSUGGEST 12:00 1 fish\nOFF 482 slaw\nSUGGEST 12:00 1 fish"
+  with_restaurant(30, door => {
+    _ = open_kiosk("till")
+    next = door.last_event + 1
+    lines = "KIOSK door {north_token}\nSUGGEST 12:00 1 fish\nOFF {next} slaw\nSUGGEST 12:00 1 fish"
     replies = simulate(() => {
-      send_at_once([("till", "SKIP 2\nSKIP 3"), ("b", lines), ("pat", "SIDE cola yes")])
+      send_at_once([("till", "SKIP 2\nSKIP 3"), ("door-again", lines), ("pat", "SIDE cola yes")])
     })
 
     // A fault may cut the replies short, but can't change them.
-    expect "OK 481\nOK 1\n{slaw}\nOK 482 saved\nOK 0".starts_with(
+    expect "OK {door.last_event}\nOK 1\n{slaw}\nOK {next} saved\nOK 0".starts_with(
       replies[1].trim_suffix("ERR try_later")
     )
   })
@@ -867,30 +799,25 @@ fn only_in_deals(combination: Str) -> Text {
   "{combination} count=6 error=0 chosen=0 deal=6 prompted=0 unavailable=0"
 }
 
-// Signs in north's door on connection "a", with no orders, and a planner on "pat".
-fn open_cafe() {
-  expect send("a", "KIOSK door {north_token}\nMENU 1 burger coffee cola fries muffin pie")
-    == "OK 0\nOK 1 saved"
-  open_planner("pat")
-}
-
-// The same, with a day's orders, on a server of its own.
-fn with_day_of_orders(scenario: fn()) {
+// The kiosk "door" has sent a day's orders, and "pat" has signed in.
+fn with_day_of_orders(scenario: fn(edit Kiosk)) {
   with_default_server(() => {
-    open_cafe()
-    send_orders(1, 5, ["coffee muffin"], "08:00")
-    send_orders(6, 3, ["coffee pie"], "08:00")
-    send_orders(9, 6, ["burger:deal fries:deal cola"], "12:00")
-    send_orders(15, 3, ["coffee pie*2"], "12:00")
-    send_orders(18, 2, ["burger fries"], "18:00")
-    send_orders(20, 3, ["coffee pie:prompt"], "18:00")
-    expect send("a", "OFF 24 pie\nORDER 25 23:00 coffee pie") == "OK 24 saved\nOK 25 saved"
-    scenario()
+    var door = open_kiosk("door")
+    open_planner("pat")
+    door.send_orders(5, ["coffee muffin"], "08:00")
+    door.send_orders(3, ["coffee pie"], "08:00")
+    door.send_orders(6, ["burger:deal fries:deal cola"], "12:00")
+    door.send_orders(3, ["coffee pie*2"], "12:00")
+    door.send_orders(2, ["burger fries"], "18:00")
+    door.send_orders(3, ["coffee pie:prompt"], "18:00")
+    door.save("OFF", ["pie"])
+    door.send_orders(1, ["coffee pie"], "23:00")
+    scenario(edit door)
   })
 }
 
 test "a whole day's count totals the times of day, and judges no pairing" {
-  with_day_of_orders(() => {
+  with_day_of_orders(_ => {
     expect ask("COUNT all pie+coffee") == coffee_and_pie
     expect ask("COUNT all burger+fries") == burger_and_fries
     expect ask("COUNT lunch coffee+pie")
@@ -899,7 +826,7 @@ test "a whole day's count totals the times of day, and judges no pairing" {
 }
 
 test "a combination can lead the whole day without leading breakfast or lunch" {
-  with_day_of_orders(() => {
+  with_day_of_orders(_ => {
     expect_lines("pat", "TOP all common 1", [coffee_and_pie])
     expect_lines("pat", "TOP all common 3", [
       coffee_and_pie,
@@ -914,7 +841,7 @@ test "a combination can lead the whole day without leading breakfast or lunch" {
 }
 
 test "a whole day's deals and prompts are listed with all of the day's figures" {
-  with_day_of_orders(() => {
+  with_day_of_orders(_ => {
     expect_lines("pat", "TOP all deals 10", [
       burger_and_fries,
       only_in_deals("burger+cola"),
@@ -928,7 +855,7 @@ test "a whole day's deals and prompts are listed with all of the day's figures" 
 }
 
 test "a whole day has a status, but no pairings or rules, and a mistake leaves the connection open" {
-  with_day_of_orders(() => {
+  with_day_of_orders(_ => {
     expect_lines("pat", "STATUS all", [day_status])
     for (line, reason) in [
       ("TOP all pairings 5", "bad_listing"),
@@ -956,9 +883,9 @@ test "a day with no orders has nothing in it" {
 
 test "a whole day has both counted and waiting orders, even after a crash" {
   with_default_server(() => {
-    open_cafe()
-    send_orders(1, 1_200, ["coffee pie"], "12:00")
-    send_orders(1_201, 1_100, ["coffee pie"], "15:00")
+    var door = open_kiosk("door")
+    door.send_orders(1_200, ["coffee pie"], "12:00")
+    door.send_orders(1_100, ["coffee pie"], "15:00")
     count = "coffee+pie count=2300 error=0 chosen=2300 deal=0 prompted=0 unavailable=0"
     status = "orders=2300 combinations=1 max_error=0"
     expect (ask("COUNT all coffee+pie"), ask("STATUS all")) == (count, status)
@@ -970,23 +897,23 @@ test "a whole day has both counted and waiting orders, even after a crash" {
 }
 
 test "asking about the whole day changes no other answer, and uses no kiosk's number" {
-  with_day_of_orders(() => {
+  with_day_of_orders(door => {
     questions = ["breakfast", "lunch", "afternoon", "dinner", "late"]
       .map(daypart => "STATUS {daypart}\nTOP {daypart} common 10")
       .join("\n")
     before = send("pat", questions)
     expect send("pat", "STATUS all\nTOP all common 10\nCOUNT all cola+pie").count("OK") == 3
     expect send("pat", questions) == before
-    expect send("a", "SKIP 26") == "OK 26 saved"
+    door.expect_next_number_is_free()
   })
 }
 
 // The orders go to the day's first part, its last and its first again. So an answer that mixed two
 // moments, in either direction, would have a later order without an earlier one.
 test "whatever fails, a whole day is of one moment, and has each order that was confirmed" {
-  with_server(() => {
-    open_cafe()
-    open_planner("sam")
+  with_batches_of_three(() => {
+    _ = open_kiosk("door")
+    for name in ["pat", "sam"] { open_planner(name) }
     orders =
       "ORDER 2 08:00 coffee pie\nORDER 3 23:00 coffee pie:deal\nORDER 4 08:00 coffee pie:prompt"
     moments = List.filled_by(4, n => {
@@ -994,7 +921,7 @@ test "whatever fails, a whole day is of one moment, and has each order that was 
     })
 
     question = "COUNT all coffee+pie"
-    replies = simulate(() => send_at_once([("a", orders), ("pat", question), ("sam", question)]))
+    replies = simulate(() => send_at_once([("door", orders), ("pat", question), ("sam", question)]))
     for reply in replies[1..] {
       // A fault may cut a reply short, but can't change it.
       expect moments.any(moment => moment.starts_with(reply))
