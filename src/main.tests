@@ -6,6 +6,7 @@ import ./clients {
   name_sides, north_token, number_in, open_kiosk, open_planner, planner_token, send, send_at_once,
   south_token,
 }
+import ./helpers { one_by_one, with_extras }
 
 with scenarios
 
@@ -550,21 +551,17 @@ test "a kiosk that reconnects while the disk is full can ask at once" {
   })
 }
 
-// Twenty orders of these items, of which some add pie, four a sundae and four a cookie.
-fn with_desserts(items: Str, with_pie: Size) -> List<Text> {
-  List.filled(with_pie, "{items} pie")
-    + List.filled(4, "{items} sundae")
-    + List.filled(4, "{items} cookie")
-    + List.filled(12 - with_pie, "{items}")
-}
-
 test "what goes with a named deal is listed and suggested, and can be kept" {
   deal = "meal1 burger:deal fries:deal cola:deal"
   others = ["chicken cola", "chicken water", "fish cola", "fish water"]
   with_default_server(() => {
     var door = open_kiosk("door")
-    round = with_desserts(deal, 8) + others.flat_map(meal => with_desserts(meal, 1))
-    for _ in 0..10 { door.send_orders(10, round) }
+    var round = with_extras(deal, 20, [("pie", 8), ("sundae", 4), ("cookie", 4)])
+    for meal in others {
+      round += with_extras(meal, 20, [("pie", 1), ("sundae", 4), ("cookie", 4)])
+    }
+
+    for _ in 0..10 { door.send_orders(10, one_by_one(round)) }
     open_planner("pat")
     listing = send("pat", "TOP lunch pairings 10000")
     expect listing.starts_with("OK 1\nmeal1+pie count=800 error=0 chosen=800 ")

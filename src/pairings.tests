@@ -3,13 +3,13 @@ import random
 import ./chance
 import ./combination { Combination }
 import ./evidence { Evidence, Index }
-import ./helpers { combination_of, order_from, order_of }
+import ./helpers { combination_of, default_limits, one_by_one, order_from, Trade, with_extras }
 import ./menu
 import ./names { Name }
 import ./order { Line, Order, Source }
 import ./protocol
 import ./report
-import ./summary { Limits, Summary }
+import ./summary { Summary }
 
 const mains: List<Name> = ["burger", "chicken", "fish", "cheeseburger", "wrap", "veggie"]
 const sides: List<Name> = ["fries", "rings", "slaw", "sundae", "pie", "salad", "beans"]
@@ -29,7 +29,7 @@ fn orders_of(texts: [Text]) -> List<Order> {
 
 // Counts the orders as a server with the default flags does.
 fn Summary.receive(edit self, orders: [Order]) {
-  for batch in orders.chunks(1_000) { @absorb(batch, Limits { bucket: 1_000, capacity: 50_000 }) }
+  for batch in orders.chunks(1_000) { @absorb(batch, default_limits) }
 }
 
 fn rounds_of(count: Size, texts: [Text]) -> List<Order> {
@@ -254,19 +254,14 @@ fn sets_of(size: Int, count: Int) -> List<List<Int>> {
     .filter(set => set.size == size)
 }
 
-// So many orders of these items, of which some add pie.
-fn some_with_pie(items: Str, orders: Size, with_pie: Size) -> List<Text> {
-  List.filled_by(orders, n => if n < with_pie { "{items} pie" } else { copy items })
-}
-
 test "a dessert that parties take more often doesn't pair with every main" {
-  var texts = List<Text>()
+  var trade = Trade()
   for party in sets_of(5, 10) {
-    texts += some_with_pie("{party.map(n => "main{n}").join(" ")} fries cola", 5, 2)
-    for n in party { texts += some_with_pie("main{n} fries cola", 10, 1) }
+    trade += with_extras("{party.map(n => "main{n}").join(" ")} fries cola", 5, [("pie", 2)])
+    for n in party { trade += with_extras("main{n} fries cola", 10, [("pie", 1)]) }
   }
 
-  summary = summary_of(orders_of(texts))
+  summary = summary_of(orders_of(one_by_one(trade)))
   expect summary.order_count == 13_860
   expect summary.listed() == []
   expect summary.shows(["main0", "pie"], "count=378 error=0 chosen=378 pairing=no")
@@ -354,10 +349,12 @@ test "a deal's name is still known for one after a stray order without the deal"
 
 test "parties make no pairings with a named deal" {
   with_name = List.filled_by(10, n => if n == 0 { "meal1 main0:deal" } else { "main{n}" })
-  var trade = List<(Text, Int)>()
+  var trade = Trade()
   for party in sets_of(5, 10) {
-    trade += with_pie("{party.map(n => with_name[n]).join(" ")} fries cola", 1, 4)
-    for n in party { trade += with_pie("{with_name[n]} fries cola", 2, 1) }
+    trade += with_extras("{party.map(n => with_name[n]).join(" ")} fries cola", 10, [("pie", 4)])
+    for n in party {
+      trade += with_extras("{with_name[n]} fries cola", 20, [("pie", 2)])
+    }
   }
 
   expect pairings_in_thousands(trade) == []
@@ -575,7 +572,7 @@ test "customers who pick one item or none make no pairings" (
 // ## Meals of a fixed size, with an optional dessert
 
 // Each text is ordered so many thousand times.
-fn pairings_in_thousands(trade: [(Text, Int)]) -> List<Text> {
+fn pairings_in_thousands(trade: Trade) -> List<Text> {
   orders = orders_of(trade.map(((text, _)) => text))
   pairings_after(List.filled_by(trade.size, at => (orders[at], 1_000 * trade[at].1)))
 }
@@ -601,12 +598,13 @@ data Dining {
   pie_in_party: MoreTenths,
 }
 
-fn Dining.trade(self, staple_count: Size, twist: Twist) -> List<(Text, Int)> {
+fn Dining.trade(self, staple_count: Size, twist: Twist) -> Trade {
   staples = List.filled_by(staple_count, n => " staple{n}").join("")
   parties = sets_of(@party_size, 8)
-  var trade = List<(Text, Int)>()
+  var trade = Trade()
   for party in parties {
-    trade += with_pie(party.map(n => "main{n}").join(" ") + staples, 8, @pie_in_party)
+    items = party.map(n => "main{n}").join(" ") + staples
+    trade += with_extras(items, 80, [("pie", 8 * @pie_in_party)])
   }
 
   each_main = parties.size * @alone_per_party
@@ -617,15 +615,11 @@ fn Dining.trade(self, staple_count: Size, twist: Twist) -> List<(Text, Int)> {
       else => staples
     }
 
-    trade += with_pie("main{n}{rest}", each_main, @pie_alone)
+    trade += with_extras("main{n}{rest}", 10 * each_main, [("pie", each_main * @pie_alone)])
   }
 
   if twist is :coffees { trade.push(("coffee", trade.sum(((_, times)) => times))) }
   trade
-}
-
-fn with_pie(items: Str, tens: Int, tenths: Int) -> List<(Text, Int)> {
-  [("{items} pie", tens * tenths), (copy items, tens * (10 - tenths))]
 }
 
 test "however often parties and single diners take a dessert, it pairs with nothing" (
@@ -661,12 +655,14 @@ data Chain {
 }
 
 // The first deal's buyers take pie in so many orders out of ten.
-fn Chain.trade(self, pie_with_first_deal: Int) -> List<(Text, Int)> {
+fn Chain.trade(self, pie_with_first_deal: Int) -> Trade {
   courses = List.filled_by(@courses, n => "a{n} b{n}")
   (meals, additions) = (meals_of(courses), meals_of(courses.last_items(@added)))
-  var trade = List<(Text, Int)>()
+  var trade = Trade()
+  (each_meal, each_deal) =
+    ((10 - @deal_tenths) * @deals * additions.size, @deal_tenths * meals.size)
   for meal in meals {
-    trade += with_pie(meal, (10 - @deal_tenths) * @deals * additions.size, @pie)
+    trade += with_extras(meal, 10 * each_meal, [("pie", each_meal * @pie)])
   }
 
   for n in 0..@deals {
@@ -674,7 +670,7 @@ fn Chain.trade(self, pie_with_first_deal: Int) -> List<(Text, Int)> {
     for addition in additions {
       tenths = if n == 0 { pie_with_first_deal } else { @pie }
       items = "meal{n} main{n}:deal{shared}{addition}"
-      trade += with_pie(items, @deal_tenths * meals.size, tenths)
+      trade += with_extras(items, 10 * each_deal, [("pie", each_deal * tenths)])
     }
   }
 

@@ -1,6 +1,6 @@
 // These tests make up a restaurant whose customers' habits are known, and read its reports.
 import random
-import ./helpers { combination_of, order_of }
+import ./helpers { combination_of, default_limits, order_of }
 import ./menu
 import ./order { Line, Order, Source }
 import ./summary { Limits }
@@ -56,7 +56,7 @@ fn simulated_restaurant(seed: u64) -> Summary {
   for _ in 0..10 {
     var orders = List<Order>()
     for _ in 0..1_000 { orders.push(simulated_order(edit rng)) }
-    summary.absorb(orders, Limits { bucket: 1_000, capacity: 50_000 })
+    summary.absorb(orders, default_limits)
   }
 
   summary

@@ -1,5 +1,6 @@
 import random
 import ./chance
+import ./helpers { default_limits }
 import ./order { Source }
 import ./report
 import ./summary { Summary }
@@ -14,10 +15,9 @@ test "a restaurant that has used up its kiosk names keeps them, and doesn't shut
 }
 
 const door: KioskId = ("north", "door")
-const usual_limits = Limits { bucket: 1_000, capacity: 50_000 }
 
 // Handles a line as talk.stet does, but without a disk.
-fn State.send(edit self, kiosk: KioskId, line: Str, limits: Limits = usual_limits) -> Receipt {
+fn State.send(edit self, kiosk: KioskId, line: Str, limits: Limits = default_limits) -> Receipt {
   (session, _) = @sign_in(kiosk)
   (number, event) = protocol.parse_event(line)
   @receive(session, number, event, limits)
@@ -384,7 +384,7 @@ test "exactly equal lifts tie, and others go by the higher, kept or not" (
 
   orders += List<Text>.filled(1_500, "burger fries")
   for _ in 0..=repeats {
-    for items in orders { state.send_next("ORDER", "12:00 {items}", usual_limits) }
+    for items in orders { state.send_next("ORDER", "12:00 {items}", default_limits) }
     for at, side in trade {
       if side.is_kept {
         expect state.try_rule("RULE lunch fish+{names[at]} keep") is none
