@@ -104,6 +104,29 @@ test "a planner reads each count with its error" {
   })
 }
 
+test "a printed figure that's exactly halfway is rounded up" {
+  (slaw_orders, fries_orders, combination, figure) = each(
+    (1, 3, "fish+slaw", "expected=0.3"),
+    (1, 3, "burger+fries", "expected=2.3"),
+    (8, 1, "fish+slaw", "lift=1.13"),
+  )
+  with_default_server(() => {
+    var door = open_kiosk("door")
+    door.send_orders(slaw_orders, ["fish slaw"])
+    door.send_orders(fries_orders, ["burger fries"])
+    expect ask("COUNT lunch {combination}").contains(" {figure} ")
+  })
+}
+
+test "a line may have tabs, extra spaces, leading zeros and a carriage return" {
+  gap = each("\t", "   ")
+  with_default_server(() => {
+    _ = open_kiosk("door", "cola pie")
+    expect send("door", "ORDER 002 12:00 cola:chosen pie\r".replace(" ", gap)) == "OK 2 saved"
+    expect ask("COUNT lunch cola+pie").starts_with("cola+pie count=1 error=0 chosen=1 ")
+  })
+}
+
 // The power fails with the orders in a batch, and again once the batch has been counted.
 test "an order is judged by its own kiosk's menu at the time, even after a power failure" {
   with_batches_of_three(() => {
@@ -423,6 +446,60 @@ test "a side that can't be saved isn't confirmed, and the planner can carry on" 
   })
 }
 
+// ## Named deals
+
+test "what goes with a deal is only found if the deal comes to at most five items" {
+  (toy, figures) = each(
+    ("", "judged=500 expected=12.0 lift=3.33 pairing=yes"),
+    (" toy:deal", "judged=500 expected=42.6 lift=0.94 pairing=no"),
+  )
+  deal = "meal1 burger:deal fries:deal cola:deal sauce:deal{toy}"
+  with_default_server(() => {
+    var door = open_kiosk("door")
+    door.send_orders(40, ["{deal} pie"])
+    door.send_orders(60, [deal])
+    door.send_orders(20, ["fish pie"])
+    door.send_orders(380, ["fish cola"])
+    expect ask("COUNT lunch meal1+pie").ends_with(figures)
+  })
+}
+
+test "a name has to be in deal orders over 99 times as often, and not just 99" {
+  with_default_server(() => {
+    var door = open_kiosk("door")
+    door.send_orders(50, ["meal1 burger:deal pie"])
+    door.send_orders(49, ["meal1 burger:deal cola"])
+    door.send_orders(1, ["meal1 cola"])
+    door.send_orders(290, ["fish cola"])
+    door.send_orders(10, ["fish pie"])
+    expect ask("COUNT lunch meal1+pie").ends_with("judged=400 expected=50.0 lift=1.00 pairing=no")
+
+    door.send_orders(1, ["meal1 burger:deal cola"])
+    expect ask("COUNT lunch meal1+pie").ends_with("judged=401 expected=15.1 lift=3.31 pairing=yes")
+  })
+}
+
+test "what goes with a named deal is listed and suggested, and can be kept" {
+  deal = "meal1 burger:deal fries:deal cola:deal"
+  others = ["chicken cola", "chicken water", "fish cola", "fish water"]
+  with_default_server(() => {
+    var door = open_kiosk("door")
+    var round = with_extras(deal, 20, [("pie", 8), ("sundae", 4), ("cookie", 4)])
+    for meal in others {
+      round += with_extras(meal, 20, [("pie", 1), ("sundae", 4), ("cookie", 4)])
+    }
+
+    for _ in 0..10 { door.send_orders(10, one_by_one(round)) }
+    open_planner("pat")
+    listing = send("pat", "TOP lunch pairings 10000")
+    expect listing.starts_with("OK 1\nmeal1+pie count=800 error=0 chosen=800 ")
+
+    name_sides("pat", ["pie", "sundae", "cookie"])
+    door.expect_suggestions(deal, ["pie from=meal1+pie lift=3.33"])
+    change("pat", ["RULE lunch meal1+pie keep"])
+  })
+}
+
 // ## Suggestions
 
 const usual_sides: List<Text> = ["slaw", "beans", "fries", "pie", "rings"]
@@ -548,27 +625,6 @@ test "a kiosk that reconnects while the disk is full can ask at once" {
     expect send("door-again", "KIOSK door {north_token}\nSUGGEST 12:00 1 fish")
       == "OK {door.last_event}\nOK 1\n{slaw}"
     expect_replaced("door", "SUGGEST 12:00 1 fish")
-  })
-}
-
-test "what goes with a named deal is listed and suggested, and can be kept" {
-  deal = "meal1 burger:deal fries:deal cola:deal"
-  others = ["chicken cola", "chicken water", "fish cola", "fish water"]
-  with_default_server(() => {
-    var door = open_kiosk("door")
-    var round = with_extras(deal, 20, [("pie", 8), ("sundae", 4), ("cookie", 4)])
-    for meal in others {
-      round += with_extras(meal, 20, [("pie", 1), ("sundae", 4), ("cookie", 4)])
-    }
-
-    for _ in 0..10 { door.send_orders(10, one_by_one(round)) }
-    open_planner("pat")
-    listing = send("pat", "TOP lunch pairings 10000")
-    expect listing.starts_with("OK 1\nmeal1+pie count=800 error=0 chosen=800 ")
-
-    name_sides("pat", ["pie", "sundae", "cookie"])
-    door.expect_suggestions(deal, ["pie from=meal1+pie lift=3.33"])
-    change("pat", ["RULE lunch meal1+pie keep"])
   })
 }
 
@@ -722,6 +778,22 @@ test "a kept pairing has its kept lift when its own has risen, and when it's for
   })
 }
 
+test "a pairing that's kept again after a ban has its present lift" {
+  with_default_server(() => {
+    var door = open_kiosk("door")
+    open_planner("pat")
+    door.send_orders(100, ["fish slaw"])
+    door.send_orders(300, ["burger fries"])
+    change("pat", ["SIDE slaw yes", "RULE lunch fish+slaw keep"])
+    door.send_orders(400, ["burger fries"])
+    expect_lines("pat", "RULES lunch", ["fish+slaw keep lift=4.00"])
+
+    change("pat", ["RULE lunch fish+slaw ban", "RULE lunch fish+slaw keep"])
+    expect_lines("pat", "RULES lunch", ["fish+slaw keep lift=8.00"])
+    expect_lines("door", "SUGGEST 12:00 1 fish", ["slaw from=fish+slaw lift=8.00"])
+  })
+}
+
 test "a kiosk that asks while a planner bans gets an answer from before or after, and then after" {
   with_restaurant(30, door => {
     replies = simulate(only: [], () => {
@@ -865,6 +937,20 @@ test "a whole day has a status, but no pairings or rules, and a mistake leaves t
     }
 
     expect_lines("pat", "STATUS all", [day_status])
+  })
+}
+
+test "items may be named all and pairings" {
+  with_default_server(() => {
+    var door = open_kiosk("door", "all pairings pie")
+    open_planner("pat")
+    door.send_orders(1, ["all pairings", "all pairings", "all pie"])
+    expect_lines("pat", "TOP all common 5 pairings", [
+      "all+pairings count=2 error=0 chosen=2 deal=0 prompted=0 unavailable=0",
+    ])
+
+    expect_lines("pat", "TOP lunch pairings 5 all", [])
+    expect send("pat", "TOP all pairings 5 all") == "ERR bad_listing"
   })
 }
 

@@ -137,6 +137,29 @@ test "a planner's malformed question about the whole day is told why" {
   }
 }
 
+test "a line with several mistakes gets one error" {
+  for (line, rejection) in [
+    ("TOP brunch best 0", Rejection.bad_listing),
+    ("TOP all pairings 0 Pie", Rejection.bad_listing),
+    ("TOP brunch pairings 0", Rejection.bad_number),
+    ("TOP brunch pairings 5 Pie", Rejection.bad_name),
+    ("COUNT brunch pie", Rejection.bad_combination),
+    ("RULE brunch pie maybe", Rejection.bad_request),
+    ("RULE brunch pie ban", Rejection.bad_daypart),
+  ] {
+    expect planner_rejection_of(line) == rejection
+  }
+
+  for (line, rejection) in [
+    ("ORDER 0 25:00 Pie", Rejection.bad_time),
+    ("SUGGEST 25:00 0 Pie", Rejection.bad_time),
+    ("ORDER 0 12:00 Pie", Rejection.bad_name),
+    ("SUGGEST 12:00 0 Pie", Rejection.bad_number),
+  ] {
+    expect rejection_of(line) == rejection
+  }
+}
+
 fn planner_rejection_of(line: Str) -> Rejection? {
   _ = parse_planner_request(line) catch reason { return reason }
   none

@@ -136,7 +136,25 @@ def data_with_rules():
             ]
 
 
+def data_from_version_4():
+    """That server judged deal orders apart, so judging carries on. Lunch's batch had 5 orders."""
+    unpack(4)
+    with server("data-4"):
+        assert sign_in("k0") == ["2006"]
+        assert ask("COUNT lunch meal1+pie") == [
+            "meal1+pie count=250 error=0 chosen=250 deal=0 prompted=0 unavailable=0 "
+            "judged=2005 expected=75.6 lift=3.31 pairing=yes"
+        ]
+        assert ask("SIDES") == ["pie"]
+        assert ask("RULES lunch") == ["meal1+pie keep lift=3.31"]
+
+        # Dinner had 500 each of `burger:deal cola pie`, `fish cola` and `fish pie`. This figure
+        # needs the saved count of what was chosen in deal orders.
+        assert ask("COUNT dinner cola+pie")[0].endswith("expected=750.0 lift=0.67 pairing=no")
+
+
 data_from_version_1()
 data_from_version_2()
 data_from_version_3()
 data_with_rules()
+data_from_version_4()
