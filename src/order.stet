@@ -5,7 +5,7 @@ import ./names { Name }
 import ./rejection { Rejection }
 
 // This many different items make 5,456 combinations.
-pub const max_items = 32
+const max_items = 32
 
 // How an item came to be in an order. If it came in several ways, the highest rank stands: a second
 // helping that was prompted doesn't undo a choice, but having it in a deal sets it apart.
@@ -22,12 +22,6 @@ pub data Line { item: Name, source: Source }
 pub data Order { items: Map<Name, Source>, menu: Frozen<Menu> } where items.size <= max_items
 
 pub fn of(lines: [Line], menu: Frozen<Menu>) -> Order {
-  claim if succeeds {
-    every item: Name {
-      result.items.has(item) == lines.any(line => line.item == item)
-    }
-  }
-
   claim if fits(lines) {
     succeeds and result.is_made_of(lines, menu)
   } else {

@@ -36,16 +36,14 @@ pub fn parse_greeting(line: [u8]) -> Greeting {
 
 pub fn parse_kiosk_request(line: [u8]) -> KioskRequest {
   words = words_of(line)
-  if words is ["SUGGEST", time, limit, ..] {
-    return :suggest(parse_time(time), parse_suggestion_limit(limit), words[3..].map(parse_line))
+  match words {
+    ["SUGGEST", time, limit, ..] =>
+      :suggest(parse_time(time), parse_suggestion_limit(limit), words[3..].map(parse_line))
+    else => parse_event(words)
   }
-
-  (number, event) = parse_event(line)
-  :event(number, event)
 }
 
-pub fn parse_event(line: [u8]) -> (EventNumber, Event) {
-  words = words_of(line)
+fn parse_event(words: [Str]) -> KioskRequest {
   event: Event = match words {
     ["ORDER", _, time, _, ..] => :order(parse_time(time), words[3..].map(parse_line))
     ["MENU", _, ..] => :change_menu(:replace(menu.of(words[2..].map(parse_name))))
@@ -55,11 +53,12 @@ pub fn parse_event(line: [u8]) -> (EventNumber, Event) {
     else => fail Rejection.bad_request
   }
 
-  (EventNumber.of(parse_number(words[1])) else fail Rejection.bad_number, event)
+  :event(EventNumber.of(parse_number(words[1])) else fail Rejection.bad_number, event)
 }
 
 pub fn parse_planner_request(line: [u8]) -> PlannerRequest {
-  match words_of(line) {
+  words = words_of(line)
+  match words {
     ["SIDE", item, "yes"] => :set_side(parse_name(item), true)
     ["SIDE", item, "no"] => :set_side(parse_name(item), false)
     ["SIDES"] => :list_sides
@@ -68,15 +67,11 @@ pub fn parse_planner_request(line: [u8]) -> PlannerRequest {
       :set_rule(parse_daypart(name), parse_combination(items), change)
     }
     ["RULES", name] => :list_rules(parse_daypart(name))
-    else => {
-      (period, question) = parse_query(line)
-      :query(period, question)
-    }
+    else => parse_query(words)
   }
 }
 
-pub fn parse_query(line: [u8]) -> (Period, Question) {
-  words = words_of(line)
+fn parse_query(words: [Str]) -> PlannerRequest {
   question: Question = match words {
     ["STATUS", _] => :status
     ["COUNT", _, items] => :count(parse_combination(items))
@@ -88,7 +83,7 @@ pub fn parse_query(line: [u8]) -> (Period, Question) {
     else => fail Rejection.bad_request
   }
 
-  (parse_period(words[1]), question)
+  :query(parse_period(words[1]), question)
 }
 
 fn parse_period(word: Str) -> Period {

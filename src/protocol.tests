@@ -29,7 +29,7 @@ test "a kiosk's malformed request is told why" {
   }
 }
 
-expect parse_event(concat(["ON 1 pi", [0xff]])) fails :bad_request
+expect parse_kiosk_request(concat(["ON 1 pi", [0xff]])) fails :bad_request
 
 fn rejection_of(line: Str) -> Rejection? {
   _ = parse_kiosk_request(line) catch reason { return reason }
@@ -42,7 +42,8 @@ test "an order's lines may have a quantity and a source" {
     Line { item: "cola", source: :deal },
     Line { item: "pie", source: :prompt },
   ]
-  expect parse_event("ORDER 7 12:30 burger*2 cola*3:deal pie:prompt") == (7, :order(:lunch, lines))
+  expect parse_kiosk_request("ORDER 7 12:30 burger*2 cola*3:deal pie:prompt")
+    == :event(7, :order(:lunch, lines))
 }
 
 type Minute = Int where 0 <= it <= 59
@@ -67,7 +68,7 @@ test "any well-formed order is read as it was written" (
   written = [first] + others
   text = "ORDER {number} {hour.zero_pad(2)}:{minute.zero_pad(2)} {written.map(line => line.text()).join(" ")}"
   lines = written.map(line => Line { item: line.item, source: line.source })
-  expect parse_event(text) == (number, :order(daypart.at(hour), lines))
+  expect parse_kiosk_request(text) == :event(number, :order(daypart.at(hour), lines))
 }
 
 test "any well-formed change of menu is read as it was written" (
@@ -75,15 +76,16 @@ test "any well-formed change of menu is read as it was written" (
   item: Name,
   items: List<Name>,
 ) {
-  expect parse_event("ON {number} {item}") == (number, :change_menu(:turn_on(item)))
-  expect parse_event("OFF {number} {item}") == (number, :change_menu(:turn_off(item)))
-  expect parse_event("MENU {number} {items.join(" ")}")
-    == (number, :change_menu(:replace(Set.of(items))))
+  expect parse_kiosk_request("ON {number} {item}") == :event(number, :change_menu(:turn_on(item)))
+  expect parse_kiosk_request("OFF {number} {item}") == :event(number, :change_menu(:turn_off(item)))
+  expect parse_kiosk_request("MENU {number} {items.join(" ")}")
+    == :event(number, :change_menu(:replace(Set.of(items))))
 }
 
 test "a name may have 40 bytes, and any of its characters" {
   name = "abcdefghijklmnopqrstuvwxyz0123456789-_xx"
-  expect parse_event("ON 1 {name}") is (1, :change_menu(:turn_on(item))) and item == name
+  expect parse_kiosk_request("ON 1 {name}") is :event(1, :change_menu(:turn_on(item)))
+    and item == name
   expect rejection_of("ON 1 {name}x") == :bad_name
   expect rejection_of("ON 1 a{each("+", "*", ":", "=", "A")}b") == :bad_name
 }

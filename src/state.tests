@@ -19,7 +19,7 @@ const door: KioskId = ("north", "door")
 // Handles a line as talk.stet does, but without a disk.
 fn State.send(edit self, kiosk: KioskId, line: Str, limits: Limits = default_limits) -> Receipt {
   (session, _) = @sign_in(kiosk)
-  (number, event) = protocol.parse_event(line)
+  :event(number, event) = protocol.parse_kiosk_request(line) else panic("not an event")
   @receive(session, number, event, limits)
 }
 
@@ -104,7 +104,7 @@ fn Placed.field_for(self, dishes: [Dish]) -> Str? {
 }
 
 fn State.ask(self, query: Str) -> List<Text> {
-  (period, question) = protocol.parse_query(query)
+  :query(period, question) = protocol.parse_planner_request(query) else panic("not a query")
   report.answer_about(@counts, period, question)
 }
 

@@ -11,7 +11,7 @@ import ./rejection { Rejection }
 import ./report
 import ./rulebook
 import ./sides
-import ./state { database, KioskId }
+import ./state { database, KioskId, State }
 import ./summary { Limits }
 
 const max_line_size = 1_024
@@ -102,29 +102,21 @@ fn answer(line: [u8]) -> List<Text> {
       cores.compute(() => report.answer_about(state.counts, period, question))
         else fail Rejection.try_later
     }
-    :set_side(item, is_side) => {
-      database.change(
-        rules.no_caller(),
-        (state, _) => state.set_side(item, is_side),
-      ) catch error.Error(failure) {
-        fail log_failed_save(failure)
-      }
-
-      []
-    }
+    :set_side(item, is_side) => save(state => state.set_side(item, is_side))
     :list_sides => sides.list(database.state().sides)
-    :set_rule(daypart, combination, change) => {
-      database.change(
-        rules.no_caller(),
-        (state, _) => state.set_rule(daypart, combination, change),
-      ) catch error.Error(failure) {
-        fail log_failed_save(failure)
-      }
-
-      []
-    }
+    :set_rule(daypart, combination, change) =>
+      save(state => state.set_rule(daypart, combination, change))
     :list_rules(daypart) => rulebook.list(database.state().rulebook(daypart).value)
   }
+}
+
+// Makes a planner's change, and returns its answer, which has no lines.
+fn save(change: fn(edit State) fails Rejection) -> List<Text> {
+  database.change(rules.no_caller(), (state, _) => change(edit state)) catch error.Error(failure) {
+    fail log_failed_save(failure)
+  }
+
+  []
 }
 
 // Returns what the client is told.

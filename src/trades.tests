@@ -18,7 +18,8 @@ pub const drinks: List<Name> = ["cola", "shake", "water", "lemonade", "coffee"]
 // Each text is an order's lines, as a kiosk sends them. Every item is on the menu.
 pub fn orders_of(texts: [Text]) -> List<Order> {
   receipts = texts.map(text => {
-    (_, :order(_, lines)) = protocol.parse_event("ORDER 1 12:00 {text}") else panic("not an order")
+    :event(_, :order(_, lines)) =
+      protocol.parse_kiosk_request("ORDER 1 12:00 {text}") else panic("not an order")
     lines
   })
 
