@@ -31,12 +31,12 @@ fn summary_of(orders: [Order]) -> Summary {
 fn after_500_rounds(texts: [Text]) -> Summary { summary_of(rounds_of(500, texts)) }
 
 fn Summary.listed(self) -> List<Text> {
-  report.answer(self, :list(:pairings, 10_000, none)).map(line => line.cut(' ').0)
+  report.answer_for_daypart(self, :list(:pairings, 10_000, none)).map(line => line.cut(' ').0)
 }
 
 // Whether the combination's report has each of these fields.
 fn Summary.shows(self, items: [Name], fields: Str) -> Bool {
-  line = report.answer(self, :count(combination_of(items)))[0]
+  line = report.answer_for_daypart(self, :count(combination_of(items)))[0]
   fields.words().all(field => line.words().has(field))
 }
 

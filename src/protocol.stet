@@ -5,7 +5,7 @@ import ./menu
 import ./names { Name }
 import ./order { Line, Source }
 import ./rejection { Rejection }
-import ./report { Limit, Listing, Period, Question }
+import ./report { Figure, Limit, Listing, Query, Question }
 import ./rulebook
 import ./suggestions
 
@@ -20,7 +20,7 @@ pub type KioskRequest =
   | suggest(Daypart, suggestions.Limit, basket: List<Line>)
 
 pub type PlannerRequest =
-  | query(Period, Question)
+  | query(Query)
   | set_side(Name, is_side: Bool)
   | list_sides
   | set_rule(Daypart, Combination, rulebook.Change)
@@ -67,32 +67,34 @@ pub fn parse_planner_request(line: [u8]) -> PlannerRequest {
       :set_rule(parse_daypart(name), parse_combination(items), change)
     }
     ["RULES", name] => :list_rules(parse_daypart(name))
-    else => parse_query(words)
+    else => :query(parse_query(words))
   }
 }
 
-fn parse_query(words: [Str]) -> PlannerRequest {
-  question: Question = match words {
+// A bad time of day is only reported if the rest is well formed.
+fn parse_query(words: [Str]) -> Query {
+  if words is [_, "all", ..] { return :whole_day(parse_question(words, parse_figure)) }
+  question = parse_question(words, parse_listing)
+  :part_of_day(parse_daypart(words[1]), question)
+}
+
+fn parse_question<By>(words: [Str], parse_by: fn(Str) -> By fails Rejection) -> Question<By> {
+  match words {
     ["STATUS", _] => :status
     ["COUNT", _, items] => :count(parse_combination(items))
-    // Two breakfast favorites would look like a pairing over a whole day.
-    ["TOP", "all", "pairings", _] | ["TOP", "all", "pairings", _, _] => fail Rejection.bad_listing
-    ["TOP", _, listing, limit] => :list(parse_listing(listing), parse_limit(limit), none)
-    ["TOP", _, listing, limit, item] =>
-      :list(parse_listing(listing), parse_limit(limit), parse_name(item))
+    ["TOP", _, by, limit] => :list(parse_by(by), parse_limit(limit), none)
+    ["TOP", _, by, limit, item] => :list(parse_by(by), parse_limit(limit), parse_name(item))
     else => fail Rejection.bad_request
   }
-
-  :query(parse_period(words[1]), question)
-}
-
-fn parse_period(word: Str) -> Period {
-  if word == "all" { :whole_day } else { :part_of_day(parse_daypart(word)) }
 }
 
 fn parse_daypart(word: Str) -> Daypart { Daypart.from_name(word) else fail Rejection.bad_daypart }
 
-fn parse_listing(word: Str) -> Listing { Listing.from_name(word) else fail Rejection.bad_listing }
+fn parse_listing(word: Str) -> Listing {
+  if word == "pairings" { :pairings } else { :highest(parse_figure(word)) }
+}
+
+fn parse_figure(word: Str) -> Figure { Figure.from_name(word) else fail Rejection.bad_listing }
 
 fn parse_limit(word: Str) -> Limit { Limit.of(parse_number(word)) else fail Rejection.bad_number }
 

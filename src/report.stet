@@ -10,40 +10,39 @@ import ./summary { Entry, figures_are_true, Summary }
 import ./totals { Tally, Totals }
 import ./truth
 
-pub type Period = part_of_day(Daypart) | whole_day
+// A whole day is only listed by its figures. It has no pairings, since two breakfast favorites
+// would look like one.
+pub type Query = part_of_day(Daypart, Question<Listing>) | whole_day(Question<Figure>)
 
-pub type Question = status | count(Combination) | list(Listing, limit: Limit, item: Name?)
+pub type Question<By> = status | count(Combination) | list(By, limit: Limit, item: Name?)
 
-pub type Listing = pairings | common | deals | prompted
+pub type Listing = pairings | highest(Figure)
+pub type Figure = common | deals | prompted
 pub type Limit = Int where 1 <= it <= 10_000
 
 // Returns the lines of the answer, from all of the orders that have been recorded.
-pub fn answer_about(counts: Counts, period: Period, question: Question) -> List<Text> {
-  claim match period {
-    :part_of_day(daypart) => answers(result, counts.summary(daypart), question)
-    :whole_day => answers_for_day(result, totals.of(counts), question)
+pub fn answer(counts: Counts, query: Query) -> List<Text> {
+  claim match query {
+    :part_of_day(daypart, question) => answers(result, counts.summary(daypart), question)
+    :whole_day(question) => answers_for_day(result, totals.of(counts), question)
   }
 
-  match period {
-    :part_of_day(daypart) => answer_from(counts, daypart, question)
-    :whole_day => answer_for_day(totals.of(counts), question)
+  // **Honest reports.** The lines show a Summary whose figures are true of the recorded orders.
+  claim if query is :part_of_day(daypart, _) {
+    every history: List<Order> {
+      if counts.accounts_for(daypart, history) { counts.summary(daypart).accounts_for(history) }
+    }
+  }
+
+  match query {
+    :part_of_day(daypart, question) => answer_for_daypart(counts.summary(daypart), question)
+    :whole_day(question) => answer_for_day(totals.of(counts), question)
   }
 }
 
 // ## One time of day
 
-pub fn answer_from(counts: Counts, daypart: Daypart, question: Question) -> List<Text> {
-  // **Honest reports.** The lines show a Summary whose figures are true of the recorded orders.
-  spec summary = counts.summary(daypart)
-  claim answers(result, summary, question)
-  claim every history: List<Order> {
-    if counts.accounts_for(daypart, history) { summary.accounts_for(history) }
-  }
-
-  answer(counts.summary(daypart), question)
-}
-
-pub fn answer(summary: Summary, question: Question) -> List<Text> {
+pub fn answer_for_daypart(summary: Summary, question: Question<Listing>) -> List<Text> {
   claim answers(result, summary, question)
 
   match question {
@@ -63,10 +62,10 @@ fn list(summary: Summary, listing: Listing, limit: Limit, item: Name?) -> List<T
 fn ranked(summary: Summary, listing: Listing, item: Name?) -> List<Combination> {
   claim every each: Combination { result.has(each) == belongs(each, summary, listing, item) }
 
-  if listing is :pairings { return ranked_pairings(summary, item) }
+  :highest(figure) = listing else return ranked_pairings(summary, item)
   best_first(summary.entries.filter_map((combination, entry) => {
     if item is some(wanted) and not combination.items().has(wanted) { return none }
-    (try score(listing, Tally.of_entry(entry)), entry.count, combination.text(), combination)
+    (try score(figure, Tally.of_entry(entry)), entry.count, combination.text(), combination)
   }))
 }
 
@@ -99,17 +98,14 @@ fn best_first(take rows: List<(Size, Size, Text, Combination)>) -> List<Combinat
   rows.map(((_, _, _, combination)) => combination)
 }
 
-// Returns none if the combination doesn't belong in the listing.
-fn score(listing: Listing, tally: Tally) -> Size? {
-  match listing {
-    :pairings => none  // A tally can't show one, so a whole day has none.
-    :common => if_any(tally.count)
-    :deals => if_any(tally.deal)
-    :prompted => if_any(tally.prompted)
+// Returns none if the figure is 0, which keeps the combination out of the listing.
+fn score(figure: Figure, tally: Tally) -> Size? {
+  orders = match figure {
+    :common => tally.count
+    :deals => tally.deal
+    :prompted => tally.prompted
   }
-}
 
-fn if_any(orders: Size) -> Size? {
   if orders > 0 { orders } else { none }
 }
 
@@ -152,37 +148,37 @@ pub proof fn small_burst_is_no_pairing(
 
 // ## The whole day
 
-fn answer_for_day(day: Totals, question: Question) -> List<Text> {
+fn answer_for_day(day: Totals, question: Question<Figure>) -> List<Text> {
   claim answers_for_day(result, day, question)
 
   match question {
     :status => [status(day.order_count, day.tallies.size, day.max_error)]
     :count(combination) => [describe_tally(combination, day.tally(combination))]
-    :list(listing, limit, item) => list_for_day(day, listing, limit, item)
+    :list(figure, limit, item) => list_for_day(day, figure, limit, item)
   }
 }
 
-fn list_for_day(day: Totals, listing: Listing, limit: Limit, item: Name?) -> List<Text> {
-  claim lists_for_day(result, day, listing, limit, item)
+fn list_for_day(day: Totals, figure: Figure, limit: Limit, item: Name?) -> List<Text> {
+  claim lists_for_day(result, day, figure, limit, item)
 
-  ranked_for_day(day, listing, item)
+  ranked_for_day(day, figure, item)
     .first_items(limit)
     .map(key => describe_tally(key, day.tally(key)))
 }
 
-fn ranked_for_day(day: Totals, listing: Listing, item: Name?) -> List<Combination> {
-  claim every each: Combination { result.has(each) == belongs_in_day(each, day, listing, item) }
+fn ranked_for_day(day: Totals, figure: Figure, item: Name?) -> List<Combination> {
+  claim every each: Combination { result.has(each) == belongs_in_day(each, day, figure, item) }
   claim has_no_repeats(result)
 
   best_first(day.tallies.filter_map((combination, tally) => {
     if item is some(wanted) and not combination.items().has(wanted) { return none }
-    (try score(listing, tally), tally.count, combination.text(), combination)
+    (try score(figure, tally), tally.count, combination.text(), combination)
   }))
 }
 
 // ## README.md's answers, for the claims
 
-pub spec fn answers(lines: [Text], summary: Summary, question: Question) -> Bool {
+pub spec fn answers(lines: [Text], summary: Summary, question: Question<Listing>) -> Bool {
   opaque
 
   match question {
@@ -222,9 +218,9 @@ spec fn belongs(combination: Combination, summary: Summary, listing: Listing, it
   if item is some(wanted) and not combination.items().has(wanted) { return false }
   match listing {
     :pairings => chance.lift_if_pairing(entry.evidence, combination.size()) is not none
-    :common => entry.count > 0
-    :deals => entry.evidence.deal > 0
-    :prompted => entry.evidence.prompted > 0
+    :highest(:common) => entry.count > 0
+    :highest(:deals) => entry.evidence.deal > 0
+    :highest(:prompted) => entry.evidence.prompted > 0
   }
 }
 
@@ -242,7 +238,7 @@ spec fn shows(line: Str, combination: Combination, entry: Entry) -> Bool {
       + "pairing={if verdict.is_pairing { "yes" } else { "no" }}"
 }
 
-spec fn answers_for_day(lines: [Text], day: Totals, question: Question) -> Bool {
+spec fn answers_for_day(lines: [Text], day: Totals, question: Question<Figure>) -> Bool {
   opaque
 
   match question {
@@ -251,7 +247,7 @@ spec fn answers_for_day(lines: [Text], day: Totals, question: Question) -> Bool 
         == "orders={day.order_count} combinations={day.tallies.size} max_error={day.max_error}"
     :count(combination) =>
       lines is [line] and shows_tally(line, combination, day.tally(combination))
-    :list(listing, limit, item) => lists_for_day(lines, day, listing, limit, item)
+    :list(figure, limit, item) => lists_for_day(lines, day, figure, limit, item)
   }
 }
 
@@ -260,7 +256,7 @@ spec fn answers_for_day(lines: [Text], day: Totals, question: Question) -> Bool 
 spec fn lists_for_day(
   lines: [Text],
   day: Totals,
-  listing: Listing,
+  figure: Figure,
   limit: Limit,
   item: Name?,
 ) -> Bool {
@@ -268,10 +264,10 @@ spec fn lists_for_day(
     listed.size == lines.size
       and has_no_repeats(listed)
       and (every at, each in listed {
-        belongs_in_day(each, day, listing, item) and shows_tally(lines[at], each, day.tally(each))
+        belongs_in_day(each, day, figure, item) and shows_tally(lines[at], each, day.tally(each))
       })
       and (lines.size == limit or every each: Combination {
-        if belongs_in_day(each, day, listing, item) { listed.has(each) }
+        if belongs_in_day(each, day, figure, item) { listed.has(each) }
       })
   }
 }
@@ -282,18 +278,12 @@ spec fn has_no_repeats(listed: [Combination]) -> Bool {
   }
 }
 
-spec fn belongs_in_day(
-  combination: Combination,
-  day: Totals,
-  listing: Listing,
-  item: Name?,
-) -> Bool {
+spec fn belongs_in_day(combination: Combination, day: Totals, figure: Figure, item: Name?) -> Bool {
   opaque
 
   tally = day.tallies.get(combination) else return false
   if item is some(wanted) and not combination.items().has(wanted) { return false }
-  match listing {
-    :pairings => false
+  match figure {
     :common => tally.count > 0
     :deals => tally.deal > 0
     :prompted => tally.prompted > 0

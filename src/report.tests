@@ -63,16 +63,16 @@ fn simulated_restaurant(seed: u64) -> Summary {
 }
 
 fn top(summary: Summary, listing: Listing, limit: Limit, item: Name? = none) -> List<Text> {
-  answer(summary, :list(listing, limit, item)).map(line => line.cut(' ').0)
+  answer_for_daypart(summary, :list(listing, limit, item)).map(line => line.cut(' ').0)
 }
 
 test "only real pairings are listed, and popular items, deals and prompts are set apart" {
   summary = simulated_restaurant(each(1, 2, 3))
   expect top(summary, :pairings, 100) == ["coffee+pie", "ribs+slaw"]
   expect top(summary, :pairings, 100, "slaw") == ["ribs+slaw"]
-  expect top(summary, :common, 1) == ["cola+fries"]
-  expect top(summary, :deals, 1, "toy") == ["nuggets+toy"]
-  expect top(summary, :prompted, 1) == ["salad+wrap"]
+  expect top(summary, :highest(:common), 1) == ["cola+fries"]
+  expect top(summary, :highest(:deals), 1, "toy") == ["nuggets+toy"]
+  expect top(summary, :highest(:prompted), 1) == ["salad+wrap"]
 
   // The specials would look five times likelier than chance if they were judged on every order.
   lift = chance.judge(summary.entry(combination_of(["ribs", "shake"])).evidence, 2).lift
@@ -85,7 +85,7 @@ test "a triple is a pairing if each item goes with the other two" {
   summary.add(List.filled(70, order_of(["cola", "salad"])))
   expect top(summary, :pairings, 10)
     == ["burger+fries", "burger+fries+pie", "burger+pie", "fries+pie"]
-  expect top(summary, :deals, 10).is_empty()
+  expect top(summary, :highest(:deals), 10).is_empty()
 }
 
 test "pairings go by lift, and other listings by their own figure and then by count" {
@@ -101,8 +101,8 @@ test "pairings go by lift, and other listings by their own figure and then by co
 
   summary.add(List.filled(500, helpers.order_from(on_offer.value.keys(), ["g", "h"])))
   expect top(summary, :pairings, 10) == ["c+d", "a+b", "e+f"]
-  expect top(summary, :common, 10) == ["g+h", "e+f", "a+b", "c+d"]
-  expect top(summary, :deals, 10) == ["c+d", "e+f", "a+b"]
+  expect top(summary, :highest(:common), 10) == ["g+h", "e+f", "a+b", "c+d"]
+  expect top(summary, :highest(:deals), 10) == ["c+d", "e+f", "a+b"]
 }
 
 test "families' large orders don't make everything a pairing" {
@@ -131,6 +131,6 @@ test "a combination is judged from the batch in which it entered the table" {
     limits,
   )
 
-  line = answer(summary, :count(combination_of(["burger", "pie"])))[0]
+  line = answer_for_daypart(summary, :count(combination_of(["burger", "pie"])))[0]
   expect line.contains(" count=5 error=0 ") and line.contains(" judged=10 ")
 }

@@ -103,9 +103,9 @@ fn Placed.field_for(self, dishes: [Dish]) -> Str? {
   if dishes.all(dish => @lines.has((dish, :chosen))) { "chosen" } else { "prompted" }
 }
 
-fn State.ask(self, query: Str) -> List<Text> {
-  :query(period, question) = protocol.parse_planner_request(query) else panic("not a query")
-  report.answer_about(@counts, period, question)
+fn State.ask(self, line: Str) -> List<Text> {
+  :query(query) = protocol.parse_planner_request(line) else panic("not a query")
+  report.answer(@counts, query)
 }
 
 fn number_in(line: Str, field: Str) -> Int {
@@ -251,7 +251,7 @@ data Model {
 // The lift as a float, if COUNT says that it's a pairing.
 fn reported_lift(summary: Summary, items: [Name]) -> F64? {
   key = combination.of(items) else panic("not a combination")
-  if not report.answer(summary, :count(key))[0].ends_with("pairing=yes") { return none }
+  if not report.answer_for_daypart(summary, :count(key))[0].ends_with("pairing=yes") { return none }
   chance.judge(summary.entry(key).evidence, key.size()).lift?.to_float()
 }
 

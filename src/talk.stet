@@ -95,12 +95,11 @@ fn serve_planner(edit connection: listener.Connection) {
 
 fn answer(line: [u8]) -> List<Text> {
   match protocol.parse_planner_request(line) {
-    :query(period, question) => {
+    :query(query) => {
       state = database.state()  // This doesn't change, so a whole day is read as of one moment.
 
       // This visits the whole table, and kiosks shouldn't have to wait for that.
-      cores.compute(() => report.answer_about(state.counts, period, question))
-        else fail Rejection.try_later
+      cores.compute(() => report.answer(state.counts, query)) else fail Rejection.try_later
     }
     :set_side(item, is_side) => save(state => state.set_side(item, is_side))
     :list_sides => sides.list(database.state().sides)
