@@ -2,7 +2,7 @@
 import big { Nat, NatDivision }
 import server/store
 
-// It isn't reduced, so compare two with `is_above` and not `==`.
+// It isn't reduced, so compare two with `compare` or `is_above`, and not `==`.
 pub type Fraction { numerator: Nat, denominator: Nat } where not denominator.is_zero()
 
 // An older version saved each kept lift as a float, which was positive and finite. This is that
@@ -38,7 +38,12 @@ pub fn Fraction.is_zero(self) -> Bool {
 pub fn Fraction.is_above(self, other: Fraction) -> Bool {
   claim result == @value().is_above(other.value())
 
-  @numerator.mul(other.denominator).compare(other.numerator.mul(@denominator)) > 0
+  compare(self, other) > 0
+}
+
+// Returns 1 if the first is higher, -1 if it's lower, or 0 if they're equal.
+pub fn compare(one: Fraction, other: Fraction) -> Int {
+  one.numerator.mul(other.denominator).compare(other.numerator.mul(one.denominator))
 }
 
 pub fn Fraction.plus(self, other: Fraction) -> Fraction {

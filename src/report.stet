@@ -6,6 +6,7 @@ import ./daypart { Daypart }
 import ./fraction { Fraction }
 import ./names { Name }
 import ./order { Order }
+import ./ranking { best_first, has_no_repeats, Rank }
 import ./summary { Entry, figures_are_true, Summary }
 import ./totals { Tally, Totals }
 import ./truth
@@ -48,65 +49,42 @@ pub fn answer_for_daypart(summary: Summary, question: Question<Listing>) -> List
   match question {
     :status => [status(summary.order_count, summary.entries.size, summary.max_error)]
     :count(combination) => [describe(combination, summary.entry(combination))]
-    :list(listing, limit, item) => list(summary, listing, limit, item)
+    :list(listing, limit, item) => list_for_daypart(summary, listing, limit, item)
   }
 }
 
-fn list(summary: Summary, listing: Listing, limit: Limit, item: Name?) -> List<Text> {
+fn list_for_daypart(summary: Summary, listing: Listing, limit: Limit, item: Name?) -> List<Text> {
   claim lists(result, summary, listing, limit, item)
 
-  ranked(summary, listing, item).first_items(limit).map(key => describe(key, summary.entry(key)))
+  ranked_for_daypart(summary, listing, item)
+    .first_items(limit)
+    .map(key => describe(key, summary.entry(key)))
 }
 
-// Returns the combinations that belong in a listing and have the item, best first.
-fn ranked(summary: Summary, listing: Listing, item: Name?) -> List<Combination> {
+fn ranked_for_daypart(summary: Summary, listing: Listing, item: Name?) -> List<Combination> {
   claim every each: Combination { result.has(each) == belongs(each, summary, listing, item) }
 
-  :highest(figure) = listing else return ranked_pairings(summary, item)
-  best_first(summary.entries.filter_map((combination, entry) => {
-    if item is some(wanted) and not combination.items().has(wanted) { return none }
-    (try score(figure, Tally.of_entry(entry)), entry.count, combination.text(), combination)
-  }))
+  match listing {
+    :pairings => best_first(summary.entries, item, rank_by_lift)
+    :highest(figure) =>
+      best_first(summary.entries, item, (_, entry) => rank_by_figure(figure, Tally.of_entry(entry)))
+  }
 }
 
-fn ranked_pairings(summary: Summary, item: Name?) -> List<Combination> {
-  claim every each: Combination { result.has(each) == belongs(each, summary, :pairings, item) }
-
-  rows = summary.entries.filter_map((combination, entry) => {
-    if item is some(wanted) and not combination.items().has(wanted) { return none }
-    (try chance.lift_if_pairing(entry.evidence, combination.size()), entry.count, combination)
-  })
-
-  highest_lift_first(rows)
+// Returns none unless the combination is a pairing.
+fn rank_by_lift(combination: Combination, entry: Entry) -> Rank<Fraction>? {
+  Rank { score: try chance.lift_if_pairing(entry.evidence, combination.size()), count: entry.count }
 }
 
-// Each row has a combination's lift and its count, which decide in that order, and then its name.
-fn highest_lift_first(take rows: List<(Fraction, Size, Combination)>) -> List<Combination> {
-  claim every each: Combination { result.has(each) == (old rows).any(row => row.2 == each) }
-
-  rows.sort_by(((_, count, combination)) => (-count, combination.text()))
-  rows.sort_with((one, other) => one.0.is_above(other.0))
-  rows.map(((_, _, combination)) => combination)
-}
-
-// Each row has a combination's score, its count and its name, which decide in that order.
-fn best_first(take rows: List<(Size, Size, Text, Combination)>) -> List<Combination> {
-  claim every each: Combination { result.has(each) == (old rows).any(row => row.3 == each) }
-  claim if (old rows).all_distinct(row => row.3) { has_no_repeats(result) }
-
-  rows.sort_by(((points, count, text, _)) => (-points, -count, text[..]))
-  rows.map(((_, _, _, combination)) => combination)
-}
-
-// Returns none if the figure is 0, which keeps the combination out of the listing.
-fn score(figure: Figure, tally: Tally) -> Size? {
-  orders = match figure {
+// Returns none if the figure is 0.
+fn rank_by_figure(figure: Figure, tally: Tally) -> Rank<Int>? {
+  score: Int = match figure {
     :common => tally.count
     :deals => tally.deal
     :prompted => tally.prompted
   }
 
-  if orders > 0 { orders } else { none }
+  if score > 0 { Rank { score, count: tally.count } } else { none }
 }
 
 fn status(orders: Size, combinations: Size, max_error: Size) -> Text {
@@ -170,10 +148,7 @@ fn ranked_for_day(day: Totals, figure: Figure, item: Name?) -> List<Combination>
   claim every each: Combination { result.has(each) == belongs_in_day(each, day, figure, item) }
   claim has_no_repeats(result)
 
-  best_first(day.tallies.filter_map((combination, tally) => {
-    if item is some(wanted) and not combination.items().has(wanted) { return none }
-    (try score(figure, tally), tally.count, combination.text(), combination)
-  }))
+  best_first(day.tallies, item, (_, tally) => rank_by_figure(figure, tally))
 }
 
 // ## README.md's answers, for the claims
@@ -269,12 +244,6 @@ spec fn lists_for_day(
       and (lines.size == limit or every each: Combination {
         if belongs_in_day(each, day, figure, item) { listed.has(each) }
       })
-  }
-}
-
-spec fn has_no_repeats(listed: [Combination]) -> Bool {
-  every i in 0..listed.size {
-    every j in 0..i { listed[i] != listed[j] }
   }
 }
 

@@ -67,8 +67,10 @@ pub fn ranked(
 
 // The highest lift comes first, and equal lifts go by name.
 fn sort_by_lift(edit suggestions: List<Suggestion>, name: fn(Suggestion) -> Text) {
-  suggestions.sort_by(name)
-  suggestions.sort_with((one, other) => one.lift.is_above(other.lift))
+  suggestions.sort_with((one, other) => {
+    by_lift = fraction.compare(one.lift, other.lift)
+    if by_lift != 0 { by_lift > 0 } else { name(one) < name(other) }
+  })
 }
 
 // Returns each usable combination that the side makes with one or two of the reasons.
