@@ -2,8 +2,9 @@
 //
 // A combination is split into one item and the rest, in each possible way, and has to beat chance
 // in all of them. So a real pair and a popular drink don't make a real triple.
+import ./bands { Band, Bands }
 import ./combination { Combination, ItemCount }
-import ./evidence { Band, Bands, Evidence }
+import ./evidence { Evidence }
 import ./fraction { Fraction, higher, lower, Ratio }
 import ./names { Name }
 import ./order { Order }

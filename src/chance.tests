@@ -1,4 +1,4 @@
-import ./evidence { Bands, SavedBands }
+import ./evidence { SavedBands }
 
 fn pair_band(both: Size, first: Size, second: Size, judged: Size) -> Band {
   [judged - first - second + both, first - both, second - both, both, 0, 0, 0, 0]

@@ -6,8 +6,9 @@ import server/store
 import ./chance
 import ./combination { Combination }
 import ./daypart { Daypart }
-import ./evidence { Evidence, Index }
+import ./evidence { Evidence }
 import ./fraction { Fraction }
+import ./index { Index }
 import ./order { Order }
 import ./summary { Limits, Summary }
 import ./truth
@@ -177,7 +178,7 @@ pub fn Counts.pairing_lift(
 
   var evidence = @summaries.read(daypart.name, saved => saved.entry(combination).evidence)
     else Evidence {}
-  evidence.add_from(batch, combination)
+  batch.add_to(edit evidence, combination)
   proof lift_is_summarized(
     @saved_summary(daypart),
     @summary(daypart),

@@ -2,8 +2,9 @@
 // the sections follow README.md's limits. The orders come from trades.tests and shares.tests.
 import random
 import ./chance
-import ./evidence { Evidence, Index }
+import ./evidence { Evidence }
 import ./helpers { combination_of, default_limits, one_by_one, order_from, Trade, with_extras }
+import ./index { Index }
 import ./menu
 import ./names { Name }
 import ./order { Line, Order }

@@ -4,8 +4,8 @@ import server/store
 import ./combination { Combination }
 import ./counts { Counts }
 import ./daypart { Daypart }
-import ./evidence { Index }
 import ./fraction { Fraction }
+import ./index { Index }
 import ./menu { Menu }
 import ./names { Name }
 import ./order { Line, Order }

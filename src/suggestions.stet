@@ -2,8 +2,8 @@
 import ./combination { Combination }
 import ./counts { Counts }
 import ./daypart { Daypart }
-import ./evidence { Index }
 import ./fraction { Fraction }
+import ./index { Index }
 import ./names { Name }
 import ./order { Order }
 import ./rulebook { Rulebook }

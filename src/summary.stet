@@ -6,8 +6,9 @@
 import server/store
 import ./chance
 import ./combination { Combination }
-import ./evidence { all_offered_are_judged, Evidence, Index }
+import ./evidence { all_offered_are_judged, Evidence }
 import ./fraction { Fraction }
+import ./index { Index }
 import ./names { Name }
 import ./order { Order }
 import ./truth { times_in }
@@ -198,7 +199,7 @@ fn Summary.add_evidence(edit self, orders: [Order]) {
   claim @has_weighed(old self, orders) and @has_keys_of(old self)
   claim @order_count == old @order_count and @max_error == old @max_error
 
-  index = Index(orders, @items())
+  batch = Index(orders, @items())
   for combination, edit entry in @entries {
     invariant every each, now in @entries {
       (old @entries).get(each) is some(was)
@@ -209,7 +210,7 @@ fn Summary.add_evidence(edit self, orders: [Order]) {
         }
     }
 
-    entry.evidence.add_from(index, combination)
+    batch.add_to(edit entry.evidence, combination)
   }
 }
 

@@ -2,8 +2,9 @@
 import random
 import ./chance
 import ./combination { Combination }
-import ./evidence { Evidence, Index }
+import ./evidence { Evidence }
 import ./helpers { Trade, with_extras }
+import ./index { Index }
 import ./menu
 import ./names { Name }
 import ./order { Order }
