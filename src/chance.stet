@@ -124,7 +124,7 @@ pub proof fn size_is_no_pairing(
   item: Name,
 ) {
   require evidence.is_judged_on(orders, combination), combination.items().has(item)
-  require evidence.chosen_beside_deal == 0
+  require evidence.chosen_in_deal_orders == 0
     or not names_a_deal(evidence.bands.value, combination.size())
   require every band in 1..9 {
     truth.is_just_popular(truth.judged_together(orders, combination, band), combination, item)
@@ -147,7 +147,7 @@ pub proof fn parties_are_no_pairing(
 ) {
   require evidence.is_judged_on(orders, combination), combination.items().has(item)
   require 1 <= band <= 5, not truth.thins_out_after(orders, combination, band)
-  require truth.times_chosen_beside_deal(orders, combination) == 0
+  require truth.times_chosen_in_deal_orders(orders, combination) == 0
 
   spec most = [3, 5, 8, 12, 18][band - 1]
   spec meals = truth.in_bands(orders, combination, 1, 6)
@@ -175,7 +175,7 @@ pub proof fn deal_orders_are_no_pairing(
   item: Name,
 ) {
   require evidence.is_judged_on(orders, combination), combination.items().has(item)
-  require truth.times_chosen_beside_deal(orders, combination) == 0
+  require truth.times_chosen_in_deal_orders(orders, combination) == 0
   require truth.is_just_popular(truth.in_bands(orders, combination, 1, 6), combination, item)
   claim if judge(evidence, combination.size()) returns verdict { not verdict.is_pairing }
 
@@ -236,7 +236,7 @@ fn expected_for(item: Int, evidence: Evidence, item_count: ItemCount, has_name: 
   var apart = expected_by_size(margins[1..7])
   if not has_name {
     among_deals = expected_by_size(margins[7..])
-    apart = apart.plus(lower(among_deals, fraction.of(evidence.chosen_beside_deal)))
+    apart = apart.plus(lower(among_deals, fraction.of(evidence.chosen_in_deal_orders)))
   }
 
   // Then all kinds of order are compared together, with the single choices among the smallest,
@@ -381,7 +381,7 @@ spec fn by_chance_apart(item: Int, evidence: Evidence, item_count: ItemCount) ->
 
   each = margins_by_band(evidence.bands.value, item, item_count)
   if names_a_deal(evidence.bands.value, item_count) { return by_chance_by_size(each[1..7]) }
-  chosen = Ratio { top: evidence.chosen_beside_deal, bottom: 1 }
+  chosen = Ratio { top: evidence.chosen_in_deal_orders, bottom: 1 }
   by_chance_by_size(each[1..7]).plus(by_chance_by_size(each[7..]).or_lower(chosen))
 }
 

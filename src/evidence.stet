@@ -18,7 +18,7 @@ pub data Evidence {
   prompted: Size = 0,  // They were all available and ordered, with a prompt but no deal.
   deal: Size = 0,  // They were all available and ordered, and at least one came in a deal.
   bands: SavedBands = SavedBands([[0; 8]; 9]),  // The offered orders that were judged.
-  chosen_beside_deal: Size = 0,  // The part of `chosen` that's in bands 7 and 8.
+  chosen_in_deal_orders: Size = 0,  // The part of `chosen` that's in bands 7 and 8.
   chosen_unjudged: Size = 0,  // The part of `chosen` that an older version saved.
 }
 
@@ -38,7 +38,7 @@ pub fn Evidence.add(edit self, more: Evidence) {
   @chosen += more.chosen
   @prompted += more.prompted
   @deal += more.deal
-  @chosen_beside_deal += more.chosen_beside_deal
+  @chosen_in_deal_orders += more.chosen_in_deal_orders
   @chosen_unjudged += more.chosen_unjudged
   for at, band in more.bands.value {
     for held, orders in band { @bands.value[at][held] += orders }
@@ -58,8 +58,8 @@ pub spec fn Evidence.has_gained(
     and @chosen == before.chosen + truth.times_chosen(orders, combination)
     and @deal == before.deal + truth.times_in_deal(orders, combination)
     and @prompted == before.prompted + truth.times_prompted(orders, combination)
-    and @chosen_beside_deal
-      == before.chosen_beside_deal + truth.times_chosen_beside_deal(orders, combination)
+    and @chosen_in_deal_orders
+      == before.chosen_in_deal_orders + truth.times_chosen_in_deal_orders(orders, combination)
     and @chosen_unjudged == before.chosen_unjudged
     and every band in 0..9 {
       every held in 0..8 {
@@ -73,7 +73,7 @@ pub spec fn Evidence.has_gained(
 pub spec fn Evidence.is_judged_on(self, orders: [Order], combination: Combination) -> Bool {
   are_bands_of(@bands.value, orders, combination)
     and @chosen - @chosen_unjudged == truth.times_chosen(orders, combination)
-    and @chosen_beside_deal == truth.times_chosen_beside_deal(orders, combination)
+    and @chosen_in_deal_orders == truth.times_chosen_in_deal_orders(orders, combination)
 }
 
 // Whether `offered`, `chosen`, `deal` and `prompted` are the true figures for these orders.

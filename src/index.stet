@@ -131,7 +131,8 @@ pub fn Index.evidence(self, combination: Combination) -> Evidence {
   items = combination.items()
   offered = @shared_by(items, column => column.offered)
   ordered = @shared_by(items, column => column.ordered)
-  unaided = @shared_by(items, column => column.chosen)
+  var chosen = @shared_by(items, column => column.chosen)
+  chosen.retain_all(offered)
   var without_deals = copy offered
   for at, item in items {
     invariant every each: Int {
@@ -145,40 +146,27 @@ pub fn Index.evidence(self, combination: Combination) -> Evidence {
 
   prove offered.marks(@orders, order => truth.offers(order, combination))
   prove ordered.marks(@orders, order => order.holds(combination))
-  prove unaided.marks(@orders, order => truth.is_unaided(order, combination))
+  prove chosen.marks(
+    @orders,
+    order => truth.offers(order, combination) and truth.is_unaided(order, combination),
+  )
   prove without_deals.marks(
     @orders,
     order => truth.offers(order, combination) and truth.is_outside_deals(order, combination),
   )
-  proof counts_are_true(@orders, combination, offered, ordered, unaided, without_deals)
+  proof counts_are_true(@orders, combination, offered, ordered, chosen, without_deals)
+  proof deal_orders_are_counted(@orders, combination, chosen, @bands_with)
 
-  chosen = without_deals.count_shared(unaided)
-  outside_deals = without_deals.count_shared(ordered)
+  (unaided, outside_deals) = (chosen.count(), without_deals.count_shared(ordered))
   Evidence {
     offered: offered.count(),
-    chosen,
-    prompted: outside_deals - chosen,
+    chosen: unaided,
+    prompted: outside_deals - unaided,
     deal: offered.count_shared(ordered) - outside_deals,
     bands: SavedBands(@bands(offered, combination)),
-    chosen_beside_deal: @chosen_beside_deal(offered, unaided, combination),
+    chosen_in_deal_orders: chosen.count_shared(@bands_with[7])
+      + chosen.count_shared(@bands_with[8]),
   }
-}
-
-fn Index.chosen_beside_deal(
-  self,
-  offered: Positions,
-  unaided: Positions,
-  combination: Combination,
-) -> Size {
-  proved require offered.marks(@orders, order => truth.offers(order, combination))
-  proved require unaided.marks(@orders, order => truth.is_unaided(order, combination))
-  claim result == truth.times_chosen_beside_deal(@orders, combination)
-  claim never panics
-
-  var chosen = copy offered
-  chosen.retain_all(unaided)
-  proof deal_orders_are_counted(@orders, combination, chosen, @bands_with)
-  chosen.count_shared(@bands_with[7]) + chosen.count_shared(@bands_with[8])
 }
 
 // **Unavailable items.** Orders that were placed while one of a combination's items was off the

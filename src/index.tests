@@ -53,7 +53,7 @@ fn plain_evidence(batch: [Visit], size: Size) -> Evidence {
     band = if choices < 2 {
       0
     } else if has_deal and (order_size <= 5 or choices <= 3) {
-      total.chosen_beside_deal += Int(fates.all(fate => fate.source == :chosen))
+      total.chosen_in_deal_orders += Int(fates.all(fate => fate.source == :chosen))
       if order_size <= 5 { 7 } else { 8 }
     } else {
       1 + [3, 5, 8, 12, 18].count(largest => order_size > largest)

@@ -30,6 +30,7 @@ pub SavedBands is StandIn {
 // An older version's bands can't be turned into these, so judging starts afresh.
 pub Evidence is store.Row {
   version = 4
+  chosen_in_deal_orders as "chosen_beside_deal"
 
   fn upgrade(take old: EvidenceV3) -> Evidence {
     EvidenceV3 { offered, chosen, prompted, deal, .. } = old

@@ -77,7 +77,7 @@ test "the largest table fits in one change" {
   huge = 1 << 40
   var evidence = Evidence { offered: huge, chosen: huge, prompted: huge, deal: huge }
   evidence.chosen_unjudged = huge
-  evidence.chosen_beside_deal = huge
+  evidence.chosen_in_deal_orders = huge
   for edit band in evidence.bands.value { band = [huge; 8] }
 
   var summary = Summary { order_count: 64 * huge, max_error: huge }

@@ -129,7 +129,7 @@ pub spec fn band_if(order: Order, has_combination: Bool) -> Int {
   1 + Int(size > 3) + Int(size > 5) + Int(size > 8) + Int(size > 12) + Int(size > 18)
 }
 
-pub spec fn times_chosen_beside_deal(orders: [Order], combination: Combination) -> Int {
+pub spec fn times_chosen_in_deal_orders(orders: [Order], combination: Combination) -> Int {
   orders.count(order => {
     offers(order, combination)
       and is_unaided(order, combination)
@@ -181,7 +181,8 @@ pub proof fn only_offers_count(orders: [Order], combination: Combination, item: 
   claim times_chosen(rest, combination) == times_chosen(orders, combination)
   claim times_in_deal(rest, combination) == times_in_deal(orders, combination)
   claim times_prompted(rest, combination) == times_prompted(orders, combination)
-  claim times_chosen_beside_deal(rest, combination) == times_chosen_beside_deal(orders, combination)
+  claim times_chosen_in_deal_orders(rest, combination)
+    == times_chosen_in_deal_orders(orders, combination)
   claim every band in 0..9 {
     every held in 0..8 {
       times_judged(rest, combination, band, held) == times_judged(orders, combination, band, held)

@@ -100,17 +100,17 @@ proof fn any_way_explains(evidence: Evidence, item: Int, item_count: ItemCount, 
 
 proof fn parts_explain(evidence: Evidence, item: Int, item_count: ItemCount, chosen: Int) {
   spec each = margins_by_band(evidence.bands.value, item, item_count)
-  spec beside_deal = evidence.chosen_beside_deal
+  spec in_deal_orders = evidence.chosen_in_deal_orders
 
   require explains(by_chance_by_size(each[1..7]), chosen)
-  require explains(by_chance_by_size(each[7..]), beside_deal)
-  require beside_deal == 0 or not names_a_deal(evidence.bands.value, item_count)
+  require explains(by_chance_by_size(each[7..]), in_deal_orders)
+  require in_deal_orders == 0 or not names_a_deal(evidence.bands.value, item_count)
 
-  claim explains(by_chance_for(item, evidence, item_count), chosen + beside_deal)
+  claim explains(by_chance_for(item, evidence, item_count), chosen + in_deal_orders)
 
-  among_deals = by_chance_by_size(each[7..]).or_lower(Ratio { top: beside_deal, bottom: 1 })
-  sum_explains(by_chance_by_size(each[1..7]), chosen, among_deals, beside_deal)
-  any_way_explains(evidence, item, item_count, chosen + beside_deal)
+  among_deals = by_chance_by_size(each[7..]).or_lower(Ratio { top: in_deal_orders, bottom: 1 })
+  sum_explains(by_chance_by_size(each[1..7]), chosen, among_deals, in_deal_orders)
+  any_way_explains(evidence, item, item_count, chosen + in_deal_orders)
 }
 
 proof fn highest_explains(
@@ -295,7 +295,8 @@ proof fn choices_add_up(orders: [Order], combination: Combination, from: Int, sp
 
 proof fn choices_are_in_bands(orders: [Order], combination: Combination) {
   claim chosen_in(orders, combination, 1, 8) == truth.times_chosen(orders, combination)
-  claim chosen_in(orders, combination, 7, 8) == truth.times_chosen_beside_deal(orders, combination)
+  claim chosen_in(orders, combination, 7, 8)
+    == truth.times_chosen_in_deal_orders(orders, combination)
 
   prove every order in orders {
     if truth.is_unaided(order, combination) { truth.has_two_choices(order) }
@@ -461,7 +462,7 @@ proof fn split_explains(
 ) {
   require evidence.is_judged_on(orders, combination), combination.items().has(item)
   require 1 <= band <= 6, not truth.thins_out_after(orders, combination, band)
-  require truth.times_chosen_beside_deal(orders, combination) == 0
+  require truth.times_chosen_in_deal_orders(orders, combination) == 0
   require truth.is_just_popular(truth.in_bands(orders, combination, 1, band), combination, item)
   require band == 6
     or truth.is_just_popular(truth.in_bands(orders, combination, band + 1, 6), combination, item)
@@ -548,7 +549,7 @@ proof fn one_by_one_explains(sizes: [Margins], chosen: Int) {
 
 proof fn bands_explain(evidence: Evidence, orders: [Order], combination: Combination, item: Name) {
   require evidence.is_judged_on(orders, combination), combination.items().has(item)
-  require evidence.chosen_beside_deal == 0
+  require evidence.chosen_in_deal_orders == 0
     or not names_a_deal(evidence.bands.value, combination.size())
   require every band in 1..9 {
     truth.is_just_popular(truth.judged_together(orders, combination, band), combination, item)

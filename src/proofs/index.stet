@@ -41,18 +41,21 @@ proof fn counts_are_true(
   combination: Combination,
   offered: Positions,
   ordered: Positions,
-  unaided: Positions,
+  chosen: Positions,
   without_deals: Positions,
 ) {
   require offered.marks(orders, order => truth.offers(order, combination))
   require ordered.marks(orders, order => order.holds(combination))
-  require unaided.marks(orders, order => truth.is_unaided(order, combination))
+  require chosen.marks(
+    orders,
+    order => truth.offers(order, combination) and truth.is_unaided(order, combination),
+  )
   require without_deals.marks(
     orders,
     order => truth.offers(order, combination) and truth.is_outside_deals(order, combination),
   )
   claim offered.shared_size(offered) == truth.times_offered(orders, combination)
-  claim without_deals.shared_size(unaided) == truth.times_chosen(orders, combination)
+  claim chosen.shared_size(chosen) == truth.times_chosen(orders, combination)
   claim without_deals.shared_size(ordered)
     == truth.times_chosen(orders, combination) + truth.times_prompted(orders, combination)
   claim offered.shared_size(ordered)
@@ -60,8 +63,8 @@ proof fn counts_are_true(
 
   positions.shared_are_counted(offered, offered, orders, order => truth.offers(order, combination))
   positions.shared_are_counted(
-    without_deals,
-    unaided,
+    chosen,
+    chosen,
     orders,
     order => truth.offers(order, combination) and truth.is_unaided(order, combination),
   )
@@ -99,7 +102,7 @@ proof fn deal_orders_are_counted(
     order => truth.offers(order, combination) and truth.is_unaided(order, combination),
   )
   claim chosen.shared_size(bands[7]) + chosen.shared_size(bands[8])
-    == truth.times_chosen_beside_deal(orders, combination)
+    == truth.times_chosen_in_deal_orders(orders, combination)
 
   positions.shared_are_counted(
     chosen,
@@ -113,7 +116,7 @@ proof fn deal_orders_are_counted(
     orders,
     order => is_chosen_in(order, combination, 8),
   )
-  prove truth.times_chosen_beside_deal(orders, combination)
+  prove truth.times_chosen_in_deal_orders(orders, combination)
     == orders.count(order => is_chosen_in(order, combination, 7))
       + orders.count(order => is_chosen_in(order, combination, 8))
 }
