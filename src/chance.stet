@@ -2,7 +2,7 @@
 //
 // A combination is split into one item and the rest, in each possible way, and has to beat chance
 // in all of them. So a real pair and a popular drink don't make a real triple.
-import ./bands { Band, Bands }
+import ./bands { Band, band_count, BandCounts, Bands, none_held }
 import ./combination { Combination, ItemCount }
 import ./evidence { Evidence }
 import ./fraction { Fraction, higher, lower, Ratio }
@@ -77,7 +77,7 @@ fn is_plainly_just_popular(evidence: Evidence, item_count: ItemCount) -> Bool {
   claim if result and judge(evidence, item_count) returns verdict { not verdict.is_pairing }
 
   chosen = evidence.chosen - evidence.chosen_unjudged
-  expected = expected_in(margins_of_all(evidence.bands.value, 0, item_count)[1..])
+  expected = expected_in(Breakdown(evidence.bands.value, 0, item_count).with_two_choices())
   if fraction.of(100 * chosen, 139).is_above(expected) { return false }
   proof any_way_explains(evidence, 0, item_count, chosen)
   proof enough_expected_is_no_pairing(evidence, 0, item_count)
@@ -208,8 +208,9 @@ fn has_deal_name(bands: Bands, item_count: ItemCount) -> Bool {
     invariant candidates == possible_names(item, bands, item_count)
     invariant every earlier in 0..item { not is_surely_a_name(earlier, bands, item_count) }
 
-    margins = margins_of_all(bands, item, item_count)
-    (others, deals) = (margins[1].plus(margins[2]), margins[7].plus(margins[8]))
+    orders = Breakdown(bands, item, item_count)
+    others = orders.at(:to_3).plus(orders.at(:to_5))
+    deals = orders.at(:small_deal).plus(orders.at(:large_deal))
     if not is_nearly_all(deals.with_item, deals.with_item + others.with_item) { continue }
     if is_nearly_all(deals.with_item, deals.judged) { return true }
     candidates += 1
@@ -228,28 +229,33 @@ fn expected_for(item: Int, evidence: Evidence, item_count: ItemCount, has_name: 
     and has_name == names_a_deal(evidence.bands.value, item_count)
   claim result.value() == by_chance_for(item, evidence, item_count)
 
-  margins = margins_of_all(evidence.bands.value, item, item_count)
-  [one_choice, to_3, to_5, to_8, to_12, to_18, largest, small_deals, large_deals] = margins
+  orders = Breakdown(evidence.bands.value, item, item_count)
 
   // Deal orders are compared only with each other, and explain no more than was chosen in them.
   // But a name is in no others, so that would explain whatever goes with it.
-  var apart = expected_by_size(margins[1..7])
+  var apart = expected_by_size(orders.meals())
   if not has_name {
-    among_deals = expected_by_size(margins[7..])
+    among_deals = expected_by_size(orders.deal_orders())
     apart = apart.plus(lower(among_deals, fraction.of(evidence.chosen_in_deal_orders)))
   }
 
   // Then all kinds of order are compared together, with the single choices among the smallest,
   // since those who take a main or a named deal alone are there. A name would seem to go with every
   // extra if the unrelated ones, such as coffees, came in too.
-  unrelated = if has_name { evidence.bands.value[0][0] } else { 0 }
-  singles = Margins { ..one_choice, judged: one_choice.judged - unrelated }
-  small = singles.plus(to_3).plus(to_5).plus(small_deals)
-  sizes = [small, to_8.plus(large_deals), to_12, to_18, largest]
+  unrelated = if has_name { evidence.bands.value[Int(Band.single_choice)][none_held] } else { 0 }
+  var singles = orders.at(:single_choice)
+  singles.judged -= unrelated
+  sizes = [
+    singles.plus(orders.at(:to_3)).plus(orders.at(:to_5)).plus(orders.at(:small_deal)),
+    orders.at(:to_8).plus(orders.at(:large_deal)),
+    orders.at(:to_12),
+    orders.at(:to_18),
+    orders.at(:over_18),
+  ]
   prove apart.value() == by_chance_apart(item, evidence, item_count)
   prove sizes == all_sizes(item, evidence.bands.value, item_count)
 
-  higher(expected_in(margins[1..]), higher(apart, expected_by_size(sizes)))
+  higher(expected_in(orders.with_two_choices()), higher(apart, expected_by_size(sizes)))
 }
 
 // A size's edge can cut through one diner's orders, leaving those with an optional item on one side
@@ -285,16 +291,31 @@ fn are_one_size(smaller: Margins, larger: Margins) -> Bool {
 data Margins { judged: Count, with_item: Count, with_rest: Count, with_all: Count }
 type Count = Int where it >= 0
 
-fn margins_of_all(bands: Bands, item: Int, item_count: ItemCount) -> [Margins; 9] {
-  proved require 0 <= item < item_count
-  claim result == margins_by_band(bands, item, item_count)
+// One item's margins in each band.
+type Breakdown { by_band: [Margins; band_count] }
 
-  var margins = [Margins { judged: 0, with_item: 0, with_rest: 0, with_all: 0 }; 9]
-  for at, band in bands { margins[at] = margins_of(band, item, item_count) }
-  margins
+fn Breakdown.new(bands: Bands, item: Int, item_count: ItemCount) -> Breakdown {
+  proved require 0 <= item < item_count
+  claim result.by_band == margins_by_band(bands, item, item_count)
+
+  var by_band = [Margins { judged: 0, with_item: 0, with_rest: 0, with_all: 0 }; band_count]
+  for at, band in bands { by_band[at] = margins_of(band, item, item_count) }
+  Breakdown { by_band }
 }
 
-fn margins_of(band: Band, item: Int, item_count: ItemCount) -> Margins {
+fn Breakdown.at(self, band: Band) -> Margins { @by_band[Int(band)] }
+
+fn Breakdown.meals(self) -> [Margins] { @between(:to_3, :over_18) }
+
+fn Breakdown.deal_orders(self) -> [Margins] { @between(:small_deal, :large_deal) }
+
+fn Breakdown.with_two_choices(self) -> [Margins] { @between(:to_3, :large_deal) }
+
+fn Breakdown.between(self, first: Band, last: Band) -> [Margins] {
+  @by_band[Int(first)..Int(last) + 1]
+}
+
+fn margins_of(band: BandCounts, item: Int, item_count: ItemCount) -> Margins {
   proved require 0 <= item < item_count
   claim result == margins_in(band, item, item_count)
 
@@ -334,6 +355,9 @@ fn deviance(observed: F64, expected: F64) -> F64 {
 }
 
 // ## README.md's rules, for the claims
+//
+// These keep their own numbers, so that a slip in the code can't change them too. They number the
+// bands as truth.band_if does: 0 for single choices, 1 to 6 for meals, and 7 and 8 for deal orders.
 
 // Whether the combination is a pairing, and this is its lift.
 pub spec fn is_pairing_at(evidence: Evidence, item_count: ItemCount, lift: Ratio) -> Bool {
@@ -484,7 +508,7 @@ spec fn margins_by_band(bands: Bands, item: Int, item_count: ItemCount) -> [Marg
   bands.map(band => margins_in(band, item, item_count))
 }
 
-spec fn margins_in(band: Band, item: Int, item_count: ItemCount) -> Margins {
+spec fn margins_in(band: BandCounts, item: Int, item_count: ItemCount) -> Margins {
   Margins {
     judged: band[0] + band[1] + band[2] + band[3] + band[4] + band[5] + band[6] + band[7],
     with_item: match item {

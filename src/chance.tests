@@ -1,13 +1,14 @@
+import ./bands { empty_bands }
 import ./evidence { SavedBands }
 
-fn pair_band(both: Size, first: Size, second: Size, judged: Size) -> Band {
+fn pair_band(both: Size, first: Size, second: Size, judged: Size) -> BandCounts {
   [judged - first - second + both, first - both, second - both, both, 0, 0, 0, 0]
 }
 
 // The bands are of orders with two choices, from the smallest up. The rest are empty.
-fn judge_bands(first_bands: [Band], item_count: ItemCount) -> Verdict {
-  var bands: Bands = [[0; 8]; 9]
-  for at, band in first_bands { bands[at + 1] = band }
+fn judge_bands(first_bands: [BandCounts], item_count: ItemCount) -> Verdict {
+  var bands = empty_bands
+  for at, band in first_bands { bands[Int(Band.to_3) + at] = band }
   chosen = bands.sum(band => band[(1 << item_count) - 1])
   judge(Evidence { chosen, bands: SavedBands(bands) }, item_count)
 }
@@ -31,8 +32,8 @@ test "the same lift is a pairing only once there's enough evidence" {
 }
 
 test "choices from before an upgrade don't count toward the 30" {
-  var bands: Bands = [[0; 8]; 9]
-  bands[1] = pair_band(29, 29, 29, 1_000_000)
+  var bands = empty_bands
+  bands[Int(Band.to_3)] = pair_band(29, 29, 29, 1_000_000)
   expect not judge(
     Evidence { chosen: 129, chosen_unjudged: 100, bands: SavedBands(bands) },
     2,
@@ -49,7 +50,7 @@ test "a lift of exactly 1.4 is a pairing, whatever the counts" {
 }
 
 test "the same trade over again has exactly the same lift" (counts: [[u16; 8]; 6], times: u16) {
-  var once: [Band; 6] = [[0; 8]; 6], again: [Band; 6] = [[0; 8]; 6]
+  var once: [BandCounts; 6] = [[0; 8]; 6], again: [BandCounts; 6] = [[0; 8]; 6]
   for at, band in counts {
     for held, orders in band {
       once[at][held] = orders
@@ -71,7 +72,7 @@ test "popular items, and items that avoid each other, aren't pairings" {
 
 test "an item that everyone chooses is in no pairing" (counts: [[u32; 8]; 6], position: u8) {
   item_bit = 1 << Int(position % 3)
-  var bands: [Band; 6] = [[0; 8]; 6]
+  var bands: [BandCounts; 6] = [[0; 8]; 6]
   for at, band in counts {
     for choices, orders in band { bands[at][choices | item_bit] += Int(orders) }
   }

@@ -1,7 +1,7 @@
 // What the orders so far say about whether a combination's items go together.
 import leb128
 import server/store
-import ./bands { Band, Bands }
+import ./bands { BandCounts, Bands }
 import ./combination { Combination }
 import ./order { Order }
 import ./truth
@@ -18,7 +18,7 @@ pub data Evidence {
   prompted: Size = 0,  // They were all available and ordered, with a prompt but no deal.
   deal: Size = 0,  // They were all available and ordered, and at least one came in a deal.
   bands: SavedBands = SavedBands([[0; 8]; 9]),  // The offered orders that were judged.
-  chosen_in_deal_orders: Size = 0,  // The part of `chosen` that's in bands 7 and 8.
+  chosen_in_deal_orders: Size = 0,  // The part of `chosen` that was in deal orders.
   chosen_unjudged: Size = 0,  // The part of `chosen` that an older version saved.
 }
 

@@ -1,5 +1,5 @@
 // Works out what a batch of orders says about each combination.
-import ./bands { band_of, Bands }
+import ./bands { Band, band_count, band_of, Bands, empty_bands }
 import ./combination { Combination }
 import ./evidence { are_bands_of, Evidence, SavedBands }
 import ./names { Name }
@@ -59,11 +59,11 @@ pub fn Index.new(orders: [Order], items: Set<Name>) -> Index {
 fn by_band(orders: [Order], has_combination: Bool) -> List<Positions> {
   claim marks_bands(result, orders, has_combination)
 
-  var bands = List.filled(9, Positions.new())
+  var bands = List.filled(band_count, Positions.new())
   for position, order in orders {
     invariant marks_bands(bands, orders[..position], has_combination)
 
-    bands[band_of(order, has_combination)].add(position)
+    bands[Int(band_of(order, has_combination))].add(position)
   }
 
   bands
@@ -158,14 +158,15 @@ pub fn Index.evidence(self, combination: Combination) -> Evidence {
   proof deal_orders_are_counted(@orders, combination, chosen, @bands_with)
 
   (unaided, outside_deals) = (chosen.count(), without_deals.count_shared(ordered))
+  small_deals = @bands_with[Int(Band.small_deal)]
+  large_deals = @bands_with[Int(Band.large_deal)]
   Evidence {
     offered: offered.count(),
     chosen: unaided,
     prompted: outside_deals - unaided,
     deal: offered.count_shared(ordered) - outside_deals,
     bands: SavedBands(@bands(offered, combination)),
-    chosen_in_deal_orders: chosen.count_shared(@bands_with[7])
-      + chosen.count_shared(@bands_with[8]),
+    chosen_in_deal_orders: chosen.count_shared(small_deals) + chosen.count_shared(large_deals),
   }
 }
 
@@ -198,13 +199,13 @@ fn Index.bands(self, judged: Positions, combination: Combination) -> Bands {
   claim never panics
 
   items = combination.items()
-  var bands: Bands = [[0; 8]; 9]
+  var bands = empty_bands
   prove every order in @orders {
     held_among(order, items) == truth.held_in(order, combination)
   }
 
   for held, part in @split_by_items(judged, items) {
-    // The earlier parts are counted in all nine bands.
+    // The earlier parts are counted in every band.
     invariant is_filled_to(bands, @orders, combination, held, 0)
 
     has_all = held == (1 << items.size) - 1
@@ -219,7 +220,7 @@ fn Index.bands(self, judged: Positions, combination: Combination) -> Bands {
   bands
 }
 
-// Splits the orders by which of the items they have, with the parts numbered as in a Band.
+// Splits the orders by which of the items they have, with the parts numbered as in BandCounts.
 fn Index.split_by_items(self, orders: Positions, items: [Name]) -> List<Positions> {
   proved require items.size <= 3 and every item in items { @knows(item) }
   claim @is_split(result, orders, items)

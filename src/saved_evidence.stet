@@ -43,7 +43,7 @@ data EvidenceV3 {
   chosen: Size = 0,
   prompted: Size = 0,
   deal: Size = 0,
-  bands: [Band; 7] = [[0; 8]; 7],
+  bands: [BandCounts; 7] = [[0; 8]; 7],
   chosen_unjudged: Size = 0,
 }
 
@@ -61,7 +61,7 @@ data EvidenceV2 {
   chosen: Size = 0,
   prompted: Size = 0,
   deal: Size = 0,
-  bands: [Band; 6] = [[0; 8]; 6],
+  bands: [BandCounts; 6] = [[0; 8]; 6],
   chosen_unjudged: Size = 0,
 }
 
@@ -79,7 +79,7 @@ data EvidenceV1 {
   chosen: Size = 0,
   prompted: Size = 0,
   deal: Size = 0,
-  bands: [Band; 3] = [[0; 8]; 3],
+  bands: [BandCounts; 3] = [[0; 8]; 3],
 }
 
 pub EvidenceV1 is store.Row

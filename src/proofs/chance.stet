@@ -154,7 +154,7 @@ spec fn times_held(orders: [Order], combination: Combination, held: Int) -> Int 
 }
 
 // A band that counts these orders has their true totals.
-proof fn band_has_margins(band: Band, orders: [Order], combination: Combination, item: Name) {
+proof fn band_has_margins(band: BandCounts, orders: [Order], combination: Combination, item: Name) {
   require combination.items().has(item)
   require every held in 0..8 { band[held] == times_held(orders, combination, held) }
 
