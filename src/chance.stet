@@ -223,39 +223,53 @@ fn has_deal_name(bands: Bands, item_count: ItemCount) -> Bool {
 fn is_nearly_all(part: Int, whole: Int) -> Bool { 100 * i128(part) > 99 * i128(whole) }
 
 // How many orders would have had everything, if this item came without regard to the rest. That
-// depends on which orders are compared, so it's the highest figure for any of README.md's ways.
+// depends on which orders are compared, so it's the highest of README.md's three comparisons.
 fn expected_for(item: Int, evidence: Evidence, item_count: ItemCount, has_name: Bool) -> Fraction {
   proved require 0 <= item < item_count
     and has_name == names_a_deal(evidence.bands.value, item_count)
   claim result.value() == by_chance_for(item, evidence, item_count)
 
   orders = Breakdown(evidence.bands.value, item, item_count)
+  pooled = expected_in(orders.with_two_choices())
+  apart = expected_with_deals_apart(orders, evidence, has_name)
+  prove apart.value() == by_chance_apart(item, evidence, item_count)
 
-  // Deal orders are compared only with each other, and explain no more than was chosen in them.
-  // But a name is in no others, so that would explain whatever goes with it.
-  var apart = expected_by_size(orders.meals())
-  if not has_name {
-    among_deals = expected_by_size(orders.deal_orders())
-    apart = apart.plus(lower(among_deals, fraction.of(evidence.chosen_in_deal_orders)))
-  }
+  sizes = sizes_of_all_kinds(orders, single_choices_to_compare(orders, evidence, has_name))
+  prove sizes == all_sizes(item, evidence.bands.value, item_count)
 
-  // Then all kinds of order are compared together, with the single choices among the smallest,
-  // since those who take a main or a named deal alone are there. A name would seem to go with every
-  // extra if the unrelated ones, such as coffees, came in too.
-  unrelated = if has_name { evidence.bands.value[Int(Band.single_choice)][none_held] } else { 0 }
-  var singles = orders.at(:single_choice)
-  singles.judged -= unrelated
-  sizes = [
-    singles.plus(orders.at(:to_3)).plus(orders.at(:to_5)).plus(orders.at(:small_deal)),
+  higher(pooled, higher(apart, expected_by_size(sizes)))
+}
+
+// Meals are compared with meals of like size, and deal orders only with each other. Those explain
+// no more than was chosen in them.
+fn expected_with_deals_apart(orders: Breakdown, evidence: Evidence, has_name: Bool) -> Fraction {
+  among_meals = expected_by_size(orders.meals())
+
+  // A name is only in deal orders, so they would explain whatever goes with it.
+  if has_name { return among_meals }
+  among_deals = expected_by_size(orders.deal_orders())
+  among_meals.plus(lower(among_deals, fraction.of(evidence.chosen_in_deal_orders)))
+}
+
+// The sizes for comparing all kinds of order together. The single choices are among the smallest,
+// since those who take a main or a named deal alone are there.
+fn sizes_of_all_kinds(orders: Breakdown, single_choices: Margins) -> [Margins; 5] {
+  [
+    single_choices.plus(orders.at(:to_3)).plus(orders.at(:to_5)).plus(orders.at(:small_deal)),
     orders.at(:to_8).plus(orders.at(:large_deal)),
     orders.at(:to_12),
     orders.at(:to_18),
     orders.at(:over_18),
   ]
-  prove apart.value() == by_chance_apart(item, evidence, item_count)
-  prove sizes == all_sizes(item, evidence.bands.value, item_count)
+}
 
-  higher(expected_in(orders.with_two_choices()), higher(apart, expected_by_size(sizes)))
+// A name would seem to go with every extra if it were compared with unrelated single choices, such
+// as coffees. So for a name, those that have none of the combination's items are left out.
+fn single_choices_to_compare(orders: Breakdown, evidence: Evidence, has_name: Bool) -> Margins {
+  singles = orders.at(:single_choice)
+  if not has_name { return singles }
+  unrelated = evidence.bands.value[Int(Band.single_choice)][none_held]
+  Margins { ..singles, judged: singles.judged - unrelated }
 }
 
 // A size's edge can cut through one diner's orders, leaving those with an optional item on one side
