@@ -67,20 +67,25 @@ pub fn lift_if_pairing(evidence: Evidence, item_count: ItemCount) -> Fraction? {
   }
 
   // Exact figures are slow to work out, and these two tests rule out most of a table.
-  if evidence.chosen < min_chosen or is_plainly_just_popular(evidence, item_count) { return none }
+  chosen = evidence.chosen - evidence.chosen_unjudged
+  if chosen < min_chosen or is_plainly_just_popular(evidence, item_count) { return none }
   verdict = judge(evidence, item_count)
   if verdict.is_pairing { verdict.lift } else { none }
 }
 
-// Tries just one of the figures that a pairing has to beat.
+// Whether the lift is too low by the cheapest of the figures that a pairing has to beat. `judge`
+// uses the highest, so its lift is no higher.
 fn is_plainly_just_popular(evidence: Evidence, item_count: ItemCount) -> Bool {
   claim if result and judge(evidence, item_count) returns verdict { not verdict.is_pairing }
 
+  // Any item will do. A pair's two give the same figure, and `judge` tries the rest of a triple's.
+  item = 0
+  expected = expected_in(Breakdown(evidence.bands.value, item, item_count).with_two_choices())
   chosen = evidence.chosen - evidence.chosen_unjudged
-  expected = expected_in(Breakdown(evidence.bands.value, 0, item_count).with_two_choices())
-  if fraction.of(100 * chosen, 139).is_above(expected) { return false }
-  proof any_way_explains(evidence, 0, item_count, chosen)
-  proof enough_expected_is_no_pairing(evidence, 0, item_count)
+  lift = expected.inverse()?.times(chosen) else return false
+  if not min_lift.is_above(lift) { return false }
+  proof any_way_explains(evidence, item, item_count, chosen)
+  proof enough_expected_is_no_pairing(evidence, item, item_count)
   true
 }
 

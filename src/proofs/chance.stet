@@ -10,11 +10,11 @@ spec fn margins_for(evidence: Evidence, combination: Combination, item: Name) ->
 
 // ## Figures that explain some choices
 
-// Whether so many choices are at most 1.39 times the figure.
+// Whether so many choices are none, or under 1.4 times the figure.
 spec fn explains(figure: Ratio, chosen: Int) -> Bool {
   opaque
 
-  100 * chosen * figure.bottom <= 139 * figure.top
+  chosen <= 0 or 10 * chosen * figure.bottom < 14 * figure.top
 }
 
 proof fn sum_explains(one: Ratio, some_chosen: Int, other: Ratio, more_chosen: Int) {
