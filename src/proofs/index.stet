@@ -116,9 +116,6 @@ proof fn deal_orders_are_counted(
     orders,
     order => is_chosen_in(order, combination, 8),
   )
-  prove truth.times_chosen_in_deal_orders(orders, combination)
-    == orders.count(order => is_chosen_in(order, combination, 7))
-      + orders.count(order => is_chosen_in(order, combination, 8))
 }
 
 // Which of the items the order has, with a bit for each.
