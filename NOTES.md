@@ -18,13 +18,13 @@ None.
 12. Lifts that are exactly equal follow the rules for ties, kept or not, and any that differ go by the higher.
 
 ## Other rules
+These are the ones that README.md and its two pages, PROTOCOL.md and PAIRINGS.md, don't give.
 
 ### Counting
 - If one order has an item in several ways, a deal outranks a choice, and a choice outranks a prompt.
 - Forgetting happens after each batch, which is 1,000 orders, or `--bucket` if that's less, or 50,000 combinations. Until then, reports also include the batch's own combinations, so `STATUS` can show more than `--capacity`.
 - A full table drops the combinations with the lowest `count + error`, even if an unavailable item is the reason, since bounded memory goes first.
 - The flags may change between runs, and the stated errors stay true.
-- `expected` is the highest of several figures, so a lift under 1 needn't mean that customers avoid a combination.
 
 ### Suggestions
 - An item in a basket is a reason for a suggestion even if it isn't on that kiosk's menu.
@@ -32,9 +32,7 @@ None.
 - A triple can be kept while one of its pairs is banned. It's used once that ban is removed.
 
 ### Requests and connections
-- A line with several mistakes gets one error. The wrong words for a command come first, and then the other mistakes from left to right, except that an event's number and the time of day in `TOP` or `COUNT` come last. For `all`, `pairings` is a bad listing like any other.
+- A line with several mistakes gets one error. The wrong words for a command come first, and then the other mistakes word by word, except that an event's number and the time of day in `TOP` or `COUNT` come last. For `all`, `pairings` is a bad listing like any other.
 - A `keep` that isn't a pairing gets `ERR not_pairing`, even if it would also be the 1,001st rule.
-- A planner's connection stays open after `ERR try_later`.
 - A replaced connection stays open, and nothing is logged, until it sends an event or a `SUGGEST`. A line that can't be parsed gets its usual error there, and that includes the number 0, a limit of 11 and a `MENU` of over 1,000 items.
-- A restaurant can use 256 names, and they're never freed, so a replacement kiosk should take over the old one's.
 - An event's line or a `SUGGEST` may have 65,536 bytes, and any other line 1,024. A client that has signed in is disconnected after an hour of silence.

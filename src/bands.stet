@@ -14,7 +14,7 @@ pub type Band =
   | to_12
   | to_18
   | over_18
-  | small_deal  // These two are README.md's deal orders.
+  | small_deal  // These two are PAIRINGS.md's deal orders.
   | large_deal
 
 pub fn band_of(order: Order, has_combination: Bool) -> Band {

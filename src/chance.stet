@@ -33,7 +33,7 @@ pub fn judge(evidence: Evidence, item_count: ItemCount) -> Verdict {
   // Deals and prompts alone never make a pairing.
   claim if evidence.chosen == 0 { not result.is_pairing }
 
-  // README.md's three conditions are all needed, and they're enough.
+  // PAIRINGS.md's three conditions are all needed, and they're enough.
   spec times = evidence.chosen - evidence.chosen_unjudged
   claim result.is_pairing
     == (times >= 30
@@ -228,7 +228,7 @@ fn has_deal_name(bands: Bands, item_count: ItemCount) -> Bool {
 fn is_nearly_all(part: Int, whole: Int) -> Bool { 100 * i128(part) > 99 * i128(whole) }
 
 // How many orders would have had everything, if this item came without regard to the rest. That
-// depends on which orders are compared, so it's the highest of README.md's three comparisons.
+// depends on which orders are compared, so it's the highest of PAIRINGS.md's three comparisons.
 fn expected_for(item: Int, evidence: Evidence, item_count: ItemCount, has_name: Bool) -> Fraction {
   proved require 0 <= item < item_count
     and has_name == names_a_deal(evidence.bands.value, item_count)
@@ -373,7 +373,7 @@ fn deviance(observed: F64, expected: F64) -> F64 {
   2.0 * (observed * (observed / expected).ln() - (observed - expected))
 }
 
-// ## README.md's rules, for the claims
+// ## PAIRINGS.md's rules, for the claims
 //
 // These keep their own numbers, so that a slip in the code can't change them too. They number the
 // bands as truth.band_if does: 0 for single choices, 1 to 6 for meals, and 7 and 8 for deal orders.

@@ -1,6 +1,6 @@
 // together --listen HOST:PORT [--bucket N] [--capacity N]
 //
-// Collects kiosk orders, and reports what gets ordered together. README.md has the protocol.
+// Collects kiosk orders, and reports what gets ordered together. PROTOCOL.md lists the requests.
 import cli
 import net
 import system

@@ -1,5 +1,6 @@
 // What's listed as a pairing, in chains whose customers' tastes are known. After the real tastes,
-// the sections follow README.md's limits. The orders come from trades.tests and shares.tests.
+// each section is about one thing that could mislead. The orders come from trades.tests and
+// shares.tests.
 import random
 import ./chance
 import ./evidence { Evidence }

@@ -1,4 +1,4 @@
-// Parses the lines that clients send. README.md lists the commands.
+// Parses the lines that clients send. PROTOCOL.md lists the commands.
 import ./combination { Combination }
 import ./daypart { Daypart, Hour }
 import ./menu

@@ -151,7 +151,7 @@ fn ranked_for_day(day: Totals, figure: Figure, item: Name?) -> List<Combination>
   best_first(day.tallies, item, (_, tally) => rank_by_figure(figure, tally))
 }
 
-// ## README.md's answers, for the claims
+// ## PROTOCOL.md's answers, for the claims
 
 pub spec fn answers(lines: [Text], summary: Summary, question: Question<Listing>) -> Bool {
   opaque

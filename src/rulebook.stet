@@ -58,7 +58,7 @@ fn describe(combination: Combination, rule: Rule) -> Text {
   }
 }
 
-// ## README.md's rules, for the claims
+// ## PROTOCOL.md's rules, for the claims
 
 pub spec fn allows(
   book: Rulebook,

@@ -136,7 +136,7 @@ fn combinations_with(side: Name, items: [Name]) -> List<Combination> {
   found
 }
 
-// ## README.md's rules, for the claims
+// ## PROTOCOL.md's rules, for the claims
 
 spec fn joins(combination: Combination, side: Name, items: [Name]) -> Bool {
   truth.has_item(combination, side)

@@ -117,7 +117,7 @@ fn Totals.add(edit self, summary: Summary) {
   @max_error += summary.max_error
 }
 
-// ## README.md's totals, for the claims
+// ## PROTOCOL.md's totals, for the claims
 
 // Whether each figure is the sum of these summaries', and it holds just what one of them holds.
 pub spec fn Totals.adds_up(self, parts: [Summary]) -> Bool {

@@ -1,4 +1,4 @@
-// What's true of a combination in a list of orders, in README.md's terms. The claims compare the
+// What's true of a combination in a list of orders, in the reports' terms. The claims compare the
 // code with these plain definitions, so the code mustn't use them, or share its constants.
 import ./combination { Combination }
 import ./names { Name }
@@ -121,7 +121,7 @@ pub spec fn size_band(order: Order, combination: Combination) -> Int {
 }
 
 // An order with the whole combination counts as one item smaller. BandCounts 0 is for the orders
-// with fewer than two choices, whatever their size, and bands 7 and 8 are for README.md's deal
+// with fewer than two choices, whatever their size, and bands 7 and 8 are for PAIRINGS.md's deal
 // orders.
 pub spec fn band_if(order: Order, has_combination: Bool) -> Int {
   if not has_two_choices(order) { return 0 }
