@@ -120,9 +120,8 @@ pub spec fn size_band(order: Order, combination: Combination) -> Int {
   band_if(order, order.holds(combination))
 }
 
-// An order with the whole combination counts as one item smaller. BandCounts 0 is for the orders
-// with fewer than two choices, whatever their size, and bands 7 and 8 are for PAIRINGS.md's deal
-// orders.
+// An order with the whole combination counts as one item smaller. Band 0 is for the orders with
+// fewer than two choices, whatever their size, and bands 7 and 8 are for PAIRINGS.md's deal orders.
 pub spec fn band_if(order: Order, has_combination: Bool) -> Int {
   if not has_two_choices(order) { return 0 }
   size = order.items.size - Int(has_combination)
